@@ -1,0 +1,86 @@
+// Reads a citation into its title, section and subsection, and prints its canonical form.
+
+// A title or section number, such as 42, 17-A, 2000e-2 or 10.04.
+pub type Number = Text where is_number(it)
+
+// Labels in parentheses, such as (a)(1). It's empty if the whole section is cited.
+pub type Subsection = Text where is_subsection(it)
+
+pub data Citation { title: Number, section: Number, subsection: Subsection = "" }
+
+Citation is Shown {
+  fn text(self) -> Text { "{@title} § {@section}{@subsection}" }
+}
+
+// The words that may come before a title, and between it and the section, in lower case.
+const title_words: List<Text> = ["title", "tit."]
+const code_words: List<Text> = ["u.s.c.", "u.s.c", "usc"]
+const section_words: List<Text> = ["§", "section", "sec.", "sec", "s."]
+
+// Reads a citation as people write it, such as "42 U.S.C. §1983 (a)" or "Title 42, section 1983".
+pub fn Citation.read(text: Str) -> Citation? {
+  Citation.read_canonical(text) else Citation.read_canonical(try respell(text))
+}
+
+// Reads only the form that's printed, such as "42 § 1983(a)".
+pub fn Citation.read_canonical(text: Str) -> Citation? {
+  claim if result is some(citation) { citation.text() == text }
+
+  (title, rest) = text.cut(' ')
+  provision = try (try rest).strip_prefix("§ ")
+  section_end = provision.bytes.find_or_end('(')
+  Citation {
+    title: try Number.of(title),
+    section: try Number.of(provision[..section_end]),
+    subsection: try Subsection.of(provision[section_end..]),
+  }
+}
+
+pub proof fn printed_citation_reads_back(citation: Citation) {
+  claim Citation.read(citation.text()) == citation
+}
+
+// Gives a citation the canonical form's words and spacing, without checking its numbers.
+fn respell(text: Str) -> Text? {
+  // Text that's pasted from a published code has no-break spaces, and en dashes in its numbers.
+  plain = text.replace("\u{a0}", " ").replace("\u{202f}", " ").replace("–", "-").trim()
+  spaced = plain.trim_suffix(".").replace("§", " § ").replace("(", " (")
+  words = spaced.words().list()
+
+  from_title = skip_word(words, title_words)
+  title = (try from_title.first()).trim_suffix(",")
+  from_section = skip_word(skip_word(from_title[1..], code_words), section_words)
+  section = try from_section.first()
+  labels = from_section[1..]
+  if not labels.all(label => label.starts_with("(")) { return none }
+  "{title} § {section}{labels.join("")}"
+}
+
+// Leaves out the first word if it's one of `optional`.
+fn skip_word(words: [Str], optional: [Text]) -> [Str] {
+  from words
+
+  if words.first() is some(word) and optional.has(word.lower_ascii()) { words[1..] } else { words }
+}
+
+fn is_alphanumeric(byte: u8) -> Bool { byte.is_digit() or byte.is_letter() }
+
+fn is_number(text: Str) -> Bool {
+  text.size > 0
+    and text[0].is_digit()
+    and is_alphanumeric(text[text.size - 1])
+    and text.bytes.all(byte => is_alphanumeric(byte) or byte is '.' | '-')
+}
+
+fn is_subsection(text: Str) -> Bool {
+  if text.is_empty() { return true }
+  text.starts_with("(")
+    and text.ends_with(")")
+    and text[1..text.size - 1].split_text(")(").all(label => is_label(label))
+}
+
+fn is_label(text: Str) -> Bool {
+  text.size > 0
+    and is_alphanumeric(text[0])
+    and text.bytes.all(byte => is_alphanumeric(byte) or byte is '.' | '-')
+}
