@@ -1,0 +1,1 @@
+# files: legacy/derivation_table.py

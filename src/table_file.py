@@ -1,0 +1,34 @@
+"""The Python side of table_file.stet."""
+from __future__ import annotations
+
+import threading
+
+from derivation_table import DerivationTable, TableError
+from stet import Answer, Listing, LoadError, Row
+
+
+class TableFile:
+    def __init__(self, path: str):
+        self._path = path
+        self._table = None
+        self._lock = threading.Lock()
+
+    @staticmethod
+    def open(file: str) -> TableFile:
+        return TableFile(file)
+
+    def step_back(self, section: str) -> Answer:
+        table = self._loaded()
+        rows = [Row(step.source, step.date, step.act) for step in table.steps_back(section)]
+        return Answer(table.digest, Listing(rows[0].date, rows) if rows else None)
+
+    def _loaded(self) -> DerivationTable:
+        with self._lock:
+            if self._table is None:
+                try:
+                    self._table = DerivationTable(self._path)
+                except OSError as error:
+                    raise LoadError.unreadable(error.strerror) from None
+                except TableError as error:
+                    raise LoadError.damaged(error.line, error.reason) from None
+            return self._table

@@ -1,0 +1,64 @@
+// These tests call the real Python module.
+
+fn open(file: Path) -> TableFile { TableFile.open(grants.readable(file)) }
+
+fn date(text: Str) -> Date { Date.parse(text) else panic("a test's dates are valid") }
+
+fn listing(file: Path, section: Str) -> Listing? { open(file).step_back(section).listing }
+
+test "a section's steps come newest first, and the newest dates it" {
+  expect listing("testdata/code.csv", "9 § 14(b)") == Listing {
+    dated: date("1975-01-01"),
+    rows: [
+      Row { source: "7 § 12", date: date("1975-01-01"), act: "Laws 1974, ch. 9" },
+      Row { source: "4 § 2", date: date("1947-06-30"), act: "Laws 1947, ch. 112" },
+    ],
+  }
+}
+
+test "steps of one date keep the file's order" {
+  expect listing("testdata/code.csv", "12 § 301")?.rows.map(row => row.source else "")
+    == ["12 § 205", "9 § 14(b)"]
+}
+
+test "an original enactment has no source" {
+  expect listing("testdata/code.csv", "4 § 2")?.rows
+    == [Row { source: none, date: date("1909-02-17"), act: "Laws 1909, ch. 5" }]
+}
+
+expect listing("testdata/code.csv", "39 § 8") is none
+
+test "a byte-order mark, CR LF, padding, blank rows and a repeated row make no difference" {
+  expect listing("testdata/spreadsheet.csv", "1 § 1")?.rows
+    == [Row { source: "1 § 2", date: date("2000-02-29"), act: "An Act" }]
+}
+
+test "the digest depends on the file alone" {
+  digest = open("testdata/code.csv").step_back("4 § 2").digest
+  expect open("testdata/code.csv").step_back("1 § 1").digest == digest
+  expect open("testdata/spreadsheet.csv").step_back("1 § 1").digest != digest
+}
+
+test "a damaged table is refused, even if the damage is in another section's row" {
+  (name, line, reason) = each(
+    ("empty", 1, "expected the header section,source,date,act"),
+    ("header", 1, "expected the header section,source,date,act"),
+    ("fields", 3, "expected 4 fields, but found 5"),
+    ("section", 3, "the section isn't in the form 42 § 1983(a)"),
+    ("source", 3, "the source isn't in the form 42 § 1983(a)"),
+    ("date_form", 3, "the date isn't in the form 1948-06-25"),
+    ("date", 3, "there's no such date as 1900-02-29"),
+    ("act", 3, "the act is missing"),
+    ("latin1", 3, "the text isn't UTF-8"),
+    ("stray_quote", 3, "a quoted field isn't closed on its line"),
+    ("cut_off", 3, "the row isn't valid CSV: unexpected end of data"),
+  )
+  _ = listing("testdata/damaged/{name}.csv", "1 § 1") catch e {
+    expect e == :damaged(line, reason)
+    return
+  }
+
+  expect false
+}
+
+expect listing("testdata/damaged", "1 § 1") fails :unreadable("Is a directory")

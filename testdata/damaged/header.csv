@@ -1,0 +1,1 @@
+source,section,date,act

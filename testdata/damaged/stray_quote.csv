@@ -1,0 +1,4 @@
+section,source,date,act
+1 § 1,,2000-01-01,An Act
+1 § 2,,2000-01-01,"An Act
+1 § 3,,2000-01-01,An Act"
