@@ -1,0 +1,91 @@
+// Decides whether a section's derivations make a chain that can be printed.
+import time { Date }
+import ./citation { Citation }
+import ./derivations { Derivations, Step }
+
+// Each section came from the next, and the last is the first again.
+pub data Cycle { sections: List<Citation> }
+
+// The section was made from the source on `date`, but the source itself is dated later.
+pub data OutOfOrder { section: Citation, date: Date, source: Citation, source_dated: Date }
+
+// Numbers sections so that each is above all of its sources, which a cycle would make impossible.
+type Ranks = Map<Citation, Int>
+
+pub type Chain { pub readonly start: Citation, pub readonly derivations: Derivations, ranks: Ranks }
+  claim @ranks.has(@start) and is_ranked(@derivations, @ranks)
+  claim every section, _ in @ranks { goes_back_in_time(@derivations, section) }
+
+// A cycle nearly always has a date out of order too, so it's looked for first.
+pub fn Chain.of(start: Citation, take derivations: Derivations) -> Chain {
+  claim if succeeds {
+    result.start == start and identical(result.derivations, old derivations)
+  }
+
+  ranks = rank_sections(start, derivations)
+  for section, _ in ranks { check_dates(derivations, section) }
+
+  Chain { start, derivations, ranks }
+}
+
+// A section on the way back, and how many of its steps have been followed to their ends.
+data Visit { section: Citation, followed: Size = 0 }
+
+// Searches depth first. It keeps its own stack, since the table decides how deep a chain goes.
+fn rank_sections(start: Citation, derivations: Derivations) -> Ranks {
+  claim if succeeds { result.has(start) and is_ranked(derivations, result) }
+
+  var ranks = Ranks(), path: List<Visit> = [Visit { section: start }]
+  var depths = Map.of_pairs([(start, 0)])  // This has the position of each section in `path`.
+  while not path.is_empty() {
+    top = path.size - 1
+    section = path[top].section
+    step = derivations.steps(section).get(path[top].followed) else {
+      ranks[section] = ranks.size
+      _ = depths.swap_remove(section)
+      path.truncate(top)
+      continue
+    }
+
+    if step.source is some(source) and not ranks.has(source) {
+      if depths.get(source) is some(depth) {
+        fail Cycle { sections: path[depth..].map(visit => visit.section) + [source] }
+      }
+
+      depths[source] = path.size
+      path.push(Visit { section: source })
+    } else {
+      path[top].followed += 1
+    }
+  }
+
+  ranks
+}
+
+fn check_dates(derivations: Derivations, section: Citation) {
+  claim if succeeds { goes_back_in_time(derivations, section) }
+
+  for step in derivations.steps(section) {
+    source = step.source else continue
+    entry = derivations.entries.get(source) else continue
+    if entry.dated > step.date {
+      fail OutOfOrder { section, date: step.date, source, source_dated: entry.dated }
+    }
+  }
+}
+
+spec fn is_ranked(derivations: Derivations, ranks: Ranks) -> Bool {
+  every section, rank in ranks {
+    every step in derivations.steps(section) {
+      if step.source is some(source) { ranks.get(source) is some(lower) and lower < rank }
+    }
+  }
+}
+
+spec fn goes_back_in_time(derivations: Derivations, section: Citation) -> Bool {
+  every step in derivations.steps(section) {
+    if step.source is some(source) {
+      every earlier in derivations.steps(source) { earlier.date <= step.date }
+    }
+  }
+}

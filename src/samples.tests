@@ -1,0 +1,30 @@
+// Small tables for tests, in which section n is "1 § n" and a date is the first day of a year.
+import time { Date }
+import ./citation { Citation }
+import ./derivations { Derivations, Entry, Step }
+
+// Few sections and years, so that generated rows often share them.
+pub type Section = Int where 1 <= it <= 6
+pub type Year = Int where 1950 <= it <= 1953
+pub data Row { section: Section, source: Section?, year: Year }
+
+pub fn row(section: Section, source: Section?, year: Year) -> Row { Row { section, source, year } }
+
+pub fn cite(section: Int) -> Citation { Citation { title: "1", section: "{section}" } }
+
+pub fn new_year(year: Int) -> Date { Date.of(year, 1, 1) else panic("a test's years are valid") }
+
+pub fn entry_in(rows: [Row], section: Citation) -> Entry? {
+  steps = rows.filter(row => cite(row.section) == section).map(row => Step {
+    source: row.source.map(source => cite(source)),
+    date: new_year(row.year),
+    act: "Act {row.section}",
+  })
+
+  Entry(try steps.map(step => step.date).max(), steps)
+}
+
+// Gathers what's behind section 1.
+pub fn gather(rows: [Row]) -> Derivations {
+  Derivations.gather(cite(1), section => entry_in(rows, section))
+}
