@@ -34,10 +34,28 @@ data Visit { section: Citation, followed: Size = 0 }
 // Searches depth first. It keeps its own stack, since the table decides how deep a chain goes.
 fn rank_sections(start: Citation, derivations: Derivations) -> Ranks {
   claim if succeeds { result.has(start) and is_ranked(derivations, result) }
+  claim if fails Cycle(cycle) { is_cycle(derivations, cycle.sections) }
 
   var ranks = Ranks(), path: List<Visit> = [Visit { section: start }]
   var depths = Map.of_pairs([(start, 0)])  // This has the position of each section in `path`.
   while not path.is_empty() {
+    invariant is_ranked(derivations, ranks) and every _, rank in ranks { rank < ranks.size }
+    invariant if path.is_empty() { ranks.has(start) } else { path[0].section == start }
+    invariant every at, visit in path {
+      depths.get(visit.section) == at and not ranks.has(visit.section)
+    }
+
+    invariant every visited, at in depths { 0 <= at < path.size and path[at].section == visited }
+    invariant every at in 1..path.size {
+      derivations.derives(path[at - 1].section, path[at].section)
+    }
+
+    invariant every visit in path {
+      every at, step in derivations.steps(visit.section) {
+        if at < visit.followed and step.source is some(source) { ranks.has(source) }
+      }
+    }
+
     top = path.size - 1
     section = path[top].section
     step = derivations.steps(section).get(path[top].followed) else {
@@ -64,6 +82,7 @@ fn rank_sections(start: Citation, derivations: Derivations) -> Ranks {
 
 fn check_dates(derivations: Derivations, section: Citation) {
   claim if succeeds { goes_back_in_time(derivations, section) }
+  claim if fails OutOfOrder(fault) { is_out_of_order(derivations, fault) }
 
   for step in derivations.steps(section) {
     source = step.source else continue
@@ -88,4 +107,46 @@ spec fn goes_back_in_time(derivations: Derivations, section: Citation) -> Bool {
       every earlier in derivations.steps(source) { earlier.date <= step.date }
     }
   }
+}
+
+spec fn is_cycle(derivations: Derivations, sections: [Citation]) -> Bool {
+  sections.size > 1
+    and sections[0] == sections[sections.size - 1]
+    and derivations.is_route(sections)
+}
+
+spec fn is_out_of_order(derivations: Derivations, fault: OutOfOrder) -> Bool {
+  fault.date < fault.source_dated
+    and derivations.entries.get(fault.source)?.dated == fault.source_dated
+    and any step in derivations.steps(fault.section) {
+      step.source == fault.source and step.date == fault.date
+    }
+}
+
+// Whichever branches a reader follows, they never come to the same section twice.
+pub proof fn no_section_is_revisited(chain: Chain, route: [Citation], first: Int, second: Int) {
+  require chain.derivations.is_route(route) and route.first() == chain.start
+  require 0 <= first < second < route.size
+  claim route[first] != route[second]
+
+  ranks_fall(chain, route, first, second)
+}
+
+// Whichever branches a reader follows, the next step back is never later than the one they're on.
+pub proof fn dates_never_advance(chain: Chain, route: [Citation], step: Step, next: Step) {
+  require chain.derivations.is_route(route) and route.first() == chain.start
+  require chain.derivations.steps(route[route.size - 1]).has(step)
+  require step.source is some(source) and chain.derivations.steps(source).has(next)
+  claim next.date <= step.date
+
+  ranks_fall(chain, route, 0, route.size - 1)
+}
+
+proof fn ranks_fall(chain: Chain, route: [Citation], first: Int, second: Int) {
+  require chain.derivations.is_route(route) and route.first() == chain.start
+  require 0 <= first <= second < route.size
+  claim chain.ranks.has(route[first]) and chain.ranks.has(route[second])
+  claim if first < second { chain.ranks[route[second]] < chain.ranks[route[first]] }
+
+  if second > 0 { ranks_fall(chain, route, min(first, second - 1), second - 1) }
 }
