@@ -6,8 +6,21 @@ import ./derivations { Derivations, Step }
 // Each section came from the next, and the last is the first again.
 pub data Cycle { sections: List<Citation> }
 
+Cycle is Shown {
+  fn text(self) -> Text {
+    "the chain has a cycle: " + @sections.map(section => section.text()).join(", from ")
+  }
+}
+
 // The section was made from the source on `date`, but the source itself is dated later.
 pub data OutOfOrder { section: Citation, date: Date, source: Citation, source_dated: Date }
+
+OutOfOrder is Shown {
+  fn text(self) -> Text {
+    "the dates are out of order: {@section} came from {@source} on {@date}, "
+      + "but {@source} has a later step, on {@source_dated}"
+  }
+}
 
 // Numbers sections so that each is above all of its sources, which a cycle would make impossible.
 type Ranks = Map<Citation, Int>

@@ -15,14 +15,20 @@ pub fn Entry.new(dated: Date, take steps: List<Step>) -> Entry {
   Entry { dated, steps }
 }
 
-pub data Derivations { entries: Map<Citation, Entry> }
+// `missing` has the sections that the lookup reached, but that aren't in the table.
+pub data Derivations { entries: Map<Citation, Entry>, missing: List<Citation> }
 
 // Asks once about `start` and each section behind it, so it ends even if they form a cycle. `ask`
 // returns none for a section that isn't in the table.
 pub fn Derivations.gather<E>(start: Citation, ask: fn(Citation) -> Entry? fails E) -> Derivations {
   var entries = Map<Citation, Entry>(), found = Set.of([start]), waiting: List<Citation> = [start]
+  var missing = List<Citation>()
   while waiting.pop() is some(section) {
-    entry = ask(section) else continue
+    entry = ask(section) else {
+      missing.push(section)
+      continue
+    }
+
     for step in entry.steps {
       if step.source is some(source) and not found.has(source) {
         found.add(source)
@@ -33,7 +39,7 @@ pub fn Derivations.gather<E>(start: Citation, ask: fn(Citation) -> Entry? fails 
     entries[section] = entry
   }
 
-  Derivations { entries }
+  Derivations { entries, missing }
 }
 
 // A section that isn't in the table has no steps.

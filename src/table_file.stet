@@ -16,6 +16,15 @@ pub data Answer { digest: Text, listing: Listing? }
 
 pub type LoadError = unreadable(reason: Text) | damaged(line: Int, reason: Text)
 
+LoadError is Shown {
+  fn text(self) -> Text {
+    match self {
+      :unreadable(reason) => reason
+      :damaged(line, reason) => "line {line}: {reason}"
+    }
+  }
+}
+
 pub port TableFiles {
   // This doesn't read the file. The first `step_back` does, because a handle has to be made in
   // main's own task, where a crash during the long load would end the program.

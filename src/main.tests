@@ -1,0 +1,57 @@
+// These tests run main with the real Python module.
+import system { FakeEnv, FakeLog, FakeStdout }
+
+with Env = FakeEnv.new(), Log = FakeLog.new(), Stdout, Console = FakeStdout.new()
+
+data Outcome { exit_code: u8 = 0, output: Text = "", errors: List<Text> = [] }
+
+fn run(file: Str, citation: Str) -> Outcome {
+  Env.arguments = ["testdata/{file}", citation]
+  exit_code = main()
+  Outcome { exit_code, output: Stdout.out.utf8_lossy(), errors: Log.lines }
+}
+
+fn refused(exit_code: u8, message: Str) -> Outcome {
+  Outcome { exit_code, errors: ["derivation: {message}"] }
+}
+
+const merged_chain = """
+  12 § 301
+  ├─ 1998-07-01  from 12 § 205 by Laws 1998, ch. 41
+  │  1961-03-15  from 7 § 12 by Laws 1961, ch. 230
+  │  1923-05-02  enacted by Laws 1923, ch. 88
+  └─ 1998-07-01  from 9 § 14(b) by Laws 1998, ch. 41
+     ├─ 1975-01-01  from 7 § 12 [traced above] by Laws 1974, ch. 9
+     └─ 1947-06-30  from 4 § 2 by Laws 1947, ch. 112
+        1909-02-17  enacted by Laws 1909, ch. 5
+
+  """
+
+expect run("code.csv", "Title 12, section 301") == Outcome { output: merged_chain }
+
+test "a cycle is named, wherever the lookup enters it" {
+  (start, cycle) = each(
+    ("20 1", "20 § 1, from 20 § 2, from 20 § 3, from 20 § 1"),
+    ("20 3", "20 § 3, from 20 § 1, from 20 § 2, from 20 § 3"),
+  )
+  expect run("code.csv", start) == refused(1, "the chain has a cycle: {cycle}")
+}
+
+expect run("code.csv", "30 1") == refused(
+  1,
+  "the dates are out of order: 30 § 1 came from 12 § 205 on 1950-09-01, "
+    + "but 12 § 205 has a later step, on 1961-03-15",
+)
+
+test "a chain with a gap is printed, and reported as incomplete" {
+  expect run("code.csv", "40 1") == Outcome {
+    ..refused(1, "the chain stops short of an enactment, as the table lacks 39 § 8"),
+    output: "40 § 1\n1988-04-04  from 39 § 8 [not in the table] by Laws 1988, ch. 2\n",
+  }
+}
+
+expect run("code.csv", "99 1") == refused(1, "99 § 1 isn't in the table")
+expect run("code.csv", "twelve") == refused(2, "\"twelve\" isn't a citation such as 42 § 1983(a)")
+
+expect run("damaged/date.csv", "1 1")
+  == refused(2, "testdata/damaged/date.csv: line 3: there's no such date as 1900-02-29")
