@@ -1,26 +1,66 @@
-// Follows a citation back through the Python module, one step at a time.
+// Follows a citation back through the Python module, one step at a time, and carries on if the
+// module crashes.
+import grants
+import reopen
+import runtime
+import tasks
 import ./chain { Chain }
 import ./citation { Citation }
 import ./derivations { Derivations, Entry, Step }
-import ./table_file { Listing, TableFile }
+import ./table_file { TableFile }
+
+// This counts tries at one question, so a lookup can survive any number of crashes in all.
+const max_tries = 5
 
 pub table ModuleError | message: Str {
   wrong_answer        | "the table's module gave an answer that can't be right"
+  keeps_crashing      | "the table's module crashes again each time that it's rebuilt"
+  table_changed       | "the table's file changed during the lookup, so please try again"
 }
 
-pub fn trace_back(file: TableFile, start: Citation) -> Chain {
-  derivations = Derivations.gather(start, section => ask(file, section))
+data Reply { digest: Text, entry: Entry? }
+
+// Only main's own task may call this, since it opens the handle.
+pub fn trace_back(table_path: Path, start: Citation) -> Chain {
+  file = reopen.after_crash(() => TableFile.open(grants.readable(table_path)))
+  var first_digest: Text? = none
+  derivations = Derivations.gather(start, section => {
+    reply = ask_despite_crashes(file, section)
+
+    // A rebuild reads the file again. If it's been edited, the chain would mix two tables.
+    if first_digest is none { first_digest = reply.digest }
+    if first_digest != reply.digest { fail ModuleError.table_changed }
+    reply.entry
+  })
+
   Chain.of(start, derivations)
 }
 
-fn ask(file: TableFile, section: Citation) -> Entry? {
-  listing = try file.step_back(section.text()).listing
+// A crash is a panic in the call that it interrupts, and the next call rebuilds the table.
+fn ask_despite_crashes(file: TableFile, section: Citation) -> Reply {
+  for _ in 0..max_tries {
+    return tasks.isolated(() => ask(file, section)) catch tasks.StopReport(_) {
+      // This kind of stop means that an answer broke the port's guarded claim.
+      if runtime.last_stop()?.kind == "Ensures" { fail ModuleError.wrong_answer }
+      continue
+    }
+  }
+
+  fail ModuleError.keeps_crashing
+}
+
+fn ask(file: TableFile, section: Citation) -> Reply {
+  answer = file.step_back(section.text())
+  listing = answer.listing else return Reply { digest: answer.digest, entry: none }
   var steps = List<Step>()
   for row in listing.rows {
-    source =
-      row.source.map(text => Citation.read_canonical(text) else fail ModuleError.wrong_answer)
+    source = row.source.map(text => read_source(text))
     steps.push(Step { source, date: row.date, act: row.act })
   }
 
-  Entry(listing.dated, steps)
+  Reply { digest: answer.digest, entry: Entry(listing.dated, steps) }
+}
+
+fn read_source(text: Str) -> Citation {
+  Citation.read_canonical(text) else fail ModuleError.wrong_answer
 }

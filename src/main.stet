@@ -2,14 +2,13 @@
 //
 // Prints where a section of a code came from, back to its original enactment.
 import cli
-import grants
 import io
 import system
 import ./chain { Chain }
 import ./citation { Citation }
 import ./lookup
 import ./report
-import ./table_file { LoadError, TableFile }
+import ./table_file { LoadError }
 
 // Prints where a section came from, with the date and the act behind each step.
 data Options {
@@ -34,8 +33,7 @@ fn main() -> u8 {
   start = Citation.read(options.citation)
     else return complain(:bad_input, "\"{options.citation}\" isn't a citation such as 42 § 1983(a)")
 
-  file = TableFile.open(grants.readable(options.table_file.path()))
-  found = lookup.trace_back(file, start) catch e {
+  found = lookup.trace_back(options.table_file.path(), start) catch e {
     return match e {
       chain.Cycle(cycle) => complain(:no_full_chain, cycle.text())
       chain.OutOfOrder(fault) => complain(:no_full_chain, fault.text())

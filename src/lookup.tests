@@ -1,0 +1,99 @@
+// A test can't kill the module's process, so these make its calls panic, as a crash does.
+// test/crash.py kills the real one.
+import sim
+import ./samples { new_year }
+import ./table_file { Answer, Listing, LoadError, Row, TableFiles }
+
+// The count has its own provider, since a panic while a shared value is being edited is fatal.
+port Calls {
+  next_number() -> Int
+}
+
+shared type CallCount { calls: Int = 0 }
+
+CallCount is Calls {
+  fn next_number(edit self) -> Int {
+    @calls += 1
+    @calls
+  }
+}
+
+// Passes calls on to the real module, apart from those whose numbers are in `crashes`. From the
+// call `edited_from` on, the answers seem to come from a different file.
+type Flaky { crashes: List<Int>, edited_from: Int? = none }
+
+Flaky is TableFiles {
+  forward open
+
+  fn step_back(self, file: TableFile, section: Str) -> Answer fails LoadError {
+    call = Calls.next_number()
+    if @crashes.has(call) { panic("the module crashed") }
+    answer = file.step_back(section)
+    if @edited_from is some(first) and call >= first {
+      return Answer { ..answer, digest: "edited" }
+    }
+
+    answer
+  }
+}
+
+// This chain has five sections, so it takes five calls.
+fn look_up() -> Chain {
+  trace_back("testdata/code.csv", Citation { title: "12", section: "301" })
+}
+
+fn look_up_with(flaky: Flaky) -> Chain {
+  sim.allow_panics(flaky.crashes.size)
+  with Calls = CallCount {}, TableFiles = flaky { look_up() }
+}
+
+test "whichever of the first eight calls crash, the chain is the same unless five do in a row" {
+  pattern = each(0..256).to_radix(2, 8)
+  flaky = Flaky {
+    crashes: List.filled_by(8, at => at + 1).filter(call => pattern[call - 1] == '1'),
+  }
+
+  if pattern.contains("11111") {
+    expect look_up_with(flaky) fails ModuleError.keeps_crashing
+  } else {
+    expect look_up_with(flaky) == look_up()
+  }
+}
+
+test "a lookup survives four crashes at every step" {
+  crashes = List.filled_by(25, at => at + 1).filter(call => call % 5 != 0)
+  expect look_up_with(Flaky { crashes }) == look_up()
+}
+
+test "a rebuild from an edited file is refused" {
+  call = each(2..=5)
+  expect look_up_with(Flaky { crashes: [call], edited_from: call }) fails ModuleError.table_changed
+}
+
+test "an edit doesn't matter if it comes before the first answer" {
+  expect look_up_with(Flaky { crashes: [1], edited_from: 1 }) == look_up()
+}
+
+// Gives the same answer to every question.
+type Wrong { row: Row }
+
+Wrong is TableFiles {
+  forward open
+
+  fn step_back(self, _file: TableFile, _section: Str) -> Answer {
+    Answer { digest: "", listing: Listing { dated: new_year(1950), rows: [@row] } }
+  }
+}
+
+test "a step that's dated later than the section it derives is refused, and not asked for again" {
+  sim.allow_panics(1)
+  with TableFiles = Wrong { row: Row { source: none, date: new_year(1951), act: "An Act" } } {
+    expect look_up() fails ModuleError.wrong_answer
+  }
+}
+
+test "a source that isn't a canonical citation is refused" {
+  with TableFiles = Wrong { row: Row { source: "1 2", date: new_year(1950), act: "An Act" } } {
+    expect look_up() fails ModuleError.wrong_answer
+  }
+}

@@ -1,0 +1,109 @@
+#!/usr/bin/env python3
+"""Kills the Python module's process under the built program, and checks what the program prints."""
+import os
+import pathlib
+import signal
+import subprocess
+import time
+
+STEPS = 100_000
+PAGE_BYTES = os.sysconf("SC_PAGE_SIZE")
+
+TABLE = "section,source,date,act\n"
+TABLE += "".join(f"1 § {n},1 § {n + 1},1950-01-01,Act {n}\n" for n in range(STEPS))
+TABLE += f"1 § {STEPS},,1900-01-01,First Act\n"
+
+CHAIN = "1 § 0\n"
+CHAIN += "".join(f"1950-01-01  from 1 § {n + 1} by Act {n}\n" for n in range(STEPS))
+CHAIN += "1900-01-01  enacted by First Act\n"
+
+
+def start(table):
+    command = [os.environ["PROGRAM"], table, "1 0"]
+    return subprocess.Popen(command, stdout=subprocess.PIPE, stderr=subprocess.PIPE, encoding="utf-8")
+
+
+def wait_until(program, condition):
+    deadline = time.monotonic() + 60
+    while not condition():
+        assert program.poll() is None, "the program ended too soon"
+        assert time.monotonic() < deadline, "the program is stuck"
+        time.sleep(0.001)
+
+
+def stat_fields(pid):
+    """Returns a process's state, its parent's id and so on, or nothing if it has ended."""
+    try:
+        return pathlib.Path(f"/proc/{pid}/stat").read_bytes().rpartition(b")")[2].split()
+    except (FileNotFoundError, ProcessLookupError):
+        return []
+
+
+def descendants(parent):
+    pids = [int(name) for name in os.listdir("/proc") if name.isdigit()]
+    children = [pid for pid in pids if stat_fields(pid)[1:2] == [b"%d" % parent]]
+    return children + [pid for child in children for pid in descendants(child)]
+
+
+def has_open(pid, path):
+    try:
+        return any(link.samefile(path) for link in pathlib.Path(f"/proc/{pid}/fd").iterdir())
+    except (FileNotFoundError, ProcessLookupError, PermissionError):
+        return False  # The process is ending, or has just closed a file.
+
+
+def kill_module(program):
+    module = descendants(program.pid)[-1]
+    os.kill(module, signal.SIGKILL)
+    wait_until(program, lambda: stat_fields(module)[:1] in ([], [b"Z"]))
+
+
+def pause_mid_lookup(program):
+    """The program's own memory only grows as the module's answers come in."""
+    statm = pathlib.Path(f"/proc/{program.pid}/statm")
+    wait_until(program, lambda: int(statm.read_text().split()[1]) * PAGE_BYTES > 20 << 20)
+    program.send_signal(signal.SIGSTOP)
+
+
+def crash_mid_lookup(rebuilt_from):
+    table = pathlib.Path("table.csv")
+    table.write_text(TABLE, encoding="utf-8")
+    program = start(table)
+    pause_mid_lookup(program)
+    try:
+        kill_module(program)
+        table.write_text(rebuilt_from, encoding="utf-8")
+    finally:
+        program.send_signal(signal.SIGCONT)
+    output, errors = program.communicate(timeout=60)
+    return program.returncode, output, errors
+
+
+def test_crash_mid_lookup():
+    exit_code, output, errors = crash_mid_lookup(TABLE)
+    assert exit_code == 0 and output == CHAIN, errors
+    assert "killed by signal 9" in errors, errors
+
+
+def test_rebuild_from_edited_file():
+    exit_code, output, errors = crash_mid_lookup(TABLE.replace("First Act", "Other Act"))
+    assert exit_code == 3 and output == "", errors
+    assert errors.endswith("file changed during the lookup, so please try again\n"), errors
+
+
+def test_crash_during_first_load():
+    # Opening a pipe waits for its reader, so the module is sure to be loading when it's killed.
+    os.mkfifo("pipe.csv")
+    program = start("pipe.csv")
+    with open("pipe.csv", "w", encoding="utf-8") as pipe:
+        kill_module(program)
+        wait_until(program, lambda: any(has_open(pid, "pipe.csv") for pid in descendants(program.pid)))
+        pipe.write(TABLE)
+    output, errors = program.communicate(timeout=60)
+    assert program.returncode == 0 and output == CHAIN, errors
+    assert "killed by signal 9" in errors, errors
+
+
+test_crash_mid_lookup()
+test_rebuild_from_edited_file()
+test_crash_during_first_load()
