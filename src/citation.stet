@@ -12,6 +12,12 @@ Citation is Shown {
   fn text(self) -> Text { "{@title} § {@section}{@subsection}" }
 }
 
+// Returns the provision that this one is directly part of, or none for a whole section.
+pub fn Citation.enclosing(self) -> Citation? {
+  (outer, some(_)) = @subsection.cut_last('(') else return none
+  Citation { ..self, subsection: outer }
+}
+
 // The words that may come before a title, and between it and the section, in lower case.
 const title_words: List<Text> = ["title", "tit."]
 const code_words: List<Text> = ["u.s.c.", "u.s.c", "usc"]

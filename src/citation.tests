@@ -49,6 +49,12 @@ test "what isn't one citation is refused" {
   expect Citation.read(text) is none
 }
 
+test "a subsection is part of the one before its last label" {
+  expect Citation.read("1 § 2(a)(1)")?.enclosing() == Citation.read("1 § 2(a)")
+  expect Citation.read("1 § 2(a)")?.enclosing() == Citation.read("1 § 2")
+  expect Citation { title: "1", section: "2" }.enclosing() is none
+}
+
 table Numeral | text: Str {
   plain       | "7"
   lettered    | "280G"

@@ -5,26 +5,31 @@ import ./citation { Citation }
 // An act made a section from the source. A step with no source is an original enactment.
 pub data Step { source: Citation?, date: Date, act: Text }
 
-// The steps that made one section, which is dated by the newest of them.
-pub type Entry { pub readonly dated: Date, pub readonly steps: List<Step> }
+// The steps that made one section, which is dated by the newest of them. For a subsection with no
+// rows of its own, `listed_as` is the enclosing provision that they're taken from.
+pub type Entry {
+  pub readonly listed_as: Citation,
+  pub readonly dated: Date,
+  pub readonly steps: List<Step>,
+}
   claim every step in @steps { step.date <= @dated }
 
-pub fn Entry.new(dated: Date, take steps: List<Step>) -> Entry {
+pub fn Entry.new(listed_as: Citation, dated: Date, take steps: List<Step>) -> Entry {
   proved require every step in steps { step.date <= dated }
 
-  Entry { dated, steps }
+  Entry { listed_as, dated, steps }
 }
 
 // `missing` has the sections that the lookup reached, but that aren't in the table.
 pub data Derivations { entries: Map<Citation, Entry>, missing: List<Citation> }
 
-// Asks once about `start` and each section behind it, so it ends even if they form a cycle. `ask`
-// returns none for a section that isn't in the table.
+// Looks up `start` and each section behind it once, so it ends even if they form a cycle. `ask`
+// returns none for a citation that has no rows.
 pub fn Derivations.gather<E>(start: Citation, ask: fn(Citation) -> Entry? fails E) -> Derivations {
   var entries = Map<Citation, Entry>(), found = Set.of([start]), waiting: List<Citation> = [start]
   var missing = List<Citation>()
   while waiting.pop() is some(section) {
-    entry = ask(section) else {
+    entry = nearest_entry(section, ask) else {
       missing.push(section)
       continue
     }
@@ -40,6 +45,15 @@ pub fn Derivations.gather<E>(start: Citation, ask: fn(Citation) -> Entry? fails 
   }
 
   Derivations { entries, missing }
+}
+
+// A split often takes a subsection from a section that the table only lists whole.
+fn nearest_entry<E>(citation: Citation, ask: fn(Citation) -> Entry? fails E) -> Entry? {
+  var provision = citation
+  loop {
+    if ask(provision) is some(entry) { return entry }
+    provision = try provision.enclosing()
+  }
 }
 
 // A section that isn't in the table has no steps.

@@ -58,7 +58,7 @@ fn ask(file: TableFile, section: Citation) -> Reply {
     steps.push(Step { source, date: row.date, act: row.act })
   }
 
-  Reply { digest: answer.digest, entry: Entry(listing.dated, steps) }
+  Reply { digest: answer.digest, entry: Entry(section, listing.dated, steps) }
 }
 
 fn read_source(text: Str) -> Citation {

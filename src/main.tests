@@ -29,6 +29,19 @@ const merged_chain = """
 
 expect run("code.csv", "Title 12, section 301") == Outcome { output: merged_chain }
 
+test "a subsection with no rows follows the nearest provision that has some" {
+  expect run("code.csv", "50 7(c)(2)").output == """
+    50 § 7(c)(2) [part of 50 § 7(c)]
+    2004-01-01  from 4 § 2(a)(1) [part of 4 § 2] by Laws 2003, ch. 12
+    1909-02-17  enacted by Laws 1909, ch. 5
+
+    """
+}
+
+test "a section can't come from a part of itself that has no rows" {
+  expect run("code.csv", "60 1") == refused(1, "the chain has a cycle: 60 § 1(a), from 60 § 1(a)")
+}
+
 test "a cycle is named, wherever the lookup enters it" {
   (start, cycle) = each(
     ("20 1", "20 § 1, from 20 § 2, from 20 § 3, from 20 § 1"),

@@ -16,7 +16,7 @@ data Pending { step: Step, place: Place, indent_size: Size }
 
 // Passes the chain to `add`, a line at a time.
 pub fn write<E>(chain: Chain, add: fn([u8]) fails E) {
-  add("{chain.start}\n")
+  add("{name(chain, chain.start)}\n")
 
   // A section that several branches share is traced once. Repeating it would double the output
   // each time that a section was split and merged again.
@@ -52,8 +52,13 @@ fn schedule(edit pending: List<Pending>, steps: [Step], indent_size: Size) {
 
 fn origin(chain: Chain, step: Step, traced: Set<Citation>) -> Text {
   source = step.source else return "enacted"
-  if not chain.derivations.entries.has(source) { return "from {source} [not in the table]" }
-  if traced.has(source) { "from {source} [traced above]" } else { "from {source}" }
+  is_repeat = traced.has(source) and chain.derivations.entries.has(source)
+  "from {name(chain, source)}" + if is_repeat { " [traced above]" } else { "" }
+}
+
+fn name(chain: Chain, section: Citation) -> Text {
+  entry = chain.derivations.entries.get(section) else return "{section} [not in the table]"
+  if entry.listed_as == section { section.text() } else { "{section} [part of {entry.listed_as}]" }
 }
 
 // The table's text mustn't be able to move a terminal's cursor and redraw the chain.

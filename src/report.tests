@@ -42,7 +42,7 @@ test "every branch is drawn, and ends at an enactment, a gap or a section that's
 
 test "an act's control characters aren't printed" {
   step = Step { source: none, date: new_year(1950), act: "An\u{1b}[2J Act" }
-  derivations = Derivations.gather(cite(1), _ => Entry(step.date, [step]))
+  derivations = Derivations.gather(cite(1), section => Entry(section, step.date, [step]))
   expect drawn(derivations) == "1 § 1\n1950-01-01  enacted by An\u{fffd}[2J Act\n"
 }
 
@@ -83,5 +83,6 @@ test "the tree matches a recursive model" (links: [(samples.Section, samples.Sec
   })
 
   var traced = List<Int>()
-  expect drawn(gather(rows)) == "1 § 1\n" + model(rows, 1, "", edit traced)
+  heading = if rows.any(row => row.section == 1) { "1 § 1\n" } else { "1 § 1 [not in the table]\n" }
+  expect drawn(gather(rows)) == heading + model(rows, 1, "", edit traced)
 }

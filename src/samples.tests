@@ -21,7 +21,7 @@ pub fn entry_in(rows: [Row], section: Citation) -> Entry? {
     act: "Act {row.section}",
   })
 
-  Entry(try steps.map(step => step.date).max(), steps)
+  Entry(section, try steps.map(step => step.date).max(), steps)
 }
 
 // Gathers what's behind section 1.

@@ -11,3 +11,6 @@ section,source,date,act
 20 § 3,20 § 1,1970-01-01,"Laws 1969, ch. 17"
 30 § 1,12 § 205,1950-09-01,"Laws 1950, ch. 74"
 40 § 1,39 § 8,1988-04-04,"Laws 1988, ch. 2"
+50 § 7,,1999-10-01,"Laws 1999, ch. 301"
+50 § 7(c),4 § 2(a)(1),2004-01-01,"Laws 2003, ch. 12"
+60 § 1,60 § 1(a),1966-08-01,"Laws 1966, ch. 28"
