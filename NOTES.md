@@ -15,3 +15,20 @@
 3. Going back, each step's date is no later than the one before it.
 4. Every branch is followed to its original enactment, with the table's date and act for each step.
 5. A rebuild during a lookup never changes the chain that is printed.
+
+## Other rules
+- A title or section number begins with a digit, and may have letters, hyphens and periods. Letters
+  keep their case and numbers keep their zeros, so `45A` isn't `45a`.
+- A citation with rows of its own uses only those. A whole section doesn't collect the rows of its
+  subsections.
+- A section's branches are printed newest first, and otherwise in the file's order. A repeated row
+  counts once. Steps may share a date.
+- A rejected chain prints nothing on standard output. If it has both a cycle and a date out of order,
+  the cycle is reported. Such faults don't affect a lookup that doesn't reach them.
+- A branch that reaches a section with no rows is printed as far as it goes, and marked
+  `[not in the table]`. The exit code is 1.
+- One malformed row refuses the whole table, with its line number, since it could belong to any chain.
+- Each crash is logged on standard error. Five in a row on one question end the lookup.
+- A crash outside the module's loading and answering isn't recovered. While Python is starting, it
+  ends the command with 2 or 101 and no chain. While Python is shutting down, the chain is still
+  printed, but the exit code is 101.
