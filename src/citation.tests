@@ -80,3 +80,84 @@ test "any text is refused, or prints a form that's its own canonical form" (text
     if canonical(candidate) is some(printed) { expect canonical(printed) == printed }
   }
 }
+
+table Space       | text: Str {
+  plain           | " "
+  double          | "  "
+  tab             | "\t"
+  line_break      | "\r\n"
+  no_break        | "\u{a0}"
+  narrow_no_break | "\u{202f}"
+}
+
+// What a parenthesis may hold, and whether its last word is exactly four digits.
+table Inside      | text: Str                       | ends_in_year: Bool | can_be_label: Bool {
+  year            | "2018"                          | true               | true
+  zeros           | "0000"                          | true               | true
+  padded          | " 2018 "                        | true               | false
+  publisher       | "West 2020"                     | true               | false
+  supplement      | "2018 & Supp. III 2021"         | true               | false
+  nested          | "enacted as § 1(a) (é) in 1871" | true               | false
+  letter          | "a"                             | false              | true
+  three_digits    | "201"                           | false              | true
+  five_digits     | "20180"                         | false              | true
+  four_characters | "201a"                          | false              | true
+  joined          | "Supp.2018"                     | false              | true
+  range           | "2018-2019"                     | false              | true
+  signed          | "+201"                          | false              | false
+  year_first      | "2018 ed."                      | false              | false
+  nothing         | ""                              | false              | false
+}
+
+type DatedInside = Inside where it.ends_in_year
+
+data Parenthesis { space: Space?, inside: Inside }
+
+// Any spaces in the parenthesis are like the one before it.
+fn Parenthesis.written(self) -> Text {
+  space = @space else return "({@inside.text})"
+  "{space.text}({@inside.text.replace(" ", space.text)})"
+}
+
+fn Parenthesis.is_date_note(self) -> Bool { @space is not none and @inside.ends_in_year }
+
+// A citation's parentheses are its labels, and then its date notes. Anything else is refused.
+fn expected_subsection(parentheses: [Parenthesis]) -> Text? {
+  first_note = parentheses.find_where(one => one.is_date_note()) else parentheses.size
+  (labels, notes) = (parentheses[..first_note], parentheses[first_note..])
+  if not labels.all(label => label.inside.can_be_label) { return none }
+  if not notes.all(note => note.is_date_note()) { return none }
+  labels.map(label => "({label.inside.text})").join("")
+}
+
+test "each parenthesis is a label or a date note, or the citation is refused" (
+  drawn: [Parenthesis],
+  has_period: Bool,
+) {
+  // A long run is nearly always refused, so try each stretch of it.
+  for start in 0..drawn.size {
+    for end in start..=min(start + 4, drawn.size) {
+      parentheses = drawn[start..end]
+      written = parentheses.map(one => one.written()).join("")
+      expect canonical("42 U.S.C. § 1983{written}{if has_period { "." } else { "" }}")
+        == expected_subsection(parentheses).map(subsection => "42 § 1983{subsection}")
+    }
+  }
+}
+
+test "adding date notes never changes how a text is read" (
+  text: Text,
+  section: Numeral,
+  labels: [Label],
+  notes: [(Space, DatedInside)],
+) {
+  provision = "{section.text}{labels.map(label => label.text).join("")}"
+  for start in [text[..], "1 § 2{text}", "1 § {provision}", "Title 1, sec. {provision}. "] {
+    var noted = copy start
+    for (space, inside) in notes {
+      noted.add(Parenthesis { space, inside }.written())
+      expect Citation.read(noted) == Citation.read(start)
+      expect Citation.read("{noted}.") == Citation.read(start)
+    }
+  }
+}
