@@ -50,7 +50,10 @@ pub proof fn printed_citation_reads_back(citation: Citation) {
 fn respell(text: Str) -> Text? {
   // Text that's pasted from a published code has no-break spaces, and en dashes in its numbers.
   plain = text.replace("\u{a0}", " ").replace("\u{202f}", " ").replace("–", "-").trim()
-  spaced = plain.trim_suffix(".").replace("§", " § ").replace("(", " (")
+
+  // The notes have to go first, while a parenthesis still has the spacing that it was given.
+  undated = try without_date_notes(plain)
+  spaced = undated.trim_suffix(".").replace("§", " § ").replace("(", " (")
   words = spaced.words().list()
 
   from_title = skip_word(words, title_words)
@@ -61,6 +64,41 @@ fn respell(text: Str) -> Text? {
   if not labels.all(label => label.starts_with("(")) { return none }
   "{title} § {section}{labels.join("")}"
 }
+
+// Leaves out the date notes that end the text. Returns none if other text follows a note.
+fn without_date_notes(text: Str) -> Str? {
+  var rest = text
+  while before_date_note(rest) is some(before) { rest = before }
+  if rest.split_inclusive(')').any(part => before_date_note(part) is not none) { return none }
+  rest
+}
+
+// If the text ends in a date note, with or without a period, returns what comes before it. A date
+// note is a parenthesis that follows a space, and whose last word is four digits: (West 2020).
+fn before_date_note(text: Str) -> Str? {
+  unclosed = try text.trim_suffix(".").trim_end().strip_suffix(")")
+  opening = try find_open_parenthesis(unclosed)
+  follows_space = opening > 0 and unclosed[opening - 1].is_space()
+  last_word = try unclosed[opening + 1..].words().last()
+  if follows_space and is_year(last_word) { unclosed[..opening].trim_end() } else { none }
+}
+
+// Finds the last "(" that the text doesn't close.
+fn find_open_parenthesis(text: Str) -> Int? {
+  var depth = 0
+  for at, byte in reverse text.bytes {
+    match byte {
+      ')' => depth += 1
+      '(' if depth == 0 => return at
+      '(' => depth -= 1
+      else => {}
+    }
+  }
+
+  none
+}
+
+fn is_year(word: Str) -> Bool { word.size == 4 and word.bytes.all(byte => byte.is_digit()) }
 
 // Leaves out the first word if it's one of `optional`.
 fn skip_word(words: [Str], optional: [Text]) -> [Str] {

@@ -49,6 +49,28 @@ test "what isn't one citation is refused" {
   expect Citation.read(text) is none
 }
 
+test "a date note is whole, and only other notes and a period may follow it" {
+  text = each(
+    " (2018)",
+    "42 § (2018)",
+    "42 (2018) § 1983",
+    "42 § 1983 (2018",
+    "42 § 1983 2018)",
+    "42 § 1983 (a) 2018)",
+    "42 § 1983 ((2018)",
+    "42 § 1983 (2018))",
+    "42 § 1983 (2018)..",
+    "42 § 1983 (2018) note",
+    "42 § 1983 (2018)(2019)",
+    "42 § 1983 (2018) (a) (2019)",
+    "42 § 1983 (2018), (2019)",
+    "42 § 1983 (２０１８)",
+  )
+  expect Citation.read(text) is none
+}
+
+expect canonical("42 § 1983 (1946). (transferred 1952) .") == "42 § 1983"
+
 test "a subsection is part of the one before its last label" {
   expect Citation.read("1 § 2(a)(1)")?.enclosing() == Citation.read("1 § 2(a)")
   expect Citation.read("1 § 2(a)")?.enclosing() == Citation.read("1 § 2")

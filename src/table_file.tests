@@ -46,6 +46,8 @@ test "a damaged table is refused, even if the damage is in another section's row
     ("fields", 3, "expected 4 fields, but found 5"),
     ("section", 3, "the section isn't in the form 42 § 1983(a)"),
     ("source", 3, "the source isn't in the form 42 § 1983(a)"),
+    ("section_note", 3, "the section isn't in the form 42 § 1983(a)"),
+    ("source_note", 3, "the source isn't in the form 42 § 1983(a)"),
     ("date_form", 3, "the date isn't in the form 1948-06-25"),
     ("date", 3, "there's no such date as 1900-02-29"),
     ("act", 3, "the act is missing"),
