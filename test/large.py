@@ -57,3 +57,6 @@ assert merger.count("\n") == 1 + 2 * WIDTH and merger.count("enacted") == WIDTH
 
 diamonds = look_up("4 0").stdout
 assert diamonds.count("\n") == 2 + 4 * DIAMONDS and diamonds.count("[traced above]") == DIAMONDS
+
+# The date notes nearly fill the 128 KiB that Linux allows for one argument.
+assert look_up("4 0" + " (2018)" * 18_000).stdout == diamonds
