@@ -1,13 +1,7 @@
 # Notes
 
 ## Open questions
-- **Can a section number be used twice?** The spec rejects a chain that revisits a section, so a
-  citation is taken to name one section for all time. If a chain passes through a section in 1950,
-  and the table gives that section a step in 1980, the lookup is refused as out of order. Leaving the
-  later step out would suit a reused number, but a mistyped date would then hide a branch.
-- **Which code is it?** The spec doesn't say, so a table covers one code, and the canonical form
-  doesn't name it: `42 § 1983(a)(1)`. A user may write "U.S.C.", which is dropped. Any other code's
-  name is refused.
+None.
 
 ## Rules that must always hold
 1. A citation that's printed back is the canonical form of the same citation.
@@ -15,10 +9,19 @@
 3. Going back, each step's date is no later than the one before it.
 4. Every branch is followed to its original enactment, with the table's date and act for each step.
 5. A rebuild during a lookup never changes the chain that is printed.
+6. Adding date notes to the end of a citation never changes its answer.
 
 ## Other rules
+- A citation names one section for all time. If a chain passes through a section in 1950, and the
+  table gives that section a step in 1980, the lookup is refused as out of order, since a mistyped
+  date must never hide a branch.
+- A table covers one code, and the canonical form doesn't name it. A user may write "U.S.C.", which is
+  dropped. Any other code's name is refused.
 - A title or section number begins with a digit, and may have letters, hyphens and periods. Letters
   keep their case and numbers keep their zeros, so `45A` isn't `45a`.
+- A date note may hold parentheses of its own, if they're balanced. A tab or a line break before it
+  counts as a space. A closing period may come before a note as well as after it.
+- Text that isn't a citation is quoted in the refusal as it was given, with any date notes.
 - A citation with rows of its own uses only those. A whole section doesn't collect the rows of its
   subsections.
 - A section's branches are printed newest first, and otherwise in the file's order. A repeated row

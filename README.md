@@ -24,6 +24,13 @@ Write a citation as `42 § 1983(a)(1)`, which is the canonical form, or as `42 1
 once, and then marked `[traced above]`. A subsection with no rows of its own follows the nearest
 provision that encloses it, and is marked `[part of …]`.
 
+A citation may end in date notes, as in `42 U.S.C. § 1983 (2018)`, `(West 2020)` or
+`(2018 & Supp. III 2021)`, and gets the same answer as without them. A date note is a parenthesis that
+follows a space, and whose last word is exactly four digits. A label or other text after one is refused.
+- A space, which may be a no-break space, is what tells a year from a label. `9 § 1 (2018)` is
+  section 1, but `9 § 1(2018)` is its subsection (2018).
+- The year doesn't choose an edition of the code. Every year gets the same chain, from the one table.
+
 | Exit code | Meaning |
 |-|-|
 | 0 | The whole chain was printed. |
@@ -33,7 +40,7 @@ provision that encloses it, and is marked `[part of …]`.
 
 ## The table
 It's a CSV file in UTF-8, with a row for each step, in any order. Citations are in canonical form,
-and a row with no source is an original enactment.
+with no date notes, and a row with no source is an original enactment.
 
     section,source,date,act
     12 § 205,7 § 12,1961-03-15,"Laws 1961, ch. 230"
@@ -58,6 +65,7 @@ The last two are about the steps that were gathered from the module, whatever it
 
 ## What's only tested
 - Reading other spellings of a citation, and loading the table in Python.
+- Telling a date note from a label, and that adding notes never changes how a citation is read.
 - Gathering every branch, drawing the tree, and the wording of messages.
 - That a rebuild leaves the chain as it was, both with simulated crashes and by killing the module's
   process while it loads and while it answers.
