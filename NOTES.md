@@ -32,6 +32,4 @@ None.
   `[not in the table]`. The exit code is 1.
 - One malformed row refuses the whole table, with its line number, since it could belong to any chain.
 - Each crash is logged on standard error. Five in a row on one question end the lookup.
-- A crash outside the module's loading and answering isn't recovered. While Python is starting, it
-  ends the command with 2 or 101 and no chain. While Python is shutting down, the chain is still
-  printed, but the exit code is 101.
+- A crash while Python is starting isn't recovered. It ends the command with 2 or 101 and no chain.

@@ -4,6 +4,7 @@
 import cli
 import io
 import system
+import tasks
 import ./chain { Chain }
 import ./citation { Citation }
 import ./lookup
@@ -28,7 +29,11 @@ fn complain(failure: Failure, message: Str) -> u8 {
   io.report(failure.exit_code, "derivation: {system.unquoted_line(message)}")
 }
 
-fn main() -> u8 {
+// Returning would wait for Python to shut down, and a crash then would replace the exit code with
+// 101. The module only reads, so quitting loses nothing.
+fn main() { tasks.quit(run_command()) }
+
+fn run_command() -> u8 {
   options = cli.read<Options>("derivation") catch e { return cli.report(e) }
   start = Citation.read(options.citation)
     else return complain(:bad_input, "\"{options.citation}\" isn't a citation such as 42 § 1983(a)")

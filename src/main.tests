@@ -1,4 +1,4 @@
-// These tests run main with the real Python module.
+// These tests run the command with the real Python module.
 import system { FakeEnv, FakeLog, FakeStdout }
 
 with Env = FakeEnv.new(), Log = FakeLog.new(), Stdout, Console = FakeStdout.new()
@@ -7,7 +7,7 @@ data Outcome { exit_code: u8 = 0, output: Text = "", errors: List<Text> = [] }
 
 fn run(file: Str, citation: Str) -> Outcome {
   Env.arguments = ["testdata/{file}", citation]
-  exit_code = main()
+  exit_code = run_command()
   Outcome { exit_code, output: Stdout.out.utf8_lossy(), errors: Log.lines }
 }
 

@@ -1,7 +1,9 @@
 #!/usr/bin/env python3
 """Kills the Python module's process under the built program, and checks what the program prints."""
+import contextlib
 import os
 import pathlib
+import select
 import signal
 import subprocess
 import time
@@ -16,6 +18,9 @@ TABLE += f"1 § {STEPS},,1900-01-01,First Act\n"
 CHAIN = "1 § 0\n"
 CHAIN += "".join(f"1950-01-01  from 1 § {n + 1} by Act {n}\n" for n in range(STEPS))
 CHAIN += "1900-01-01  enacted by First Act\n"
+
+SHORT_TABLE = "section,source,date,act\n1 § 0,1 § 1,1950-01-01,An Act\n1 § 1,,1900-01-01,First Act\n"
+SHORT_CHAIN = "1 § 0\n1950-01-01  from 1 § 1 by An Act\n1900-01-01  enacted by First Act\n"
 
 
 def start(table):
@@ -43,6 +48,27 @@ def descendants(parent):
     pids = [int(name) for name in os.listdir("/proc") if name.isdigit()]
     children = [pid for pid in pids if stat_fields(pid)[1:2] == [b"%d" % parent]]
     return children + [pid for child in children for pid in descendants(child)]
+
+
+def is_python(pid):
+    try:
+        return pathlib.Path(f"/proc/{pid}/exe").readlink().name.startswith("python")
+    except OSError:
+        return False  # The process has ended.
+
+
+def next_module(program):
+    """Waits for the module's process to appear. Returns its id, or None if the program ends first."""
+    while program.poll() is None:
+        for pid in filter(is_python, descendants(program.pid)):
+            return pid
+    return None
+
+
+def kill_if_running(pid):
+    if pid and is_python(pid):
+        with contextlib.suppress(ProcessLookupError):
+            os.kill(pid, signal.SIGKILL)
 
 
 def has_open(pid, path):
@@ -104,6 +130,19 @@ def test_crash_during_first_load():
     assert "killed by signal 9" in errors, errors
 
 
+def test_crash_after_last_answer():
+    # Python takes a few milliseconds to shut down, so one try could miss it.
+    for _ in range(10):
+        program = start("short.csv")
+        module = next_module(program)
+        select.select([program.stdout], [], [], 60)
+        kill_if_running(module)
+        output, errors = program.communicate(timeout=60)
+        assert program.returncode == 0 and output == SHORT_CHAIN, errors
+
+
+pathlib.Path("short.csv").write_text(SHORT_TABLE, encoding="utf-8")
 test_crash_mid_lookup()
 test_rebuild_from_edited_file()
 test_crash_during_first_load()
+test_crash_after_last_answer()
