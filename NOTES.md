@@ -32,4 +32,4 @@ None.
   `[not in the table]`. The exit code is 1.
 - One malformed row refuses the whole table, with its line number, since it could belong to any chain.
 - Each crash is logged on standard error. Five in a row on one question end the lookup.
-- A crash while Python is starting isn't recovered. It ends the command with 2 or 101 and no chain.
+- Five crashes in a row while Python is starting end the command with exit code 3.

@@ -3,10 +3,11 @@
 Tells you where a section of a code came from. It follows a derivation table back through
 renumberings, splits and mergers to the original enactment, with the date and the act behind each step.
 
-Building it needs Python 3.11 or later and a C compiler. Keep tmp/main.foreign beside the program.
+Building it needs Python 3.11 or later and a C compiler. The command is the script `derivation`,
+which needs `main` and `main.foreign` in its folder.
 
-    $ stet build
-    $ tmp/main testdata/code.csv 'Title 12, section 301'
+    $ stet build && cp derivation tmp/
+    $ tmp/derivation testdata/code.csv 'Title 12, section 301'
     12 § 301
     ├─ 1998-07-01  from 12 § 205 by Laws 1998, ch. 41
     │  1961-03-15  from 7 § 12 by Laws 1961, ch. 230
@@ -16,7 +17,7 @@ Building it needs Python 3.11 or later and a C compiler. Keep tmp/main.foreign b
        └─ 1947-06-30  from 4 § 2 by Laws 1947, ch. 112
           1909-02-17  enacted by Laws 1909, ch. 5
 
-    $ tmp/main testdata/code.csv '20 1'
+    $ tmp/derivation testdata/code.csv '20 1'
     derivation: the chain has a cycle: 20 § 1, from 20 § 2, from 20 § 3, from 20 § 1
 
 Write a citation as `42 § 1983(a)(1)`, which is the canonical form, or as `42 1983(a)(1)`,
@@ -49,6 +50,10 @@ with no date notes, and a row with no source is an original enactment.
 The Python module legacy/derivation_table.py holds it, in a process of its own. If that crashes, the
 command rebuilds the table from the file and goes on. Loading a million rows takes about 6 seconds
 and 400 MB.
+
+Stet starts that process before the program's own code, so the script's one job is to start over if
+it crashes then. `main` also runs by itself, but a crash in its first 40 ms or so ends it with 2 or
+101 and no chain.
 
 ## What's proved
 - Every citation's printed form reads back as the same citation.

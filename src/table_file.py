@@ -3,7 +3,6 @@ from __future__ import annotations
 
 import threading
 
-from derivation_table import DerivationTable, TableError
 from stet import Answer, Listing, LoadError, Row
 
 
@@ -22,9 +21,13 @@ class TableFile:
         rows = [Row(step.source, step.date, step.act) for step in table.steps_back(section)]
         return Answer(table.digest, Listing(rows[0].date, rows) if rows else None)
 
-    def _loaded(self) -> DerivationTable:
+    def _loaded(self):
         with self._lock:
             if self._table is None:
+                # This file is imported before main starts, when nothing can recover from a crash.
+                # So none of the older module's code runs until it's asked a question.
+                from derivation_table import DerivationTable, TableError
+
                 try:
                     self._table = DerivationTable(self._path)
                 except OSError as error:

@@ -4,10 +4,12 @@ import contextlib
 import os
 import pathlib
 import select
+import shutil
 import signal
 import subprocess
 import time
 
+LAUNCHER = "./derivation"
 STEPS = 100_000
 PAGE_BYTES = os.sysconf("SC_PAGE_SIZE")
 
@@ -23,8 +25,13 @@ SHORT_TABLE = "section,source,date,act\n1 § 0,1 § 1,1950-01-01,An Act\n1 § 1,
 SHORT_CHAIN = "1 § 0\n1950-01-01  from 1 § 1 by An Act\n1900-01-01  enacted by First Act\n"
 
 
-def start(table):
-    command = [os.environ["PROGRAM"], table, "1 0"]
+def install_launcher():
+    shutil.copy(pathlib.Path(__file__).resolve().parent.parent / "derivation", LAUNCHER)
+    os.symlink(os.environ["PROGRAM"], "main")
+
+
+def start(table, executable=os.environ["PROGRAM"]):
+    command = [executable, table, "1 0"]
     return subprocess.Popen(command, stdout=subprocess.PIPE, stderr=subprocess.PIPE, encoding="utf-8")
 
 
@@ -141,8 +148,42 @@ def test_crash_after_last_answer():
         assert program.returncode == 0 and output == SHORT_CHAIN, errors
 
 
+def test_crash_at_any_moment():
+    began = time.monotonic()
+    start("short.csv", LAUNCHER).communicate(timeout=60)
+    lookup_seconds = time.monotonic() - began
+
+    crashes_at_start = 0
+    for percent in range(100):
+        program = start("short.csv", LAUNCHER)
+        module = next_module(program)
+        time.sleep(lookup_seconds * percent / 100)
+        kill_if_running(module)
+        output, errors = program.communicate(timeout=60)
+        assert program.returncode == 0 and output == SHORT_CHAIN, errors
+        crashes_at_start += "can't start" in errors
+    assert crashes_at_start > 0, "no kill came while Python was starting"
+
+
+def test_crash_while_restarting():
+    # The pipe stays empty until both kills are done, so the lookup can't end before them.
+    os.mkfifo("restart.csv")
+    program = start("restart.csv")
+    with open("restart.csv", "w", encoding="utf-8") as pipe:
+        kill_module(program)
+        next_module(program)
+        kill_module(program)
+        wait_until(program, lambda: any(has_open(pid, "restart.csv") for pid in descendants(program.pid)))
+        pipe.write(SHORT_TABLE)
+    output, errors = program.communicate(timeout=60)
+    assert program.returncode == 0 and output == SHORT_CHAIN, errors
+
+
 pathlib.Path("short.csv").write_text(SHORT_TABLE, encoding="utf-8")
+install_launcher()
 test_crash_mid_lookup()
 test_rebuild_from_edited_file()
 test_crash_during_first_load()
 test_crash_after_last_answer()
+test_crash_at_any_moment()
+test_crash_while_restarting()

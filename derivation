@@ -1,0 +1,22 @@
+#!/bin/sh
+# derivation TABLE CITATION
+#
+# Runs the program `main` that's beside this script, and runs it again if the table's module crashes
+# as it starts. The program recovers from any later crash itself. It can't from these, since Stet
+# starts Python before main, and main has to open the table's handle where a crash is fatal. Nothing
+# has been read or printed by then, so it's safe to start over.
+
+for _ in 1 2 3 4 5; do
+  { errors=$("$(dirname -- "$0")/main" "$@" 2>&1 >&3); } 3>&1
+  exit_code=$?
+  [ -z "$errors" ] || printf '%s\n' "$errors" >&2
+
+  case $exit_code:$errors in
+    2:"stopped: the foreign module src/table_file can't start"*) ;;
+    101:*"src/table_file: TableFile.open failed"*) ;;
+    *) exit $exit_code ;;
+  esac
+done
+
+echo "derivation: the table's module can't be started" >&2
+exit 3

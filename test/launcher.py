@@ -1,0 +1,51 @@
+#!/usr/bin/env python3
+"""Runs the script `derivation` beside a stand-in for the program, which ends as each case says.
+
+test/crash.py runs it with the real program, but a kill there seldom hits the opening of the handle.
+"""
+import pathlib
+import shutil
+import subprocess
+
+# What the real program ends with when its module is killed at these two moments.
+NO_START = (2, "stopped: the foreign module src/table_file can't start: its process was lost")
+NO_HANDLE = (101, "src/table_file: TableFile.open failed: the library's process ended")
+
+STAND_IN = """#!/bin/sh
+read -r exit_code message < endings
+sed -i 1d endings
+[ -z "$message" ] || echo "$message" >&2
+[ "$exit_code" != 0 ] || printf '%s\\n' "$@"
+exit "$exit_code"
+"""
+
+
+def launch(endings):
+    """Returns the exit code, the output and the errors, once all of the endings have been used."""
+    pathlib.Path("endings").write_text("".join(f"{code} {message}\n" for code, message in endings))
+    result = subprocess.run(["./derivation", "a table", "1 *"], capture_output=True, text=True, timeout=60)
+    assert pathlib.Path("endings").read_text() == "", "the script gave up too soon"
+    return result.returncode, result.stdout, result.stderr.splitlines()
+
+
+shutil.copy(pathlib.Path(__file__).resolve().parent.parent / "derivation", "derivation")
+pathlib.Path("main").write_text(STAND_IN)
+pathlib.Path("main").chmod(0o755)
+
+assert launch([(0, "")]) == (0, "a table\n1 *\n", [])
+
+crashes = [NO_START, NO_HANDLE] * 2
+logged = [message for _, message in crashes]
+assert launch(crashes + [(0, "")]) == (0, "a table\n1 *\n", logged)
+assert launch(crashes + [NO_START]) == (
+    3, "", logged + [NO_START[1], "derivation: the table's module can't be started"])
+
+# Any other ending is final, even if it quotes a citation that looks like a crash.
+for code, message in [
+    (1, "derivation: 1 isn't in the table"),
+    (2, f'derivation: "{NO_START[1]}" isn\'t a citation'),
+    (2, f'derivation: "{NO_HANDLE[1]}" isn\'t a citation'),
+    (3, "derivation: the table's module crashes again each time that it's rebuilt"),
+    (101, "stopped: Panic"),
+]:
+    assert launch([(code, message)]) == (code, "", [message])
