@@ -35,6 +35,10 @@ pub fn Chain.of(start: Citation, take derivations: Derivations) -> Chain {
     result.start == start and identical(result.derivations, old derivations)
   }
 
+  // A chain is only rejected for a fault that it really has.
+  claim if fails Cycle(cycle) { is_cycle(old derivations, cycle.sections) }
+  claim if fails OutOfOrder(fault) { is_out_of_order(old derivations, fault) }
+
   ranks = rank_sections(start, derivations)
   for section, _ in ranks { check_dates(derivations, section) }
 
@@ -130,7 +134,7 @@ spec fn is_cycle(derivations: Derivations, sections: [Citation]) -> Bool {
 
 spec fn is_out_of_order(derivations: Derivations, fault: OutOfOrder) -> Bool {
   fault.date < fault.source_dated
-    and derivations.entries.get(fault.source)?.dated == fault.source_dated
+    and any later in derivations.steps(fault.source) { later.date == fault.source_dated }
     and any step in derivations.steps(fault.section) {
       step.source == fault.source and step.date == fault.date
     }

@@ -13,9 +13,11 @@ pub type Entry {
   pub readonly steps: List<Step>,
 }
   claim every step in @steps { step.date <= @dated }
+  claim any step in @steps { step.date == @dated }
 
 pub fn Entry.new(listed_as: Citation, dated: Date, take steps: List<Step>) -> Entry {
   proved require every step in steps { step.date <= dated }
+  proved require any step in steps { step.date == dated }
 
   Entry { listed_as, dated, steps }
 }
@@ -59,6 +61,7 @@ fn nearest_entry<E>(citation: Citation, ask: fn(Citation) -> Entry? fails E) -> 
 // A section that isn't in the table has no steps.
 pub fn Derivations.steps(self, section: Citation) -> [Step] {
   from self
+  claim if @entries.get(section) is some(entry) { result == entry.steps } else { result.is_empty() }
 
   if @entries.get(section) is some(entry) { entry.steps } else { [] }
 }

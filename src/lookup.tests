@@ -92,6 +92,13 @@ test "a step that's dated later than the section it derives is refused, and not 
   }
 }
 
+test "a section that's dated later than all of its steps is refused" {
+  sim.allow_panics(1)
+  with TableFiles = Wrong { row: Row { source: none, date: new_year(1949), act: "An Act" } } {
+    expect look_up() fails ModuleError.wrong_answer
+  }
+}
+
 test "a source that isn't a canonical citation is refused" {
   with TableFiles = Wrong { row: Row { source: "1 2", date: new_year(1950), act: "An Act" } } {
     expect look_up() fails ModuleError.wrong_answer

@@ -35,4 +35,8 @@ pub port TableFiles {
     guarded claim if succeeds and result.listing is some(listing) {
       every row in listing.rows { row.date <= listing.dated }
     }
+    // The section's date is that of one of its steps.
+    guarded claim if succeeds and result.listing is some(listing) {
+      any row in listing.rows { row.date == listing.dated }
+    }
 }
