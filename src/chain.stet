@@ -25,24 +25,22 @@ OutOfOrder is Shown {
 // Numbers sections so that each is above all of its sources, which a cycle would make impossible.
 type Ranks = Map<Citation, Int>
 
-pub type Chain { pub readonly start: Citation, pub readonly derivations: Derivations, ranks: Ranks }
-  claim @ranks.has(@start) and is_ranked(@derivations, @ranks)
+pub type Chain { pub readonly derivations: Derivations, ranks: Ranks }
+  claim @ranks.has(@derivations.start) and is_ranked(@derivations, @ranks)
   claim every section, _ in @ranks { goes_back_in_time(@derivations, section) }
 
 // A cycle nearly always has a date out of order too, so it's looked for first.
-pub fn Chain.of(start: Citation, take derivations: Derivations) -> Chain {
-  claim if succeeds {
-    result.start == start and identical(result.derivations, old derivations)
-  }
+pub fn Chain.of(take derivations: Derivations) -> Chain {
+  claim if succeeds { identical(result.derivations, old derivations) }
 
   // A chain is only rejected for a fault that it really has.
   claim if fails Cycle(cycle) { is_cycle(old derivations, cycle.sections) }
   claim if fails OutOfOrder(fault) { is_out_of_order(old derivations, fault) }
 
-  ranks = rank_sections(start, derivations)
+  ranks = rank_sections(derivations.start, derivations)
   for section, _ in ranks { check_dates(derivations, section) }
 
-  Chain { start, derivations, ranks }
+  Chain { derivations, ranks }
 }
 
 // A section on the way back, and how many of its steps have been followed to their ends.
@@ -142,7 +140,7 @@ spec fn is_out_of_order(derivations: Derivations, fault: OutOfOrder) -> Bool {
 
 // Whichever branches a reader follows, they never come to the same section twice.
 pub proof fn no_section_is_revisited(chain: Chain, route: [Citation], first: Int, second: Int) {
-  require chain.derivations.is_route(route) and route.first() == chain.start
+  require chain.derivations.is_route(route) and route.first() == chain.derivations.start
   require 0 <= first < second < route.size
   claim route[first] != route[second]
 
@@ -151,7 +149,7 @@ pub proof fn no_section_is_revisited(chain: Chain, route: [Citation], first: Int
 
 // Whichever branches a reader follows, the next step back is never later than the one they're on.
 pub proof fn dates_never_advance(chain: Chain, route: [Citation], step: Step, next: Step) {
-  require chain.derivations.is_route(route) and route.first() == chain.start
+  require chain.derivations.is_route(route) and route.first() == chain.derivations.start
   require chain.derivations.steps(route[route.size - 1]).has(step)
   require step.source is some(source) and chain.derivations.steps(source).has(next)
   claim next.date <= step.date
@@ -160,7 +158,7 @@ pub proof fn dates_never_advance(chain: Chain, route: [Citation], step: Step, ne
 }
 
 proof fn ranks_fall(chain: Chain, route: [Citation], first: Int, second: Int) {
-  require chain.derivations.is_route(route) and route.first() == chain.start
+  require chain.derivations.is_route(route) and route.first() == chain.derivations.start
   require 0 <= first <= second < route.size
   claim chain.ranks.has(route[first]) and chain.ranks.has(route[second])
   claim if first < second { chain.ranks[route[second]] < chain.ranks[route[first]] }

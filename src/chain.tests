@@ -1,6 +1,6 @@
 import ./samples { Row, cite, gather, new_year, row }
 
-fn chain_of(rows: [Row]) -> Chain { Chain.of(cite(1), gather(rows)) }
+fn chain_of(rows: [Row]) -> Chain { Chain.of(gather(rows)) }
 
 fn cycle(sections: [Int]) -> Cycle { Cycle { sections: sections.map(section => cite(section)) } }
 

@@ -14,6 +14,16 @@ Citation is Shown {
 
 // Returns the provision that this one is directly part of, or none for a whole section.
 pub fn Citation.enclosing(self) -> Citation? {
+  claim (result is none) == @subsection.is_empty()
+
+  // Just the last label is dropped.
+  claim if result is some(outer) {
+    outer.title == @title
+      and outer.section == @section
+      and (outer.subsection + "(").is_prefix_of(@subsection)
+      and not @subsection[outer.subsection.size + 1..].has('(')
+  }
+
   (outer, some(_)) = @subsection.cut_last('(') else return none
   Citation { ..self, subsection: outer }
 }

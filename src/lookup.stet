@@ -33,7 +33,7 @@ pub fn trace_back(table_path: Path, start: Citation) -> Chain {
     reply.entry
   })
 
-  Chain.of(start, derivations)
+  Chain.of(derivations)
 }
 
 // A crash is a panic in the call that it interrupts, and the next call rebuilds the table.

@@ -52,8 +52,8 @@ fn run_command() -> u8 {
 
 fn print_chain(found: Chain) -> u8 {
   missing = found.derivations.missing
-  if missing.has(found.start) {
-    return complain(:no_full_chain, "{found.start} isn't in the table")
+  if missing.has(found.derivations.start) {
+    return complain(:no_full_chain, "{found.derivations.start} isn't in the table")
   }
 
   io.with_stdout(add => report.write(found, add)) catch e {

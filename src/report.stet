@@ -16,12 +16,12 @@ data Pending { step: Step, place: Place, indent_size: Size }
 
 // Passes the chain to `add`, a line at a time.
 pub fn write<E>(chain: Chain, add: fn([u8]) fails E) {
-  add("{name(chain, chain.start)}\n")
+  add("{name(chain, chain.derivations.start)}\n")
 
   // A section that several branches share is traced once. Repeating it would double the output
   // each time that a section was split and merged again.
   var traced = Set<Citation>(), pending = List<Pending>(), indent = ""
-  schedule(edit pending, chain.derivations.steps(chain.start), 0)
+  schedule(edit pending, chain.derivations.steps(chain.derivations.start), 0)
   while pending.pop() is some(next) {
     step = next.step
     indent.truncate(next.indent_size)

@@ -3,7 +3,7 @@ import ./samples { Row, cite, gather, new_year, row }
 
 fn drawn(derivations: Derivations) -> Text {
   var output = List<u8>()
-  write(Chain.of(cite(1), derivations), line => output.extend(line))
+  write(Chain.of(derivations), line => output.extend(line))
   output.into_text() else panic("the report is text")
 }
 
