@@ -1,4 +1,6 @@
 // The part of the derivation table that one lookup has read.
+part search
+
 import time { Date }
 import ./citation { Citation }
 
@@ -43,71 +45,6 @@ pub type Derivations {
   claim every section: Citation {
     if @entries.has(section) or @missing.has(section) { leads_back(@entries, @start, section) }
   }
-
-// Looks up `start` and each section behind it once, so it ends even if they form a cycle. `ask`
-// returns none for a citation that has no rows.
-pub fn Derivations.gather<E>(start: Citation, ask: fn(Citation) -> Entry? fails E) -> Derivations {
-  claim if succeeds { result.start == start }
-
-  var entries = Map<Citation, Entry>(), found = Set.of([start]), waiting: List<Citation> = [start]
-  var missing = List<Citation>()
-  proof leads_back_by(entries, start, Route { sections: [start] })
-  while waiting.pop() is some(section) {
-    invariant found.has(start) and is_split_among(found, waiting, entries, missing)
-    invariant every one in found { leads_back(entries, start, one) }
-    invariant every _, done in entries { has_sources(found, done.steps) }
-
-    entry = nearest_entry(section, ask) else {
-      missing.push(section)
-      continue
-    }
-
-    entries[section] = entry
-    for at, step in entries[section].steps {
-      invariant found.has(start) and is_split_among(found, waiting, entries, missing)
-      invariant every one in found { leads_back(entries, start, one) }
-      invariant every key, done in entries {
-        has_sources(found, if key == section { done.steps[..at] } else { done.steps })
-      }
-
-      if step.source is some(source) and not found.has(source) {
-        proof leads_back_further(entries, start, section, source)
-        found.add(source)
-        waiting.push(source)
-      }
-    }
-  }
-
-  Derivations { start, entries, missing }
-}
-
-// Each section that's been found is in just one of the other three, and they have no others.
-spec fn is_split_among(
-  found: Set<Citation>,
-  waiting: [Citation],
-  entries: Map<Citation, Entry>,
-  missing: [Citation],
-) -> Bool {
-  every one: Citation {
-    waiting.count_of(one) + missing.count_of(one) + (if entries.has(one) { 1 } else { 0 })
-      == if found.has(one) { 1 } else { 0 }
-  }
-}
-
-spec fn has_sources(found: Set<Citation>, steps: [Step]) -> Bool {
-  every step in steps {
-    if step.source is some(source) { found.has(source) }
-  }
-}
-
-// A split often takes a subsection from a section that the table only lists whole.
-fn nearest_entry<E>(citation: Citation, ask: fn(Citation) -> Entry? fails E) -> Entry? {
-  var provision = citation
-  loop {
-    if ask(provision) is some(entry) { return entry }
-    provision = try provision.enclosing()
-  }
-}
 
 // A section that isn't in the table has no steps.
 pub fn Derivations.steps(self, section: Citation) -> [Step] {

@@ -11,7 +11,7 @@ test "each section behind the start is asked about once, and no other" (rows: [R
   }
 
   var asked = List<Citation>()
-  derivations = Derivations.gather(cite(1), section => {
+  derivations = samples.gather_by(section => {
     asked.push(section)
     entry_in(rows, section)
   })

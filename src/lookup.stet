@@ -6,7 +6,7 @@ import runtime
 import tasks
 import ./chain { Chain }
 import ./citation { Citation }
-import ./derivations { Derivations, Entry, Step }
+import ./derivations { Entry, Search, Step }
 import ./table_file { TableFile }
 
 // This counts tries at one question, so a lookup can survive any number of crashes in all.
@@ -23,17 +23,17 @@ data Reply { digest: Text, entry: Entry? }
 // Only main's own task may call this, since it opens the handle.
 pub fn trace_back(table_path: Path, start: Citation) -> Chain {
   file = reopen.after_crash(() => TableFile.open(grants.readable(table_path)))
-  var first_digest: Text? = none
-  derivations = Derivations.gather(start, section => {
+  var search = Search(start), first_digest: Text? = none
+  while search.question is some(section) {
     reply = ask_despite_crashes(file, section)
 
     // A rebuild reads the file again. If it's been edited, the chain would mix two tables.
     if first_digest is none { first_digest = reply.digest }
     if first_digest != reply.digest { fail ModuleError.table_changed }
-    reply.entry
-  })
+    search.take_answer(reply.entry)
+  }
 
-  Chain.of(derivations)
+  Chain.of(search.finish())
 }
 
 // A crash is a panic in the call that it interrupts, and the next call rebuilds the table.

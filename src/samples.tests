@@ -1,7 +1,7 @@
 // Small tables for tests, in which section n is "1 § n" and a date is the first day of a year.
 import time { Date }
 import ./citation { Citation }
-import ./derivations { Derivations, Entry, Step }
+import ./derivations { Derivations, Entry, Search, Step }
 
 // Few sections and years, so that generated rows often share them.
 pub type Section = Int where 1 <= it <= 6
@@ -25,6 +25,10 @@ pub fn entry_in(rows: [Row], section: Citation) -> Entry? {
 }
 
 // Gathers what's behind section 1.
-pub fn gather(rows: [Row]) -> Derivations {
-  Derivations.gather(cite(1), section => entry_in(rows, section))
+pub fn gather(rows: [Row]) -> Derivations { gather_by(section => entry_in(rows, section)) }
+
+pub fn gather_by(ask: fn(Citation) -> Entry?) -> Derivations {
+  var search = Search(cite(1))
+  while search.question is some(section) { search.take_answer(ask(section)) }
+  search.finish()
 }
