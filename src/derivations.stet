@@ -3,6 +3,7 @@ part search
 
 import time { Date }
 import ./citation { Citation }
+import ./whole_table { WholeTable }
 
 // An act made a section from the source. A step with no source is an original enactment.
 pub data Step { source: Citation?, date: Date, act: Text }
@@ -52,6 +53,10 @@ pub fn Derivations.steps(self, section: Citation) -> [Step] {
   claim if @entries.get(section) is some(entry) { result == entry.steps } else { result.is_empty() }
 
   if @entries.get(section) is some(entry) { entry.steps } else { [] }
+}
+
+pub spec fn Derivations.has(self, section: Citation) -> Bool {
+  @entries.has(section) or @missing.has(section)
 }
 
 pub spec fn Derivations.derives(self, section: Citation, source: Citation) -> Bool {

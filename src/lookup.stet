@@ -7,7 +7,8 @@ import tasks
 import ./chain { Chain }
 import ./citation { Citation }
 import ./derivations { Entry, Search, Step }
-import ./table_file { TableFile }
+import ./table_file { Listing, Row, TableFile }
+import ./whole_table { WholeTable }
 
 // This counts tries at one question, so a lookup can survive any number of crashes in all.
 const max_tries = 5
@@ -22,9 +23,21 @@ data Reply { digest: Text, entry: Entry? }
 
 // Only main's own task may call this, since it opens the handle.
 pub fn trace_back(table_path: Path, start: Citation) -> Chain {
+  claim if succeeds { result.derivations.start == start }
+
+  // However often the module crashes, the chain is the one in the table that it answers from.
+  claim every whole: WholeTable {
+    if succeeds and module_holds(whole) { whole.is_source_of(result.derivations) }
+  }
+
   file = reopen.after_crash(() => TableFile.open(grants.readable(table_path)))
   var search = Search(start), first_digest: Text? = none
   while search.question is some(section) {
+    invariant search.start == start
+    invariant every whole: WholeTable {
+      if module_holds(whole) { search.agrees_with(whole) }
+    }
+
     reply = ask_despite_crashes(file, section)
 
     // A rebuild reads the file again. If it's been edited, the chain would mix two tables.
@@ -38,6 +51,10 @@ pub fn trace_back(table_path: Path, start: Citation) -> Chain {
 
 // A crash is a panic in the call that it interrupts, and the next call rebuilds the table.
 fn ask_despite_crashes(file: TableFile, section: Citation) -> Reply {
+  claim every whole: WholeTable {
+    if succeeds and module_holds(whole) { whole.gives(section, result.entry) }
+  }
+
   for _ in 0..max_tries {
     return tasks.isolated(() => ask(file, section)) catch tasks.StopReport(_) {
       // This kind of stop means that an answer broke the port's guarded claim.
@@ -50,10 +67,16 @@ fn ask_despite_crashes(file: TableFile, section: Citation) -> Reply {
 }
 
 fn ask(file: TableFile, section: Citation) -> Reply {
+  claim every whole: WholeTable {
+    if succeeds and module_holds(whole) { whole.gives(section, result.entry) }
+  }
+
   answer = file.step_back(section.text())
   listing = answer.listing else return Reply { digest: answer.digest, entry: none }
   var steps = List<Step>()
-  for row in listing.rows {
+  for at, row in listing.rows {
+    invariant steps.size == at and every i in 0..at { is_row_of(listing.rows[i], steps[i]) }
+
     source = row.source.map(text => read_source(text))
     steps.push(Step { source, date: row.date, act: row.act })
   }
@@ -63,4 +86,24 @@ fn ask(file: TableFile, section: Citation) -> Reply {
 
 fn read_source(text: Str) -> Citation {
   Citation.read_canonical(text) else fail ModuleError.wrong_answer
+}
+
+// Each answer so far has the rows that the table has for the citation that was asked about.
+pub spec fn module_holds(whole: WholeTable) -> Bool {
+  every TableFile.step_back(_, text) returned answer {
+    Citation.read_canonical(text) is some(asked) and lists(answer.listing, whole.rows.get(asked))
+  }
+}
+
+spec fn lists(listing: Listing?, steps: List<Step>?) -> Bool {
+  given = listing else return steps is none
+  held = steps else return false
+  given.rows.size == held.size and every at, row in given.rows { is_row_of(row, held[at]) }
+}
+
+spec fn is_row_of(row: Row, step: Step) -> Bool {
+  row.date == step.date and row.act == step.act and match row.source {
+    some(text) => Citation.read_canonical(text) is some(source) and step.source == source
+    none => step.source is none
+  }
 }

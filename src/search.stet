@@ -18,6 +18,7 @@ pub type Search {
 
 pub fn Search.new(start: Citation) -> Search {
   claim result.start == start
+  claim every whole: WholeTable { result.agrees_with(whole) }
 
   search = Search { start, question: start, found: Set.of([start]), waiting: [start] }
   proof leads_back_by(search.entries, start, Route { sections: [start] })
@@ -28,6 +29,13 @@ pub fn Search.new(start: Citation) -> Search {
 pub fn Search.take_answer(edit self, take answer: Entry?) {
   require @question is not none
   claim @start == old @start
+  claim every whole: WholeTable {
+    if (old self).agrees_with(whole)
+        and old @question is some(asked)
+        and whole.gives(asked, answer) {
+      @agrees_with(whole)
+    }
+  }
 
   // A split often takes a subsection from a section that the table only lists whole.
   if answer is none and @question?.enclosing() is some(outer) {
@@ -61,8 +69,21 @@ pub fn Search.take_answer(edit self, take answer: Entry?) {
 pub fn Search.finish(take self) -> Derivations {
   require @question is none
   claim result.start == @start
+  claim every whole: WholeTable {
+    if @agrees_with(whole) { whole.is_source_of(result) }
+  }
 
   Derivations { start: @start, entries: @entries, missing: @missing }
+}
+
+// All that's been gathered so far is as the table has it.
+pub spec fn Search.agrees_with(self, whole: WholeTable) -> Bool {
+  whole.agrees_with(@entries, @missing)
+    and if @question is some(asked) and @waiting.last() is some(section) {
+      whole.nearest(asked) == whole.nearest(section)
+    } else {
+      true
+    }
 }
 
 // Each section that's been found is in just one of the other three, and they have no others.
