@@ -124,13 +124,13 @@ spec fn goes_back_in_time(derivations: Derivations, section: Citation) -> Bool {
   }
 }
 
-spec fn is_cycle(derivations: Derivations, sections: [Citation]) -> Bool {
+pub spec fn is_cycle(derivations: Derivations, sections: [Citation]) -> Bool {
   sections.size > 1
     and sections[0] == sections[sections.size - 1]
     and derivations.is_route(sections)
 }
 
-spec fn is_out_of_order(derivations: Derivations, fault: OutOfOrder) -> Bool {
+pub spec fn is_out_of_order(derivations: Derivations, fault: OutOfOrder) -> Bool {
   fault.date < fault.source_dated
     and any later in derivations.steps(fault.source) { later.date == fault.source_dated }
     and any step in derivations.steps(fault.section) {

@@ -4,11 +4,11 @@ import grants
 import reopen
 import runtime
 import tasks
-import ./chain { Chain }
+import ./chain { Chain, Cycle, OutOfOrder }
 import ./citation { Citation }
 import ./derivations { Entry, Search, Step }
 import ./table_file { Listing, Row, TableFile }
-import ./whole_table { WholeTable }
+import ./whole_table { WholeTable, faults_are_in_table }
 
 // This counts tries at one question, so a lookup can survive any number of crashes in all.
 const max_tries = 5
@@ -25,17 +25,38 @@ data Reply { digest: Text, entry: Entry? }
 pub fn trace_back(table_path: Path, start: Citation) -> Chain {
   claim if succeeds { result.derivations.start == start }
 
-  // However often the module crashes, the chain is the one in the table that it answers from.
-  claim every whole: WholeTable {
-    if succeeds and module_holds(whole) { whole.is_source_of(result.derivations) }
+  // However often the module is rebuilt, the chain is the one in a file that it loaded, and never a
+  // mixture of two. If the chain is rejected, the fault is in such a file.
+  claim every files: Files {
+    if succeeds and module_answers_from(files) {
+      any _, whole in files { whole.is_source_of(result.derivations) }
+    }
+  }
+
+  claim every files: Files {
+    if fails Cycle(cycle) and module_answers_from(files) {
+      any _, whole in files { whole.has_cycle(start, cycle) }
+    }
+  }
+
+  claim every files: Files {
+    if fails OutOfOrder(fault) and module_answers_from(files) {
+      any _, whole in files { whole.is_out_of_order(start, fault) }
+    }
   }
 
   file = reopen.after_crash(() => TableFile.open(grants.readable(table_path)))
   var search = Search(start), first_digest: Text? = none
   while search.question is some(section) {
     invariant search.start == start
-    invariant every whole: WholeTable {
-      if module_holds(whole) { search.agrees_with(whole) }
+    invariant if first_digest is none {
+      search.question is not none and every whole: WholeTable { search.agrees_with(whole) }
+    }
+
+    invariant every files: Files {
+      if module_answers_from(files) and first_digest is some(digest) {
+        files.get(digest) is some(whole) and search.agrees_with(whole)
+      }
     }
 
     reply = ask_despite_crashes(file, section)
@@ -46,13 +67,17 @@ pub fn trace_back(table_path: Path, start: Citation) -> Chain {
     search.take_answer(reply.entry)
   }
 
-  Chain.of(search.finish())
+  found = search.finish()
+  proof faults_are_in_table(found)
+  Chain.of(found)
 }
 
 // A crash is a panic in the call that it interrupts, and the next call rebuilds the table.
 fn ask_despite_crashes(file: TableFile, section: Citation) -> Reply {
-  claim every whole: WholeTable {
-    if succeeds and module_holds(whole) { whole.gives(section, result.entry) }
+  claim every files: Files {
+    if succeeds and module_answers_from(files) {
+      files.get(result.digest) is some(whole) and whole.gives(section, result.entry)
+    }
   }
 
   for _ in 0..max_tries {
@@ -67,8 +92,10 @@ fn ask_despite_crashes(file: TableFile, section: Citation) -> Reply {
 }
 
 fn ask(file: TableFile, section: Citation) -> Reply {
-  claim every whole: WholeTable {
-    if succeeds and module_holds(whole) { whole.gives(section, result.entry) }
+  claim every files: Files {
+    if succeeds and module_answers_from(files) {
+      files.get(result.digest) is some(whole) and whole.gives(section, result.entry)
+    }
   }
 
   answer = file.step_back(section.text())
@@ -88,10 +115,16 @@ fn read_source(text: Str) -> Citation {
   Citation.read_canonical(text) else fail ModuleError.wrong_answer
 }
 
-// Each answer so far has the rows that the table has for the citation that was asked about.
-pub spec fn module_holds(whole: WholeTable) -> Bool {
+// The table in each version of the file, by its digest.
+pub type Files = Map<Text, WholeTable>
+
+// This is all that the proofs assume of the module: each answer has the rows that the file with its
+// digest has for the citation. They assume nothing about when it crashes.
+pub spec fn module_answers_from(files: Files) -> Bool {
   every TableFile.step_back(_, text) returned answer {
-    Citation.read_canonical(text) is some(asked) and lists(answer.listing, whole.rows.get(asked))
+    files.get(answer.digest) is some(whole)
+      and Citation.read_canonical(text) is some(asked)
+      and lists(answer.listing, whole.rows.get(asked))
   }
 }
 

@@ -1,5 +1,6 @@
 // Says what a lookup should find, given all of a table's rows. The program never holds those, so
 // this is only for claims.
+import ./chain { Cycle, OutOfOrder, is_cycle, is_out_of_order }
 import ./citation { Citation }
 import ./derivations { Derivations, Entry, Route, Step }
 
@@ -31,6 +32,23 @@ pub spec fn WholeTable.is_route(self, route: [Citation]) -> Bool {
 
 pub spec fn WholeTable.leads_back(self, start: Citation, section: Citation) -> Bool {
   any route: Route { route.joins(start, section) and @is_route(route.sections) }
+}
+
+pub spec fn WholeTable.has_cycle(self, start: Citation, cycle: Cycle) -> Bool {
+  sections = cycle.sections
+  sections.size > 1
+    and sections.first() == sections.last()
+    and @is_route(sections)
+    and @leads_back(start, sections[0])
+}
+
+pub spec fn WholeTable.is_out_of_order(self, start: Citation, fault: OutOfOrder) -> Bool {
+  fault.date < fault.source_dated
+    and @leads_back(start, fault.section)
+    and any later in @steps(fault.source) { later.date == fault.source_dated }
+    and any step in @steps(fault.section) {
+      step.source == fault.source and step.date == fault.date
+    }
 }
 
 // The answer has the citation's own rows, or is none if it has no rows.
@@ -77,6 +95,28 @@ pub proof fn missing_is_exact(whole: WholeTable, found: Derivations, section: Ci
     == (whole.leads_back(found.start, section) and whole.lacks(section))
 
   every_branch_is_gathered(whole, found, section)
+}
+
+pub proof fn faults_are_in_table(found: Derivations) {
+  claim every whole: WholeTable {
+    every cycle: Cycle {
+      if whole.is_source_of(found) and is_cycle(found, cycle.sections) {
+        whole.has_cycle(found.start, cycle)
+      }
+    }
+  } by {
+    if whole.is_source_of(found) { every_branch_is_gathered(whole, found, cycle.sections[0]) }
+  }
+
+  claim every whole: WholeTable {
+    every fault: OutOfOrder {
+      if whole.is_source_of(found) and is_out_of_order(found, fault) {
+        whole.is_out_of_order(found.start, fault)
+      }
+    }
+  } by {
+    if whole.is_source_of(found) { every_branch_is_gathered(whole, found, fault.section) }
+  }
 }
 
 proof fn route_is_gathered(whole: WholeTable, found: Derivations, route: [Citation], at: Int) {
