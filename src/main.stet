@@ -8,6 +8,7 @@ import tasks
 import ./chain { Chain }
 import ./citation { Citation }
 import ./lookup
+import ./outline { Outline }
 import ./report
 import ./table_file { LoadError }
 
@@ -56,7 +57,7 @@ fn print_chain(found: Chain) -> u8 {
     return complain(:no_full_chain, "{found.derivations.start} isn't in the table")
   }
 
-  io.with_stdout(add => report.write(found, add)) catch e {
+  io.with_stdout(add => report.write(Outline.of(found), add)) catch e {
     return complain(:breakdown, "the output is incomplete: {e}")
   }
 

@@ -1,64 +1,51 @@
-// Draws a chain as a tree, with a line for each step. Only a fork indents, so a long run of
-// renumberings stays in one column.
+// Draws a chain's outline as text. Only a fork indents, so a long run of renumberings stays in one
+// column.
 import printf
-import ./chain { Chain }
-import ./citation { Citation }
 import ./derivations { Step }
+import ./outline { Line, Name, Outline, Place }
 
-// Where a step stands among those that made its section. `below` indents the steps behind it.
-table Place | mark: Str | below: Str {
-  only      | ""        | ""
-  not_last  | "├─ "     | "│  "
-  last      | "└─ "     | "   "
+// Passes the outline to `add`, a line at a time.
+pub fn write<E>(outline: Outline, add: fn([u8]) fails E) {
+  add(heading(outline))
+  for line in outline.lines { add(draw(outline, line)) }
 }
 
-data Pending { step: Step, place: Place, indent_size: Size }
+pub fn heading(outline: Outline) -> Text { "{label(outline.heading)}\n" }
 
-// Passes the chain to `add`, a line at a time.
-pub fn write<E>(chain: Chain, add: fn([u8]) fails E) {
-  add("{name(chain, chain.derivations.start)}\n")
+pub fn draw(outline: Outline, line: Line) -> Text {
+  "{indent(outline, line)}{mark(line.place)}{line.step.date}  {origin(line)} by {act(line.step)}\n"
+}
 
-  // A section that several branches share is traced once. Repeating it would double the output
-  // each time that a section was split and merged again.
-  var traced = Set<Citation>(), pending = List<Pending>(), indent = ""
-  schedule(edit pending, chain.derivations.steps(chain.derivations.start), 0)
-  while pending.pop() is some(next) {
-    step = next.step
-    indent.truncate(next.indent_size)
-    add("{indent}{next.place.mark}{step.date}  {origin(chain, step, traced)} by {act(step)}\n")
+table mark(place: Place) -> Str {
+  :only     => ""
+  :not_last => "├─ "
+  :last     => "└─ "
+}
 
-    indent.add(next.place.below)
-    if step.source is some(source) and not traced.has(source) {
-      traced.add(source)
-      schedule(edit pending, chain.derivations.steps(source), indent.size)
-    }
+// Each fork above the line adds a column, with a bar if more of its branches are to come.
+fn indent(outline: Outline, line: Line) -> Text {
+  var places = List<Place>(), fork = line.fork
+  while fork is some(at) {
+    places.push(outline.lines[at].place)
+    fork = outline.lines[at].fork
   }
-}
 
-// Pushes the steps so that the first is the next to be popped.
-fn schedule(edit pending: List<Pending>, steps: [Step], indent_size: Size) {
-  for at, step in reverse steps {
-    place: Place = if steps.size == 1 {
-      :only
-    } else if at == steps.size - 1 {
-      :last
-    } else {
-      :not_last
-    }
-
-    pending.push(Pending { step, place, indent_size })
+  var columns = ""
+  for place in reverse places {
+    columns.add(if place is :last { "   " } else { "│  " })
   }
+
+  columns
 }
 
-fn origin(chain: Chain, step: Step, traced: Set<Citation>) -> Text {
-  source = step.source else return "enacted"
-  is_repeat = traced.has(source) and chain.derivations.entries.has(source)
-  "from {name(chain, source)}" + if is_repeat { " [traced above]" } else { "" }
+fn origin(line: Line) -> Text {
+  source = line.source else return "enacted"
+  "from {label(source)}" + if line.is_traced_above { " [traced above]" } else { "" }
 }
 
-fn name(chain: Chain, section: Citation) -> Text {
-  entry = chain.derivations.entries.get(section) else return "{section} [not in the table]"
-  if entry.listed_as == section { section.text() } else { "{section} [part of {entry.listed_as}]" }
+fn label(name: Name) -> Text {
+  listed_as = name.listed_as else return "{name.section} [not in the table]"
+  if listed_as == name.section { "{listed_as}" } else { "{name.section} [part of {listed_as}]" }
 }
 
 // The table's text mustn't be able to move a terminal's cursor and redraw the chain.

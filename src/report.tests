@@ -1,9 +1,10 @@
+import ./chain { Chain }
 import ./derivations { Derivations, Entry }
 import ./samples { Row, cite, gather, new_year, row }
 
 fn drawn(derivations: Derivations) -> Text {
   var output = List<u8>()
-  write(Chain.of(derivations), line => output.extend(line))
+  write(Outline.of(Chain.of(derivations)), line => output.extend(line))
   output.into_text() else panic("the report is text")
 }
 
