@@ -109,3 +109,21 @@ proof fn leads_back_further(
     leads_back_by(entries, start, Route { sections: route.sections + [source] })
   }
 }
+
+// A set that has the start, and follows each step from its own sections, has every entry.
+pub proof fn Derivations.closed_set_has(self, sections: Set<Citation>, section: Citation) {
+  require sections.has(@start) and @entries.has(section)
+  require every one in sections {
+    every step in @steps(one) {
+      if step.source is some(source) and @entries.has(source) { sections.has(source) }
+    }
+  }
+
+  claim sections.has(section)
+
+  prove every route: Route {
+    if route.joins(@start, section) and @is_route(route.sections) { sections.has(section) }
+  } by {
+    prove every at in 0..route.sections.size { sections.has(route.sections[at]) }
+  }
+}

@@ -25,16 +25,36 @@ pub data Line {
 pub data Outline { heading: Name, lines: List<Line> }
 
 pub fn Outline.of(chain: Chain) -> Outline {
+  claim result.shows(chain.derivations)
+
   found = chain.derivations
   Outline { heading: name(found, found.start), lines: lay_out(found) }
 }
 
 fn lay_out(found: Derivations) -> List<Line> {
+  claim every line in result { is_drawn_from(found, line) }
+  claim every section, entry in found.entries {
+    every at in 0..entry.steps.size { count_lines(result, section, at) == 1 }
+  }
+
   // A section that several branches share is traced once. Repeating it would double the output
   // each time that a section was split and merged again.
   var traced = Set.of([found.start]), pending = List<Line>(), lines = List<Line>()
   schedule(edit pending, found, found.start, none)
   while pending.pop() is some(next) {
+    invariant every one in lines + pending { is_drawn_from(found, one) }
+    invariant every section: Citation {
+      every at: Size {
+        count_lines(lines, section, at) + count_lines(pending, section, at)
+          == if traced.has(section) and at < found.steps(section).size { 1 } else { 0 }
+      }
+    }
+
+    invariant traced.has(found.start)
+    invariant every done in lines {
+      if done.step.source is some(source) and found.entries.has(source) { traced.has(source) }
+    }
+
     var line = next
     if line.step.source is some(source) and found.entries.has(source) {
       if traced.has(source) {
@@ -53,13 +73,45 @@ fn lay_out(found: Derivations) -> List<Line> {
     lines.push(line)
   }
 
+  prove every section in traced {
+    every at, step in found.steps(section) {
+      if step.source is some(source) and found.entries.has(source) { traced.has(source) }
+    }
+  } by {
+    prove count_lines(lines, section, at) == 1
+  }
+
+  prove every section, _ in found.entries { traced.has(section) } by {
+    found.closed_set_has(traced, section)
+  }
+
   lines
 }
 
 // Pushes the section's lines so that the first is the next to be popped.
 fn schedule(edit pending: List<Line>, found: Derivations, section: Citation, fork: Size?) {
+  claim if every line in old pending { is_drawn_from(found, line) } {
+    every line in pending { is_drawn_from(found, line) }
+  }
+
+  claim every other: Citation {
+    every i: Size {
+      count_lines(pending, other, i)
+        == count_lines(old pending, other, i)
+          + if other == section and i < found.steps(section).size { 1 } else { 0 }
+    }
+  }
+
   steps = found.steps(section)
   for at, step in reverse steps {
+    invariant every other: Citation {
+      every i: Size {
+        count_lines(pending, other, i)
+          == count_lines(old pending, other, i)
+            + if other == section and at <= i < steps.size { 1 } else { 0 }
+      }
+    }
+
     place: Place = if steps.size == 1 {
       :only
     } else if at == steps.size - 1 {
@@ -75,4 +127,31 @@ fn schedule(edit pending: List<Line>, found: Derivations, section: Citation, for
 
 fn name(found: Derivations, section: Citation) -> Name {
   Name { section, listed_as: found.entries.get(section)?.listed_as }
+}
+
+// Each step that was gathered has one line, and there are no other lines.
+pub spec fn Outline.shows(self, found: Derivations) -> Bool {
+  is_name_of(found, found.start, @heading)
+    and every line in @lines { is_drawn_from(found, line) }
+    and every section, entry in found.entries {
+      every at in 0..entry.steps.size { count_lines(@lines, section, at) == 1 }
+    }
+}
+
+spec fn count_lines(lines: [Line], section: Citation, at: Int) -> Int {
+  lines.count(line => line.section == section and line.at == at)
+}
+
+spec fn is_drawn_from(found: Derivations, line: Line) -> Bool {
+  found.steps(line.section).get(line.at) == line.step and match line.step.source {
+    some(source) => line.source is some(given) and is_name_of(found, source, given)
+    none => line.source is none
+  }
+}
+
+spec fn is_name_of(found: Derivations, section: Citation, given: Name) -> Bool {
+  given.section == section and match found.entries.get(section) {
+    some(entry) => given.listed_as == entry.listed_as
+    none => given.listed_as is none and found.missing.has(section)
+  }
 }
