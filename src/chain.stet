@@ -1,7 +1,7 @@
 // Decides whether a section's derivations make a chain that can be printed.
 import time { Date }
 import ./citation { Citation }
-import ./derivations { Derivations, Step }
+import ./derivations { Derivations, Route, Step }
 
 // Each section came from the next, and the last is the first again.
 pub data Cycle { sections: List<Citation> }
@@ -155,6 +155,24 @@ pub proof fn dates_never_advance(chain: Chain, route: [Citation], step: Step, ne
   claim next.date <= step.date
 
   ranks_fall(chain, route, 0, route.size - 1)
+}
+
+pub spec fn Chain.rank(self, section: Citation) -> Int { @ranks.get(section) else 0 }
+
+pub proof fn Chain.sources_rank_lower(self) {
+  claim every section, entry in @derivations.entries {
+    every step in entry.steps {
+      if step.source is some(source) { @rank(source) < @rank(section) }
+    }
+  } by {
+    prove every route: Route {
+      if route.joins(@derivations.start, section) and @derivations.is_route(route.sections) {
+        @ranks.has(section)
+      }
+    } by {
+      ranks_fall(self, route.sections, 0, route.sections.size - 1)
+    }
+  }
 }
 
 proof fn ranks_fall(chain: Chain, route: [Citation], first: Int, second: Int) {

@@ -28,14 +28,15 @@ pub fn Outline.of(chain: Chain) -> Outline {
   claim result.shows(chain.derivations)
 
   found = chain.derivations
-  Outline { heading: name(found, found.start), lines: lay_out(found) }
+  Outline { heading: name(found, found.start), lines: lay_out(chain) }
 }
 
-fn lay_out(found: Derivations) -> List<Line> {
-  claim every line in result { is_drawn_from(found, line) }
-  claim every section, entry in found.entries {
-    every at in 0..entry.steps.size { count_lines(result, section, at) == 1 }
-  }
+fn lay_out(chain: Chain) -> List<Line> {
+  claim has_each_step_once(chain.derivations, result)
+  claim every at in 0..result.size { is_followed(chain.derivations, result, at) }
+
+  found = chain.derivations
+  proof chain.sources_rank_lower()
 
   // A section that several branches share is traced once. Repeating it would double the output
   // each time that a section was split and merged again.
@@ -52,8 +53,25 @@ fn lay_out(found: Derivations) -> List<Line> {
 
     invariant traced.has(found.start)
     invariant every done in lines {
-      if done.step.source is some(source) and found.entries.has(source) { traced.has(source) }
+      if listed_source(found, done) is some(source) { traced.has(source) }
     }
+
+    invariant every one in pending { not one.is_traced_above }
+    invariant every upper in 0..pending.size {
+      every lower in 0..upper {
+        chain.rank(pending[upper].section) <= chain.rank(pending[lower].section)
+      }
+    }
+
+    invariant every at, done in lines {
+      if done.is_traced_above {
+        listed_source(found, done) is some(source)
+          and every one in lines[at..] + pending { one.section != source }
+      }
+    }
+
+    invariant every at in 1..lines.size { may_follow(found, lines[at - 1], lines[at]) }
+    invariant if lines.last() is some(done) { may_follow(found, done, pending.last()) }
 
     var line = next
     if line.step.source is some(source) and found.entries.has(source) {
@@ -90,6 +108,14 @@ fn lay_out(found: Derivations) -> List<Line> {
 
 // Pushes the section's lines so that the first is the next to be popped.
 fn schedule(edit pending: List<Line>, found: Derivations, section: Citation, fork: Size?) {
+  claim (old pending).is_prefix_of(pending)
+    and pending.size == old pending.size + found.steps(section).size
+  claim every i in old pending.size..pending.size {
+    pending[i].section == section
+      and pending[i].at == pending.size - 1 - i
+      and not pending[i].is_traced_above
+  }
+
   claim if every line in old pending { is_drawn_from(found, line) } {
     every line in pending { is_drawn_from(found, line) }
   }
@@ -132,10 +158,36 @@ fn name(found: Derivations, section: Citation) -> Name {
 // Each step that was gathered has one line, and there are no other lines.
 pub spec fn Outline.shows(self, found: Derivations) -> Bool {
   is_name_of(found, found.start, @heading)
-    and every line in @lines { is_drawn_from(found, line) }
-    and every section, entry in found.entries {
-      every at in 0..entry.steps.size { count_lines(@lines, section, at) == 1 }
-    }
+    and has_each_step_once(found, @lines)
+    and every at in 0..@lines.size { is_followed(found, @lines, at) }
+}
+
+spec fn has_each_step_once(found: Derivations, lines: [Line]) -> Bool {
+  every line in lines { is_drawn_from(found, line) } and every section, entry in found.entries {
+    every at in 0..entry.steps.size { count_lines(lines, section, at) == 1 }
+  }
+}
+
+// If the line's source has steps, they begin on the next line, or are all above and it says so.
+spec fn is_followed(found: Derivations, lines: [Line], at: Int) -> Bool {
+  require 0 <= at < lines.size
+
+  if lines[at].is_traced_above {
+    listed_source(found, lines[at]) is some(source)
+      and every below in lines[at..] { below.section != source }
+  } else {
+    may_follow(found, lines[at], lines.get(at + 1))
+  }
+}
+
+spec fn may_follow(found: Derivations, line: Line, next: Line?) -> Bool {
+  source = listed_source(found, line) else return true
+  line.is_traced_above or (next?.section == source and next?.at == 0)
+}
+
+// The line's source, unless that isn't in the table.
+spec fn listed_source(found: Derivations, line: Line) -> Citation? {
+  if line.step.source is some(source) and found.entries.has(source) { source } else { none }
 }
 
 spec fn count_lines(lines: [Line], section: Citation, at: Int) -> Int {
