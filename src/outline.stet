@@ -1,7 +1,10 @@
 // Lays a chain out as a tree, with a line for each step.
+part proofs/outline
+
 import ./chain { Chain }
 import ./citation { Citation }
 import ./derivations { Derivations, Step }
+import ./whole_table { WholeTable, every_branch_is_gathered }
 
 // Where a step stands among those that made its section.
 pub type Place = only | not_last | last
@@ -40,8 +43,8 @@ fn lay_out(chain: Chain) -> List<Line> {
 
   // A section that several branches share is traced once. Repeating it would double the output
   // each time that a section was split and merged again.
-  var traced = Set.of([found.start]), pending = List<Line>(), lines = List<Line>()
-  schedule(edit pending, found, found.start, none)
+  var traced = Set.of([found.start]), lines = List<Line>()
+  var pending = lines_to_pop(found, found.start, none)
   while pending.pop() is some(next) {
     invariant every one in lines + pending { is_drawn_from(found, one) }
     invariant every section: Citation {
@@ -79,76 +82,64 @@ fn lay_out(chain: Chain) -> List<Line> {
         line.is_traced_above = true
       } else {
         traced.add(source)
-        schedule(
-          edit pending,
-          found,
-          source,
-          if line.place is :only { line.fork } else { lines.size },
-        )
+        fork = if line.place is :only { line.fork } else { lines.size }
+        pending.append(lines_to_pop(found, source, fork))
       }
     }
 
     lines.push(line)
   }
 
-  prove every section in traced {
-    every at, step in found.steps(section) {
-      if step.source is some(source) and found.entries.has(source) { traced.has(source) }
+  proof every_entry_is_traced(found, traced, lines)
+  lines
+}
+
+// Returns the section's lines from last to first.
+fn lines_to_pop(found: Derivations, section: Citation, fork: Size?) -> List<Line> {
+  claim result.size == found.steps(section).size
+  claim every i, line in result { is_line_for(found, section, result.size - 1 - i, fork, line) }
+  claim every other: Citation {
+    every i: Size {
+      count_lines(result, other, i) == if other == section and i < result.size { 1 } else { 0 }
     }
-  } by {
-    prove count_lines(lines, section, at) == 1
   }
 
-  prove every section, _ in found.entries { traced.has(section) } by {
-    found.closed_set_has(traced, section)
+  steps = found.steps(section)
+  var lines = List<Line>()
+  for at, step in reverse steps {
+    invariant lines.size == steps.size - at
+    invariant every i, line in lines { is_line_for(found, section, steps.size - 1 - i, fork, line) }
+    invariant every other: Citation {
+      every i: Size {
+        count_lines(lines, other, i)
+          == if other == section and at <= i < steps.size { 1 } else { 0 }
+      }
+    }
+
+    source = step.source.map(cited => name(found, cited))
+    lines.push(Line { section, at, step, source, place: place_among(steps.size, at), fork })
   }
 
   lines
 }
 
-// Pushes the section's lines so that the first is the next to be popped.
-fn schedule(edit pending: List<Line>, found: Derivations, section: Citation, fork: Size?) {
-  claim (old pending).is_prefix_of(pending)
-    and pending.size == old pending.size + found.steps(section).size
-  claim every i in old pending.size..pending.size {
-    pending[i].section == section
-      and pending[i].at == pending.size - 1 - i
-      and not pending[i].is_traced_above
-  }
+fn place_among(steps: Size, at: Size) -> Place {
+  if steps == 1 { :only } else if at == steps - 1 { :last } else { :not_last }
+}
 
-  claim if every line in old pending { is_drawn_from(found, line) } {
-    every line in pending { is_drawn_from(found, line) }
-  }
-
-  claim every other: Citation {
-    every i: Size {
-      count_lines(pending, other, i)
-        == count_lines(old pending, other, i)
-          + if other == section and i < found.steps(section).size { 1 } else { 0 }
-    }
-  }
-
-  steps = found.steps(section)
-  for at, step in reverse steps {
-    invariant every other: Citation {
-      every i: Size {
-        count_lines(pending, other, i)
-          == count_lines(old pending, other, i)
-            + if other == section and at <= i < steps.size { 1 } else { 0 }
-      }
-    }
-
-    place: Place = if steps.size == 1 {
-      :only
-    } else if at == steps.size - 1 {
-      :last
-    } else {
-      :not_last
-    }
-
-    source = step.source.map(cited => name(found, cited))
-    pending.push(Line { section, at, step, source, place, fork })
-  }
+spec fn is_line_for(
+  found: Derivations,
+  section: Citation,
+  at: Int,
+  fork: Size?,
+  line: Line,
+) -> Bool {
+  line.section == section
+    and line.at == at
+    and line.fork == fork
+    and not line.is_traced_above
+    and is_drawn_from(found, line)
+    and line.place == place_among(found.steps(section).size, line.at)
 }
 
 fn name(found: Derivations, section: Citation) -> Name {
@@ -206,4 +197,18 @@ spec fn is_name_of(found: Derivations, section: Citation, given: Name) -> Bool {
     some(entry) => given.listed_as == entry.listed_as
     none => given.listed_as is none and found.missing.has(section)
   }
+}
+
+// Two lookups of a citation in one table have the same outline, whatever happened during them.
+pub proof fn outline_depends_on_table_alone(whole: WholeTable, a: Chain, b: Chain) {
+  require whole.is_source_of(a.derivations) and whole.is_source_of(b.derivations)
+  require a.derivations.start == b.derivations.start
+  claim Outline.of(a) == Outline.of(b)
+
+  prove every section: Citation { reads_alike(a.derivations, b.derivations, section) } by {
+    every_branch_is_gathered(whole, a.derivations, section)
+    every_branch_is_gathered(whole, b.derivations, section)
+  }
+
+  lays_out_alike(a, b)
 }
