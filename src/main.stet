@@ -36,6 +36,23 @@ fn main() { tasks.quit(run_command()) }
 
 fn run_command() -> u8 {
   options = cli.read<Options>("derivation") catch e { return cli.report(e) }
+  answer(options)
+}
+
+fn answer(options: Options) -> u8 {
+  // Exit code 0 means that the citation's whole chain was printed, as a file that the module loaded
+  // has it.
+  claim every files: lookup.Files {
+    if result == 0 and lookup.module_answers_from(files) {
+      any lookup.trace_back(_, _) returned found {
+        Citation.read(options.citation) == found.derivations.start
+          and any _, whole in files { whole.is_source_of(found.derivations) }
+          and found.derivations.missing.is_empty()
+          and report.was_printed(Outline.of(found))
+      }
+    }
+  }
+
   start = Citation.read(options.citation)
     else return complain(:bad_input, "\"{options.citation}\" isn't a citation such as 42 § 1983(a)")
 
@@ -52,12 +69,23 @@ fn run_command() -> u8 {
 }
 
 fn print_chain(found: Chain) -> u8 {
+  // Unless output is lost, the chain is printed, and the exit code says whether it has a gap.
+  claim if report.print never failed {
+    result == if found.derivations.missing.is_empty() { 0 } else { 1 }
+  } else {
+    result == 3
+  }
+
+  claim if result != 3 and not found.derivations.missing.has(found.derivations.start) {
+    report.was_printed(Outline.of(found))
+  }
+
   missing = found.derivations.missing
   if missing.has(found.derivations.start) {
     return complain(:no_full_chain, "{found.derivations.start} isn't in the table")
   }
 
-  io.with_stdout(add => report.write(Outline.of(found), add)) catch e {
+  report.print(Outline.of(found)) catch e {
     return complain(:breakdown, "the output is incomplete: {e}")
   }
 

@@ -199,6 +199,19 @@ spec fn is_name_of(found: Derivations, section: Citation, given: Name) -> Bool {
   }
 }
 
+// A reader is never left without a step that the table has behind their citation.
+pub proof fn no_step_is_left_out(whole: WholeTable, chain: Chain, section: Citation, at: Int) {
+  require whole.is_source_of(chain.derivations)
+    and whole.leads_back(chain.derivations.start, section)
+  require 0 <= at < whole.steps(section).size
+  claim any line in Outline.of(chain).lines {
+    line.section == section and line.step == whole.steps(section)[at]
+  }
+
+  every_branch_is_gathered(whole, chain.derivations, section)
+  prove count_lines(Outline.of(chain).lines, section, at) == 1
+}
+
 // Two lookups of a citation in one table have the same outline, whatever happened during them.
 pub proof fn outline_depends_on_table_alone(whole: WholeTable, a: Chain, b: Chain) {
   require whole.is_source_of(a.derivations) and whole.is_source_of(b.derivations)

@@ -1,18 +1,30 @@
 // Draws a chain's outline as text. Only a fork indents, so a long run of renumberings stays in one
 // column.
+import io
 import printf
 import ./derivations { Step }
 import ./outline { Line, Name, Outline, Place }
 
+pub fn print(outline: Outline) {
+  claim if succeeds { was_printed(outline) }
+
+  io.with_stdout(add => write(outline, add))
+}
+
+// Standard output has had the heading and each line, once and in order, and nothing else.
+pub spec fn was_printed(outline: Outline) -> Bool {
+  io.printed() == heading(outline).bytes + outline.lines.flat_map(line => draw(outline, line).bytes)
+}
+
 // Passes the outline to `add`, a line at a time.
-pub fn write<E>(outline: Outline, add: fn([u8]) fails E) {
+fn write<E>(outline: Outline, add: fn([u8]) fails E) {
   add(heading(outline))
   for line in outline.lines { add(draw(outline, line)) }
 }
 
-pub fn heading(outline: Outline) -> Text { "{label(outline.heading)}\n" }
+fn heading(outline: Outline) -> Text { "{label(outline.heading)}\n" }
 
-pub fn draw(outline: Outline, line: Line) -> Text {
+fn draw(outline: Outline, line: Line) -> Text {
   "{indent(outline, line)}{mark(line.place)}{line.step.date}  {origin(line)} by {act(line.step)}\n"
 }
 
