@@ -15,7 +15,7 @@ import sys
 HEADER = ["section", "source", "date", "act"]
 
 # Sections are looked up by their text, so a row with any other spelling would never be found. This
-# is the form that src/citation.stet prints.
+# is the form that src/citation.stet prints, and test/canonical.stet checks that the two agree.
 _NUMBER = r"[0-9](?:[0-9A-Za-z.-]*[0-9A-Za-z])?"
 _CITATION = re.compile(r"%s § %s(?:\([0-9A-Za-z][0-9A-Za-z.-]*\))*" % (_NUMBER, _NUMBER))
 _DATE = re.compile(r"[0-9]{4}-[0-9]{2}-[0-9]{2}")
