@@ -97,6 +97,18 @@ test "a spelled-out citation keeps its parts" (title: Numeral, section: Numeral,
     == "{title.text} § {section.text}{parts.join("")}"
 }
 
+// The proofs assume that `enclosing` doesn't panic.
+test "any subsection's labels can be dropped one at a time" (labels: [Label]) {
+  parts = labels.map(label => label.text)
+  var provision = Citation.read("1 § 2{parts.join("")}")
+  for kept in reverse 0..=parts.size {
+    expect provision?.text() == "1 § 2{parts[..kept].join("")}"
+    provision = provision?.enclosing()
+  }
+
+  expect provision is none
+}
+
 test "any text is refused, or prints a form that's its own canonical form" (text: Text) {
   for candidate in [text[..], "1 § 2{text}", "1 usc 2({text})"] {
     if canonical(candidate) is some(printed) { expect canonical(printed) == printed }
