@@ -19,7 +19,6 @@ proof fn every_entry_is_traced(found: Derivations, traced: Set<Citation>, lines:
       if step.source is some(source) and found.entries.has(source) { traced.has(source) }
     }
   } by {
-    prove count_lines(lines, section, at) == 1
     prove any line in lines { line.section == section and line.at == at }
   }
 
