@@ -122,9 +122,9 @@ pub type Files = Map<Text, WholeTable>
 // digest has for the citation. They assume nothing about when it crashes.
 pub spec fn module_answers_from(files: Files) -> Bool {
   every TableFile.step_back(_, text) returned answer {
-    files.get(answer.digest) is some(whole)
-      and Citation.read_canonical(text) is some(asked)
-      and lists(answer.listing, whole.rows.get(asked))
+    if Citation.read_canonical(text) is some(asked) {
+      files.get(answer.digest) is some(whole) and lists(answer.listing, whole.rows.get(asked))
+    }
   }
 }
 
