@@ -10,6 +10,12 @@ None.
 4. Every branch is followed to its original enactment, with the table's date and act for each step.
 5. A rebuild during a lookup never changes the chain that is printed.
 6. Adding date notes to the end of a citation never changes its answer.
+7. The sections reported as not in the table are exactly those that are reached and have no rows to
+   follow. A lookup's exit code is 0 only if there are none, and the whole chain was printed.
+8. A refusal names only a cycle or steps that the table has.
+9. The table's module and the command accept the same canonical citations.
+10. The command goes on answering after a crash of the module, whenever that comes, unless there
+    are five in a row.
 
 ## Other rules
 - A citation names one section for all time. If a chain passes through a section in 1950, and the

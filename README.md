@@ -58,19 +58,40 @@ it crashes then. `main` also runs by itself, but a crash in its first 40 ms or s
 ## What's proved
 - Every citation's printed form reads back as the same citation.
 - In an accepted chain, no way back comes to a section twice, and no step is dated later than the one
-  before it.
-- When a chain is rejected, the cycle or the dates that are named are really in the module's answers.
+  before it. This holds whatever the module answers.
 
-The last two are about the steps that were gathered from the module, whatever it answered.
+The rest assume that each of the module's answers has the rows that its file has for that citation,
+and that files with the same SHA-256 digest are the same. They hold whichever calls crash.
+- Every branch is followed. Each step that the table has behind the citation gets one line, with the
+  table's source, date and act, and no other step gets one. A source's steps begin on the next line,
+  or else they're all above and it's marked `[traced above]`.
+- The sections that are reported as not in the table are exactly those that the chain reaches, and
+  that have no rows in them or in a provision that encloses them.
+- A lookup only gives exit code 0 if there are no such sections, and it has printed the heading and
+  all of those lines, in order, and nothing else.
+- A rebuild never changes the chain: any two lookups of a citation in one table that get a chain get
+  the same lines. If the file is edited meanwhile, a chain never mixes two versions of it.
+- When a chain is rejected, the cycle or the two steps that are named are really in the table, behind
+  the citation.
+
+The proofs stop at what a line holds, so its wording and indentation are only tested. Nor do they say
+that a lookup ends, or that it doesn't give up with exit code 2 or 3.
 
 ## What's checked at run time
-- No step that the module returns is dated later than the section it derives. The proof about dates
-  relies on this.
-- All of a lookup's answers come from a file with the same SHA-256 digest, or no chain is printed.
+- No step that the module returns is dated later than the section it derives, and that section's date
+  is that of one of its steps. The proofs about dates rely on this.
+- Each source that the module returns is a canonical citation.
+- All of a lookup's answers have the same digest, or no chain is printed.
 
 ## What's only tested
-- Reading other spellings of a citation, and loading the table in Python.
-- Telling a date note from a label, and that adding notes never changes how a citation is read.
-- Gathering every branch, drawing the tree, and the wording of messages.
-- That a rebuild leaves the chain as it was, both with simulated crashes and by killing the module's
-  process while it loads and while it answers.
+- That the module answers with its file's rows, and refuses a damaged file. The built program is
+  compared with a plain model on 200 random tables.
+- That Stet and Python accept the same canonical citations, on about 20,000 texts.
+- Reading other spellings of a citation, telling a date note from a label, and that adding notes never
+  changes how a citation is read.
+- The text of each line and message, and the tree's indentation and order of branches.
+- That the command goes on answering after a crash, both with simulated crashes and by killing the
+  module's process as it starts, loads, answers, restarts and shuts down.
+
+Run the tests with `stet test --thorough --scripts`. Without `--thorough`, the scripts get a
+development build, whose warning about a slow load fails test/large.py.
