@@ -179,6 +179,15 @@ def test_crash_while_restarting():
     assert program.returncode == 0 and output == SHORT_CHAIN, errors
 
 
+def test_python_fails_at_every_start():
+    # Python can't start in 1 MB on any machine, and says why as it ends.
+    environment = {**os.environ, "STET_FOREIGN_MB": "1"}
+    command = [LAUNCHER, "short.csv", "1 0"]
+    result = subprocess.run(command, env=environment, capture_output=True, encoding="utf-8", timeout=60)
+    assert result.returncode == 3 and result.stdout == "", result
+    assert result.stderr.count("can't start") == 5, result
+
+
 pathlib.Path("short.csv").write_text(SHORT_TABLE, encoding="utf-8")
 install_launcher()
 test_crash_mid_lookup()
@@ -187,3 +196,4 @@ test_crash_during_first_load()
 test_crash_after_last_answer()
 test_crash_at_any_moment()
 test_crash_while_restarting()
+test_python_fails_at_every_start()
