@@ -3,6 +3,7 @@
 
 test/crash.py runs it with the real program, but a kill there seldom hits the opening of the handle.
 """
+import itertools
 import pathlib
 import shutil
 import subprocess
@@ -11,10 +12,14 @@ import subprocess
 NO_START = (2, "stopped: the foreign module src/table_file can't start: its process was lost")
 NO_HANDLE = (101, "src/table_file: TableFile.open failed: the library's process ended")
 
+# The runtime passes on what the module prints, after its name.
+LAST_WORDS = [[], ["src/table_file: Traceback (most recent call last):", "src/table_file: MemoryError"]]
+
+# A | in a message is a line break.
 STAND_IN = """#!/bin/sh
 read -r exit_code message < endings
 sed -i 1d endings
-[ -z "$message" ] || echo "$message" >&2
+[ -z "$message" ] || printf '%s\\n' "$message" | tr '|' '\\n' >&2
 [ "$exit_code" != 0 ] || printf '%s\\n' "$@"
 exit "$exit_code"
 """
@@ -39,6 +44,11 @@ logged = [message for _, message in crashes]
 assert launch(crashes + [(0, "")]) == (0, "a table\n1 *\n", logged)
 assert launch(crashes + [NO_START]) == (
     3, "", logged + [NO_START[1], "derivation: the table's module can't be started"])
+
+# A crash is a crash, whatever is printed around it.
+for (code, message), before, after in itertools.product([NO_START, NO_HANDLE], LAST_WORDS, LAST_WORDS):
+    lines = [*before, message, *after]
+    assert launch([(code, "|".join(lines)), (0, "")]) == (0, "a table\n1 *\n", lines)
 
 # Any other ending is final, even if it quotes a citation that looks like a crash.
 for code, message in [
