@@ -12,7 +12,8 @@ for _ in 1 2 3 4 5; do
   [ -z "$errors" ] || printf '%s\n' "$errors" >&2
 
   case $exit_code:$errors in
-    2:"stopped: the foreign module src/table_file can't start"*) ;;
+    2:"derivation: "*) exit 2 ;;  # This may quote a citation that looks like a crash.
+    2:*"stopped: the foreign module src/table_file can't start"*) ;;
     101:*"src/table_file: TableFile.open failed"*) ;;
     *) exit $exit_code ;;
   esac
