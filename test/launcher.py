@@ -25,10 +25,10 @@ exit "$exit_code"
 """
 
 
-def launch(endings):
+def launch(endings, script="./derivation"):
     """Returns the exit code, the output and the errors, once all of the endings have been used."""
     pathlib.Path("endings").write_text("".join(f"{code} {message}\n" for code, message in endings))
-    result = subprocess.run(["./derivation", "a table", "1 *"], capture_output=True, text=True, timeout=60)
+    result = subprocess.run([script, "a table", "1 *"], capture_output=True, text=True, timeout=60)
     assert pathlib.Path("endings").read_text() == "", "the script gave up too soon"
     return result.returncode, result.stdout, result.stderr.splitlines()
 
@@ -38,6 +38,13 @@ pathlib.Path("main").write_text(STAND_IN)
 pathlib.Path("main").chmod(0o755)
 
 assert launch([(0, "")]) == (0, "a table\n1 *\n", [])
+
+# The script finds the program when it's reached through links, as from a folder on the PATH.
+pathlib.Path("my bin").mkdir()
+pathlib.Path("my bin/derivation").symlink_to("../derivation")
+pathlib.Path("my bin/alias").symlink_to("derivation")
+for link in ["my bin/derivation", "my bin/alias"]:
+    assert launch([(0, "")], link) == (0, "a table\n1 *\n", [])
 
 crashes = [NO_START, NO_HANDLE] * 2
 logged = [message for _, message in crashes]
