@@ -6,8 +6,10 @@
 # starts Python before main, and main has to open the table's handle where a crash is fatal. Nothing
 # has been read or printed by then, so it's safe to start over.
 
+program=$(dirname -- "$(readlink -f -- "$0")")/main
+
 for _ in 1 2 3 4 5; do
-  { errors=$("$(dirname -- "$0")/main" "$@" 2>&1 >&3); } 3>&1
+  { errors=$("$program" "$@" 2>&1 >&3); } 3>&1
   exit_code=$?
   [ -z "$errors" ] || printf '%s\n' "$errors" >&2
 
