@@ -52,6 +52,7 @@ test "a damaged table is refused, even if the damage is in another section's row
     ("date", 3, "there's no such date as 1900-02-29"),
     ("act", 3, "the act is missing"),
     ("latin1", 3, "the text isn't UTF-8"),
+    ("macintosh", 3, "the text isn't UTF-8"),
     ("stray_quote", 3, "a quoted field isn't closed on its line"),
     ("cut_off", 3, "the row isn't valid CSV: unexpected end of data"),
   )
