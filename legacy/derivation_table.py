@@ -61,7 +61,7 @@ def _read_rows(contents):
     try:
         contents.decode("utf-8")
     except UnicodeDecodeError as error:
-        raise TableError(contents.count(b"\n", 0, error.start) + 1, "the text isn't UTF-8") from None
+        raise TableError(len(contents[:error.end].splitlines()), "the text isn't UTF-8") from None
 
     lines = io.TextIOWrapper(io.BytesIO(contents), encoding="utf-8-sig", newline="")
     reader = csv.reader(lines, strict=True)
