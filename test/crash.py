@@ -1,6 +1,7 @@
 #!/usr/bin/env python3
 """Kills the Python module's process under the built program, and checks what the program prints."""
 import contextlib
+import fcntl
 import os
 import pathlib
 import select
@@ -78,11 +79,15 @@ def kill_if_running(pid):
             os.kill(pid, signal.SIGKILL)
 
 
-def has_open(pid, path):
-    try:
-        return any(link.samefile(path) for link in pathlib.Path(f"/proc/{pid}/fd").iterdir())
-    except (FileNotFoundError, ProcessLookupError, PermissionError):
-        return False  # The process is ending, or has just closed a file.
+@contextlib.contextmanager
+def started_and_held_at_load(table):
+    """Starts a lookup, whose module can't finish opening the table until the block ends."""
+    signal.signal(signal.SIGIO, signal.SIG_IGN)  # A lease's holder gets this when someone is waiting.
+    with open(table, "rb") as file:
+        fcntl.fcntl(file, fcntl.F_SETLEASE, fcntl.F_WRLCK)
+        program = start(table)
+        wait_until(program, lambda: fcntl.fcntl(file, fcntl.F_GETLEASE) != fcntl.F_WRLCK)
+        yield program
 
 
 def kill_module(program):
@@ -125,13 +130,9 @@ def test_rebuild_from_edited_file():
 
 
 def test_crash_during_first_load():
-    # Opening a pipe waits for its reader, so the module is sure to be loading when it's killed.
-    os.mkfifo("pipe.csv")
-    program = start("pipe.csv")
-    with open("pipe.csv", "w", encoding="utf-8") as pipe:
+    pathlib.Path("table.csv").write_text(TABLE, encoding="utf-8")
+    with started_and_held_at_load("table.csv") as program:
         kill_module(program)
-        wait_until(program, lambda: any(has_open(pid, "pipe.csv") for pid in descendants(program.pid)))
-        pipe.write(TABLE)
     output, errors = program.communicate(timeout=60)
     assert program.returncode == 0 and output == CHAIN, errors
     assert "killed by signal 9" in errors, errors
@@ -166,15 +167,10 @@ def test_crash_at_any_moment():
 
 
 def test_crash_while_restarting():
-    # The pipe stays empty until both kills are done, so the lookup can't end before them.
-    os.mkfifo("restart.csv")
-    program = start("restart.csv")
-    with open("restart.csv", "w", encoding="utf-8") as pipe:
+    with started_and_held_at_load("short.csv") as program:
         kill_module(program)
         next_module(program)
         kill_module(program)
-        wait_until(program, lambda: any(has_open(pid, "restart.csv") for pid in descendants(program.pid)))
-        pipe.write(SHORT_TABLE)
     output, errors = program.communicate(timeout=60)
     assert program.returncode == 0 and output == SHORT_CHAIN, errors
 
