@@ -3,6 +3,7 @@
 import os
 import pathlib
 import shutil
+import socket
 import subprocess
 
 NOT_A_FILE = "the table has to be an ordinary file, so that it can be read again after a crash"
@@ -25,3 +26,13 @@ assert refusal("cat table.csv | ./derivation /dev/stdin '1 1'") == f"derivation:
 
 # A rebuild finds a named pipe like this one, whose writer has gone.
 assert refusal("./derivation pipe.csv '1 1'") == f"derivation: pipe.csv: {NOT_A_FILE}"
+
+os.symlink("pipe.csv", "link.csv")
+with socket.socket(socket.AF_UNIX) as listener:
+    listener.bind("socket.csv")
+for table in ["link.csv", "socket.csv", "<(cat table.csv)"]:
+    assert refusal(f"./derivation {table} '1 1'").endswith(f": {NOT_A_FILE}"), table
+
+# The runtime refuses these itself, before main. That's no crash, so there's no starting over.
+for table in ["/dev/stdin < table.csv", "/dev/fd/5 5< table.csv", "/dev/null"]:
+    assert "which is in /dev, /proc or /sys" in refusal(f"./derivation {table} '1 1'"), table
