@@ -15,6 +15,7 @@ for _ in 1 2 3 4 5; do
 
   case $exit_code:$errors in
     2:"derivation: "*) exit 2 ;;  # This may quote a citation that looks like a crash.
+    2:*"a setting can't grant it"*) exit 2 ;;  # The table is somewhere like /dev.
     2:*"stopped: the foreign module src/table_file can't start"*) ;;
     101:*"src/table_file: TableFile.open failed"*) ;;
     *) exit $exit_code ;;

@@ -1,13 +1,14 @@
 // Follows a citation back through the Python module, one step at a time, and carries on if the
 // module crashes.
 import grants
+import io
 import reopen
 import runtime
 import tasks
 import ./chain { Chain, Cycle, OutOfOrder }
 import ./citation { Citation }
 import ./derivations { Entry, Search, Step }
-import ./table_file { Listing, Row, TableFile }
+import ./table_file { Listing, LoadError, Row, TableFile }
 import ./whole_table { WholeTable, faults_are_in_table }
 
 // This counts tries at one question, so a lookup can survive any number of crashes in all.
@@ -45,6 +46,7 @@ pub fn trace_back(table_path: Path, start: Citation) -> Chain {
     }
   }
 
+  if is_stream(table_path) { fail LoadError.not_a_file }
   file = reopen.after_crash(() => TableFile.open(grants.readable(table_path)))
   var search = Search(start), first_digest: Text? = none
   while search.question is some(section) {
@@ -70,6 +72,13 @@ pub fn trace_back(table_path: Path, start: Citation) -> Chain {
   found = search.finish()
   proof faults_are_in_table(found)
   Chain.of(found)
+}
+
+// A rebuild couldn't read a stream again, and might wait for it forever.
+fn is_stream(path: Path) -> Bool {
+  // If the path can't be looked at, the module says why when it fails to load it.
+  stat = io.stat(path) catch io.Error(_) { none }
+  stat?.kind is some(:pipe | :socket | :char_device)
 }
 
 // A crash is a panic in the call that it interrupts, and the next call rebuilds the table.

@@ -1,8 +1,12 @@
 // A test can't kill the module's process, so these make its calls panic, as a crash does.
 // test/crash.py kills the real one.
 import sim
+import system { FakeDisk }
 import ./samples { new_year }
 import ./table_file { Answer, Listing, LoadError, Row, TableFiles }
+
+// The module reads the real testdata/. A fake disk has no pipes, so test/pipes.py tries those.
+with Fs, Disk, FileInfo, FileControl = FakeDisk.new()
 
 // The count has its own provider, since a panic while a shared value is being edited is fatal.
 port Calls {

@@ -1,7 +1,8 @@
 // These tests run the command with the real Python module.
-import system { FakeEnv, FakeLog, FakeStdout }
+import system { FakeDisk, FakeEnv, FakeLog, FakeStdout }
 
 with Env = FakeEnv.new(), Log = FakeLog.new(), Stdout, Console = FakeStdout.new()
+with Fs, Disk, FileInfo, FileControl = FakeDisk.new()
 
 data Outcome { exit_code: u8 = 0, output: Text = "", errors: List<Text> = [] }
 
