@@ -25,6 +25,8 @@ CHAIN += "1900-01-01  enacted by First Act\n"
 SHORT_TABLE = "section,source,date,act\n1 § 0,1 § 1,1950-01-01,An Act\n1 § 1,,1900-01-01,First Act\n"
 SHORT_CHAIN = "1 § 0\n1950-01-01  from 1 § 1 by An Act\n1900-01-01  enacted by First Act\n"
 
+CHANGED = "derivation: the table's file changed during the lookup, so please try again\n"
+
 
 def install_launcher():
     shutil.copy(pathlib.Path(__file__).resolve().parent.parent / "derivation", LAUNCHER)
@@ -34,6 +36,12 @@ def install_launcher():
 def start(table, executable=os.environ["PROGRAM"]):
     command = [executable, table, "1 0"]
     return subprocess.Popen(command, stdout=subprocess.PIPE, stderr=subprocess.PIPE, encoding="utf-8")
+
+
+def time_short_lookup():
+    began = time.monotonic()
+    start("short.csv", LAUNCHER).communicate(timeout=60)
+    return time.monotonic() - began
 
 
 def wait_until(program, condition):
@@ -124,9 +132,27 @@ def test_crash_mid_lookup():
 
 
 def test_rebuild_from_edited_file():
-    exit_code, output, errors = crash_mid_lookup(TABLE.replace("First Act", "Other Act"))
-    assert exit_code == 3 and output == "", errors
-    assert errors.endswith("file changed during the lookup, so please try again\n"), errors
+    half_written = TABLE[:TABLE.index(",1 § 500,")]
+    for contents in [TABLE.replace("First Act", "Other Act"), half_written]:
+        exit_code, output, errors = crash_mid_lookup(contents)
+        assert exit_code == 3 and output == "" and errors.endswith(CHANGED), errors
+
+
+def test_file_replaced_at_any_moment():
+    # The table is replaced by a copy, as an editor or rsync does it. A lookup may give up, but it
+    # mustn't blame the table.
+    lookup_seconds = time_short_lookup()
+    exit_codes = set()
+    for percent in range(0, 100, 2):
+        shutil.copy("short.csv", "copy.csv")
+        program = start("short.csv")
+        next_module(program)
+        time.sleep(lookup_seconds * percent / 100)
+        os.rename("copy.csv", "short.csv")
+        output, errors = program.communicate(timeout=60)
+        assert (program.returncode, output, errors) in [(0, SHORT_CHAIN, ""), (3, "", CHANGED)], errors
+        exit_codes.add(program.returncode)
+    assert 3 in exit_codes, "no file was replaced while Python was starting"
 
 
 def test_crash_during_first_load():
@@ -150,10 +176,7 @@ def test_crash_after_last_answer():
 
 
 def test_crash_at_any_moment():
-    began = time.monotonic()
-    start("short.csv", LAUNCHER).communicate(timeout=60)
-    lookup_seconds = time.monotonic() - began
-
+    lookup_seconds = time_short_lookup()
     crashes_at_start = 0
     for percent in range(100):
         program = start("short.csv", LAUNCHER)
@@ -188,6 +211,7 @@ pathlib.Path("short.csv").write_text(SHORT_TABLE, encoding="utf-8")
 install_launcher()
 test_crash_mid_lookup()
 test_rebuild_from_edited_file()
+test_file_replaced_at_any_moment()
 test_crash_during_first_load()
 test_crash_after_last_answer()
 test_crash_at_any_moment()
