@@ -46,6 +46,9 @@ pub fn trace_back(table_path: Path, start: Citation) -> Chain {
     }
   }
 
+  // A table that has already answered is never blamed for being unreadable or damaged.
+  claim if fails LoadError(_) { ask_despite_crashes never returned _ }
+
   if is_stream(table_path) { fail LoadError.not_a_file }
   file = reopen.after_crash(() => TableFile.open(grants.readable(table_path)))
   var search = Search(start), first_digest: Text? = none
