@@ -54,6 +54,7 @@ pub fn trace_back(table_path: Path, start: Citation) -> Chain {
   var search = Search(start), first_digest: Text? = none
   while search.question is some(section) {
     invariant search.start == start
+    invariant if first_digest is none { ask_despite_crashes never returned _ }
     invariant if first_digest is none {
       search.question is not none and every whole: WholeTable { search.agrees_with(whole) }
     }
@@ -64,7 +65,11 @@ pub fn trace_back(table_path: Path, start: Citation) -> Chain {
       }
     }
 
-    reply = ask_despite_crashes(file, section)
+    reply = ask_despite_crashes(file, section) catch LoadError(error) {
+      // A file that has loaded once would load again if it hadn't changed.
+      if error is :replaced or first_digest is not none { fail ModuleError.table_changed }
+      fail error
+    }
 
     // A rebuild reads the file again. If it's been edited, the chain would mix two tables.
     if first_digest is none { first_digest = reply.digest }

@@ -1,6 +1,7 @@
 """The Python side of table_file.stet."""
 from __future__ import annotations
 
+import os
 import threading
 
 from stet import Answer, Listing, LoadError, Row
@@ -31,6 +32,9 @@ class TableFile:
                 try:
                     self._table = DerivationTable(self._path)
                 except OSError as error:
+                    # The sandbox only allows the file that was at the path when this process began.
+                    if isinstance(error, PermissionError) and os.access(self._path, os.R_OK):
+                        raise LoadError.replaced() from None
                     raise LoadError.unreadable(error.strerror) from None
                 except TableError as error:
                     raise LoadError.damaged(error.line, error.reason) from None

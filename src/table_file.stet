@@ -14,13 +14,18 @@ pub data Listing { dated: Date, rows: List<Row> } where rows.size > 0
 // The digest identifies the contents of the file that the answer came from.
 pub data Answer { digest: Text, listing: Listing? }
 
-pub type LoadError = not_a_file | unreadable(reason: Text) | damaged(line: Int, reason: Text)
+pub type LoadError =
+  | not_a_file
+  | replaced
+  | unreadable(reason: Text)
+  | damaged(line: Int, reason: Text)
 
 LoadError is Shown {
   fn text(self) -> Text {
     match self {
       :not_a_file =>
         "the table has to be an ordinary file, so that it can be read again after a crash"
+      :replaced => "the file was replaced while the module was starting"
       :unreadable(reason) => reason
       :damaged(line, reason) => "line {line}: {reason}"
     }
