@@ -40,7 +40,16 @@ test "a subsection with no rows follows the nearest provision that has some" {
 }
 
 test "a section can't come from a part of itself that has no rows" {
-  expect run("code.csv", "60 1") == refused(1, "the chain has a cycle: 60 § 1(a), from 60 § 1(a)")
+  part = "60 § 1(a) [part of 60 § 1]"
+  expect run("code.csv", "60 1") == refused(1, "the chain has a cycle: {part}, from {part}")
+}
+
+test "a date out of order is traced to the provision whose row has it" {
+  expect run("code.csv", "70 1(a)") == refused(
+    1,
+    "the dates are out of order: 70 § 1(a) [part of 70 § 1] came from 50 § 7(c)(2) on 2001-01-01, "
+      + "but 50 § 7(c)(2) [part of 50 § 7(c)] has a later step, on 2004-01-01",
+  )
 }
 
 test "a cycle is named, wherever the lookup enters it" {

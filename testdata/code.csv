@@ -14,3 +14,4 @@ section,source,date,act
 50 § 7,,1999-10-01,"Laws 1999, ch. 301"
 50 § 7(c),4 § 2(a)(1),2004-01-01,"Laws 2003, ch. 12"
 60 § 1,60 § 1(a),1966-08-01,"Laws 1966, ch. 28"
+70 § 1,50 § 7(c)(2),2001-01-01,"Laws 2000, ch. 6"
