@@ -8,6 +8,7 @@ import collections
 import csv
 import os
 import random
+import re
 import subprocess
 
 LOOKUPS = 200
@@ -45,12 +46,13 @@ def faults(rows, route):
     """Yields the message for each cycle and each date out of order, on any way back from the route."""
     for step in steps(rows, route[-1]):
         if step.source in route:
-            yield "the chain has a cycle: " + ", from ".join(route[route.index(step.source):] + [step.source])
+            cycle = route[route.index(step.source):] + [step.source]
+            yield "the chain has a cycle: " + ", from ".join(name(rows, section) for section in cycle)
         elif step.source:
             for later in steps(rows, step.source):
                 if later.date > step.date:
-                    yield (f"the dates are out of order: {route[-1]} came from {step.source} on {step.date}, "
-                           f"but {step.source} has a later step, on {later.date}")
+                    yield (f"the dates are out of order: {name(rows, route[-1])} came from {step.source} "
+                           f"on {step.date}, but {name(rows, step.source)} has a later step, on {later.date}")
             yield from faults(rows, route + [step.source])
 
 
@@ -73,6 +75,19 @@ def tree(rows, section, indent, traced):
             yield from tree(rows, step.source, indent + below, traced)
 
 
+def can_find_rows(rows, message):
+    """Whether a reader who searches the file finds a row for each step that the refusal names."""
+    names = re.findall(r"(1 § [^ ,]+)(?: \[part of (.+?)\])?", message)
+    cited = [section for section, _ in names]
+    listed = [enclosing or section for section, enclosing in names]
+    if "cycle" in message:
+        return set(zip(listed, cited[1:])) <= {(row.section, row.source) for row in rows}
+
+    date, later = re.findall(r"\d{4}-01-01", message)
+    return (any(row[:3] == (listed[0], cited[1], date) for row in rows)
+            and any((row.section, row.date) == (listed[2], later) for row in rows))
+
+
 def check(rows):
     """Returns the kind of outcome that the table has."""
     with open("table.csv", "w", encoding="utf-8", newline="") as file:
@@ -87,6 +102,7 @@ def check(rows):
         return "not in the table"
 
     if found := list(faults(rows, [START])):
+        assert can_find_rows(rows, message), (rows, result)
         cycles = [fault for fault in found if "cycle" in fault]
         assert outcome == (1, "") and message in (cycles or found), (rows, result)
         return "cycle" if cycles else "out of order"
