@@ -1,23 +1,25 @@
 // Decides whether a section's derivations make a chain that can be printed.
 import time { Date }
 import ./citation { Citation }
-import ./derivations { Derivations, Route, Step }
+import ./derivations { Derivations, Name, Route, Step }
 
 // Each section came from the next, and the last is the first again.
-pub data Cycle { sections: List<Citation> }
+pub data Cycle { names: List<Name> }
 
 Cycle is Shown {
   fn text(self) -> Text {
-    "the chain has a cycle: " + @sections.map(section => section.text()).join(", from ")
+    "the chain has a cycle: " + @names.map(name => name.text()).join(", from ")
   }
 }
 
+pub spec fn Cycle.sections(self) -> List<Citation> { @names.map(name => name.section) }
+
 // The section was made from the source on `date`, but the source itself is dated later.
-pub data OutOfOrder { section: Citation, date: Date, source: Citation, source_dated: Date }
+pub data OutOfOrder { section: Name, date: Date, source: Name, source_dated: Date }
 
 OutOfOrder is Shown {
   fn text(self) -> Text {
-    "the dates are out of order: {@section} came from {@source} on {@date}, "
+    "the dates are out of order: {@section} came from {@source.section} on {@date}, "
       + "but {@source} has a later step, on {@source_dated}"
   }
 }
@@ -34,7 +36,7 @@ pub fn Chain.of(take derivations: Derivations) -> Chain {
   claim if succeeds { identical(result.derivations, old derivations) }
 
   // A chain is only rejected for a fault that it really has.
-  claim if fails Cycle(cycle) { is_cycle(old derivations, cycle.sections) }
+  claim if fails Cycle(cycle) { is_cycle(old derivations, cycle) }
   claim if fails OutOfOrder(fault) { is_out_of_order(old derivations, fault) }
 
   ranks = rank_sections(derivations.start, derivations)
@@ -49,7 +51,7 @@ data Visit { section: Citation, followed: Size = 0 }
 // Searches depth first. It keeps its own stack, since the table decides how deep a chain goes.
 fn rank_sections(start: Citation, derivations: Derivations) -> Ranks {
   claim if succeeds { result.has(start) and is_ranked(derivations, result) }
-  claim if fails Cycle(cycle) { is_cycle(derivations, cycle.sections) }
+  claim if fails Cycle(cycle) { is_cycle(derivations, cycle) }
 
   var ranks = Ranks(), path: List<Visit> = [Visit { section: start }]
   var depths = Map.of_pairs([(start, 0)])  // This has the position of each section in `path`.
@@ -82,7 +84,8 @@ fn rank_sections(start: Citation, derivations: Derivations) -> Ranks {
 
     if step.source is some(source) and not ranks.has(source) {
       if depths.get(source) is some(depth) {
-        fail Cycle { sections: path[depth..].map(visit => visit.section) + [source] }
+        sections = path[depth..].map(visit => visit.section) + [source]
+        fail Cycle { names: sections.map(one => derivations.name(one)) }
       }
 
       depths[source] = path.size
@@ -103,7 +106,12 @@ fn check_dates(derivations: Derivations, section: Citation) {
     source = step.source else continue
     entry = derivations.entries.get(source) else continue
     if entry.dated > step.date {
-      fail OutOfOrder { section, date: step.date, source, source_dated: entry.dated }
+      fail OutOfOrder {
+        section: derivations.name(section),
+        date: step.date,
+        source: derivations.name(source),
+        source_dated: entry.dated,
+      }
     }
   }
 }
@@ -124,18 +132,26 @@ spec fn goes_back_in_time(derivations: Derivations, section: Citation) -> Bool {
   }
 }
 
-pub spec fn is_cycle(derivations: Derivations, sections: [Citation]) -> Bool {
+pub spec fn is_cycle(derivations: Derivations, cycle: Cycle) -> Bool {
+  sections = cycle.sections()
   sections.size > 1
     and sections[0] == sections[sections.size - 1]
     and derivations.is_route(sections)
+    and every name in cycle.names { is_listed(derivations, name) }
 }
 
 pub spec fn is_out_of_order(derivations: Derivations, fault: OutOfOrder) -> Bool {
   fault.date < fault.source_dated
-    and any later in derivations.steps(fault.source) { later.date == fault.source_dated }
-    and any step in derivations.steps(fault.section) {
-      step.source == fault.source and step.date == fault.date
+    and is_listed(derivations, fault.section)
+    and is_listed(derivations, fault.source)
+    and any later in derivations.steps(fault.source.section) { later.date == fault.source_dated }
+    and any step in derivations.steps(fault.section.section) {
+      step.source == fault.source.section and step.date == fault.date
     }
+}
+
+spec fn is_listed(derivations: Derivations, name: Name) -> Bool {
+  derivations.entries.get(name.section) is some(entry) and name.listed_as == entry.listed_as
 }
 
 // Whichever branches a reader follows, they never come to the same section twice.

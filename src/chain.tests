@@ -2,7 +2,9 @@ import ./samples { Row, cite, gather, new_year, row }
 
 fn chain_of(rows: [Row]) -> Chain { Chain.of(gather(rows)) }
 
-fn cycle(sections: [Int]) -> Cycle { Cycle { sections: sections.map(section => cite(section)) } }
+fn named(section: Int) -> Name { Name { section: cite(section), listed_as: cite(section) } }
+
+fn cycle(sections: [Int]) -> Cycle { Cycle { names: sections.map(section => named(section)) } }
 
 // The verdict on a table, as a value that can be compared.
 type Verdict = accepted | cycle(Cycle) | out_of_order(OutOfOrder)
@@ -42,9 +44,9 @@ test "a fault elsewhere in the table doesn't matter" {
 test "a shared source is checked against each branch that reaches it" {
   rows = [row(1, 2, 1953), row(1, 3, 1953), row(2, 4, 1952), row(3, 4, 1950), row(4, none, 1951)]
   expect verdict(rows) == :out_of_order(OutOfOrder {
-    section: cite(3),
+    section: named(3),
     date: new_year(1950),
-    source: cite(4),
+    source: named(4),
     source_dated: new_year(1951),
   })
 }

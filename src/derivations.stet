@@ -55,6 +55,20 @@ pub fn Derivations.steps(self, section: Citation) -> [Step] {
   if @entries.get(section) is some(entry) { entry.steps } else { [] }
 }
 
+// `listed_as` has the provision whose rows the section takes, or none if it isn't in the table.
+pub data Name { section: Citation, listed_as: Citation? }
+
+Name is Shown {
+  fn text(self) -> Text {
+    listed_as = @listed_as else return "{@section} [not in the table]"
+    if listed_as == @section { "{listed_as}" } else { "{@section} [part of {listed_as}]" }
+  }
+}
+
+pub fn Derivations.name(self, section: Citation) -> Name {
+  Name { section, listed_as: @entries.get(section)?.listed_as }
+}
+
 pub spec fn Derivations.has(self, section: Citation) -> Bool {
   @entries.has(section) or @missing.has(section)
 }

@@ -3,14 +3,11 @@ part proofs/outline
 
 import ./chain { Chain }
 import ./citation { Citation }
-import ./derivations { Derivations, Step }
+import ./derivations { Derivations, Name, Step }
 import ./whole_table { WholeTable, every_branch_is_gathered }
 
 // Where a step stands among those that made its section.
 pub type Place = only | not_last | last
-
-// `listed_as` has the provision whose rows the section takes, or none if it isn't in the table.
-pub data Name { section: Citation, listed_as: Citation? }
 
 // The line for the section's step at position `at`. `fork` is the position of the nearest line
 // above it in the tree that isn't its section's only step.
@@ -31,7 +28,7 @@ pub fn Outline.of(chain: Chain) -> Outline {
   claim result.shows(chain.derivations)
 
   found = chain.derivations
-  Outline { heading: name(found, found.start), lines: lay_out(chain) }
+  Outline { heading: found.name(found.start), lines: lay_out(chain) }
 }
 
 fn lay_out(chain: Chain) -> List<Line> {
@@ -116,7 +113,7 @@ fn lines_to_pop(found: Derivations, section: Citation, fork: Size?) -> List<Line
       }
     }
 
-    source = step.source.map(cited => name(found, cited))
+    source = step.source.map(cited => found.name(cited))
     lines.push(Line { section, at, step, source, place: place_among(steps.size, at), fork })
   }
 
@@ -140,10 +137,6 @@ spec fn is_line_for(
     and not line.is_traced_above
     and is_drawn_from(found, line)
     and line.place == place_among(found.steps(section).size, line.at)
-}
-
-fn name(found: Derivations, section: Citation) -> Name {
-  Name { section, listed_as: found.entries.get(section)?.listed_as }
 }
 
 // Each step that was gathered has one line, and there are no other lines.

@@ -3,7 +3,7 @@
 import io
 import printf
 import ./derivations { Step }
-import ./outline { Line, Name, Outline, Place }
+import ./outline { Line, Outline, Place }
 
 pub fn print(outline: Outline) {
   claim if succeeds { was_printed(outline) }
@@ -22,7 +22,7 @@ fn write<E>(outline: Outline, add: fn([u8]) fails E) {
   for line in outline.lines { add(draw(outline, line)) }
 }
 
-fn heading(outline: Outline) -> Text { "{label(outline.heading)}\n" }
+fn heading(outline: Outline) -> Text { "{outline.heading}\n" }
 
 fn draw(outline: Outline, line: Line) -> Text {
   "{indent(outline, line)}{mark(line.place)}{line.step.date}  {origin(line)} by {act(line.step)}\n"
@@ -52,12 +52,7 @@ fn indent(outline: Outline, line: Line) -> Text {
 
 fn origin(line: Line) -> Text {
   source = line.source else return "enacted"
-  "from {label(source)}" + if line.is_traced_above { " [traced above]" } else { "" }
-}
-
-fn label(name: Name) -> Text {
-  listed_as = name.listed_as else return "{name.section} [not in the table]"
-  if listed_as == name.section { "{listed_as}" } else { "{name.section} [part of {listed_as}]" }
+  "from {source}" + if line.is_traced_above { " [traced above]" } else { "" }
 }
 
 // The table's text mustn't be able to move a terminal's cursor and redraw the chain.

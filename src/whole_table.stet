@@ -2,7 +2,7 @@
 // this is only for claims.
 import ./chain { Cycle, OutOfOrder, is_cycle, is_out_of_order }
 import ./citation { Citation }
-import ./derivations { Derivations, Entry, Route, Step }
+import ./derivations { Derivations, Entry, Name, Route, Step }
 
 // The steps in each citation's rows, in the order that the module gives them.
 pub data WholeTable { rows: Map<Citation, List<Step>> }
@@ -34,20 +34,26 @@ pub spec fn WholeTable.leads_back(self, start: Citation, section: Citation) -> B
   any route: Route { route.joins(start, section) and @is_route(route.sections) }
 }
 
+// The name says which provision's rows hold the section's steps, so a reader can find them.
+pub spec fn WholeTable.lists(self, name: Name) -> Bool { name.listed_as == @nearest(name.section) }
+
 pub spec fn WholeTable.has_cycle(self, start: Citation, cycle: Cycle) -> Bool {
-  sections = cycle.sections
+  sections = cycle.sections()
   sections.size > 1
     and sections.first() == sections.last()
     and @is_route(sections)
     and @leads_back(start, sections[0])
+    and every name in cycle.names { @lists(name) }
 }
 
 pub spec fn WholeTable.is_out_of_order(self, start: Citation, fault: OutOfOrder) -> Bool {
   fault.date < fault.source_dated
-    and @leads_back(start, fault.section)
-    and any later in @steps(fault.source) { later.date == fault.source_dated }
-    and any step in @steps(fault.section) {
-      step.source == fault.source and step.date == fault.date
+    and @lists(fault.section)
+    and @lists(fault.source)
+    and @leads_back(start, fault.section.section)
+    and any later in @steps(fault.source.section) { later.date == fault.source_dated }
+    and any step in @steps(fault.section.section) {
+      step.source == fault.source.section and step.date == fault.date
     }
 }
 
@@ -100,12 +106,12 @@ pub proof fn missing_is_exact(whole: WholeTable, found: Derivations, section: Ci
 pub proof fn faults_are_in_table(found: Derivations) {
   claim every whole: WholeTable {
     every cycle: Cycle {
-      if whole.is_source_of(found) and is_cycle(found, cycle.sections) {
+      if whole.is_source_of(found) and is_cycle(found, cycle) {
         whole.has_cycle(found.start, cycle)
       }
     }
   } by {
-    if whole.is_source_of(found) { every_branch_is_gathered(whole, found, cycle.sections[0]) }
+    if whole.is_source_of(found) { every_branch_is_gathered(whole, found, cycle.sections()[0]) }
   }
 
   claim every whole: WholeTable {
@@ -115,7 +121,9 @@ pub proof fn faults_are_in_table(found: Derivations) {
       }
     }
   } by {
-    if whole.is_source_of(found) { every_branch_is_gathered(whole, found, fault.section) }
+    if whole.is_source_of(found) {
+      every_branch_is_gathered(whole, found, fault.section.section)
+    }
   }
 }
 
