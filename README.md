@@ -4,7 +4,7 @@ Tells you where a section of a code came from. It follows a derivation table bac
 renumberings, splits and mergers to the original enactment, with the date and the act behind each step.
 
 Building it needs Python 3.11 or later and a C compiler. The command is the script `derivation`,
-which needs `main` and `main.foreign` in its folder.
+which needs `main` and `main.foreign` in its folder. You can link to it from elsewhere.
 
     $ stet build && cp derivation tmp/
     $ tmp/derivation testdata/code.csv 'Title 12, section 301'
@@ -23,7 +23,8 @@ which needs `main` and `main.foreign` in its folder.
 Write a citation as `42 § 1983(a)(1)`, which is the canonical form, or as `42 1983(a)(1)`,
 `42 U.S.C. §1983(a)(1)` or `Title 42, sec. 1983(a)(1)`. A section that several branches share is traced
 once, and then marked `[traced above]`. A subsection with no rows of its own follows the nearest
-provision that encloses it, and is marked `[part of …]`.
+provision that encloses it, and is marked `[part of …]`, in a chain or a refusal. If a chain reaches
+several such subsections of one provision, that provision's own steps are printed under each.
 
 A citation may end in date notes, as in `42 U.S.C. § 1983 (2018)`, `(West 2020)` or
 `(2018 & Supp. III 2021)`, and gets the same answer as without them. A date note is a parenthesis that
@@ -37,11 +38,12 @@ follows a space, and whose last word is exactly four digits. A label or other te
 | 0 | The whole chain was printed. |
 | 1 | The chain has a cycle or a date out of order, or a section isn't in the table. |
 | 2 | The citation or the table can't be read. |
-| 3 | The table's module keeps crashing or answered wrongly, or it was rebuilt from a changed file. |
+| 3 | The table's module keeps crashing or answered wrongly, the file changed during the lookup, or output was lost. |
 
 ## The table
 It's a CSV file in UTF-8, with a row for each step, in any order. Citations are in canonical form,
-with no date notes, and a row with no source is an original enactment.
+with no date notes, and a row with no source is an original enactment. It has to be an ordinary file,
+outside /dev, and not a pipe, since it's read again after a crash.
 
     section,source,date,act
     12 § 205,7 § 12,1961-03-15,"Laws 1961, ch. 230"
@@ -62,9 +64,10 @@ it crashes then. `main` also runs by itself, but a crash in its first 40 ms or s
 
 The rest assume that each of the module's answers has the rows that its file has for that citation,
 and that files with the same SHA-256 digest are the same. They hold whichever calls crash.
-- Every branch is followed. Each step that the table has behind the citation gets one line, with the
-  table's source, date and act, and no other step gets one. A source's steps begin on the next line,
-  or else they're all above and it's marked `[traced above]`.
+- Every branch is followed. Each section or subsection that the chain reaches gets one line for each
+  of its steps, with the table's source, date and act, and there are no other steps. A source's steps
+  begin on the next line, or else they're all above and it's marked `[traced above]`. A whole
+  section's steps don't include the rows of its subsections.
 - The sections that are reported as not in the table are exactly those that the chain reaches, and
   that have no rows in them or in a provision that encloses them.
 - A lookup only gives exit code 0 if there are no such sections, and it has printed the heading and
@@ -72,10 +75,12 @@ and that files with the same SHA-256 digest are the same. They hold whichever ca
 - A rebuild never changes the chain: any two lookups of a citation in one table that get a chain get
   the same lines. If the file is edited meanwhile, a chain never mixes two versions of it.
 - When a chain is rejected, the cycle or the two steps that are named are really in the table, behind
-  the citation.
+  the citation, in the rows of the provisions that it names.
+- Once the table has answered, the lookup never refuses it as unreadable or damaged.
 
 The proofs stop at what a line holds, so its wording and indentation are only tested. Nor do they say
-that a lookup ends, or that it doesn't give up with exit code 2 or 3.
+that a lookup ends, or that it doesn't give up with exit code 2 or 3. If the module hangs, so does
+the command.
 
 ## What's checked at run time
 - No step that the module returns is dated later than the section it derives, and that section's date
@@ -84,8 +89,9 @@ that a lookup ends, or that it doesn't give up with exit code 2 or 3.
 - All of a lookup's answers have the same digest, or no chain is printed.
 
 ## What's only tested
-- That the module answers with its file's rows, and refuses a damaged file. The built program is
-  compared with a plain model on 200 random tables.
+- That the module answers with its file's rows, and refuses a damaged file at the right line. The
+  built program is compared with a plain model on 200 random tables.
+- That a pipe is refused, and that a file that's replaced while Python starts gives exit code 3.
 - That Stet and Python accept the same canonical citations, on about 20,000 texts.
 - Reading other spellings of a citation, telling a date note from a label, and that adding notes never
   changes how a citation is read.
