@@ -5,14 +5,6 @@
   in 1950, and `1 § 1(b)` came from `2 § 2` in 1960, then looking up `1 § 1` shows only the enactment,
   with exit code 0. With rows only for its subsections, it "isn't in the table". Collecting them would
   show every source, but a subsection that was added late would then refuse older chains as out of order.
-- **Should a provision be traced once for all of its subsections?** If a chain reaches `2 § 1(a)` and
-  `2 § 1(b)`, and the table only lists `2 § 1`, its steps are printed under both. Marking the second
-  `[traced above]` would be shorter: 1,000 such subsections of a merger of 1,000 give a million lines.
-- **Should a table have to end in a line break?** It needn't. So a file that's cut short inside its
-  last act still loads, and `ch. 230` may be printed as `ch. 2`. Requiring one would catch that, but
-  would refuse some good files, and wouldn't catch a cut between rows.
-- **Should a module that hangs count as crashed?** The command waits for as long as it takes. A time
-  limit would end the wait, but could also refuse a very large table on a slow machine.
 
 ## Rules that must always hold
 1. A citation that's printed back is the canonical form of the same citation.
@@ -41,6 +33,7 @@
 - Text that isn't a citation is quoted in the refusal as it was given, with any date notes.
 - A citation with rows of its own uses only those. A whole section doesn't collect the rows of its
   subsections.
+- A provision's steps repeat under each of its subsections that a chain reaches, and that has no rows.
 - A section's branches are printed newest first, and otherwise in the file's order. A repeated row
   counts once. Steps may share a date.
 - A rejected chain prints nothing on standard output. If it has both a cycle and a date out of order,
@@ -48,7 +41,10 @@
 - A branch that reaches a section with no rows is printed as far as it goes, and marked
   `[not in the table]`. The exit code is 1.
 - One malformed row refuses the whole table, with its line number, since it could belong to any chain.
+- A table needn't end in a line break.
 - A table that has answered once, and can't be loaded after a crash, counts as changed, with exit
   code 3. So does one that's replaced by another file while Python is starting.
 - Each crash is logged on standard error. Five in a row on one question end the lookup.
 - Five crashes in a row while Python is starting end the command with exit code 3.
+- A module that hangs is waited for, with no time limit.
+- The command ships as the script `derivation`, beside `main`.

@@ -49,6 +49,9 @@ outside /dev, and not a pipe, since it's read again after a crash.
     12 § 205,7 § 12,1961-03-15,"Laws 1961, ch. 230"
     7 § 12,,1923-05-02,"Laws 1923, ch. 88"
 
+The last row needn't end in a line break. So beware that a file that's been cut short may still load,
+with rows missing or its last act shortened.
+
 The Python module legacy/derivation_table.py holds it, in a process of its own. If that crashes, the
 command rebuilds the table from the file and goes on. Loading a million rows takes about 6 seconds
 and 400 MB.
