@@ -41,6 +41,8 @@
 - A branch that reaches a section with no rows is printed as far as it goes, and marked
   `[not in the table]`. The exit code is 1.
 - One malformed row refuses the whole table, with its line number, since it could belong to any chain.
+- A table's path is refused as it was given, even if there's no such file. Only a line feed counts as
+  a line break in it. The private characters U+10FE80 to U+10FEFF count as not UTF-8.
 - A table needn't end in a line break.
 - A table that has answered once, and can't be loaded after a crash, counts as changed, with exit
   code 3. So does one that's replaced by another file while Python is starting.

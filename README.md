@@ -37,13 +37,14 @@ follows a space, and whose last word is exactly four digits. A label or other te
 |-|-|
 | 0 | The whole chain was printed. |
 | 1 | The chain has a cycle or a date out of order, or a section isn't in the table. |
-| 2 | The citation or the table can't be read. |
+| 2 | The citation or the table can't be read, or the file's name can't be used. |
 | 3 | The table's module keeps crashing or answered wrongly, the file changed during the lookup, or output was lost. |
 
 ## The table
 It's a CSV file in UTF-8, with a row for each step, in any order. Citations are in canonical form,
 with no date notes, and a row with no source is an original enactment. It has to be an ordinary file,
-outside /dev, and not a pipe, since it's read again after a crash.
+outside /dev, and not a pipe, since it's read again after a crash. Its path has to be UTF-8, with no
+line break.
 
     section,source,date,act
     12 § 205,7 § 12,1961-03-15,"Laws 1961, ch. 230"
@@ -94,7 +95,8 @@ the command.
 ## What's only tested
 - That the module answers with its file's rows, and refuses a damaged file at the right line. The
   built program is compared with a plain model on 200 random tables.
-- That a pipe is refused, and that a file that's replaced while Python starts gives exit code 3.
+- That a pipe or an unusable name is refused, and that a file that's replaced while Python starts
+  gives exit code 3.
 - That Stet and Python accept the same canonical citations, on about 20,000 texts.
 - Reading other spellings of a citation, telling a date note from a label, and that adding notes never
   changes how a citation is read.

@@ -4,6 +4,7 @@ import grants
 import io
 import reopen
 import runtime
+import system
 import tasks
 import ./chain { Chain, Cycle, OutOfOrder }
 import ./citation { Citation }
@@ -49,6 +50,7 @@ pub fn trace_back(table_path: Path, start: Citation) -> Chain {
   // A table that has already answered is never blamed for being unreadable or damaged.
   claim if fails LoadError(_) { ask_despite_crashes never returned _ }
 
+  if not is_usable_name(table_path.display()) { fail LoadError.unusable_name }
   if is_stream(table_path) { fail LoadError.not_a_file }
   file = reopen.after_crash(() => TableFile.open(grants.readable(table_path)))
   var search = Search(start), first_digest: Text? = none
@@ -80,6 +82,12 @@ pub fn trace_back(table_path: Path, start: Citation) -> Chain {
   found = search.finish()
   proof faults_are_in_table(found)
   Chain.of(found)
+}
+
+// The sandbox doesn't let the module open a name with a line feed. And the module gets the name as
+// text, in which any byte that isn't UTF-8 has been replaced by an escape.
+fn is_usable_name(name: Str) -> Bool {
+  not name.has('\n') and system.raw_name_bytes(name) == name.bytes
 }
 
 // A rebuild couldn't read a stream again, and might wait for it forever.

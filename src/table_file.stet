@@ -15,6 +15,7 @@ pub data Listing { dated: Date, rows: List<Row> } where rows.size > 0
 pub data Answer { digest: Text, listing: Listing? }
 
 pub type LoadError =
+  | unusable_name
   | not_a_file
   | replaced
   | unreadable(reason: Text)
@@ -23,6 +24,7 @@ pub type LoadError =
 LoadError is Shown {
   fn text(self) -> Text {
     match self {
+      :unusable_name => "the file's name can't be used, as it has a line break or isn't UTF-8"
       :not_a_file =>
         "the table has to be an ordinary file, so that it can be read again after a crash"
       :replaced => "the file was replaced while the module was starting"
