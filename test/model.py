@@ -11,8 +11,8 @@ import random
 import re
 import subprocess
 
-LOOKUPS = 200
-START = "1 § 1(a)"
+TABLES = 200
+STARTS = ["1 § 1(a)", "1 § 1"]
 SUBSECTIONS = ["", "", "(a)", "(a)(1)", "(b)"]
 Row = collections.namedtuple("Row", ["section", "source", "date", "act"])
 
@@ -42,6 +42,29 @@ def steps(rows, section):
     return sorted(own, key=lambda row: -int(row.date[:4]))
 
 
+def brought_in(rows, provision, date="9999"):
+    """Returns the provisions inside this one that have a row before the date, in the file's order."""
+    older = {row.section for row in rows if row.date < date}
+    return [section for section in dict.fromkeys(row.section for row in rows)
+            if section.startswith(f"{provision}(") and section in older]
+
+
+def printed_steps(rows, section, traced):
+    for step in steps(rows, section):
+        yield step
+        if step.source and step.source not in traced:
+            traced.add(step.source)
+            yield from printed_steps(rows, step.source, traced)
+
+
+def headings(rows, start):
+    found = [start, *brought_in(rows, start)]
+    for heading in found:
+        for step in printed_steps(rows, heading, set()):
+            found += [part for part in brought_in(rows, step.source, step.date) if part not in found]
+    return found
+
+
 def faults(rows, route):
     """Yields the message for each cycle and each date out of order, on any way back from the route."""
     for step in steps(rows, route[-1]):
@@ -49,10 +72,11 @@ def faults(rows, route):
             cycle = route[route.index(step.source):] + [step.source]
             yield "the chain has a cycle: " + ", from ".join(name(rows, section) for section in cycle)
         elif step.source:
-            for later in steps(rows, step.source):
-                if later.date > step.date:
-                    yield (f"the dates are out of order: {name(rows, route[-1])} came from {step.source} "
-                           f"on {step.date}, but {name(rows, step.source)} has a later step, on {later.date}")
+            for older in [step.source, *brought_in(rows, step.source, step.date)]:
+                for later in steps(rows, older):
+                    if later.date > step.date:
+                        yield (f"the dates are out of order: {name(rows, route[-1])} came from {step.source} "
+                               f"on {step.date}, but {name(rows, older)} has a later step, on {later.date}")
             yield from faults(rows, route + [step.source])
 
 
@@ -63,13 +87,19 @@ def name(rows, section):
     return section if own[0].section == section else f"{section} [part of {own[0].section}]"
 
 
+def with_parts(text, parts):
+    return text.replace(" [not in the table]", "") + " [see its subsections]" if parts else text
+
+
 def tree(rows, section, indent, traced):
     own = steps(rows, section)
     for step in own:
         mark, below = ("", "") if len(own) == 1 else ("└─ ", "   ") if step == own[-1] else ("├─ ", "│  ")
         origin = f"from {name(rows, step.source)}" if step.source else "enacted"
-        is_repeat = step.source in traced and steps(rows, step.source)
-        yield f"{indent}{mark}{step.date}  {origin}{' [traced above]' if is_repeat else ''} by {step.act}\n"
+        if step.source in traced and steps(rows, step.source):
+            origin += " [traced above]"
+        origin = with_parts(origin, brought_in(rows, step.source, step.date))
+        yield f"{indent}{mark}{step.date}  {origin} by {step.act}\n"
         if step.source and step.source not in traced:
             traced.add(step.source)
             yield from tree(rows, step.source, indent + below, traced)
@@ -88,36 +118,41 @@ def can_find_rows(rows, message):
             and any((row.section, row.date) == (listed[2], later) for row in rows))
 
 
-def check(rows):
-    """Returns the kind of outcome that the table has."""
+def check(rows, start):
+    """Returns the kind of outcome that the lookup has."""
     with open("table.csv", "w", encoding="utf-8", newline="") as file:
         csv.writer(file).writerows([Row._fields, *rows])
-    command = [os.environ["PROGRAM"], "table.csv", START]
+    command = [os.environ["PROGRAM"], "table.csv", start]
     result = subprocess.run(command, capture_output=True, encoding="utf-8", timeout=60)
     outcome = result.returncode, result.stdout
     message = result.stderr.removeprefix("derivation: ").removesuffix("\n")
 
-    if not steps(rows, START):
-        assert outcome == (1, "") and message == f"{START} isn't in the table", (rows, result)
+    if not steps(rows, start) and not brought_in(rows, start):
+        assert outcome == (1, "") and message == f"{start} isn't in the table", (rows, result)
         return "not in the table"
 
-    if found := list(faults(rows, [START])):
-        assert can_find_rows(rows, message), (rows, result)
+    chains = headings(rows, start)
+    if found := [fault for heading in chains for fault in faults(rows, [heading])]:
         cycles = [fault for fault in found if "cycle" in fault]
         assert outcome == (1, "") and message in (cycles or found), (rows, result)
-        return "cycle" if cycles else "out of order"
+        assert can_find_rows(rows, message), (rows, result)
+        if cycles:
+            return "cycle"
+        return "part out of order" if re.search(r"from (.+) on .* but \1\(", message) else "out of order"
 
-    traced = set()
-    chain = name(rows, START) + "\n" + "".join(tree(rows, START, "", traced))
-    missing = sorted(section for section in traced if not steps(rows, section))
+    titles = [with_parts(name(rows, start), brought_in(rows, start)), *chains[1:]]
+    output = "\n".join(f"{title}\n" + "".join(tree(rows, heading, "", set()))
+                       for title, heading in zip(titles, chains))
+    missing = sorted(set(re.findall(r"from (.+) \[not in the table\]", output)))
     if not missing:
-        assert outcome == (0, chain) and message == "", (rows, result)
-        return "whole"
+        assert outcome == (0, output) and message == "", (rows, result)
+        return "whole" if len(chains) == 1 else "whole, with parts"
 
     lacked = message.removeprefix("the chain stops short of an enactment, as the table lacks ")
-    assert outcome == (1, chain) and sorted(lacked.split(", ")) == missing, (rows, result)
+    assert outcome == (1, output) and sorted(lacked.split(", ")) == missing, (rows, result)
     return "gap"
 
 
-outcomes = collections.Counter(check(draw_table(random.Random(seed))) for seed in range(LOOKUPS))
-assert len(outcomes) == 5 and min(outcomes.values()) >= 5, outcomes
+outcomes = collections.Counter(
+    check(draw_table(random.Random(seed)), start) for seed in range(TABLES) for start in STARTS)
+assert len(outcomes) == 7 and min(outcomes.values()) >= 5, outcomes
