@@ -4,6 +4,7 @@ The file is CSV in UTF-8, under the header section,source,date,act. Each row say
 date, made the section from the source. A row with no source is an original enactment.
 """
 
+import bisect
 import collections
 import csv
 import datetime
@@ -21,6 +22,10 @@ _CITATION = re.compile(r"%s § %s(?:\([0-9A-Za-z][0-9A-Za-z.-]*\))*" % (_NUMBER,
 _DATE = re.compile(r"[0-9]{4}-[0-9]{2}-[0-9]{2}")
 
 Step = collections.namedtuple("Step", ["source", "date", "act"])
+
+# A provision inside another, that has rows of its own. Positions are in the order of first rows, and
+# the dates are those of its oldest and newest steps.
+Part = collections.namedtuple("Part", ["section", "position", "oldest", "newest"])
 
 
 class TableError(Exception):
@@ -47,6 +52,11 @@ class DerivationTable:
                 raise TableError(line, str(error)) from None
             self._steps.setdefault(section, []).append(step)
 
+        # In the order of their text, the subsections inside any one provision are side by side.
+        self._subsections = [section for section in self._steps if section.endswith(")")]
+        self._by_text = sorted(range(len(self._subsections)), key=self._subsections.__getitem__)
+        self._oldest_in_parts = {}
+
     def steps_back(self, section):
         """Returns the steps that made a section, newest first, and otherwise in the file's order.
 
@@ -54,6 +64,29 @@ class DerivationTable:
         """
         steps = dict.fromkeys(self._steps.get(section, []))
         return sorted(steps, key=lambda step: step.date, reverse=True)
+
+    def parts(self, provision):
+        """Returns the parts of a provision at any depth, oldest first, and otherwise in the file's order."""
+        parts = []
+        for position in self._positions_inside(provision):
+            section = self._subsections[position]
+            dates = [step.date for step in self._steps[section]]
+            parts.append(Part(section, position, min(dates), max(dates)))
+        return sorted(parts, key=lambda part: (part.oldest, part.position))
+
+    def oldest_in_parts(self, provision):
+        """Returns the date of the oldest step in any of a provision's parts, or None if it has no parts."""
+        # A provision is asked about again for each of its subsections that has no rows.
+        if provision not in self._oldest_in_parts and (positions := self._positions_inside(provision)):
+            self._oldest_in_parts[provision] = min(
+                step.date for position in positions for step in self._steps[self._subsections[position]])
+        return self._oldest_in_parts.get(provision)
+
+    def _positions_inside(self, provision):
+        # They begin with the provision and "(", and the character after "(" is ")".
+        first = bisect.bisect_left(self._by_text, provision + "(", key=self._subsections.__getitem__)
+        end = bisect.bisect_left(self._by_text, provision + ")", first, key=self._subsections.__getitem__)
+        return self._by_text[first:end]
 
 
 def _read_rows(contents):

@@ -27,7 +27,7 @@ CallCount is Calls {
 type Flaky { crashes: List<Int>, edited_from: Int? = none }
 
 Flaky is TableFiles {
-  forward open
+  forward open, parts
 
   fn step_back(self, file: TableFile, section: Str) -> Answer fails LoadError {
     call = Calls.next_number()
@@ -82,10 +82,11 @@ test "an edit doesn't matter if it comes before the first answer" {
 type Wrong { row: Row }
 
 Wrong is TableFiles {
-  forward open
+  forward open, parts
 
   fn step_back(self, _file: TableFile, _section: Str) -> Answer {
-    Answer { digest: "", listing: Listing { dated: new_year(1950), rows: [@row] } }
+    listing = Listing { dated: new_year(1950), rows: [@row] }
+    Answer { digest: "", listing, oldest_in_parts: none }
   }
 }
 

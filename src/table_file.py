@@ -4,7 +4,7 @@ from __future__ import annotations
 import os
 import threading
 
-from stet import Answer, Listing, LoadError, Row
+from stet import Answer, Listing, LoadError, PartListing, PartsAnswer, Row
 
 
 class TableFile:
@@ -20,7 +20,12 @@ class TableFile:
     def step_back(self, section: str) -> Answer:
         table = self._loaded()
         rows = [Row(step.source, step.date, step.act) for step in table.steps_back(section)]
-        return Answer(table.digest, Listing(rows[0].date, rows) if rows else None)
+        listing = Listing(rows[0].date, rows) if rows else None
+        return Answer(table.digest, listing, table.oldest_in_parts(section))
+
+    def parts(self, provision: str) -> PartsAnswer:
+        table = self._loaded()
+        return PartsAnswer(table.digest, [PartListing(*part) for part in table.parts(provision)])
 
     def _loaded(self):
         with self._lock:

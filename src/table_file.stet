@@ -11,8 +11,15 @@ pub data Row { source: Text?, date: Date, act: Text }
 // A section is dated by its newest step, which gave it its present form.
 pub data Listing { dated: Date, rows: List<Row> } where rows.size > 0
 
-// The digest identifies the contents of the file that the answer came from.
-pub data Answer { digest: Text, listing: Listing? }
+// The digest identifies the contents of the file that the answer came from. `oldest_in_parts` is
+// the date of the oldest step in any of the section's parts, or none if it has no parts.
+pub data Answer { digest: Text, listing: Listing?, oldest_in_parts: Date? }
+
+// A provision inside another, that has rows of its own. Positions are in the order of first rows,
+// and the dates are those of its oldest and newest steps.
+pub data PartListing { section: Text, position: Int, oldest: Date, newest: Date }
+
+pub data PartsAnswer { digest: Text, parts: List<PartListing> }
 
 pub type LoadError =
   | unusable_name
@@ -47,5 +54,11 @@ pub port TableFiles {
     // The section's date is that of one of its steps.
     guarded claim if succeeds and result.listing is some(listing) {
       any row in listing.rows { row.date == listing.dated }
+    }
+
+  TableFile.parts(self, provision: Str) readonly -> PartsAnswer fails LoadError
+    // The oldest come first.
+    guarded claim if succeeds {
+      every at in 1..result.parts.size { result.parts[at - 1].oldest <= result.parts[at].oldest }
     }
 }

@@ -28,6 +28,27 @@ test "an original enactment has no source" {
 
 expect listing("testdata/code.csv", "39 § 8") is none
 
+fn parts(provision: Str) -> List<PartListing> { open("testdata/parts.csv").parts(provision).parts }
+
+test "parts at any depth come oldest first, with the order of their first rows" {
+  expect parts("1 § 1").map(one => (one.section, one.position, "{one.oldest} to {one.newest}")) == [
+    ("1 § 1(b)(2)", 2, "1940-01-01 to 1980-01-01"),
+    ("1 § 1(bb)", 0, "1960-01-01 to 1960-01-01"),
+    ("1 § 1(b)", 3, "1960-01-01 to 1960-01-01"),
+  ]
+}
+
+test "a provision isn't its own part, and nor is one that only begins with the same text" {
+  expect parts("1 § 1(b)").map(one => one.section) == ["1 § 1(b)(2)"]
+  expect parts("1 § 1(b)(2)").is_empty() and parts("1 § 2").is_empty()
+}
+
+test "an answer dates the oldest step in the section's parts" {
+  file = open("testdata/parts.csv")
+  expect file.step_back("1 § 1").oldest_in_parts == date("1940-01-01")
+  expect file.step_back("1 § 1(bb)").oldest_in_parts is none
+}
+
 test "a byte-order mark, CR LF, padding, blank rows and a repeated row make no difference" {
   expect listing("testdata/spreadsheet.csv", "1 § 1")?.rows
     == [Row { source: "1 § 2", date: date("2000-02-29"), act: "An Act" }]
