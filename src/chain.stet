@@ -2,6 +2,7 @@
 import time { Date }
 import ./citation { Citation }
 import ./derivations { Derivations, Name, Route, Step }
+import ./parts { Mention }
 
 // Each section came from the next, and the last is the first again.
 pub data Cycle { names: List<Name> }
@@ -14,19 +15,21 @@ Cycle is Shown {
 
 pub spec fn Cycle.sections(self) -> List<Citation> { @names.map(name => name.section) }
 
-// The section was made from the source on `date`, but the source itself is dated later.
-pub data OutOfOrder { section: Name, date: Date, source: Name, source_dated: Date }
+// The section was made from the source on `date`, but `later` has a step after that. It's the
+// source itself, or a part that the source brings in.
+pub data OutOfOrder { section: Name, date: Date, source: Citation, later: Name, later_date: Date }
 
 OutOfOrder is Shown {
   fn text(self) -> Text {
-    "the dates are out of order: {@section} came from {@source.section} on {@date}, "
-      + "but {@source} has a later step, on {@source_dated}"
+    "the dates are out of order: {@section} came from {@source} on {@date}, "
+      + "but {@later} has a later step, on {@later_date}"
   }
 }
 
 // Numbers sections so that each is above all of its sources, which a cycle would make impossible.
 type Ranks = Map<Citation, Int>
 
+// The start's chain, and that of each part that's brought in.
 pub type Chain { pub readonly derivations: Derivations, ranks: Ranks }
   claim @ranks.has(@derivations.start) and is_ranked(@derivations, @ranks)
   claim every section, _ in @ranks { goes_back_in_time(@derivations, section) }
@@ -39,7 +42,11 @@ pub fn Chain.of(take derivations: Derivations) -> Chain {
   claim if fails Cycle(cycle) { is_cycle(old derivations, cycle) }
   claim if fails OutOfOrder(fault) { is_out_of_order(old derivations, fault) }
 
-  ranks = rank_sections(derivations.start, derivations)
+  var ranks = Ranks()
+  for section, _ in derivations.entries {
+    if not ranks.has(section) { rank_sections(section, derivations, edit ranks) }
+  }
+
   for section, _ in ranks { check_dates(derivations, section) }
 
   Chain { derivations, ranks }
@@ -49,11 +56,11 @@ pub fn Chain.of(take derivations: Derivations) -> Chain {
 data Visit { section: Citation, followed: Size = 0 }
 
 // Searches depth first. It keeps its own stack, since the table decides how deep a chain goes.
-fn rank_sections(start: Citation, derivations: Derivations) -> Ranks {
-  claim if succeeds { result.has(start) and is_ranked(derivations, result) }
+fn rank_sections(start: Citation, derivations: Derivations, edit ranks: Ranks) {
+  claim if succeeds { ranks.has(start) and is_ranked(derivations, ranks) }
   claim if fails Cycle(cycle) { is_cycle(derivations, cycle) }
 
-  var ranks = Ranks(), path: List<Visit> = [Visit { section: start }]
+  var path: List<Visit> = [Visit { section: start }]
   var depths = Map.of_pairs([(start, 0)])  // This has the position of each section in `path`.
   while not path.is_empty() {
     invariant is_ranked(derivations, ranks) and every _, rank in ranks { rank < ranks.size }
@@ -94,8 +101,6 @@ fn rank_sections(start: Citation, derivations: Derivations) -> Ranks {
       path[top].followed += 1
     }
   }
-
-  ranks
 }
 
 fn check_dates(derivations: Derivations, section: Citation) {
@@ -103,17 +108,25 @@ fn check_dates(derivations: Derivations, section: Citation) {
   claim if fails OutOfOrder(fault) { is_out_of_order(derivations, fault) }
 
   for step in derivations.steps(section) {
-    source = step.source else continue
-    entry = derivations.entries.get(source) else continue
-    if entry.dated > step.date {
-      fail OutOfOrder {
-        section: derivations.name(section),
-        date: step.date,
-        source: derivations.name(source),
-        source_dated: entry.dated,
-      }
+    mention = step.mention() else continue
+    (later, later_date) = find_later_step(derivations, mention, step.date) else continue
+    fail OutOfOrder {
+      section: derivations.name(section),
+      date: step.date,
+      source: mention.provision,
+      later,
+      later_date,
     }
   }
+}
+
+fn find_later_step(derivations: Derivations, source: Mention, date: Date) -> (Name, Date)? {
+  if derivations.entries.get(source.provision) is some(entry) and entry.dated > date {
+    return (derivations.name(source.provision), entry.dated)
+  }
+
+  late = try (try derivations.parts.get(source.provision)).find_too_late(source)
+  (Name { section: late.section, listed_as: late.section }, late.newest)
 }
 
 spec fn is_ranked(derivations: Derivations, ranks: Ranks) -> Bool {
@@ -141,12 +154,22 @@ pub spec fn is_cycle(derivations: Derivations, cycle: Cycle) -> Bool {
 }
 
 pub spec fn is_out_of_order(derivations: Derivations, fault: OutOfOrder) -> Bool {
-  fault.date < fault.source_dated
+  fault.date < fault.later_date
     and is_listed(derivations, fault.section)
-    and is_listed(derivations, fault.source)
-    and any later in derivations.steps(fault.source.section) { later.date == fault.source_dated }
     and any step in derivations.steps(fault.section.section) {
-      step.source == fault.source.section and step.date == fault.date
+      step.source == fault.source and step.date == fault.date
+    }
+    and if fault.later.section == fault.source {
+      is_listed(derivations, fault.later)
+        and any later in derivations.steps(fault.source) { later.date == fault.later_date }
+    } else {
+      fault.later.listed_as == fault.later.section
+        and any one in derivations.brought_in(Mention {
+          provision: fault.source,
+          date: fault.date,
+        }) {
+          one.section == fault.later.section and one.newest == fault.later_date
+        }
     }
 }
 

@@ -46,8 +46,9 @@ test "a shared source is checked against each branch that reaches it" {
   expect verdict(rows) == :out_of_order(OutOfOrder {
     section: named(3),
     date: new_year(1950),
-    source: named(4),
-    source_dated: new_year(1951),
+    source: cite(4),
+    later: named(4),
+    later_date: new_year(1951),
   })
 }
 

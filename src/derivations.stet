@@ -3,10 +3,13 @@ part search
 
 import time { Date }
 import ./citation { Citation }
+import ./parts { Mention, Part, Parts, Tally }
 import ./whole_table { WholeTable }
 
 // An act made a section from the source. A step with no source is an original enactment.
 pub data Step { source: Citation?, date: Date, act: Text }
+
+pub fn Step.mention(self) -> Mention? { Mention { provision: try @source, date: @date } }
 
 // The steps that made one section, which is dated by the newest of them. For a subsection with no
 // rows of its own, `listed_as` is the enclosing provision that they're taken from.
@@ -25,26 +28,28 @@ pub fn Entry.new(listed_as: Citation, dated: Date, take steps: List<Step>) -> En
   Entry { listed_as, dated, steps }
 }
 
-// `missing` has the sections that the lookup reached, but that aren't in the table.
+// `rowless` has the sections that the lookup reached, but that have no rows to follow. `parts` only
+// has the provisions that bring some in.
 pub type Derivations {
   pub readonly start: Citation,
   pub readonly entries: Map<Citation, Entry>,
-  pub readonly missing: List<Citation>,
+  pub readonly rowless: List<Citation>,
+  pub readonly parts: Map<Citation, Parts>,
 }
   // No branch is dropped.
-  claim @entries.has(@start) or @missing.has(@start)
+  claim @entries.has(@start) or @rowless.has(@start)
   claim every _, entry in @entries {
     every step in entry.steps {
-      if step.source is some(source) { @entries.has(source) or @missing.has(source) }
+      if step.source is some(source) { @entries.has(source) or @rowless.has(source) }
     }
   }
 
   // Each section is here once, and only if the start leads back to it.
-  claim every section in @missing {
-    not @entries.has(section) and @missing.count_of(section) == 1
+  claim every section in @rowless {
+    not @entries.has(section) and @rowless.count_of(section) == 1
   }
   claim every section: Citation {
-    if @entries.has(section) or @missing.has(section) { leads_back(@entries, @start, section) }
+    if @entries.has(section) or @rowless.has(section) { leads_back(@entries, @start, section) }
   }
 
 // A section that isn't in the table has no steps.
@@ -53,6 +58,12 @@ pub fn Derivations.steps(self, section: Citation) -> [Step] {
   claim if @entries.get(section) is some(entry) { result == entry.steps } else { result.is_empty() }
 
   if @entries.get(section) is some(entry) { entry.steps } else { [] }
+}
+
+pub fn Derivations.brought_in(self, mention: Mention) -> [Part] {
+  from self
+
+  if @parts.get(mention.provision) is some(parts) { parts.brought_in(mention) } else { [] }
 }
 
 // `listed_as` has the provision whose rows the section takes, or none if it isn't in the table.
@@ -70,7 +81,7 @@ pub fn Derivations.name(self, section: Citation) -> Name {
 }
 
 pub spec fn Derivations.has(self, section: Citation) -> Bool {
-  @entries.has(section) or @missing.has(section)
+  @entries.has(section) or @rowless.has(section)
 }
 
 pub spec fn Derivations.derives(self, section: Citation, source: Citation) -> Bool {

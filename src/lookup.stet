@@ -8,7 +8,8 @@ import system
 import tasks
 import ./chain { Chain, Cycle, OutOfOrder }
 import ./citation { Citation }
-import ./derivations { Entry, Search, Step }
+import ./derivations { Answer, Entry, Question, Search, Step }
+import ./parts { Part, Parts }
 import ./table_file { Listing, LoadError, Row, TableFile }
 import ./whole_table { WholeTable, faults_are_in_table }
 
@@ -21,7 +22,7 @@ pub table ModuleError | message: Str {
   table_changed       | "the table's file changed during the lookup, so please try again"
 }
 
-data Reply { digest: Text, entry: Entry? }
+data Reply { digest: Text, answer: Answer }
 
 // Only main's own task may call this, since it opens the handle.
 pub fn trace_back(table_path: Path, start: Citation) -> Chain {
@@ -54,11 +55,11 @@ pub fn trace_back(table_path: Path, start: Citation) -> Chain {
   if is_stream(table_path) { fail LoadError.not_a_file }
   file = reopen.after_crash(() => TableFile.open(grants.readable(table_path)))
   var search = Search(start), first_digest: Text? = none
-  while search.question is some(section) {
+  while search.next_question() is some(question) {
     invariant search.start == start
     invariant if first_digest is none { ask_despite_crashes never returned _ }
     invariant if first_digest is none {
-      search.question is not none and every whole: WholeTable { search.agrees_with(whole) }
+      search.asked is not none and every whole: WholeTable { search.agrees_with(whole) }
     }
 
     invariant every files: Files {
@@ -67,7 +68,7 @@ pub fn trace_back(table_path: Path, start: Citation) -> Chain {
       }
     }
 
-    reply = ask_despite_crashes(file, section) catch LoadError(error) {
+    reply = ask_despite_crashes(file, question) catch LoadError(error) {
       // A file that has loaded once would load again if it hadn't changed.
       if error is :replaced or first_digest is not none { fail ModuleError.table_changed }
       fail error
@@ -76,7 +77,7 @@ pub fn trace_back(table_path: Path, start: Citation) -> Chain {
     // A rebuild reads the file again. If it's been edited, the chain would mix two tables.
     if first_digest is none { first_digest = reply.digest }
     if first_digest != reply.digest { fail ModuleError.table_changed }
-    search.take_answer(reply.entry)
+    search.take_answer(reply.answer)
   }
 
   found = search.finish()
@@ -98,15 +99,9 @@ fn is_stream(path: Path) -> Bool {
 }
 
 // A crash is a panic in the call that it interrupts, and the next call rebuilds the table.
-fn ask_despite_crashes(file: TableFile, section: Citation) -> Reply {
-  claim every files: Files {
-    if succeeds and module_answers_from(files) {
-      files.get(result.digest) is some(whole) and whole.gives(section, result.entry)
-    }
-  }
-
+fn ask_despite_crashes(file: TableFile, question: Question) -> Reply {
   for _ in 0..max_tries {
-    return tasks.isolated(() => ask(file, section)) catch tasks.StopReport(_) {
+    return tasks.isolated(() => ask(file, question)) catch tasks.StopReport(_) {
       // This kind of stop means that an answer broke the port's guarded claim.
       if runtime.last_stop()?.kind == "Ensures" { fail ModuleError.wrong_answer }
       continue
@@ -116,27 +111,48 @@ fn ask_despite_crashes(file: TableFile, section: Citation) -> Reply {
   fail ModuleError.keeps_crashing
 }
 
-fn ask(file: TableFile, section: Citation) -> Reply {
-  claim every files: Files {
-    if succeeds and module_answers_from(files) {
-      files.get(result.digest) is some(whole) and whole.gives(section, result.entry)
-    }
+fn ask(file: TableFile, question: Question) -> Reply {
+  match question {
+    :steps(section) => ask_for_steps(file, section)
+    :parts(provision) => ask_for_parts(file, provision)
   }
+}
 
+fn ask_for_steps(file: TableFile, section: Citation) -> Reply {
   answer = file.step_back(section.text())
-  listing = answer.listing else return Reply { digest: answer.digest, entry: none }
+  entry = answer.listing.map(listing => read_entry(section, listing))
+  Reply { digest: answer.digest, answer: :steps(entry, answer.oldest_in_parts) }
+}
+
+fn read_entry(section: Citation, listing: Listing) -> Entry {
   var steps = List<Step>()
   for at, row in listing.rows {
     invariant steps.size == at and every i in 0..at { is_row_of(listing.rows[i], steps[i]) }
 
-    source = row.source.map(text => read_source(text))
+    source = row.source.map(text => read_citation(text))
     steps.push(Step { source, date: row.date, act: row.act })
   }
 
-  Reply { digest: answer.digest, entry: Entry(section, listing.dated, steps) }
+  Entry(section, listing.dated, steps)
 }
 
-fn read_source(text: Str) -> Citation {
+fn ask_for_parts(file: TableFile, provision: Citation) -> Reply {
+  answer = file.parts(provision.text())
+  var all = List<Part>()
+  for listing in answer.parts {
+    section = read_citation(listing.section)
+    all.push(Part {
+      section,
+      position: listing.position,
+      oldest: listing.oldest,
+      newest: listing.newest,
+    })
+  }
+
+  Reply { digest: answer.digest, answer: :parts(provision, Parts(all)) }
+}
+
+fn read_citation(text: Str) -> Citation {
   Citation.read_canonical(text) else fail ModuleError.wrong_answer
 }
 

@@ -3,7 +3,7 @@
 import sim
 import system { FakeDisk }
 import ./samples { new_year }
-import ./table_file { Answer, Listing, LoadError, Row, TableFiles }
+import ./table_file { Listing, LoadError, PartListing, PartsAnswer, Row, TableFiles }
 
 // The module reads the real testdata/. A fake disk has no pipes, so test/pipes.py tries those.
 with Fs, Disk, FileInfo, FileControl = FakeDisk.new()
@@ -27,18 +27,26 @@ CallCount is Calls {
 type Flaky { crashes: List<Int>, edited_from: Int? = none }
 
 Flaky is TableFiles {
-  forward open, parts
+  forward open
 
-  fn step_back(self, file: TableFile, section: Str) -> Answer fails LoadError {
-    call = Calls.next_number()
-    if @crashes.has(call) { panic("the module crashed") }
+  fn step_back(self, file: TableFile, section: Str) -> table_file.Answer fails LoadError {
+    edited = @begin_call()
     answer = file.step_back(section)
-    if @edited_from is some(first) and call >= first {
-      return Answer { ..answer, digest: "edited" }
-    }
-
-    answer
+    table_file.Answer { ..answer, digest: edited else answer.digest }
   }
+
+  fn parts(self, file: TableFile, provision: Str) -> PartsAnswer fails LoadError {
+    edited = @begin_call()
+    answer = file.parts(provision)
+    PartsAnswer { ..answer, digest: edited else answer.digest }
+  }
+}
+
+// Returns the edited file's digest, if this call's answer is to come from that.
+fn Flaky.begin_call(self) -> Text? {
+  call = Calls.next_number()
+  if @crashes.has(call) { panic("the module crashed") }
+  if call >= try @edited_from { "edited" } else { none }
 }
 
 // This chain has five sections, so it takes five calls.
@@ -84,9 +92,9 @@ type Wrong { row: Row }
 Wrong is TableFiles {
   forward open, parts
 
-  fn step_back(self, _file: TableFile, _section: Str) -> Answer {
+  fn step_back(self, _file: TableFile, _section: Str) -> table_file.Answer {
     listing = Listing { dated: new_year(1950), rows: [@row] }
-    Answer { digest: "", listing, oldest_in_parts: none }
+    table_file.Answer { digest: "", listing, oldest_in_parts: none }
   }
 }
 
@@ -107,5 +115,51 @@ test "a section that's dated later than all of its steps is refused" {
 test "a source that isn't a canonical citation is refused" {
   with TableFiles = Wrong { row: Row { source: "1 2", date: new_year(1950), act: "An Act" } } {
     expect look_up() fails ModuleError.wrong_answer
+  }
+}
+
+// This takes ten calls. Two of them ask for parts.
+fn look_up_parts_with(flaky: Flaky) -> Chain {
+  sim.allow_panics(flaky.crashes.size)
+  with Calls = CallCount {}, TableFiles = flaky {
+    trace_back("testdata/revised.csv", Citation { title: "49", section: "101" })
+  }
+}
+
+test "whichever call crashes, the same parts are brought in" {
+  call = each(1..=10)
+  expect look_up_parts_with(Flaky { crashes: [call, call + 1] })
+    == look_up_parts_with(Flaky { crashes: [] })
+}
+
+test "parts never come from an edited file" {
+  call = each(2..=10)
+  expect look_up_parts_with(Flaky {
+    crashes: [call],
+    edited_from: call,
+  }) fails ModuleError.table_changed
+}
+
+// Gives the same parts for every provision.
+type WrongParts { listings: List<PartListing> }
+
+WrongParts is TableFiles {
+  forward open, step_back
+
+  fn parts(self, file: TableFile, provision: Str) -> PartsAnswer fails LoadError {
+    PartsAnswer { ..file.parts(provision), parts: @listings }
+  }
+}
+
+fn listed(section: Str, year: Int) -> PartListing {
+  PartListing { section, position: 0, oldest: new_year(year), newest: new_year(year) }
+}
+
+test "parts that aren't oldest first, or aren't canonical citations, are refused" {
+  sim.allow_panics(1)
+  listings: List<PartListing> =
+    each([listed("1 § 1(a)", 1951), listed("1 § 1(b)", 1950)], [listed("1 1(a)", 1950)])
+  with TableFiles = WrongParts { listings } {
+    expect trace_back("testdata/parts.csv", samples.cite(1)) fails ModuleError.wrong_answer
   }
 }

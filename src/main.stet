@@ -47,7 +47,7 @@ fn answer(options: Options) -> u8 {
       any lookup.trace_back(_, _) returned found {
         Citation.read(options.citation) == found.derivations.start
           and any _, whole in files { whole.is_source_of(found.derivations) }
-          and found.derivations.missing.is_empty()
+          and found.derivations.rowless.is_empty()
           and report.was_printed(Outline.of(found))
       }
     }
@@ -71,16 +71,16 @@ fn answer(options: Options) -> u8 {
 fn print_chain(found: Chain) -> u8 {
   // Unless output is lost, the chain is printed, and the exit code says whether it has a gap.
   claim if report.print never failed {
-    result == if found.derivations.missing.is_empty() { 0 } else { 1 }
+    result == if found.derivations.rowless.is_empty() { 0 } else { 1 }
   } else {
     result == 3
   }
 
-  claim if result != 3 and not found.derivations.missing.has(found.derivations.start) {
+  claim if result != 3 and not found.derivations.rowless.has(found.derivations.start) {
     report.was_printed(Outline.of(found))
   }
 
-  missing = found.derivations.missing
+  missing = found.derivations.rowless
   if missing.has(found.derivations.start) {
     return complain(:no_full_chain, "{found.derivations.start} isn't in the table")
   }

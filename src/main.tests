@@ -107,3 +107,14 @@ expect run("years.csv", "42 U.S.C. § 1999 (2018)") == refused(1, "42 § 1999 is
 
 expect run("years.csv", "42 § 1983 (2018)(a)")
   == refused(2, "\"42 § 1983 (2018)(a)\" isn't a citation such as 42 § 1983(a)")
+
+expect run("faulty_parts.csv", "12 § 205") == refused(
+  1,
+  "the dates are out of order: 12 § 205 came from 7 § 12 on 1961-03-15, "
+    + "but 7 § 12(c) has a later step, on 1980-01-01",
+)
+
+test "a cycle behind a part is named, even if another chain has a date out of order" {
+  expect run("faulty_parts.csv", each("5 § 10", "6 § 1"))
+    == refused(1, "the chain has a cycle: 20 § 1, from 20 § 2, from 20 § 1")
+}

@@ -188,7 +188,7 @@ spec fn is_drawn_from(found: Derivations, line: Line) -> Bool {
 spec fn is_name_of(found: Derivations, section: Citation, given: Name) -> Bool {
   given.section == section and match found.entries.get(section) {
     some(entry) => given.listed_as == entry.listed_as
-    none => given.listed_as is none and found.missing.has(section)
+    none => given.listed_as is none and found.rowless.has(section)
   }
 }
 

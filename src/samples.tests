@@ -29,6 +29,10 @@ pub fn gather(rows: [Row]) -> Derivations { gather_by(section => entry_in(rows, 
 
 pub fn gather_by(ask: fn(Citation) -> Entry?) -> Derivations {
   var search = Search(cite(1))
-  while search.question is some(section) { search.take_answer(ask(section)) }
+  while search.next_question() is some(question) {
+    :steps(section) = question else panic("these tables have no parts to ask for")
+    search.take_answer(:steps(ask(section), none))
+  }
+
   search.finish()
 }

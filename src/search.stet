@@ -1,85 +1,133 @@
 // Gathers a lookup's derivations, by asking the table about one citation at a time.
 part of derivations
 
-// Looks up the start and each section behind it once, so it ends even if they form a cycle.
-// `question` is the last of the sections that are waiting, or a provision that encloses it.
+pub type Question = steps(Citation) | parts(Citation)
+
+// An entry is none if the citation has no rows, and the date is none if it has no parts.
+pub type Answer =
+  | steps(entry: Entry?, oldest_in_parts: Date?)
+  | parts(provision: Citation, parts: Parts)
+
+// Looks up the start, each source and each part that's brought in once, so it ends even if they
+// form a cycle. `asked` is the last of the sections that are waiting, or a provision that encloses
+// it. `pending` has the mentions whose parts are still to be brought in.
 pub type Search {
   pub readonly start: Citation,
-  pub readonly question: Citation?,
+  pub readonly asked: Citation?,
   found: Set<Citation>,
   waiting: List<Citation>,
+  pending: List<Mention>,
+  tally: Tally = Tally(),
   entries: Map<Citation, Entry> = Map(),
-  missing: List<Citation> = [],
+  rowless: List<Citation> = [],
+  oldest_in_parts: Map<Citation, Date?> = Map(),
+  parts: Map<Citation, Parts> = Map(),
 }
-  claim (@question is none) == @waiting.is_empty()
-  claim @found.has(@start) and is_split_among(@found, @waiting, @entries, @missing)
-  claim every section in @found { leads_back(@entries, @start, section) }
+  claim (@asked is none) == @waiting.is_empty()
+  claim @found.has(@start) and is_split_among(@found, @waiting, @entries, @rowless)
   claim every _, entry in @entries { has_sources(@found, entry.steps) }
 
 pub fn Search.new(start: Citation) -> Search {
-  claim result.start == start
+  claim result.start == start and result.asked == start
   claim every whole: WholeTable { result.agrees_with(whole) }
 
-  search = Search { start, question: start, found: Set.of([start]), waiting: [start] }
-  proof leads_back_by(search.entries, start, Route { sections: [start] })
-  search
+  pending = [Mention { provision: start }]
+  Search { start, asked: start, found: Set.of([start]), waiting: [start], pending }
 }
 
-// Takes the table's answer to `question`, which is none if that has no rows.
-pub fn Search.take_answer(edit self, take answer: Entry?) {
-  require @question is not none
+// Returns none once everything has been gathered.
+pub fn Search.next_question(edit self) -> Question? {
   claim @start == old @start
-  claim every whole: WholeTable {
-    if (old self).agrees_with(whole)
-        and old @question is some(asked)
-        and whole.gives(asked, answer) {
-      @agrees_with(whole)
-    }
+  claim if old @asked is not none { result is not none }
+  claim match result {
+    some(:steps(section)) => @asked == section
+    some(:parts(_)) => true
+    none => @is_done()
   }
 
+  claim every whole: WholeTable {
+    if (old self).agrees_with(whole) { @agrees_with(whole) }
+  }
+
+  // Mentions come last, since each provision's own answer says whether to ask for its parts.
+  while @asked is none and @pending.last() is some(mention) {
+    if @may_bring_in(mention) and not @parts.has(mention.provision) {
+      return :parts(mention.provision)
+    }
+
+    @bring_in_next()
+  }
+
+  :steps(try @asked)
+}
+
+fn Search.may_bring_in(self, mention: Mention) -> Bool {
+  answered = @oldest_in_parts.get(mention.provision) else return true
+  answered is some(oldest) and mention.brings_in(oldest)
+}
+
+fn Search.bring_in_next(edit self) {
+  require @asked is none and not @pending.is_empty()
+
+  mention = @pending.remove(@pending.size - 1)
+  parts = @parts.get(mention.provision) else return
+  for one in @tally.add(mention.provision, parts.brought_in(mention)) {
+    if @found.add(one.section) { @waiting.push(one.section) }
+  }
+
+  @asked = @waiting.last()
+}
+
+pub fn Search.take_answer(edit self, take answer: Answer) {
+  match take answer {
+    :steps(entry, oldest) => {
+      @oldest_in_parts[@asked else panic("an answer follows its question")] = oldest
+      @take_entry(entry)
+    }
+    :parts(provision, parts) => @parts[provision] = parts
+  }
+}
+
+fn Search.take_entry(edit self, take answer: Entry?) {
+  require @asked is not none
+
   // A split often takes a subsection from a section that the table only lists whole.
-  if answer is none and @question?.enclosing() is some(outer) {
-    @question = outer
+  if answer is none and @asked?.enclosing() is some(outer) {
+    @asked = outer
     return
   }
 
   section = @waiting.remove(@waiting.size - 1)
   if take answer is some(entry) {
     @entries[section] = entry
-    for at, step in @entries[section].steps {
-      invariant @found.has(@start) and is_split_among(@found, @waiting, @entries, @missing)
-      invariant every one in @found { leads_back(@entries, @start, one) }
-      invariant every key, done in @entries {
-        has_sources(@found, if key == section { done.steps[..at] } else { done.steps })
-      }
-
-      if step.source is some(source) and not @found.has(source) {
-        proof leads_back_further(@entries, @start, section, source)
-        @found.add(source)
-        @waiting.push(source)
-      }
+    for step in @entries[section].steps {
+      mention = step.mention() else continue
+      if @found.add(mention.provision) { @waiting.push(mention.provision) }
+      @pending.push(mention)
     }
   } else {
-    @missing.push(section)
+    @rowless.push(section)
   }
 
-  @question = @waiting.last()
+  @asked = @waiting.last()
 }
 
+pub fn Search.is_done(self) -> Bool { @asked is none and @pending.is_empty() }
+
 pub fn Search.finish(take self) -> Derivations {
-  require @question is none
+  require @is_done()
   claim result.start == @start
   claim every whole: WholeTable {
     if @agrees_with(whole) { whole.is_source_of(result) }
   }
 
-  Derivations { start: @start, entries: @entries, missing: @missing }
+  Derivations { start: @start, entries: @entries, rowless: @rowless, parts: @parts }
 }
 
 // All that's been gathered so far is as the table has it.
 pub spec fn Search.agrees_with(self, whole: WholeTable) -> Bool {
-  whole.agrees_with(@entries, @missing)
-    and if @question is some(asked) and @waiting.last() is some(section) {
+  whole.agrees_with(@entries, @rowless)
+    and if @asked is some(asked) and @waiting.last() is some(section) {
       whole.nearest(asked) == whole.nearest(section)
     } else {
       true
@@ -91,10 +139,10 @@ spec fn is_split_among(
   found: Set<Citation>,
   waiting: [Citation],
   entries: Map<Citation, Entry>,
-  missing: [Citation],
+  rowless: [Citation],
 ) -> Bool {
   every one: Citation {
-    waiting.count_of(one) + missing.count_of(one) + (if entries.has(one) { 1 } else { 0 })
+    waiting.count_of(one) + rowless.count_of(one) + (if entries.has(one) { 1 } else { 0 })
       == if found.has(one) { 1 } else { 0 }
   }
 }

@@ -47,13 +47,13 @@ pub spec fn WholeTable.has_cycle(self, start: Citation, cycle: Cycle) -> Bool {
 }
 
 pub spec fn WholeTable.is_out_of_order(self, start: Citation, fault: OutOfOrder) -> Bool {
-  fault.date < fault.source_dated
+  fault.date < fault.later_date
     and @lists(fault.section)
-    and @lists(fault.source)
+    and @lists(fault.later)
     and @leads_back(start, fault.section.section)
-    and any later in @steps(fault.source.section) { later.date == fault.source_dated }
+    and any later in @steps(fault.later.section) { later.date == fault.later_date }
     and any step in @steps(fault.section.section) {
-      step.source == fault.source.section and step.date == fault.date
+      step.source == fault.source and step.date == fault.date
     }
 }
 
@@ -66,14 +66,14 @@ pub spec fn WholeTable.gives(self, citation: Citation, answer: Entry?) -> Bool {
 pub spec fn WholeTable.agrees_with(
   self,
   entries: Map<Citation, Entry>,
-  missing: [Citation],
+  rowless: [Citation],
 ) -> Bool {
   every section, entry in entries { @gives(@nearest(section), entry) }
-    and every section in missing { @lacks(section) }
+    and every section in rowless { @lacks(section) }
 }
 
 pub spec fn WholeTable.is_source_of(self, found: Derivations) -> Bool {
-  @agrees_with(found.entries, found.missing)
+  @agrees_with(found.entries, found.rowless)
 }
 
 // Every section that the table leads back to has been gathered, with all of the table's steps.
@@ -97,7 +97,7 @@ pub proof fn every_branch_is_gathered(whole: WholeTable, found: Derivations, sec
 // has no rows for.
 pub proof fn missing_is_exact(whole: WholeTable, found: Derivations, section: Citation) {
   require whole.is_source_of(found)
-  claim found.missing.has(section)
+  claim found.rowless.has(section)
     == (whole.leads_back(found.start, section) and whole.lacks(section))
 
   every_branch_is_gathered(whole, found, section)
