@@ -1,24 +1,23 @@
 # Notes
 
 ## Open questions
-- **Should a whole section collect the rows of its subsections?** It doesn't. If `1 § 1` was enacted
-  in 1950, and `1 § 1(b)` came from `2 § 2` in 1960, then looking up `1 § 1` shows only the enactment,
-  with exit code 0. With rows only for its subsections, it "isn't in the table". Collecting them would
-  show every source, but a subsection that was added late would then refuse older chains as out of order.
+None.
 
 ## Rules that must always hold
 1. A citation that's printed back is the canonical form of the same citation.
 2. A chain that would revisit a section is rejected, and the sections in the cycle are named.
-3. Going back, each step's date is no later than the one before it.
+3. Going back, each step's date is no later than the one before it, also from a source into its parts.
 4. Every branch is followed to its original enactment, with the table's date and act for each step.
-5. A rebuild during a lookup never changes the chain that is printed.
+5. A rebuild during a lookup never changes which chains are printed, or any line of them.
 6. Adding date notes to the end of a citation never changes its answer.
-7. The sections reported as not in the table are exactly those that are reached and have no rows to
-   follow. A lookup's exit code is 0 only if there are none, and the whole chain was printed.
+7. The sections reported as not in the table are exactly those that are reached with no rows to
+   follow and no part to bring in. A lookup's exit code is 0 only if there are none, and every chain
+   was printed whole.
 8. A refusal names only a cycle or steps that the table has.
 9. The table's module and the command accept the same canonical citations.
 10. The command goes on answering after a crash of the module, whenever that comes, unless there
     are five in a row.
+11. A lookup of any provision that exits 0 shows every row of every provision inside it.
 
 ## Other rules
 - A citation names one section for all time. If a chain passes through a section in 1950, and the
@@ -31,15 +30,20 @@
 - A date note may hold parentheses of its own, if they're balanced. A tab or a line break before it
   counts as a space. A closing period may come before a note as well as after it.
 - Text that isn't a citation is quoted in the refusal as it was given, with any date notes.
-- A citation with rows of its own uses only those. A whole section doesn't collect the rows of its
-  subsections.
+- A citation with rows of its own uses only those in its chain. A subsection that follows an enclosing
+  provision brings in its own parts, and not that provision's.
+- Each line decides for itself whether its source is missing. A section with no rows may be marked
+  `[see its subsections]` at one step and `[not in the table]` at an older one, and the exit code is
+  then 1. That goes for the citation asked for too, when it's a source.
+- A source brings in the citation asked for like any other part, so it's marked and its dates are
+  checked. Chains that bring in each other aren't a cycle.
 - A provision's steps repeat under each of its subsections that a chain reaches, and that has no rows.
 - A section's branches are printed newest first, and otherwise in the file's order. A repeated row
   counts once. Steps may share a date.
-- A rejected chain prints nothing on standard output. If it has both a cycle and a date out of order,
-  the cycle is reported. Such faults don't affect a lookup that doesn't reach them.
-- A branch that reaches a section with no rows is printed as far as it goes, and marked
-  `[not in the table]`. The exit code is 1.
+- A rejected lookup prints nothing on standard output. If it has both a cycle and a date out of order,
+  in any of its chains, the cycle is reported. Such faults don't affect a lookup that doesn't reach them.
+- A branch that reaches a section with no rows, which brings in no part, is printed as far as it goes,
+  and marked `[not in the table]`. The exit code is 1.
 - One malformed row refuses the whole table, with its line number, since it could belong to any chain.
 - A table's path is refused as it was given, even if there's no such file. Only a line feed counts as
   a line break in it. The private characters U+10FE80 to U+10FEFF count as not UTF-8.

@@ -35,10 +35,30 @@ follows a space, and whose last word is exactly four digits. A label or other te
 
 | Exit code | Meaning |
 |-|-|
-| 0 | The whole chain was printed. |
-| 1 | The chain has a cycle or a date out of order, or a section isn't in the table. |
+| 0 | Every chain was printed whole. |
+| 1 | A chain has a cycle or a date out of order, or a section isn't in the table. |
 | 2 | The citation or the table can't be read, or the file's name can't be used. |
 | 3 | The table's module keeps crashing or answered wrongly, the file changed during the lookup, or output was lost. |
+
+## Subsections
+A provision's *parts* are the provisions inside it, at any depth, that have rows of their own. Each
+part that's brought in gets one chain of its own, and whatever brings it in is marked.
+
+    $ tmp/derivation testdata/code.csv '50 7'
+    50 § 7 [see its subsections]
+    1999-10-01  enacted by Laws 1999, ch. 301
+
+    50 § 7(c)
+    2004-01-01  from 4 § 2(a)(1) [part of 4 § 2] by Laws 2003, ch. 12
+    1909-02-17  enacted by Laws 1909, ch. 5
+
+- The citation that you ask for brings in all its parts.
+- A step's source brings in those of its parts that have a step dated strictly before that step. If
+  one of them also has a later step, the lookup is refused as out of order.
+- So a subsection whose date is mistyped as too late isn't brought in by a source, and nothing says
+  so. Looking up that source shows it.
+- Chains come in the order that they're brought in, reading from the top, and those of one line in the
+  order of their first rows. `[traced above]` refers only to the same chain.
 
 ## The table
 It's a CSV file in UTF-8, with a row for each step, in any order. Citations are in canonical form,

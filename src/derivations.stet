@@ -66,6 +66,28 @@ pub fn Derivations.brought_in(self, mention: Mention) -> [Part] {
   if @parts.get(mention.provision) is some(parts) { parts.brought_in(mention) } else { [] }
 }
 
+pub fn Derivations.brings_in_parts(self, mention: Mention) -> Bool {
+  not @brought_in(mention).is_empty()
+}
+
+// The mention leads nowhere, so it's marked as not in the table.
+pub fn Derivations.is_gap(self, mention: Mention) -> Bool {
+  not @entries.has(mention.provision) and not @brings_in_parts(mention)
+}
+
+// A section with no rows may bring in parts at one step, and still be missing at an older one.
+pub fn Derivations.missing(self) -> List<Citation> {
+  var gaps = Set<Citation>()
+  if @is_gap(Mention { provision: @start }) { gaps.add(@start) }
+  for _, entry in @entries {
+    for step in entry.steps {
+      if step.mention() is some(mention) and @is_gap(mention) { gaps.add(mention.provision) }
+    }
+  }
+
+  @rowless.filter(section => gaps.has(section))
+}
+
 // `listed_as` has the provision whose rows the section takes, or none if it isn't in the table.
 pub data Name { section: Citation, listed_as: Citation? }
 

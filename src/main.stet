@@ -7,8 +7,9 @@ import system
 import tasks
 import ./chain { Chain }
 import ./citation { Citation }
+import ./history
 import ./lookup
-import ./outline { Outline }
+import ./parts { Mention }
 import ./report
 import ./table_file { LoadError }
 
@@ -47,8 +48,8 @@ fn answer(options: Options) -> u8 {
       any lookup.trace_back(_, _) returned found {
         Citation.read(options.citation) == found.derivations.start
           and any _, whole in files { whole.is_source_of(found.derivations) }
-          and found.derivations.rowless.is_empty()
-          and report.was_printed(Outline.of(found))
+          and found.derivations.missing().is_empty()
+          and report.was_printed(history.outlines(found))
       }
     }
   }
@@ -71,24 +72,25 @@ fn answer(options: Options) -> u8 {
 fn print_chain(found: Chain) -> u8 {
   // Unless output is lost, the chain is printed, and the exit code says whether it has a gap.
   claim if report.print never failed {
-    result == if found.derivations.rowless.is_empty() { 0 } else { 1 }
+    result == if found.derivations.missing().is_empty() { 0 } else { 1 }
   } else {
     result == 3
   }
 
-  claim if result != 3 and not found.derivations.rowless.has(found.derivations.start) {
-    report.was_printed(Outline.of(found))
+  claim if result != 3
+      and not found.derivations.is_gap(Mention { provision: found.derivations.start }) {
+    report.was_printed(history.outlines(found))
   }
 
-  missing = found.derivations.rowless
-  if missing.has(found.derivations.start) {
+  if found.derivations.is_gap(Mention { provision: found.derivations.start }) {
     return complain(:no_full_chain, "{found.derivations.start} isn't in the table")
   }
 
-  report.print(Outline.of(found)) catch e {
+  report.print(history.outlines(found)) catch e {
     return complain(:breakdown, "the output is incomplete: {e}")
   }
 
+  missing = found.derivations.missing()
   if missing.is_empty() { return 0 }
   names = missing.map(section => section.text()).join(", ")
   complain(:no_full_chain, "the chain stops short of an enactment, as the table lacks {names}")

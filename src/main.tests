@@ -96,9 +96,13 @@ test "a citation that ends in date notes gets the chain of the provision that it
 }
 
 test "a space tells a year from a label" {
+  labeled = "9 § 1(2018)\n1990-01-01  enacted by Act of 1990\n"
   (citation, output) = each(
-    ("9 § 1(2018)", "9 § 1(2018)\n1990-01-01  enacted by Act of 1990\n"),
-    ("9 § 1 (2018)", "9 § 1\n1947-07-30  enacted by Act of 1947\n"),
+    ("9 § 1(2018)", labeled),
+    (
+      "9 § 1 (2018)",
+      "9 § 1 [see its subsections]\n1947-07-30  enacted by Act of 1947\n\n{labeled}",
+    ),
   )
   expect run("years.csv", citation) == Outcome { output }
 }
@@ -117,4 +121,112 @@ expect run("faulty_parts.csv", "12 § 205") == refused(
 test "a cycle behind a part is named, even if another chain has a date out of order" {
   expect run("faulty_parts.csv", each("5 § 10", "6 § 1"))
     == refused(1, "the chain has a cycle: 20 § 1, from 20 § 2, from 20 § 1")
+}
+
+test "parts come in the order that they're brought in, and then in the file's" {
+  output = """
+    49 § 101 [see its subsections]
+
+    49 § 101(b)
+    1978-10-17  from 7 § 12 [see its subsections] by Revision of 1978
+
+    49 § 101(a)(2)
+    1995-12-29  enacted by Act of 1995
+
+    49 § 101(a)(1)
+    1978-10-17  from 3 § 4 by Revision of 1978
+    1887-02-04  enacted by Act of 1887
+
+    49 § 101(c)
+    1978-10-17  from 3 § 4 by Revision of 1978
+    1887-02-04  enacted by Act of 1887
+
+    7 § 12(a)
+    1940-09-18  from 3 § 4 by Act of 1940
+    1887-02-04  enacted by Act of 1887
+
+    """
+
+  expect run("revised.csv", "49 U.S.C. § 101 (2018)") == Outcome { output }
+}
+
+test "a subsection may come from its own section" {
+  output = """
+    8 § 1 [see its subsections]
+    1950-01-01  enacted by Act of 1950
+
+    8 § 1(a)
+    1980-06-01  from 8 § 1 by Act of 1980
+    1950-01-01  enacted by Act of 1950
+
+    8 § 1(b)
+    1980-06-01  enacted by Act of 1980
+
+    8 § 1(c)(2)
+    1990-01-01  enacted by Act of 1990
+
+    """
+
+  expect run("subdivided.csv", "8 § 1") == Outcome { output }
+}
+
+test "a subsection with no rows brings in its own parts, and not its section's" {
+  output = """
+    8 § 1(c) [part of 8 § 1] [see its subsections]
+    1950-01-01  enacted by Act of 1950
+
+    8 § 1(c)(2)
+    1990-01-01  enacted by Act of 1990
+
+    """
+
+  expect run("subdivided.csv", "8 § 1(c)") == Outcome { output }
+}
+
+test "a source only brings in the parts that are older than the step" {
+  output = """
+    12 § 301
+    ├─ 1999-07-01  from 9 § 14 by Act of 1999
+    │  1961-03-15  from 7 § 12 by Act of 1961
+    │  1923-05-02  enacted by Act of 1923
+    └─ 1998-07-01  from 7 § 12 [traced above] [see its subsections] by Act of 1998
+
+    7 § 12(c)
+    1975-01-01  from 4 § 2 [not in the table] by Act of 1975
+
+    """
+
+  expect run("late_part.csv", "12 § 301") == Outcome {
+    ..refused(1, "the chain stops short of an enactment, as the table lacks 4 § 2"),
+    output,
+  }
+}
+
+test "the citation asked for can still be missing as a source" {
+  output = """
+    9 § 1 [see its subsections]
+
+    9 § 1(a)
+    1980-06-01  from 9 § 1 [not in the table] by Act of 1980
+
+    """
+
+  expect run("subdivided.csv", "9 § 1") == Outcome {
+    ..refused(1, "the chain stops short of an enactment, as the table lacks 9 § 1"),
+    output,
+  }
+}
+
+test "the citation asked for doesn't get a second chain" {
+  output = """
+    10 § 1(a)
+    ├─ 1980-06-01  from 10 § 1 [see its subsections] by Act of 1980
+    └─ 1970-01-01  enacted by Act of 1970
+
+    10 § 1(b)
+    1960-01-01  enacted by Act of 1960
+
+    """
+
+  expect run("subdivided.csv", "10 § 1(a)") == Outcome { output }
 }

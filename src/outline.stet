@@ -4,6 +4,7 @@ part proofs/outline
 import ./chain { Chain }
 import ./citation { Citation }
 import ./derivations { Derivations, Name, Step }
+import ./parts { Mention }
 import ./whole_table { WholeTable, every_branch_is_gathered }
 
 // Where a step stands among those that made its section.
@@ -18,20 +19,27 @@ pub data Line {
   source: Name?,
   place: Place,
   fork: Size?,
+  brings_in_parts: Bool,
   is_traced_above: Bool = false,
 }
 
-// All that's printed of a chain.
-pub data Outline { heading: Name, lines: List<Line> }
+// All that's printed of one chain. Only the citation asked for brings in parts by its heading.
+pub data Outline { heading: Name, is_part: Bool, brings_in_parts: Bool, lines: List<Line> }
 
-pub fn Outline.of(chain: Chain) -> Outline {
+pub fn Outline.of(chain: Chain, heading: Citation) -> Outline {
   claim result.shows(chain.derivations)
 
   found = chain.derivations
-  Outline { heading: found.name(found.start), lines: lay_out(chain) }
+  is_part = heading != found.start
+  Outline {
+    heading: found.name(heading),
+    is_part,
+    brings_in_parts: not is_part and found.brings_in_parts(Mention { provision: heading }),
+    lines: lay_out(chain, heading),
+  }
 }
 
-fn lay_out(chain: Chain) -> List<Line> {
+fn lay_out(chain: Chain, heading: Citation) -> List<Line> {
   claim has_each_step_once(chain.derivations, result)
   claim every at in 0..result.size { is_followed(chain.derivations, result, at) }
 
@@ -40,8 +48,8 @@ fn lay_out(chain: Chain) -> List<Line> {
 
   // A section that several branches share is traced once. Repeating it would double the output
   // each time that a section was split and merged again.
-  var traced = Set.of([found.start]), lines = List<Line>()
-  var pending = lines_to_pop(found, found.start, none)
+  var traced = Set.of([heading]), lines = List<Line>()
+  var pending = lines_to_pop(found, heading, none)
   while pending.pop() is some(next) {
     invariant every one in lines + pending { is_drawn_from(found, one) }
     invariant every section: Citation {
@@ -51,7 +59,7 @@ fn lay_out(chain: Chain) -> List<Line> {
       }
     }
 
-    invariant traced.has(found.start)
+    invariant traced.has(heading)
     invariant every done in lines {
       if listed_source(found, done) is some(source) { traced.has(source) }
     }
@@ -114,7 +122,9 @@ fn lines_to_pop(found: Derivations, section: Citation, fork: Size?) -> List<Line
     }
 
     source = step.source.map(cited => found.name(cited))
-    lines.push(Line { section, at, step, source, place: place_among(steps.size, at), fork })
+    place = place_among(steps.size, at)
+    brings_in_parts = step.mention() is some(mention) and found.brings_in_parts(mention)
+    lines.push(Line { section, at, step, source, place, fork, brings_in_parts })
   }
 
   lines
@@ -197,19 +207,19 @@ pub proof fn no_step_is_left_out(whole: WholeTable, chain: Chain, section: Citat
   require whole.is_source_of(chain.derivations)
     and whole.leads_back(chain.derivations.start, section)
   require 0 <= at < whole.steps(section).size
-  claim any line in Outline.of(chain).lines {
+  claim any line in Outline.of(chain, chain.derivations.start).lines {
     line.section == section and line.step == whole.steps(section)[at]
   }
 
   every_branch_is_gathered(whole, chain.derivations, section)
-  prove count_lines(Outline.of(chain).lines, section, at) == 1
+  prove count_lines(Outline.of(chain, chain.derivations.start).lines, section, at) == 1
 }
 
 // Two lookups of a citation in one table have the same outline, whatever happened during them.
 pub proof fn outline_depends_on_table_alone(whole: WholeTable, a: Chain, b: Chain) {
   require whole.is_source_of(a.derivations) and whole.is_source_of(b.derivations)
   require a.derivations.start == b.derivations.start
-  claim Outline.of(a) == Outline.of(b)
+  claim Outline.of(a, a.derivations.start) == Outline.of(b, b.derivations.start)
 
   prove every section: Citation { reads_alike(a.derivations, b.derivations, section) } by {
     every_branch_is_gathered(whole, a.derivations, section)

@@ -1,28 +1,35 @@
-// Draws a chain's outline as text. Only a fork indents, so a long run of renumberings stays in one
-// column.
+// Draws each chain's outline as text. Only a fork indents, so a long run of renumberings stays in
+// one column.
 import io
 import printf
-import ./derivations { Step }
+import ./derivations { Name, Step }
 import ./outline { Line, Outline, Place }
 
-pub fn print(outline: Outline) {
-  claim if succeeds { was_printed(outline) }
+pub fn print(outlines: [Outline]) {
+  claim if succeeds { was_printed(outlines) }
 
-  io.with_stdout(add => write(outline, add))
+  io.with_stdout(add => write(outlines, add))
 }
 
-// Standard output has had the heading and each line, once and in order, and nothing else.
-pub spec fn was_printed(outline: Outline) -> Bool {
-  io.printed() == heading(outline).bytes + outline.lines.flat_map(line => draw(outline, line).bytes)
+// Standard output has had each heading and each line, once and in order, and nothing else.
+pub spec fn was_printed(outlines: [Outline]) -> Bool {
+  io.printed() == outlines.flat_map(outline => {
+    heading(outline).bytes + outline.lines.flat_map(line => draw(outline, line).bytes)
+  })
 }
 
-// Passes the outline to `add`, a line at a time.
-fn write<E>(outline: Outline, add: fn([u8]) fails E) {
-  add(heading(outline))
-  for line in outline.lines { add(draw(outline, line)) }
+// Passes the outlines to `add`, a line at a time.
+fn write<E>(outlines: [Outline], add: fn([u8]) fails E) {
+  for outline in outlines {
+    add(heading(outline))
+    for line in outline.lines { add(draw(outline, line)) }
+  }
 }
 
-fn heading(outline: Outline) -> Text { "{outline.heading}\n" }
+fn heading(outline: Outline) -> Text {
+  gap = if outline.is_part { "\n" } else { "" }
+  "{gap}{marked(outline.heading, outline.brings_in_parts)}\n"
+}
 
 fn draw(outline: Outline, line: Line) -> Text {
   "{indent(outline, line)}{mark(line.place)}{line.step.date}  {origin(line)} by {act(line.step)}\n"
@@ -52,7 +59,20 @@ fn indent(outline: Outline, line: Line) -> Text {
 
 fn origin(line: Line) -> Text {
   source = line.source else return "enacted"
-  "from {source}" + if line.is_traced_above { " [traced above]" } else { "" }
+  "from {marked(source, line.brings_in_parts, line.is_traced_above)}"
+}
+
+// A provision that brings in parts isn't missing, even if it has no rows to follow.
+fn marked(name: Name, brings_in_parts: Bool, is_traced_above: Bool = false) -> Text {
+  var text = if brings_in_parts and name.listed_as is none {
+    name.section.text()
+  } else {
+    name.text()
+  }
+
+  if is_traced_above { text.add(" [traced above]") }
+  if brings_in_parts { text.add(" [see its subsections]") }
+  text
 }
 
 // The table's text mustn't be able to move a terminal's cursor and redraw the chain.

@@ -1,10 +1,11 @@
 import ./chain { Chain }
 import ./derivations { Derivations, Entry }
+import ./history
 import ./samples { Row, cite, gather, new_year, row }
 
 fn drawn(derivations: Derivations) -> Text {
   var output = List<u8>()
-  write(Outline.of(Chain.of(derivations)), line => output.extend(line))
+  write(history.outlines(Chain.of(derivations)), line => output.extend(line))
   output.into_text() else panic("the report is text")
 }
 

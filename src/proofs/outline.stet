@@ -35,18 +35,30 @@ spec fn reads_alike(a: Derivations, b: Derivations, section: Citation) -> Bool {
 proof fn lays_out_alike(a: Chain, b: Chain) {
   require a.derivations.start == b.derivations.start
   require every section: Citation { reads_alike(a.derivations, b.derivations, section) }
-  claim lay_out(a) == lay_out(b)
+  claim lay_out(a, a.derivations.start) == lay_out(b, b.derivations.start)
 
-  passes_alike(a, b, min(lay_out.given(a).passes(), lay_out.given(b).passes()))
+  passes_alike(
+    a,
+    b,
+    min(
+      lay_out.given(a, a.derivations.start).passes(),
+      lay_out.given(b, b.derivations.start).passes(),
+    ),
+  )
 }
 
 proof fn passes_alike(a: Chain, b: Chain, passes: Int) {
   require a.derivations.start == b.derivations.start
   require every section: Citation { reads_alike(a.derivations, b.derivations, section) }
-  require passes >= 0 and lay_out.given(a).reaches(passes) and lay_out.given(b).reaches(passes)
-  claim lay_out.given(a).after(passes).traced == lay_out.given(b).after(passes).traced
-  claim lay_out.given(a).after(passes).pending == lay_out.given(b).after(passes).pending
-  claim lay_out.given(a).after(passes).lines == lay_out.given(b).after(passes).lines
+  require passes >= 0
+    and lay_out.given(a, a.derivations.start).reaches(passes)
+    and lay_out.given(b, b.derivations.start).reaches(passes)
+  claim lay_out.given(a, a.derivations.start).after(passes).traced
+    == lay_out.given(b, b.derivations.start).after(passes).traced
+  claim lay_out.given(a, a.derivations.start).after(passes).pending
+    == lay_out.given(b, b.derivations.start).after(passes).pending
+  claim lay_out.given(a, a.derivations.start).after(passes).lines
+    == lay_out.given(b, b.derivations.start).after(passes).lines
 
   prove every section: Citation {
     every fork: Size? {
