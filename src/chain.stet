@@ -1,7 +1,7 @@
 // Decides whether a section's derivations make a chain that can be printed.
 import time { Date }
 import ./citation { Citation }
-import ./derivations { Derivations, Name, Route, Step }
+import ./derivations { Derivations, Name, Step }
 import ./parts { Mention }
 
 // Each section came from the next, and the last is the first again.
@@ -29,9 +29,17 @@ OutOfOrder is Shown {
 // Numbers sections so that each is above all of its sources, which a cycle would make impossible.
 type Ranks = Map<Citation, Int>
 
-// The start's chain, and that of each part that's brought in.
-pub type Chain { pub readonly derivations: Derivations, ranks: Ranks }
-  claim @ranks.has(@derivations.start) and is_ranked(@derivations, @ranks)
+// The start's chain, and that of each part that's brought in. `missing` has the sections that
+// are reported as not in the table.
+pub type Chain {
+  pub readonly derivations: Derivations,
+  pub readonly missing: List<Citation>,
+  ranks: Ranks,
+}
+  claim @derivations.are_missing(@missing)
+  claim if @derivations.lacks_start() { not @missing.is_empty() }
+  claim is_ranked(@derivations, @ranks)
+    and every section, _ in @derivations.entries { @ranks.has(section) }
   claim every section, _ in @ranks { goes_back_in_time(@derivations, section) }
 
 // A cycle nearly always has a date out of order too, so it's looked for first.
@@ -44,12 +52,15 @@ pub fn Chain.of(take derivations: Derivations) -> Chain {
 
   var ranks = Ranks()
   for section, _ in derivations.entries {
+    invariant is_ranked(derivations, ranks) and every _, rank in ranks { rank < ranks.size }
+
     if not ranks.has(section) { rank_sections(section, derivations, edit ranks) }
   }
 
   for section, _ in ranks { check_dates(derivations, section) }
 
-  Chain { derivations, ranks }
+  missing = derivations.find_missing()
+  Chain { derivations, missing, ranks }
 }
 
 // A section on the way back, and how many of its steps have been followed to their ends.
@@ -57,13 +68,23 @@ data Visit { section: Citation, followed: Size = 0 }
 
 // Searches depth first. It keeps its own stack, since the table decides how deep a chain goes.
 fn rank_sections(start: Citation, derivations: Derivations, edit ranks: Ranks) {
-  claim if succeeds { ranks.has(start) and is_ranked(derivations, ranks) }
+  proved require not ranks.has(start)
+  proved require is_ranked(derivations, ranks) and every _, rank in ranks { rank < ranks.size }
+  claim if succeeds {
+    is_ranked(derivations, ranks) and every _, rank in ranks { rank < ranks.size }
+  }
+
+  claim if succeeds {
+    ranks.has(start) and every section, _ in old ranks { ranks.has(section) }
+  }
+
   claim if fails Cycle(cycle) { is_cycle(derivations, cycle) }
 
   var path: List<Visit> = [Visit { section: start }]
   var depths = Map.of_pairs([(start, 0)])  // This has the position of each section in `path`.
   while not path.is_empty() {
     invariant is_ranked(derivations, ranks) and every _, rank in ranks { rank < ranks.size }
+    invariant every section, _ in old ranks { ranks.has(section) }
     invariant if path.is_empty() { ranks.has(start) } else { path[0].section == start }
     invariant every at, visit in path {
       depths.get(visit.section) == at and not ranks.has(visit.section)
@@ -141,6 +162,9 @@ spec fn goes_back_in_time(derivations: Derivations, section: Citation) -> Bool {
   every step in derivations.steps(section) {
     if step.source is some(source) {
       every earlier in derivations.steps(source) { earlier.date <= step.date }
+        and every one in derivations.brought_in(Mention { provision: source, date: step.date }) {
+          one.newest <= step.date
+        }
     }
   }
 }
@@ -159,18 +183,20 @@ pub spec fn is_out_of_order(derivations: Derivations, fault: OutOfOrder) -> Bool
     and any step in derivations.steps(fault.section.section) {
       step.source == fault.source and step.date == fault.date
     }
-    and if fault.later.section == fault.source {
-      is_listed(derivations, fault.later)
-        and any later in derivations.steps(fault.source) { later.date == fault.later_date }
-    } else {
-      fault.later.listed_as == fault.later.section
-        and any one in derivations.brought_in(Mention {
-          provision: fault.source,
-          date: fault.date,
-        }) {
-          one.section == fault.later.section and one.newest == fault.later_date
-        }
-    }
+    and (is_later_source(derivations, fault) or is_later_part(derivations, fault))
+}
+
+spec fn is_later_source(derivations: Derivations, fault: OutOfOrder) -> Bool {
+  fault.later.section == fault.source
+    and is_listed(derivations, fault.later)
+    and any later in derivations.steps(fault.source) { later.date == fault.later_date }
+}
+
+spec fn is_later_part(derivations: Derivations, fault: OutOfOrder) -> Bool {
+  brought = derivations.brought_in(Mention { provision: fault.source, date: fault.date })
+  fault.later.listed_as == fault.later.section and any one in brought {
+    one.section == fault.later.section and one.newest == fault.later_date
+  }
 }
 
 spec fn is_listed(derivations: Derivations, name: Name) -> Bool {
@@ -179,7 +205,7 @@ spec fn is_listed(derivations: Derivations, name: Name) -> Bool {
 
 // Whichever branches a reader follows, they never come to the same section twice.
 pub proof fn no_section_is_revisited(chain: Chain, route: [Citation], first: Int, second: Int) {
-  require chain.derivations.is_route(route) and route.first() == chain.derivations.start
+  require chain.derivations.is_route(route)
   require 0 <= first < second < route.size
   claim route[first] != route[second]
 
@@ -187,13 +213,17 @@ pub proof fn no_section_is_revisited(chain: Chain, route: [Citation], first: Int
 }
 
 // Whichever branches a reader follows, the next step back is never later than the one they're on.
-pub proof fn dates_never_advance(chain: Chain, route: [Citation], step: Step, next: Step) {
-  require chain.derivations.is_route(route) and route.first() == chain.derivations.start
-  require chain.derivations.steps(route[route.size - 1]).has(step)
+pub proof fn dates_never_advance(chain: Chain, section: Citation, step: Step, next: Step) {
+  require chain.derivations.steps(section).has(step)
   require step.source is some(source) and chain.derivations.steps(source).has(next)
   claim next.date <= step.date
+}
 
-  ranks_fall(chain, route, 0, route.size - 1)
+pub proof fn Chain.parts_are_no_later(self, section: Citation, step: Step) {
+  require @derivations.steps(section).has(step)
+  claim if step.mention() is some(mention) {
+    every one in @derivations.brought_in(mention) { one.newest <= step.date }
+  }
 }
 
 pub spec fn Chain.rank(self, section: Citation) -> Int { @ranks.get(section) else 0 }
@@ -203,22 +233,14 @@ pub proof fn Chain.sources_rank_lower(self) {
     every step in entry.steps {
       if step.source is some(source) { @rank(source) < @rank(section) }
     }
-  } by {
-    prove every route: Route {
-      if route.joins(@derivations.start, section) and @derivations.is_route(route.sections) {
-        @ranks.has(section)
-      }
-    } by {
-      ranks_fall(self, route.sections, 0, route.sections.size - 1)
-    }
   }
 }
 
 proof fn ranks_fall(chain: Chain, route: [Citation], first: Int, second: Int) {
-  require chain.derivations.is_route(route) and route.first() == chain.derivations.start
-  require 0 <= first <= second < route.size
-  claim chain.ranks.has(route[first]) and chain.ranks.has(route[second])
-  claim if first < second { chain.ranks[route[second]] < chain.ranks[route[first]] }
+  require chain.derivations.is_route(route)
+  require 0 <= first < second < route.size
+  claim chain.rank(route[second]) < chain.rank(route[first])
 
-  if second > 0 { ranks_fall(chain, route, min(first, second - 1), second - 1) }
+  chain.sources_rank_lower()
+  if first < second - 1 { ranks_fall(chain, route, first, second - 1) }
 }

@@ -18,14 +18,18 @@ pub fn Citation.enclosing(self) -> Citation? {
 
   // Just the last label is dropped.
   claim if result is some(outer) {
-    outer.title == @title
-      and outer.section == @section
-      and (outer.subsection + "(").is_prefix_of(@subsection)
-      and not @subsection[outer.subsection.size + 1..].has('(')
+    @is_inside(outer) and not @subsection[outer.subsection.size + 1..].has('(')
   }
 
   (outer, some(_)) = @subsection.cut_last('(') else return none
   Citation { ..self, subsection: outer }
+}
+
+// 1 § 1(b)(2) is inside 1 § 1 and 1 § 1(b), but 1 § 10(b) is inside neither.
+pub spec fn Citation.is_inside(self, outer: Citation) -> Bool {
+  @title == outer.title
+    and @section == outer.section
+    and (outer.subsection + "(").is_prefix_of(@subsection)
 }
 
 // The words that may come before a title, and between it and the section, in lower case.

@@ -44,12 +44,9 @@ pub type Derivations {
     }
   }
 
-  // Each section is here once, and only if the start leads back to it.
+  // Each section is here once.
   claim every section in @rowless {
     not @entries.has(section) and @rowless.count_of(section) == 1
-  }
-  claim every section: Citation {
-    if @entries.has(section) or @rowless.has(section) { leads_back(@entries, @start, section) }
   }
 
 // A section that isn't in the table has no steps.
@@ -75,17 +72,54 @@ pub fn Derivations.is_gap(self, mention: Mention) -> Bool {
   not @entries.has(mention.provision) and not @brings_in_parts(mention)
 }
 
+pub fn Derivations.lacks_start(self) -> Bool { @is_gap(Mention { provision: @start }) }
+
 // A section with no rows may bring in parts at one step, and still be missing at an older one.
-pub fn Derivations.missing(self) -> List<Citation> {
+pub fn Derivations.find_missing(self) -> List<Citation> {
+  claim @are_missing(result)
+  claim if @lacks_start() { result.has(@start) }
+
   var gaps = Set<Citation>()
-  if @is_gap(Mention { provision: @start }) { gaps.add(@start) }
-  for _, entry in @entries {
-    for step in entry.steps {
-      if step.mention() is some(mention) and @is_gap(mention) { gaps.add(mention.provision) }
+  mentions = @mentions()
+  for at, mention in mentions {
+    invariant every done in mentions[..at] {
+      if @is_gap(done) { gaps.has(done.provision) }
     }
+
+    invariant every section in gaps {
+      any done in mentions { done.provision == section and @is_gap(done) }
+    }
+
+    if @is_gap(mention) { gaps.add(mention.provision) }
   }
 
+  prove every mention: Mention {
+    if @has_mention(mention) { @has(mention.provision) }
+  }
+
+  prove every section in gaps { @rowless.has(section) }
   @rowless.filter(section => gaps.has(section))
+}
+
+pub spec fn Derivations.are_missing(self, sections: [Citation]) -> Bool {
+  opaque
+
+  every section: Citation {
+    sections.has(section) == any mention: Mention {
+      mention.provision == section and @has_mention(mention) and @is_gap(mention)
+    }
+  }
+}
+
+fn Derivations.mentions(self) -> List<Mention> {
+  claim every mention: Mention { result.has(mention) == @has_mention(mention) }
+
+  var mentions: List<Mention> = [Mention { provision: @start }]
+  for _, entry in @entries {
+    mentions.append(entry.steps.filter_map(step => step.mention()))
+  }
+
+  mentions
 }
 
 // `listed_as` has the provision whose rows the section takes, or none if it isn't in the table.
@@ -106,19 +140,24 @@ pub spec fn Derivations.has(self, section: Citation) -> Bool {
   @entries.has(section) or @rowless.has(section)
 }
 
+// The mention is the citation that was asked for, or the source of a step that was gathered.
+pub spec fn Derivations.has_mention(self, mention: Mention) -> Bool {
+  is_mention_in(@start, @entries, mention)
+}
+
+spec fn is_mention_in(start: Citation, entries: Map<Citation, Entry>, mention: Mention) -> Bool {
+  mention == Mention { provision: start } or any _, entry in entries {
+    any step in entry.steps { step.mention() == mention }
+  }
+}
+
 pub spec fn Derivations.derives(self, section: Citation, source: Citation) -> Bool {
-  derives_in(@entries, section, source)
+  any step in @steps(section) { step.source == source }
 }
 
 // Each section in the route came directly from the next.
-pub spec fn Derivations.is_route(self, route: [Citation]) -> Bool { is_route_in(@entries, route) }
-
-spec fn derives_in(entries: Map<Citation, Entry>, section: Citation, source: Citation) -> Bool {
-  entries.get(section) is some(entry) and any step in entry.steps { step.source == source }
-}
-
-spec fn is_route_in(entries: Map<Citation, Entry>, route: [Citation]) -> Bool {
-  every at in 1..route.size { derives_in(entries, route[at - 1], route[at]) }
+pub spec fn Derivations.is_route(self, route: [Citation]) -> Bool {
+  every at in 1..route.size { @derives(route[at - 1], route[at]) }
 }
 
 // Unlike a list in code, this may be of any length.
@@ -128,38 +167,42 @@ pub spec fn Route.joins(self, first: Citation, last: Citation) -> Bool {
   @sections.first() == first and @sections.last() == last
 }
 
-spec fn leads_back(entries: Map<Citation, Entry>, start: Citation, section: Citation) -> Bool {
-  any route: Route {
-    route.joins(start, section) and is_route_in(entries, route.sections)
-  }
+// The section is in the chain that begins at the heading.
+pub spec fn Derivations.leads_back(self, heading: Citation, section: Citation) -> Bool {
+  opaque
+
+  any route: Route { route.joins(heading, section) and @is_route(route.sections) }
 }
 
-proof fn leads_back_by(entries: Map<Citation, Entry>, start: Citation, route: Route) {
-  require route.sections.first() == start and is_route_in(entries, route.sections)
-  claim leads_back(entries, start, route.sections[route.sections.size - 1])
+pub proof fn Derivations.leads_back_by(self, heading: Citation, route: Route) {
+  require route.sections.first() == heading and @is_route(route.sections)
+  claim @leads_back(heading, route.sections[route.sections.size - 1])
 }
 
-proof fn leads_back_further(
-  entries: Map<Citation, Entry>,
-  start: Citation,
+pub proof fn Derivations.leads_back_further(
+  self,
+  heading: Citation,
   section: Citation,
   source: Citation,
 ) {
-  require leads_back(entries, start, section) and derives_in(entries, section, source)
-  claim leads_back(entries, start, source)
+  require @leads_back(heading, section) and @derives(section, source)
+  claim @leads_back(heading, source)
 
   prove every route: Route {
-    if route.joins(start, section) and is_route_in(entries, route.sections) {
-      leads_back(entries, start, source)
-    }
+    if route.joins(heading, section) and @is_route(route.sections) { @leads_back(heading, source) }
   } by {
-    leads_back_by(entries, start, Route { sections: route.sections + [source] })
+    @leads_back_by(heading, Route { sections: route.sections + [source] })
   }
 }
 
-// A set that has the start, and follows each step from its own sections, has every entry.
-pub proof fn Derivations.closed_set_has(self, sections: Set<Citation>, section: Citation) {
-  require sections.has(@start) and @entries.has(section)
+// A set that has the heading, and follows each step from its own sections, has the whole chain.
+pub proof fn Derivations.closed_set_has(
+  self,
+  heading: Citation,
+  sections: Set<Citation>,
+  section: Citation,
+) {
+  require sections.has(heading) and @entries.has(section) and @leads_back(heading, section)
   require every one in sections {
     every step in @steps(one) {
       if step.source is some(source) and @entries.has(source) { sections.has(source) }
@@ -169,7 +212,7 @@ pub proof fn Derivations.closed_set_has(self, sections: Set<Citation>, section: 
   claim sections.has(section)
 
   prove every route: Route {
-    if route.joins(@start, section) and @is_route(route.sections) { sections.has(section) }
+    if route.joins(heading, section) and @is_route(route.sections) { sections.has(section) }
   } by {
     prove every at in 0..route.sections.size { sections.has(route.sections[at]) }
   }

@@ -1,23 +1,49 @@
 // Puts a lookup's chains in order: the start's, and then one for each part that's brought in.
+part proofs/history
+
 import ./chain { Chain }
 import ./citation { Citation }
-import ./outline { Outline }
+import ./derivations { Derivations, Route, Step }
+import ./outline { Outline, lays_out_alike, read_alike }
 import ./parts { Mention, Part, Tally }
+import ./whole_table { WholeTable, every_branch_is_gathered, the_right_parts_are_brought_in }
 
 // Reads the output from the top as it's laid out. A chain is only added once all of the mentions
 // above it have brought in their parts.
 pub fn outlines(chain: Chain) -> List<Outline> {
+  claim is_history(chain.derivations, result)
+
   found = chain.derivations
   var headings = Headings(found.start), laid_out = List<Outline>()
   var mentions: List<Mention> = [Mention { provision: found.start }], read = 0
   loop {
+    invariant headings.in_order.first() == found.start and headings.has_counted(found)
+    invariant laid_out.size <= headings.in_order.size and 0 <= read <= mentions.size
+    invariant every at, outline in laid_out {
+      outline.heading.section == headings.in_order[at] and outline.shows(found)
+    }
+
+    invariant every mention in mentions {
+      is_printed(found, laid_out, mention) and found.has_mention(mention)
+    }
+
+    invariant every mention: Mention {
+      if is_printed(found, laid_out, mention) and not mentions[read..].has(mention) {
+        every one in found.brought_in(mention) { headings.in_order.has(one.section) }
+      }
+    }
+
+    invariant every at in 1..headings.in_order.size {
+      is_brought_in(found, laid_out[..min(at, laid_out.size)], headings.in_order[at])
+    }
+
     if mentions.get(read) is some(mention) {
       headings.bring_in(mention.provision, found.brought_in(mention))
       read += 1
     } else {
       heading = headings.in_order.get(laid_out.size) else return laid_out
       outline = Outline.of(chain, heading)
-      mentions = outline.lines.filter_map(line => line.step.mention())
+      mentions = outline.mentions()
       read = 0
       laid_out.push(outline)
     }
@@ -26,13 +52,118 @@ pub fn outlines(chain: Chain) -> List<Outline> {
 
 // The sections that get a chain, each once.
 type Headings { in_order: List<Citation>, seen: Set<Citation>, tally: Tally }
+  claim every section: Citation {
+    @in_order.count_of(section) == if @seen.has(section) { 1 } else { 0 }
+  }
 
 fn Headings.new(start: Citation) -> Headings {
   Headings { in_order: [start], seen: Set.of([start]), tally: Tally() }
 }
 
 fn Headings.bring_in(edit self, provision: Citation, brought: [Part]) {
+  claim (old @in_order).is_prefix_of(@in_order)
+  claim every at in (old @in_order).size..@in_order.size {
+    any one in brought { one.section == @in_order[at] }
+  }
+
+  claim every at, one in brought {
+    if at >= (old @tally).count(provision) { @in_order.has(one.section) }
+  }
+
+  claim every other: Citation {
+    @tally.count(other)
+      == max((old @tally).count(other), if other == provision { brought.size } else { 0 })
+  }
+
   for one in @tally.add(provision, brought).sorted_by(one => one.position) {
     if @seen.add(one.section) { @in_order.push(one.section) }
   }
+}
+
+spec fn Headings.has_counted(self, found: Derivations) -> Bool {
+  every provision, parts in found.parts {
+    every at, one in parts.all {
+      if at < @tally.count(provision) { @in_order.has(one.section) }
+    }
+  }
+}
+
+// The start's chain comes first. Each part that's brought in has one chain, below the mention that
+// brings it in, and there are no others.
+pub spec fn is_history(found: Derivations, outlines: [Outline]) -> Bool {
+  opaque
+
+  outlines.first()?.heading.section == found.start
+    and every outline in outlines { outline.shows(found) }
+    and every at, outline in outlines { not has_chain(outlines[..at], outline.heading.section) }
+    and every at in 1..outlines.size {
+      is_brought_in(found, outlines[..at], outlines[at].heading.section)
+    }
+    and every mention: Mention {
+      if is_printed(found, outlines, mention) {
+        every one in found.brought_in(mention) { has_chain(outlines, one.section) }
+      }
+    }
+}
+
+spec fn has_chain(outlines: [Outline], section: Citation) -> Bool {
+  any outline in outlines { outline.heading.section == section }
+}
+
+spec fn is_brought_in(found: Derivations, above: [Outline], section: Citation) -> Bool {
+  any mention: Mention {
+    is_printed(found, above, mention)
+      and any one in found.brought_in(mention) { one.section == section }
+  }
+}
+
+spec fn is_printed(found: Derivations, outlines: [Outline], mention: Mention) -> Bool {
+  mention == Mention { provision: found.start } or any outline in outlines {
+    any line in outline.lines { line.step.mention() == mention }
+  }
+}
+
+pub spec fn has_line(outlines: [Outline], section: Citation, step: Step) -> Bool {
+  any outline in outlines {
+    any line in outline.lines { line.section == section and line.step == step }
+  }
+}
+
+// A reader is never left without a step that the table has behind their citation.
+pub proof fn no_step_is_left_out(whole: WholeTable, chain: Chain, section: Citation, step: Step) {
+  require whole.is_source_of(chain.derivations) and whole.reaches(chain.derivations.start, section)
+  require whole.steps(section).has(step)
+  claim has_line(outlines(chain), section, step)
+
+  every_branch_is_gathered(whole, chain.derivations, section)
+  reached_is_in_a_chain(whole, chain.derivations, outlines(chain), section)
+  chained_has_line(chain.derivations, outlines(chain), section, step)
+}
+
+// Nor without any row of a provision inside their citation.
+pub proof fn no_row_inside_is_left_out(
+  whole: WholeTable,
+  chain: Chain,
+  inner: Citation,
+  step: Step,
+) {
+  require whole.is_source_of(chain.derivations) and inner.is_inside(chain.derivations.start)
+  require whole.rows.get(inner) is some(steps) and steps.has(step)
+  claim has_line(outlines(chain), inner, step)
+
+  spec start = chain.derivations.start
+  the_right_parts_are_brought_in(whole, Mention { provision: start }, inner)
+  whole.reaches_start(start)
+  whole.reaches_further(start, start, Mention { provision: start })
+  no_step_is_left_out(whole, chain, inner, step)
+}
+
+// Two lookups of a citation in one table have the same outlines, whatever happened during them.
+pub proof fn outlines_depend_on_table_alone(whole: WholeTable, a: Chain, b: Chain) {
+  require whole.is_source_of(a.derivations) and whole.is_source_of(b.derivations)
+  require a.derivations.start == b.derivations.start
+  claim outlines(a) == outlines(b)
+
+  one_table_reads_alike(whole, a.derivations, b.derivations)
+  passes_alike(a, b, min(outlines.given(a).passes(), outlines.given(b).passes()))
 }

@@ -10,7 +10,7 @@ import ./chain { Chain, Cycle, OutOfOrder }
 import ./citation { Citation }
 import ./derivations { Answer, Entry, Question, Search, Step }
 import ./parts { Part, Parts }
-import ./table_file { Listing, LoadError, Row, TableFile }
+import ./table_file { Listing, LoadError, PartListing, Row, TableFile }
 import ./whole_table { WholeTable, faults_are_in_table }
 
 // This counts tries at one question, so a lookup can survive any number of crashes in all.
@@ -100,6 +100,12 @@ fn is_stream(path: Path) -> Bool {
 
 // A crash is a panic in the call that it interrupts, and the next call rebuilds the table.
 fn ask_despite_crashes(file: TableFile, question: Question) -> Reply {
+  claim every files: Files {
+    if succeeds and module_answers_from(files) {
+      files.get(result.digest) is some(whole) and whole.answers(question, result.answer)
+    }
+  }
+
   for _ in 0..max_tries {
     return tasks.isolated(() => ask(file, question)) catch tasks.StopReport(_) {
       // This kind of stop means that an answer broke the port's guarded claim.
@@ -112,6 +118,12 @@ fn ask_despite_crashes(file: TableFile, question: Question) -> Reply {
 }
 
 fn ask(file: TableFile, question: Question) -> Reply {
+  claim every files: Files {
+    if succeeds and module_answers_from(files) {
+      files.get(result.digest) is some(whole) and whole.answers(question, result.answer)
+    }
+  }
+
   match question {
     :steps(section) => ask_for_steps(file, section)
     :parts(provision) => ask_for_parts(file, provision)
@@ -119,12 +131,15 @@ fn ask(file: TableFile, question: Question) -> Reply {
 }
 
 fn ask_for_steps(file: TableFile, section: Citation) -> Reply {
-  answer = file.step_back(section.text())
-  entry = answer.listing.map(listing => read_entry(section, listing))
-  Reply { digest: answer.digest, answer: :steps(entry, answer.oldest_in_parts) }
-}
+  claim every files: Files {
+    if succeeds and module_answers_from(files) {
+      files.get(result.digest) is some(whole) and whole.answers(:steps(section), result.answer)
+    }
+  }
 
-fn read_entry(section: Citation, listing: Listing) -> Entry {
+  answer = file.step_back(section.text())
+  oldest = answer.oldest_in_parts
+  listing = answer.listing else return Reply { digest: answer.digest, answer: :steps(none, oldest) }
   var steps = List<Step>()
   for at, row in listing.rows {
     invariant steps.size == at and every i in 0..at { is_row_of(listing.rows[i], steps[i]) }
@@ -133,13 +148,21 @@ fn read_entry(section: Citation, listing: Listing) -> Entry {
     steps.push(Step { source, date: row.date, act: row.act })
   }
 
-  Entry(section, listing.dated, steps)
+  Reply { digest: answer.digest, answer: :steps(Entry(section, listing.dated, steps), oldest) }
 }
 
 fn ask_for_parts(file: TableFile, provision: Citation) -> Reply {
+  claim every files: Files {
+    if succeeds and module_answers_from(files) {
+      files.get(result.digest) is some(whole) and whole.answers(:parts(provision), result.answer)
+    }
+  }
+
   answer = file.parts(provision.text())
   var all = List<Part>()
-  for listing in answer.parts {
+  for at, listing in answer.parts {
+    invariant lists_parts(answer.parts[..at], all)
+
     section = read_citation(listing.section)
     all.push(Part {
       section,
@@ -159,13 +182,29 @@ fn read_citation(text: Str) -> Citation {
 // The table in each version of the file, by its digest.
 pub type Files = Map<Text, WholeTable>
 
-// This is all that the proofs assume of the module: each answer has the rows that the file with its
-// digest has for the citation. They assume nothing about when it crashes.
+// This is all that the proofs assume of the module: each answer has the rows or the parts that the
+// file with its digest has for the citation. They assume nothing about when it crashes.
 pub spec fn module_answers_from(files: Files) -> Bool {
   every TableFile.step_back(_, text) returned answer {
     if Citation.read_canonical(text) is some(asked) {
-      files.get(answer.digest) is some(whole) and lists(answer.listing, whole.rows.get(asked))
+      files.get(answer.digest) is some(whole)
+        and lists(answer.listing, whole.rows.get(asked))
+        and whole.has_no_older_part(asked, answer.oldest_in_parts)
     }
+  }
+    and every TableFile.parts(_, text) returned answer {
+      if Citation.read_canonical(text) is some(asked) {
+        files.get(answer.digest) is some(whole) and lists_parts(answer.parts, whole.parts_of(asked))
+      }
+    }
+}
+
+spec fn lists_parts(given: [PartListing], held: [Part]) -> Bool {
+  given.size == held.size and every at, listing in given {
+    Citation.read_canonical(listing.section) == held[at].section
+      and listing.position == held[at].position
+      and listing.oldest == held[at].oldest
+      and listing.newest == held[at].newest
   }
 }
 

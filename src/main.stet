@@ -9,7 +9,6 @@ import ./chain { Chain }
 import ./citation { Citation }
 import ./history
 import ./lookup
-import ./parts { Mention }
 import ./report
 import ./table_file { LoadError }
 
@@ -41,14 +40,14 @@ fn run_command() -> u8 {
 }
 
 fn answer(options: Options) -> u8 {
-  // Exit code 0 means that the citation's whole chain was printed, as a file that the module loaded
-  // has it.
+  // Exit code 0 means that each of the citation's chains was printed whole, as a file that the
+  // module loaded has it.
   claim every files: lookup.Files {
     if result == 0 and lookup.module_answers_from(files) {
       any lookup.trace_back(_, _) returned found {
         Citation.read(options.citation) == found.derivations.start
           and any _, whole in files { whole.is_source_of(found.derivations) }
-          and found.derivations.missing().is_empty()
+          and found.missing.is_empty()
           and report.was_printed(history.outlines(found))
       }
     }
@@ -66,23 +65,26 @@ fn answer(options: Options) -> u8 {
     }
   }
 
-  print_chain(found)
+  print_chains(found)
 }
 
-fn print_chain(found: Chain) -> u8 {
-  // Unless output is lost, the chain is printed, and the exit code says whether it has a gap.
+fn print_chains(found: Chain) -> u8 {
+  // Unless output is lost, the chains are printed, and the exit code says whether one has a gap.
   claim if report.print never failed {
-    result == if found.derivations.missing().is_empty() { 0 } else { 1 }
+    result == if found.missing.is_empty() { 0 } else { 1 }
   } else {
     result == 3
   }
 
-  claim if result != 3
-      and not found.derivations.is_gap(Mention { provision: found.derivations.start }) {
+  claim if result != 3 and not found.derivations.lacks_start() {
     report.was_printed(history.outlines(found))
   }
 
-  if found.derivations.is_gap(Mention { provision: found.derivations.start }) {
+  claim if result == 0 {
+    found.missing.is_empty() and report.was_printed(history.outlines(found))
+  }
+
+  if found.derivations.lacks_start() {
     return complain(:no_full_chain, "{found.derivations.start} isn't in the table")
   }
 
@@ -90,8 +92,7 @@ fn print_chain(found: Chain) -> u8 {
     return complain(:breakdown, "the output is incomplete: {e}")
   }
 
-  missing = found.derivations.missing()
-  if missing.is_empty() { return 0 }
-  names = missing.map(section => section.text()).join(", ")
+  if found.missing.is_empty() { return 0 }
+  names = found.missing.map(section => section.text()).join(", ")
   complain(:no_full_chain, "the chain stops short of an enactment, as the table lacks {names}")
 }

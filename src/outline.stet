@@ -3,7 +3,7 @@ part proofs/outline
 
 import ./chain { Chain }
 import ./citation { Citation }
-import ./derivations { Derivations, Name, Step }
+import ./derivations { Derivations, Name, Route, Step }
 import ./parts { Mention }
 import ./whole_table { WholeTable, every_branch_is_gathered }
 
@@ -27,7 +27,7 @@ pub data Line {
 pub data Outline { heading: Name, is_part: Bool, brings_in_parts: Bool, lines: List<Line> }
 
 pub fn Outline.of(chain: Chain, heading: Citation) -> Outline {
-  claim result.shows(chain.derivations)
+  claim result.heading.section == heading and result.shows(chain.derivations)
 
   found = chain.derivations
   is_part = heading != found.start
@@ -39,12 +39,28 @@ pub fn Outline.of(chain: Chain, heading: Citation) -> Outline {
   }
 }
 
+// The source of each line, from the top.
+pub fn Outline.mentions(self) -> List<Mention> {
+  claim every mention: Mention {
+    result.has(mention) == any line in @lines { line.step.mention() == mention }
+  }
+
+  claim every found: Derivations {
+    every mention in result {
+      if @shows(found) { found.has_mention(mention) }
+    }
+  }
+
+  @lines.filter_map(line => line.step.mention())
+}
+
 fn lay_out(chain: Chain, heading: Citation) -> List<Line> {
-  claim has_each_step_once(chain.derivations, result)
+  claim has_each_step_once(chain.derivations, heading, result)
   claim every at in 0..result.size { is_followed(chain.derivations, result, at) }
 
   found = chain.derivations
   proof chain.sources_rank_lower()
+  proof found.leads_back_by(heading, Route { sections: [heading] })
 
   // A section that several branches share is traced once. Repeating it would double the output
   // each time that a section was split and merged again.
@@ -59,7 +75,8 @@ fn lay_out(chain: Chain, heading: Citation) -> List<Line> {
       }
     }
 
-    invariant traced.has(heading)
+    invariant traced.has(heading) and every section in traced { found.leads_back(heading, section) }
+    invariant every one in lines + pending { traced.has(one.section) }
     invariant every done in lines {
       if listed_source(found, done) is some(source) { traced.has(source) }
     }
@@ -86,6 +103,7 @@ fn lay_out(chain: Chain, heading: Citation) -> List<Line> {
       if traced.has(source) {
         line.is_traced_above = true
       } else {
+        proof found.leads_back_further(heading, line.section, source)
         traced.add(source)
         fork = if line.place is :only { line.fork } else { lines.size }
         pending.append(lines_to_pop(found, source, fork))
@@ -95,7 +113,7 @@ fn lay_out(chain: Chain, heading: Citation) -> List<Line> {
     lines.push(line)
   }
 
-  proof every_entry_is_traced(found, traced, lines)
+  proof every_entry_is_traced(found, heading, traced, lines)
   lines
 }
 
@@ -149,17 +167,27 @@ spec fn is_line_for(
     and line.place == place_among(found.steps(section).size, line.at)
 }
 
-// Each step that was gathered has one line, and there are no other lines.
+// Each step behind the heading has one line, and there are no other lines.
 pub spec fn Outline.shows(self, found: Derivations) -> Bool {
-  is_name_of(found, found.start, @heading)
-    and has_each_step_once(found, @lines)
+  opaque
+
+  is_name_of(found, @heading.section, @heading)
+    and @is_part == (@heading.section != found.start)
+    and @brings_in_parts
+      == (not @is_part and found.brings_in_parts(Mention { provision: found.start }))
+    and has_each_step_once(found, @heading.section, @lines)
     and every at in 0..@lines.size { is_followed(found, @lines, at) }
 }
 
-spec fn has_each_step_once(found: Derivations, lines: [Line]) -> Bool {
-  every line in lines { is_drawn_from(found, line) } and every section, entry in found.entries {
-    every at in 0..entry.steps.size { count_lines(lines, section, at) == 1 }
+spec fn has_each_step_once(found: Derivations, heading: Citation, lines: [Line]) -> Bool {
+  every line in lines {
+    is_drawn_from(found, line) and found.leads_back(heading, line.section)
   }
+    and every section, entry in found.entries {
+      if found.leads_back(heading, section) {
+        every at in 0..entry.steps.size { count_lines(lines, section, at) == 1 }
+      }
+    }
 }
 
 // If the line's source has steps, they begin on the next line, or are all above and it says so.
@@ -190,41 +218,17 @@ spec fn count_lines(lines: [Line], section: Citation, at: Int) -> Int {
 
 spec fn is_drawn_from(found: Derivations, line: Line) -> Bool {
   found.steps(line.section).get(line.at) == line.step and match line.step.source {
-    some(source) => line.source is some(given) and is_name_of(found, source, given)
-    none => line.source is none
+    some(source) => line.source is some(given)
+      and is_name_of(found, source, given)
+      and line.brings_in_parts
+        == found.brings_in_parts(Mention { provision: source, date: line.step.date })
+    none => line.source is none and not line.brings_in_parts
   }
 }
 
 spec fn is_name_of(found: Derivations, section: Citation, given: Name) -> Bool {
   given.section == section and match found.entries.get(section) {
     some(entry) => given.listed_as == entry.listed_as
-    none => given.listed_as is none and found.rowless.has(section)
+    none => given.listed_as is none
   }
-}
-
-// A reader is never left without a step that the table has behind their citation.
-pub proof fn no_step_is_left_out(whole: WholeTable, chain: Chain, section: Citation, at: Int) {
-  require whole.is_source_of(chain.derivations)
-    and whole.leads_back(chain.derivations.start, section)
-  require 0 <= at < whole.steps(section).size
-  claim any line in Outline.of(chain, chain.derivations.start).lines {
-    line.section == section and line.step == whole.steps(section)[at]
-  }
-
-  every_branch_is_gathered(whole, chain.derivations, section)
-  prove count_lines(Outline.of(chain, chain.derivations.start).lines, section, at) == 1
-}
-
-// Two lookups of a citation in one table have the same outline, whatever happened during them.
-pub proof fn outline_depends_on_table_alone(whole: WholeTable, a: Chain, b: Chain) {
-  require whole.is_source_of(a.derivations) and whole.is_source_of(b.derivations)
-  require a.derivations.start == b.derivations.start
-  claim Outline.of(a, a.derivations.start) == Outline.of(b, b.derivations.start)
-
-  prove every section: Citation { reads_alike(a.derivations, b.derivations, section) } by {
-    every_branch_is_gathered(whole, a.derivations, section)
-    every_branch_is_gathered(whole, b.derivations, section)
-  }
-
-  lays_out_alike(a, b)
 }

@@ -12,8 +12,12 @@ pub fn print(outlines: [Outline]) {
 }
 
 // Standard output has had each heading and each line, once and in order, and nothing else.
-pub spec fn was_printed(outlines: [Outline]) -> Bool {
-  io.printed() == outlines.flat_map(outline => {
+pub spec fn was_printed(outlines: [Outline]) -> Bool { io.printed() == text_of(outlines) }
+
+spec fn text_of(outlines: [Outline]) -> [u8] {
+  opaque
+
+  outlines.flat_map(outline => {
     heading(outline).bytes + outline.lines.flat_map(line => draw(outline, line).bytes)
   })
 }

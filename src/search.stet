@@ -31,6 +31,11 @@ pub fn Search.new(start: Citation) -> Search {
   claim result.start == start and result.asked == start
   claim every whole: WholeTable { result.agrees_with(whole) }
 
+  prove every whole: WholeTable { reaches_all_of(whole, start, Mention { provision: start }) } by {
+    whole.reaches_start(start)
+    whole.reaches_further(start, start, Mention { provision: start })
+  }
+
   pending = [Mention { provision: start }]
   Search { start, asked: start, found: Set.of([start]), waiting: [start], pending }
 }
@@ -51,6 +56,12 @@ pub fn Search.next_question(edit self) -> Question? {
 
   // Mentions come last, since each provision's own answer says whether to ask for its parts.
   while @asked is none and @pending.last() is some(mention) {
+    invariant @start == old @start
+      and if old @asked is not none { @asked is not none } else { true }
+    invariant every whole: WholeTable {
+      if (old self).agrees_with(whole) { @agrees_with(whole) }
+    }
+
     if @may_bring_in(mention) and not @parts.has(mention.provision) {
       return :parts(mention.provision)
     }
@@ -68,10 +79,25 @@ fn Search.may_bring_in(self, mention: Mention) -> Bool {
 
 fn Search.bring_in_next(edit self) {
   require @asked is none and not @pending.is_empty()
+  claim @start == old @start
+  claim every whole: WholeTable {
+    if (old self).agrees_with(whole)
+        and (old @pending).last() is some(mention)
+        and ((old @parts).has(mention.provision) or not (old self).may_bring_in(mention)) {
+      @agrees_with(whole)
+    }
+  }
 
   mention = @pending.remove(@pending.size - 1)
   parts = @parts.get(mention.provision) else return
-  for one in @tally.add(mention.provision, parts.brought_in(mention)) {
+  new = @tally.add(mention.provision, parts.brought_in(mention))
+  for at, one in new {
+    invariant is_split_among(@found, @waiting, @entries, @rowless)
+    invariant every section: Citation {
+      @found.has(section)
+        == ((old @found).has(section) or any done in new[..at] { done.section == section })
+    }
+
     if @found.add(one.section) { @waiting.push(one.section) }
   }
 
@@ -79,6 +105,13 @@ fn Search.bring_in_next(edit self) {
 }
 
 pub fn Search.take_answer(edit self, take answer: Answer) {
+  claim @start == old @start
+  claim every whole: WholeTable {
+    if (old self).agrees_with(whole) and (old self).is_answered(whole, old answer) {
+      @agrees_with(whole)
+    }
+  }
+
   match take answer {
     :steps(entry, oldest) => {
       @oldest_in_parts[@asked else panic("an answer follows its question")] = oldest
@@ -90,6 +123,14 @@ pub fn Search.take_answer(edit self, take answer: Answer) {
 
 fn Search.take_entry(edit self, take answer: Entry?) {
   require @asked is not none
+  claim @start == old @start
+  claim every whole: WholeTable {
+    if (old self).agrees_with(whole)
+        and old @asked is some(asked)
+        and whole.gives(asked, old answer) {
+      @agrees_with(whole)
+    }
+  }
 
   // A split often takes a subsection from a section that the table only lists whole.
   if answer is none and @asked?.enclosing() is some(outer) {
@@ -100,10 +141,45 @@ fn Search.take_entry(edit self, take answer: Entry?) {
   section = @waiting.remove(@waiting.size - 1)
   if take answer is some(entry) {
     @entries[section] = entry
-    for step in @entries[section].steps {
+    for at, step in @entries[section].steps {
+      invariant is_split_among(@found, @waiting, @entries, @rowless)
+      invariant every one: Citation {
+        @found.has(one)
+          == ((old @found).has(one)
+            or any done in @entries[section].steps[..at] { done.source == one })
+      }
+
+      invariant every one: Mention {
+        @pending.has(one)
+          == ((old @pending).has(one)
+            or any done in @entries[section].steps[..at] { done.mention() == one })
+      }
+
       mention = step.mention() else continue
       if @found.add(mention.provision) { @waiting.push(mention.provision) }
       @pending.push(mention)
+    }
+
+    prove every whole: WholeTable {
+      every mention in @pending {
+        if (old self).agrees_with(whole)
+            and old @asked is some(asked)
+            and whole.gives(asked, old answer) {
+          reaches_all_of(whole, @start, mention)
+        }
+      }
+    } by {
+      if (old self).agrees_with(whole)
+          and old @asked is some(asked)
+          and whole.gives(asked, old answer)
+          and not (old @pending).has(mention) {
+        prove whole.reaches(@start, section) and whole.steps(section) == @entries[section].steps
+        whole.reaches_further(@start, section, mention)
+      }
+    }
+
+    prove every one in @found {
+      (old @found).has(one) or any mention in @pending { mention.provision == one }
     }
   } else {
     @rowless.push(section)
@@ -124,14 +200,41 @@ pub fn Search.finish(take self) -> Derivations {
   Derivations { start: @start, entries: @entries, rowless: @rowless, parts: @parts }
 }
 
-// All that's been gathered so far is as the table has it.
+// All that's been gathered so far is as the table has it, and no part has been passed over.
 pub spec fn Search.agrees_with(self, whole: WholeTable) -> Bool {
-  whole.agrees_with(@entries, @rowless)
+  whole.agrees_with(@entries, @rowless, @parts)
     and if @asked is some(asked) and @waiting.last() is some(section) {
       whole.nearest(asked) == whole.nearest(section)
     } else {
       true
     }
+    and every provision, oldest in @oldest_in_parts { whole.has_no_older_part(provision, oldest) }
+    and every section in @found { whole.reaches(@start, section) }
+    and every mention in @pending { reaches_all_of(whole, @start, mention) }
+    and every provision: Citation {
+      every at, one in whole.parts_of(provision) {
+        if at < @tally.count(provision) { @found.has(one.section) }
+      }
+    }
+    and every mention: Mention {
+      if is_mention_in(@start, @entries, mention) and not @pending.has(mention) {
+        every one in whole.brought_in(mention) {
+          @parts.has(mention.provision) and @found.has(one.section)
+        }
+      }
+    }
+}
+
+pub spec fn Search.is_answered(self, whole: WholeTable, answer: Answer) -> Bool {
+  match answer {
+    :steps(_, _) => @asked is some(section) and whole.answers(:steps(section), answer)
+    :parts(provision, _) => whole.answers(:parts(provision), answer)
+  }
+}
+
+spec fn reaches_all_of(whole: WholeTable, start: Citation, mention: Mention) -> Bool {
+  whole.reaches(start, mention.provision)
+    and every one in whole.brought_in(mention) { whole.reaches(start, one.section) }
 }
 
 // Each section that's been found is in just one of the other three, and they have no others.

@@ -1,11 +1,45 @@
 // Says what a lookup should find, given all of a table's rows. The program never holds those, so
 // this is only for claims.
-import ./chain { Cycle, OutOfOrder, is_cycle, is_out_of_order }
-import ./citation { Citation }
-import ./derivations { Derivations, Entry, Name, Route, Step }
+part proofs/whole_table
 
-// The steps in each citation's rows, in the order that the module gives them.
-pub data WholeTable { rows: Map<Citation, List<Step>> }
+import time { Date }
+import ./chain { Chain, Cycle, OutOfOrder, is_cycle, is_out_of_order }
+import ./citation { Citation }
+import ./derivations { Answer, Derivations, Entry, Name, Question, Route, Step }
+import ./parts { Mention, Part, Parts }
+
+// The steps in each citation's rows, and its parts, both in the order that the module gives them.
+pub type WholeTable {
+  pub readonly rows: Map<Citation, List<Step>>,
+  pub readonly parts: Map<Citation, List<Part>>,
+}
+  claim lists_each_part(@rows, @parts)
+
+// A provision's parts are the provisions inside it that have rows, with the dates of those rows.
+spec fn lists_each_part(rows: Map<Citation, List<Step>>, parts: Map<Citation, List<Part>>) -> Bool {
+  opaque
+
+  every provision, listed in parts {
+    every one in listed {
+      one.section.is_inside(provision)
+        and rows.get(one.section) is some(steps)
+        and spans(one, steps)
+    }
+  }
+    and every provision: Citation {
+      every inner, _ in rows {
+        if inner.is_inside(provision) {
+          parts.get(provision) is some(listed) and any one in listed { one.section == inner }
+        }
+      }
+    }
+}
+
+spec fn spans(one: Part, steps: [Step]) -> Bool {
+  every step in steps { one.oldest <= step.date <= one.newest }
+    and any step in steps { step.date == one.oldest }
+    and any step in steps { step.date == one.newest }
+}
 
 // The citation if it has rows, or else the nearest provision that encloses it and has some. If
 // there isn't one, it's the whole section.
@@ -30,8 +64,54 @@ pub spec fn WholeTable.is_route(self, route: [Citation]) -> Bool {
   }
 }
 
-pub spec fn WholeTable.leads_back(self, start: Citation, section: Citation) -> Bool {
-  any route: Route { route.joins(start, section) and @is_route(route.sections) }
+pub spec fn WholeTable.parts_of(self, provision: Citation) -> [Part] {
+  @parts.get(provision) else []
+}
+
+pub spec fn WholeTable.brought_in(self, mention: Mention) -> [Part] {
+  @parts_of(mention.provision).filter(one => mention.brings_in(one.oldest))
+}
+
+pub spec fn WholeTable.brings_in(self, mention: Mention, section: Citation) -> Bool {
+  any one in @brought_in(mention) { one.section == section }
+}
+
+// The mention is the citation that was asked for, or the source of one of the section's steps.
+pub spec fn WholeTable.has_mention(
+  self,
+  start: Citation,
+  section: Citation,
+  mention: Mention,
+) -> Bool {
+  (section == start and mention == Mention { provision: start })
+    or any step in @steps(section) { step.mention() == mention }
+}
+
+// The next section is one of this one's sources, or a part that's brought in at this one.
+pub spec fn WholeTable.leads_to(self, start: Citation, section: Citation, next: Citation) -> Bool {
+  any mention: Mention {
+    @has_mention(start, section, mention)
+      and (next == mention.provision or @brings_in(mention, next))
+  }
+}
+
+// A lookup of the start comes to the section, in one of its chains.
+pub spec fn WholeTable.reaches(self, start: Citation, section: Citation) -> Bool {
+  opaque
+
+  any route: Route {
+    route.joins(start, section) and @is_way(start, route.sections)
+  }
+}
+
+pub spec fn WholeTable.is_way(self, start: Citation, way: [Citation]) -> Bool {
+  every at in 1..way.size { @leads_to(start, way[at - 1], way[at]) }
+}
+
+pub spec fn WholeTable.is_mentioned(self, start: Citation, mention: Mention) -> Bool {
+  any section: Citation {
+    @reaches(start, section) and @has_mention(start, section, mention)
+  }
 }
 
 // The name says which provision's rows hold the section's steps, so a reader can find them.
@@ -42,7 +122,7 @@ pub spec fn WholeTable.has_cycle(self, start: Citation, cycle: Cycle) -> Bool {
   sections.size > 1
     and sections.first() == sections.last()
     and @is_route(sections)
-    and @leads_back(start, sections[0])
+    and @reaches(start, sections[0])
     and every name in cycle.names { @lists(name) }
 }
 
@@ -50,7 +130,9 @@ pub spec fn WholeTable.is_out_of_order(self, start: Citation, fault: OutOfOrder)
   fault.date < fault.later_date
     and @lists(fault.section)
     and @lists(fault.later)
-    and @leads_back(start, fault.section.section)
+    and (fault.later.section == fault.source
+      or @brings_in(Mention { provision: fault.source, date: fault.date }, fault.later.section))
+    and @reaches(start, fault.section.section)
     and any later in @steps(fault.later.section) { later.date == fault.later_date }
     and any step in @steps(fault.section.section) {
       step.source == fault.source and step.date == fault.date
@@ -63,74 +145,122 @@ pub spec fn WholeTable.gives(self, citation: Citation, answer: Entry?) -> Bool {
   entry.listed_as == citation and @rows.get(citation) == entry.steps
 }
 
+pub spec fn WholeTable.answers(self, question: Question, answer: Answer) -> Bool {
+  match question {
+    :steps(section) => answer is :steps(entry, oldest)
+      and @gives(section, entry)
+      and @has_no_older_part(section, oldest)
+    :parts(asked) =>
+      answer is :parts(provision, parts) and provision == asked and parts.all == @parts_of(asked)
+  }
+}
+
+// If there's no date, the provision has no parts at all.
+pub spec fn WholeTable.has_no_older_part(self, provision: Citation, oldest: Date?) -> Bool {
+  every one in @parts_of(provision) { oldest is some(date) and date <= one.oldest }
+}
+
 pub spec fn WholeTable.agrees_with(
   self,
   entries: Map<Citation, Entry>,
   rowless: [Citation],
+  parts: Map<Citation, Parts>,
 ) -> Bool {
   every section, entry in entries { @gives(@nearest(section), entry) }
     and every section in rowless { @lacks(section) }
+    and every provision, held in parts { held.all == @parts_of(provision) }
 }
 
+// The lookup has the table's rows for just the sections that it reaches, and the parts that they
+// bring in.
 pub spec fn WholeTable.is_source_of(self, found: Derivations) -> Bool {
-  @agrees_with(found.entries, found.rowless)
+  opaque
+
+  @agrees_with(found.entries, found.rowless, found.parts)
+    and every section: Citation {
+      if found.has(section) { @reaches(found.start, section) }
+    }
+    and every mention: Mention {
+      if found.has_mention(mention) {
+        found.brought_in(mention) == @brought_in(mention)
+          and every one in @brought_in(mention) { found.has(one.section) }
+      }
+    }
 }
 
-// Every section that the table leads back to has been gathered, with all of the table's steps.
+// The citation asked for brings in all its parts, and a source those that have an older step.
+pub proof fn the_right_parts_are_brought_in(
+  whole: WholeTable,
+  mention: Mention,
+  section: Citation,
+) {
+  claim whole.brings_in(mention, section)
+    == (section.is_inside(mention.provision)
+      and whole.rows.get(section) is some(steps)
+      and if mention.date is some(date) {
+        any step in steps { step.date < date }
+      } else {
+        true
+      })
+
+  prove lists_each_part(whole.rows, whole.parts)
+}
+
+// Every section that the lookup reaches has been gathered, with all of the table's steps.
 pub proof fn every_branch_is_gathered(whole: WholeTable, found: Derivations, section: Citation) {
   require whole.is_source_of(found)
-  claim found.has(section) == whole.leads_back(found.start, section)
+  claim found.has(section) == whole.reaches(found.start, section)
   claim if found.has(section) { found.steps(section) == whole.steps(section) }
 
   prove every route: Route {
-    if route.joins(found.start, section) and whole.is_route(route.sections) { found.has(section) }
+    if route.joins(found.start, section) and whole.is_way(found.start, route.sections) {
+      found.has(section)
+    }
   } by {
-    route_is_gathered(whole, found, route.sections, route.sections.size - 1)
-  }
-
-  prove every route: Route {
-    if found.is_route(route.sections) { whole.is_route(route.sections) }
+    way_is_gathered(whole, found, route.sections, route.sections.size - 1)
   }
 }
 
-// The sections that are reported as not in the table are exactly those that it leads back to, and
-// has no rows for.
-pub proof fn missing_is_exact(whole: WholeTable, found: Derivations, section: Citation) {
-  require whole.is_source_of(found)
-  claim found.rowless.has(section)
-    == (whole.leads_back(found.start, section) and whole.lacks(section))
+// The sections that are reported as not in the table are exactly those that have no rows to follow,
+// and that are mentioned somewhere without bringing in a part.
+pub proof fn missing_is_exact(whole: WholeTable, chain: Chain, section: Citation) {
+  require whole.is_source_of(chain.derivations)
+  claim chain.missing.has(section)
+    == (whole.lacks(section) and any mention: Mention {
+      mention.provision == section
+        and whole.is_mentioned(chain.derivations.start, mention)
+        and whole.brought_in(mention).is_empty()
+    })
 
-  every_branch_is_gathered(whole, found, section)
-}
-
-pub proof fn faults_are_in_table(found: Derivations) {
-  claim every whole: WholeTable {
-    every cycle: Cycle {
-      if whole.is_source_of(found) and is_cycle(found, cycle) {
-        whole.has_cycle(found.start, cycle)
-      }
-    }
+  spec found = chain.derivations
+  prove every mention: Mention {
+    found.has_mention(mention) == whole.is_mentioned(found.start, mention)
   } by {
-    if whole.is_source_of(found) { every_branch_is_gathered(whole, found, cycle.sections()[0]) }
-  }
-
-  claim every whole: WholeTable {
-    every fault: OutOfOrder {
-      if whole.is_source_of(found) and is_out_of_order(found, fault) {
-        whole.is_out_of_order(found.start, fault)
-      }
-    }
-  } by {
-    if whole.is_source_of(found) {
-      every_branch_is_gathered(whole, found, fault.section.section)
-    }
+    mentions_are_gathered(whole, found, mention)
   }
 }
 
-proof fn route_is_gathered(whole: WholeTable, found: Derivations, route: [Citation], at: Int) {
-  require whole.is_source_of(found) and whole.is_route(route) and route.first() == found.start
-  require 0 <= at < route.size
-  claim found.has(route[at])
+// Going back from a source into a part that it brings in, no step is later than the one before it.
+pub proof fn dates_never_advance_into_parts(
+  whole: WholeTable,
+  chain: Chain,
+  section: Citation,
+  step: Step,
+  inner: Citation,
+  next: Step,
+) {
+  require whole.is_source_of(chain.derivations) and whole.reaches(chain.derivations.start, section)
+  require whole.steps(section).has(step) and whole.steps(inner).has(next)
+  require step.mention() is some(mention) and whole.brings_in(mention, inner)
+  claim next.date <= step.date
 
-  if at > 0 { route_is_gathered(whole, found, route, at - 1) }
+  every_branch_is_gathered(whole, chain.derivations, section)
+  chain.parts_are_no_later(section, step)
+  prove every mention: Mention {
+    every one in whole.brought_in(mention) {
+      if one.section == inner { next.date <= one.newest }
+    }
+  } by {
+    part_is_listed(whole, mention, one)
+  }
 }

@@ -1,8 +1,13 @@
 // The lemmas behind the claims in outline.stet.
 part of outline
 
-proof fn every_entry_is_traced(found: Derivations, traced: Set<Citation>, lines: [Line]) {
-  require traced.has(found.start)
+proof fn every_entry_is_traced(
+  found: Derivations,
+  heading: Citation,
+  traced: Set<Citation>,
+  lines: [Line],
+) {
+  require traced.has(heading)
   require every line in lines { is_drawn_from(found, line) }
   require every line in lines {
     if listed_source(found, line) is some(source) { traced.has(source) }
@@ -12,7 +17,9 @@ proof fn every_entry_is_traced(found: Derivations, traced: Set<Citation>, lines:
     every at in 0..found.steps(section).size { count_lines(lines, section, at) == 1 }
   }
 
-  claim every section, _ in found.entries { traced.has(section) }
+  claim every section, _ in found.entries {
+    if found.leads_back(heading, section) { traced.has(section) }
+  }
 
   prove every section in traced {
     every at, step in found.steps(section) {
@@ -22,43 +29,54 @@ proof fn every_entry_is_traced(found: Derivations, traced: Set<Citation>, lines:
     prove any line in lines { line.section == section and line.at == at }
   }
 
-  prove every section, _ in found.entries { traced.has(section) } by {
-    found.closed_set_has(traced, section)
+  prove every section, _ in found.entries {
+    if found.leads_back(heading, section) { traced.has(section) }
+  } by {
+    found.closed_set_has(heading, traced, section)
   }
 }
 
-spec fn reads_alike(a: Derivations, b: Derivations, section: Citation) -> Bool {
-  a.steps(section) == b.steps(section)
-    and a.entries.get(section)?.listed_as == b.entries.get(section)?.listed_as
+pub spec fn read_alike(a: Derivations, b: Derivations) -> Bool {
+  a.start == b.start
+    and every mention: Mention {
+      if a.has_mention(mention) { a.brought_in(mention) == b.brought_in(mention) }
+    }
+    and every section: Citation {
+      a.steps(section) == b.steps(section)
+        and a.entries.get(section)?.listed_as == b.entries.get(section)?.listed_as
+    }
 }
 
-proof fn lays_out_alike(a: Chain, b: Chain) {
-  require a.derivations.start == b.derivations.start
-  require every section: Citation { reads_alike(a.derivations, b.derivations, section) }
-  claim lay_out(a, a.derivations.start) == lay_out(b, b.derivations.start)
+pub proof fn lays_out_alike(a: Chain, b: Chain, heading: Citation) {
+  require read_alike(a.derivations, b.derivations)
+  claim Outline.of(a, heading) == Outline.of(b, heading)
+
+  lines_alike(a, b, heading)
+}
+
+proof fn lines_alike(a: Chain, b: Chain, heading: Citation) {
+  require read_alike(a.derivations, b.derivations)
+  claim lay_out(a, heading) == lay_out(b, heading)
 
   passes_alike(
     a,
     b,
-    min(
-      lay_out.given(a, a.derivations.start).passes(),
-      lay_out.given(b, b.derivations.start).passes(),
-    ),
+    heading,
+    min(lay_out.given(a, heading).passes(), lay_out.given(b, heading).passes()),
   )
 }
 
-proof fn passes_alike(a: Chain, b: Chain, passes: Int) {
-  require a.derivations.start == b.derivations.start
-  require every section: Citation { reads_alike(a.derivations, b.derivations, section) }
+proof fn passes_alike(a: Chain, b: Chain, heading: Citation, passes: Int) {
+  require read_alike(a.derivations, b.derivations)
   require passes >= 0
-    and lay_out.given(a, a.derivations.start).reaches(passes)
-    and lay_out.given(b, b.derivations.start).reaches(passes)
-  claim lay_out.given(a, a.derivations.start).after(passes).traced
-    == lay_out.given(b, b.derivations.start).after(passes).traced
-  claim lay_out.given(a, a.derivations.start).after(passes).pending
-    == lay_out.given(b, b.derivations.start).after(passes).pending
-  claim lay_out.given(a, a.derivations.start).after(passes).lines
-    == lay_out.given(b, b.derivations.start).after(passes).lines
+    and lay_out.given(a, heading).reaches(passes)
+    and lay_out.given(b, heading).reaches(passes)
+  claim lay_out.given(a, heading).after(passes).traced
+    == lay_out.given(b, heading).after(passes).traced
+  claim lay_out.given(a, heading).after(passes).pending
+    == lay_out.given(b, heading).after(passes).pending
+  claim lay_out.given(a, heading).after(passes).lines
+    == lay_out.given(b, heading).after(passes).lines
 
   prove every section: Citation {
     every fork: Size? {
@@ -67,7 +85,27 @@ proof fn passes_alike(a: Chain, b: Chain, passes: Int) {
         ours == theirs
       }
     }
+  } by {
+    pops_alike(a.derivations, b.derivations, section, fork)
   }
 
-  if passes > 0 { passes_alike(a, b, passes - 1) }
+  if passes > 0 { passes_alike(a, b, heading, passes - 1) }
+}
+
+proof fn pops_alike(a: Derivations, b: Derivations, section: Citation, fork: Size?) {
+  require read_alike(a, b)
+  claim if lines_to_pop(a, section, fork) returns ours
+      and lines_to_pop(b, section, fork) returns theirs {
+    ours == theirs
+  }
+}
+
+pub proof fn Outline.has_line_for(self, found: Derivations, section: Citation, at: Int) {
+  require @shows(found) and found.leads_back(@heading.section, section)
+  require 0 <= at < found.steps(section).size
+  claim any line in @lines {
+    line.section == section and line.step == found.steps(section)[at]
+  }
+
+  prove count_lines(@lines, section, at) == 1
 }

@@ -1,0 +1,130 @@
+// The lemmas behind the claims about a whole table.
+part of whole_table
+
+pub proof fn WholeTable.reaches_start(self, start: Citation) {
+  claim @reaches(start, start)
+
+  reaches_by(self, start, Route { sections: [start] })
+}
+
+// A lookup that comes to a mention also comes to its provision, and to the parts that it brings in.
+pub proof fn WholeTable.reaches_further(
+  self,
+  start: Citation,
+  section: Citation,
+  mention: Mention,
+) {
+  require @reaches(start, section) and @has_mention(start, section, mention)
+  claim @reaches(start, mention.provision) by {
+    reaches_next(self, start, section, mention.provision)
+  }
+
+  claim every one in @brought_in(mention) { @reaches(start, one.section) } by {
+    reaches_next(self, start, section, one.section)
+  }
+}
+
+proof fn reaches_next(whole: WholeTable, start: Citation, section: Citation, next: Citation) {
+  require whole.reaches(start, section) and whole.leads_to(start, section, next)
+  claim whole.reaches(start, next)
+
+  prove every route: Route {
+    if route.joins(start, section) and whole.is_way(start, route.sections) {
+      whole.reaches(start, next)
+    }
+  } by {
+    reaches_by(whole, start, Route { sections: route.sections + [next] })
+  }
+}
+
+proof fn reaches_by(whole: WholeTable, start: Citation, route: Route) {
+  require route.sections.first() == start and whole.is_way(start, route.sections)
+  claim whole.reaches(start, route.sections[route.sections.size - 1])
+}
+
+proof fn way_is_gathered(whole: WholeTable, found: Derivations, way: [Citation], at: Int) {
+  require whole.is_source_of(found)
+    and whole.is_way(found.start, way)
+    and way.first() == found.start
+  require 0 <= at < way.size
+  claim found.has(way[at])
+
+  if at > 0 {
+    way_is_gathered(whole, found, way, at - 1)
+    prove every mention: Mention {
+      if whole.has_mention(found.start, way[at - 1], mention) {
+        found.has_mention(mention) and found.has(mention.provision)
+      }
+    }
+  }
+}
+
+proof fn mentions_are_gathered(whole: WholeTable, found: Derivations, mention: Mention) {
+  require whole.is_source_of(found)
+  claim found.has_mention(mention) == whole.is_mentioned(found.start, mention)
+
+  prove every section: Citation {
+    found.has(section) == whole.reaches(found.start, section)
+      and if found.has(section) { found.steps(section) == whole.steps(section) } else { true }
+  } by {
+    every_branch_is_gathered(whole, found, section)
+  }
+
+  prove whole.reaches(found.start, found.start)
+}
+
+proof fn part_is_listed(whole: WholeTable, mention: Mention, one: Part) {
+  require whole.brought_in(mention).has(one)
+  claim whole.rows.has(one.section) and whole.nearest(one.section) == one.section
+  claim spans(one, whole.steps(one.section))
+
+  prove lists_each_part(whole.rows, whole.parts)
+}
+
+pub proof fn faults_are_in_table(found: Derivations) {
+  claim every whole: WholeTable {
+    every cycle: Cycle {
+      if whole.is_source_of(found) and is_cycle(found, cycle) {
+        whole.has_cycle(found.start, cycle)
+      }
+    }
+  } by {
+    if whole.is_source_of(found) and is_cycle(found, cycle) {
+      cycle_is_in_table(whole, found, cycle)
+    }
+  }
+
+  claim every whole: WholeTable {
+    every fault: OutOfOrder {
+      if whole.is_source_of(found) and is_out_of_order(found, fault) {
+        whole.is_out_of_order(found.start, fault)
+      }
+    }
+  } by {
+    if whole.is_source_of(found) and is_out_of_order(found, fault) {
+      dates_are_in_table(whole, found, fault)
+    }
+  }
+}
+
+proof fn cycle_is_in_table(whole: WholeTable, found: Derivations, cycle: Cycle) {
+  require whole.is_source_of(found) and is_cycle(found, cycle)
+  claim whole.has_cycle(found.start, cycle)
+
+  every_branch_is_gathered(whole, found, cycle.sections()[0])
+}
+
+proof fn dates_are_in_table(whole: WholeTable, found: Derivations, fault: OutOfOrder) {
+  require whole.is_source_of(found) and is_out_of_order(found, fault)
+  claim whole.is_out_of_order(found.start, fault)
+
+  spec mention = Mention { provision: fault.source, date: fault.date }
+  every_branch_is_gathered(whole, found, fault.section.section)
+  prove found.has_mention(mention)
+  prove every one in whole.brought_in(mention) {
+    whole.nearest(one.section) == one.section
+      and any later in whole.steps(one.section) { later.date == one.newest }
+  } by {
+    part_is_listed(whole, mention, one)
+  }
+}
