@@ -27,6 +27,8 @@ table Failure   | exit_code: u8 {
 }
 
 fn complain(failure: Failure, message: Str) -> u8 {
+  claim result == failure.exit_code
+
   io.report(failure.exit_code, "derivation: {system.unquoted_line(message)}")
 }
 
@@ -85,6 +87,7 @@ fn print_chains(found: Chain) -> u8 {
   }
 
   if found.derivations.lacks_start() {
+    prove report.print never failed and not found.missing.is_empty()
     return complain(:no_full_chain, "{found.derivations.start} isn't in the table")
   }
 
