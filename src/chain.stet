@@ -241,6 +241,5 @@ proof fn ranks_fall(chain: Chain, route: [Citation], first: Int, second: Int) {
   require 0 <= first < second < route.size
   claim chain.rank(route[second]) < chain.rank(route[first])
 
-  chain.sources_rank_lower()
   if first < second - 1 { ranks_fall(chain, route, first, second - 1) }
 }

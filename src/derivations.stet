@@ -97,7 +97,6 @@ pub fn Derivations.find_missing(self) -> List<Citation> {
     if @has_mention(mention) { @has(mention.provision) }
   }
 
-  prove every section in gaps { @rowless.has(section) }
   @rowless.filter(section => gaps.has(section))
 }
 

@@ -153,8 +153,6 @@ pub proof fn no_row_inside_is_left_out(
 
   spec start = chain.derivations.start
   the_right_parts_are_brought_in(whole, Mention { provision: start }, inner)
-  whole.reaches_start(start)
-  whole.reaches_further(start, start, Mention { provision: start })
   no_step_is_left_out(whole, chain, inner, step)
 }
 

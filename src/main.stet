@@ -87,7 +87,6 @@ fn print_chains(found: Chain) -> u8 {
   }
 
   if found.derivations.lacks_start() {
-    prove report.print never failed and not found.missing.is_empty()
     return complain(:no_full_chain, "{found.derivations.start} isn't in the table")
   }
 

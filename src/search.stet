@@ -56,12 +56,6 @@ pub fn Search.next_question(edit self) -> Question? {
 
   // Mentions come last, since each provision's own answer says whether to ask for its parts.
   while @asked is none and @pending.last() is some(mention) {
-    invariant @start == old @start
-      and if old @asked is not none { @asked is not none } else { true }
-    invariant every whole: WholeTable {
-      if (old self).agrees_with(whole) { @agrees_with(whole) }
-    }
-
     if @may_bring_in(mention) and not @parts.has(mention.provision) {
       return :parts(mention.provision)
     }

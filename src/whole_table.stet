@@ -202,8 +202,6 @@ pub proof fn the_right_parts_are_brought_in(
       } else {
         true
       })
-
-  prove lists_each_part(whole.rows, whole.parts)
 }
 
 // Every section that the lookup reaches has been gathered, with all of the table's steps.

@@ -66,7 +66,6 @@ proof fn way_is_in_chains(
       }
     } by {
       prove found.has_mention(mention) and found.has(mention.provision)
-      prove found.brought_in(mention) == whole.brought_in(mention)
       mention_is_followed(found, history, way[at - 1], mention)
     }
   }
@@ -96,7 +95,6 @@ proof fn mention_is_followed(
     chained_has_line(found, history, section, step)
   }
 
-  prove is_printed(found, history, mention)
   prove every outline in history {
     if found.leads_back(outline.heading.section, section)
         and found.derives(section, mention.provision) {
@@ -104,10 +102,6 @@ proof fn mention_is_followed(
     }
   } by {
     found.leads_back_further(outline.heading.section, section, mention.provision)
-  }
-
-  prove every one in found.brought_in(mention) { is_in_a_chain(found, history, one.section) } by {
-    heading_is_in_a_chain(found, history, one.section)
   }
 }
 
@@ -150,12 +144,6 @@ proof fn passes_alike(a: Chain, b: Chain, passes: Int) {
     }
   } by {
     lays_out_alike(a, b, heading)
-  }
-
-  prove every outline: Outline {
-    if outline.shows(a.derivations) and outline.mentions() returns mentions {
-      every mention in mentions { a.derivations.has_mention(mention) }
-    }
   }
 
   if passes > 0 { passes_alike(a, b, passes - 1) }

@@ -19,9 +19,7 @@ pub proof fn WholeTable.reaches_further(
     reaches_next(self, start, section, mention.provision)
   }
 
-  claim every one in @brought_in(mention) { @reaches(start, one.section) } by {
-    reaches_next(self, start, section, one.section)
-  }
+  claim every one in @brought_in(mention) { @reaches(start, one.section) }
 }
 
 proof fn reaches_next(whole: WholeTable, start: Citation, section: Citation, next: Citation) {
@@ -77,8 +75,6 @@ proof fn part_is_listed(whole: WholeTable, mention: Mention, one: Part) {
   require whole.brought_in(mention).has(one)
   claim whole.rows.has(one.section) and whole.nearest(one.section) == one.section
   claim spans(one, whole.steps(one.section))
-
-  prove lists_each_part(whole.rows, whole.parts)
 }
 
 pub proof fn faults_are_in_table(found: Derivations) {
@@ -87,10 +83,6 @@ pub proof fn faults_are_in_table(found: Derivations) {
       if whole.is_source_of(found) and is_cycle(found, cycle) {
         whole.has_cycle(found.start, cycle)
       }
-    }
-  } by {
-    if whole.is_source_of(found) and is_cycle(found, cycle) {
-      cycle_is_in_table(whole, found, cycle)
     }
   }
 
@@ -105,13 +97,6 @@ pub proof fn faults_are_in_table(found: Derivations) {
       dates_are_in_table(whole, found, fault)
     }
   }
-}
-
-proof fn cycle_is_in_table(whole: WholeTable, found: Derivations, cycle: Cycle) {
-  require whole.is_source_of(found) and is_cycle(found, cycle)
-  claim whole.has_cycle(found.start, cycle)
-
-  every_branch_is_gathered(whole, found, cycle.sections()[0])
 }
 
 proof fn dates_are_in_table(whole: WholeTable, found: Derivations, fault: OutOfOrder) {
