@@ -75,7 +75,8 @@ with rows missing or its last act shortened.
 
 The Python module legacy/derivation_table.py holds it, in a process of its own. If that crashes, the
 command rebuilds the table from the file and goes on. Loading a million rows takes about 6 seconds
-and 400 MB.
+and 400 MB, and a second or two more if they're all subsections. A lookup that brings in 900,000 parts
+takes about 40 seconds, and 1.5 GB besides the module's.
 
 Stet starts that process before the program's own code, so the script's one job is to start over if
 it crashes then. `main` also runs by itself, but a crash in its first 40 ms or so ends it with 2 or
@@ -86,20 +87,26 @@ it crashes then. `main` also runs by itself, but a crash in its first 40 ms or s
 - In an accepted chain, no way back comes to a section twice, and no step is dated later than the one
   before it. This holds whatever the module answers.
 
-The rest assume that each of the module's answers has the rows that its file has for that citation,
-and that files with the same SHA-256 digest are the same. They hold whichever calls crash.
-- Every branch is followed. Each section or subsection that the chain reaches gets one line for each
-  of its steps, with the table's source, date and act, and there are no other steps. A source's steps
-  begin on the next line, or else they're all above and it's marked `[traced above]`. A whole
-  section's steps don't include the rows of its subsections.
-- The sections that are reported as not in the table are exactly those that the chain reaches, and
-  that have no rows in them or in a provision that encloses them.
-- A lookup only gives exit code 0 if there are no such sections, and it has printed the heading and
-  all of those lines, in order, and nothing else.
-- A rebuild never changes the chain: any two lookups of a citation in one table that get a chain get
-  the same lines. If the file is edited meanwhile, a chain never mixes two versions of it.
-- When a chain is rejected, the cycle or the two steps that are named are really in the table, behind
-  the citation, in the rows of the provisions that it names.
+The rest assume that each of the module's answers has the rows or the parts that its file has for that
+citation, and that files with the same SHA-256 digest are the same. They hold whichever calls crash.
+- Every branch is followed. In each chain, each section or subsection that it reaches gets one line for
+  each of its steps, with the table's source, date and act, and there are no other steps. A source's
+  steps begin on the next line, or else they're all above in that chain and it's marked `[traced above]`.
+- The citation asked for brings in all its parts, and a source just those with a step strictly before
+  the one that it's the source of. Each is marked exactly when it brings in a part.
+- The first chain is the citation's own. Each other part that's brought in gets one chain, below a
+  line that brings it in, and there are no other chains.
+- Every row of every provision inside the citation gets a line.
+- No step of a part is later than a step whose source brings it in.
+- The sections that are reported as not in the table are exactly those that have no rows in them or in
+  a provision that encloses them, and that are asked for or reached without bringing in a part.
+- A lookup only gives exit code 0 if there are no such sections, and it has printed each chain's
+  heading and lines, in order, and nothing else.
+- A rebuild never changes the output: any two lookups of a citation in one table that aren't refused
+  get the same chains, in the same order and with the same lines. If the file is edited meanwhile, they
+  never mix two versions of it.
+- When a lookup is rejected, the cycle or the two steps that are named are really in the table, behind
+  the citation or a part that's brought in, in the rows of the provisions that it names.
 - Once the table has answered, the lookup never refuses it as unreadable or damaged.
 
 The proofs stop at what a line holds, so its wording and indentation are only tested. Nor do they say
@@ -109,20 +116,20 @@ the command.
 ## What's checked at run time
 - No step that the module returns is dated later than the section it derives, and that section's date
   is that of one of its steps. The proofs about dates rely on this.
-- Each source that the module returns is a canonical citation.
+- Each source and each part that the module returns is a canonical citation, and parts come oldest first.
 - All of a lookup's answers have the same digest, or no chain is printed.
 
 ## What's only tested
-- That the module answers with its file's rows, and refuses a damaged file at the right line. The
-  built program is compared with a plain model on 200 random tables.
+- That the module answers with its file's rows and parts, and refuses a damaged file at the right line.
+  The built program is compared with a plain model on 200 random tables, with two lookups in each.
 - That a pipe or an unusable name is refused, and that a file that's replaced while Python starts
   gives exit code 3.
 - That Stet and Python accept the same canonical citations, on about 20,000 texts.
 - Reading other spellings of a citation, telling a date note from a label, and that adding notes never
   changes how a citation is read.
-- The text of each line and message, and the tree's indentation and order of branches.
+- The text of each line and message, the tree's indentation, and the order of branches and of chains.
 - That the command goes on answering after a crash, both with simulated crashes and by killing the
   module's process as it starts, loads, answers, restarts and shuts down.
 
 Run the tests with `stet test --thorough --scripts`. Without `--thorough`, the scripts get a
-development build, whose warning about a slow load fails test/large.py.
+development build, whose warning about a slow load fails the scripts with a million rows.
