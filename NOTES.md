@@ -4,6 +4,9 @@
 None.
 
 ## Rules that must always hold
+In each rule here and below, every period of a provision counts as a separate provision, whose rows
+are just its steps. With `--as-of`, the table is just its rows up to that day.
+
 1. A citation that's printed back is the canonical form of the same citation.
 2. A chain that would revisit a section is rejected, and the sections in the cycle are named.
 3. Going back, each step's date is no later than the one before it, also from a source into its parts.
@@ -17,12 +20,25 @@ None.
 9. The table's module and the command accept the same canonical citations.
 10. The command goes on answering after a crash of the module, whenever that comes, unless there
     are five in a row.
-11. A lookup of any provision that exits 0 shows every row of every provision inside it.
+11. A lookup of any provision that exits 0 shows every row in the last period of every provision
+    inside it.
+12. No provision is ever shown with a step from the other side of one of its vacatings.
+13. A lookup that exits 0 shows every step of each period that it reaches or brings in.
+14. Well-formed rows dated after the as-of date never change the answer.
 
 ## Other rules
-- A citation names one section for all time. If a chain passes through a section in 1950, and the
-  table gives that section a step in 1980, the lookup is refused as out of order, since a mistyped
-  date must never hide a branch.
+- A citation names one section until it's vacated. If a chain passes through a section in 1950, and
+  the table gives that section a step in 1980, with no vacating between, the lookup is refused as out
+  of order.
+- `vacated` may be padded with spaces, like any field. In any other case, as `Vacated`, it's malformed.
+- A vacating counts even if its provision has no steps. Several on one day make one cut.
+- A subsection may follow an enclosing provision that was vacated on the day that its own period began,
+  whichever rows say so.
+- A part's place among the chains is that of its first step's row in that period. A vacating has none.
+- A missing period's vacating follows its name, as in `5 § 7(b) (earlier use ended 1955-01-01 by Repeal
+  of 1955)`. No message has the mark `[as of …]`.
+- An as-of date has no padding, and isn't in the year 0000, which the table can't hold either. It may be
+  in the future.
 - A table covers one code, and the canonical form doesn't name it. A user may write "U.S.C.", which is
   dropped. Any other code's name is refused.
 - A title or section number begins with a digit, and may have letters, hyphens and periods. Letters
