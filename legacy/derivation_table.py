@@ -38,9 +38,12 @@ class TableError(Exception):
 
 
 class DerivationTable:
-    """A whole table, in memory. Its digest identifies the bytes that it was loaded from."""
+    """A whole table, in memory. Its digest identifies the bytes that it was loaded from.
 
-    def __init__(self, path):
+    Rows dated after `as_of` are checked, and then left out.
+    """
+
+    def __init__(self, path, as_of=None):
         with open(path, "rb") as file:
             contents = file.read()
         self.digest = hashlib.sha256(contents).hexdigest()
@@ -50,7 +53,8 @@ class DerivationTable:
                 section, step = _parse_row(fields)
             except ValueError as error:
                 raise TableError(line, str(error)) from None
-            self._steps.setdefault(section, []).append(step)
+            if as_of is None or step.date <= as_of:
+                self._steps.setdefault(section, []).append(step)
 
         # In the order of their text, the subsections inside any one provision are side by side.
         self._subsections = [section for section in self._steps if section.endswith(")")]

@@ -125,10 +125,12 @@ fn Derivations.mentions(self) -> List<Mention> {
 pub data Name { section: Citation, listed_as: Citation? }
 
 Name is Shown {
-  fn text(self) -> Text {
-    listed_as = @listed_as else return "{@section} [not in the table]"
-    if listed_as == @section { "{listed_as}" } else { "{@section} [part of {listed_as}]" }
-  }
+  fn text(self) -> Text { "{@section}{@listing_mark()}" }
+}
+
+pub fn Name.listing_mark(self) -> Text {
+  listed_as = @listed_as else return " [not in the table]"
+  if listed_as == @section { "" } else { " [part of {listed_as}]" }
 }
 
 pub fn Derivations.name(self, section: Citation) -> Name {

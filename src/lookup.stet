@@ -10,7 +10,7 @@ import ./chain { Chain, Cycle, OutOfOrder }
 import ./citation { Citation }
 import ./derivations { Answer, Entry, Question, Search, Step }
 import ./parts { Part, Parts }
-import ./table_file { Listing, LoadError, PartListing, Row, TableFile }
+import ./table_file { Listing, LoadError, PartListing, Row, TableDate, TableFile }
 import ./whole_table { WholeTable, faults_are_in_table }
 
 // This counts tries at one question, so a lookup can survive any number of crashes in all.
@@ -25,7 +25,7 @@ pub table ModuleError | message: Str {
 data Reply { digest: Text, answer: Answer }
 
 // Only main's own task may call this, since it opens the handle.
-pub fn trace_back(table_path: Path, start: Citation) -> Chain {
+pub fn trace_back(table_path: Path, start: Citation, as_of: TableDate? = none) -> Chain {
   claim if succeeds { result.derivations.start == start }
 
   // However often the module is rebuilt, the chain is the one in a file that it loaded, and never a
@@ -53,7 +53,7 @@ pub fn trace_back(table_path: Path, start: Citation) -> Chain {
 
   if not is_usable_name(table_path.display()) { fail LoadError.unusable_name }
   if is_stream(table_path) { fail LoadError.not_a_file }
-  file = reopen.after_crash(() => TableFile.open(grants.readable(table_path)))
+  file = reopen.after_crash(() => TableFile.open(grants.readable(table_path), as_of))
   var search = Search(start), first_digest: Text? = none
   while search.next_question() is some(question) {
     invariant search.start == start

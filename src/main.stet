@@ -1,24 +1,28 @@
-// derivation TABLE CITATION
+// derivation TABLE CITATION [--as-of DATE]
 //
 // Prints where a section of a code came from, back to its original enactment.
 import cli
 import io
 import system
 import tasks
+import time { Date }
 import ./chain { Chain }
 import ./citation { Citation }
 import ./history
 import ./lookup
 import ./report
-import ./table_file { LoadError }
+import ./table_file { LoadError, TableDate }
 
 // Prints where a section came from, with the date and the act behind each step.
 data Options {
   table_file: cli.File,  // a CSV file with the columns section, source, date and act
   citation: Text,        // such as "42 U.S.C. § 1983(a)" or "42 1983(a)"
+  as_of: TableDate?,     // leave out the rows dated after this day, such as 1985-01-01
 }
 
-Options is cli.Cli { table_file as "TABLE", citation as "CITATION" }
+Options is cli.Cli {
+  table_file as "TABLE", citation as "CITATION", as_of as "--as-of DATE"
+}
 
 table Failure   | exit_code: u8 {
   no_full_chain | 1
@@ -46,11 +50,12 @@ fn answer(options: Options) -> u8 {
   // module loaded has it.
   claim every files: lookup.Files {
     if result == 0 and lookup.module_answers_from(files) {
-      any lookup.trace_back(_, _) returned found {
+      any lookup.trace_back(_, _, as_of) returned found {
         Citation.read(options.citation) == found.derivations.start
+          and as_of == options.as_of
           and any _, whole in files { whole.is_source_of(found.derivations) }
           and found.missing.is_empty()
-          and report.was_printed(history.outlines(found))
+          and report.was_printed(history.outlines(found), as_of)
       }
     }
   }
@@ -58,7 +63,7 @@ fn answer(options: Options) -> u8 {
   start = Citation.read(options.citation)
     else return complain(:bad_input, "\"{options.citation}\" isn't a citation such as 42 § 1983(a)")
 
-  found = lookup.trace_back(options.table_file.path(), start) catch e {
+  found = lookup.trace_back(options.table_file.path(), start, options.as_of) catch e {
     return match e {
       chain.Cycle(cycle) => complain(:no_full_chain, cycle.text())
       chain.OutOfOrder(fault) => complain(:no_full_chain, fault.text())
@@ -67,10 +72,10 @@ fn answer(options: Options) -> u8 {
     }
   }
 
-  print_chains(found)
+  print_chains(found, options.as_of)
 }
 
-fn print_chains(found: Chain) -> u8 {
+fn print_chains(found: Chain, as_of: Date?) -> u8 {
   // Unless output is lost, the chains are printed, and the exit code says whether one has a gap.
   claim if report.print never failed {
     result == if found.missing.is_empty() { 0 } else { 1 }
@@ -79,18 +84,18 @@ fn print_chains(found: Chain) -> u8 {
   }
 
   claim if result != 3 and not found.derivations.lacks_start() {
-    report.was_printed(history.outlines(found))
+    report.was_printed(history.outlines(found), as_of)
   }
 
   claim if result == 0 {
-    found.missing.is_empty() and report.was_printed(history.outlines(found))
+    found.missing.is_empty() and report.was_printed(history.outlines(found), as_of)
   }
 
   if found.derivations.lacks_start() {
     return complain(:no_full_chain, "{found.derivations.start} isn't in the table")
   }
 
-  report.print(history.outlines(found)) catch e {
+  report.print(history.outlines(found), as_of) catch e {
     return complain(:breakdown, "the output is incomplete: {e}")
   }
 

@@ -2,37 +2,43 @@
 // one column.
 import io
 import printf
+import time { Date }
 import ./derivations { Name, Step }
 import ./outline { Line, Outline, Place }
 
-pub fn print(outlines: [Outline]) {
-  claim if succeeds { was_printed(outlines) }
+pub fn print(outlines: [Outline], as_of: Date?) {
+  claim if succeeds { was_printed(outlines, as_of) }
 
-  io.with_stdout(add => write(outlines, add))
+  io.with_stdout(add => write(outlines, as_of, add))
 }
 
 // Standard output has had each heading and each line, once and in order, and nothing else.
-pub spec fn was_printed(outlines: [Outline]) -> Bool { io.printed() == text_of(outlines) }
+pub spec fn was_printed(outlines: [Outline], as_of: Date?) -> Bool {
+  io.printed() == text_of(outlines, as_of)
+}
 
-spec fn text_of(outlines: [Outline]) -> [u8] {
+spec fn text_of(outlines: [Outline], as_of: Date?) -> [u8] {
   opaque
 
   outlines.flat_map(outline => {
-    heading(outline).bytes + outline.lines.flat_map(line => draw(outline, line).bytes)
+    heading(outline, as_of).bytes + outline.lines.flat_map(line => draw(outline, line).bytes)
   })
 }
 
 // Passes the outlines to `add`, a line at a time.
-fn write<E>(outlines: [Outline], add: fn([u8]) fails E) {
+fn write<E>(outlines: [Outline], as_of: Date?, add: fn([u8]) fails E) {
   for outline in outlines {
-    add(heading(outline))
+    add(heading(outline, as_of))
     for line in outline.lines { add(draw(outline, line)) }
   }
 }
 
-fn heading(outline: Outline) -> Text {
-  gap = if outline.is_part { "\n" } else { "" }
-  "{gap}{marked(outline.heading, outline.brings_in_parts)}\n"
+fn heading(outline: Outline, as_of: Date?) -> Text {
+  if outline.is_part { return "\n{outline.heading}\n" }
+
+  var text = outline.heading.section.text()
+  if as_of is some(date) { text.add(" [as of {date}]") }
+  "{text}{marks(outline.heading, outline.brings_in_parts)}\n"
 }
 
 fn draw(outline: Outline, line: Line) -> Text {
@@ -63,17 +69,12 @@ fn indent(outline: Outline, line: Line) -> Text {
 
 fn origin(line: Line) -> Text {
   source = line.source else return "enacted"
-  "from {marked(source, line.brings_in_parts, line.is_traced_above)}"
+  "from {source.section}{marks(source, line.brings_in_parts, line.is_traced_above)}"
 }
 
 // A provision that brings in parts isn't missing, even if it has no rows to follow.
-fn marked(name: Name, brings_in_parts: Bool, is_traced_above: Bool = false) -> Text {
-  var text = if brings_in_parts and name.listed_as is none {
-    name.section.text()
-  } else {
-    name.text()
-  }
-
+fn marks(name: Name, brings_in_parts: Bool, is_traced_above: Bool = false) -> Text {
+  var text = if brings_in_parts and name.listed_as is none { "" } else { name.listing_mark() }
   if is_traced_above { text.add(" [traced above]") }
   if brings_in_parts { text.add(" [see its subsections]") }
   text

@@ -5,7 +5,7 @@ import ./samples { Row, cite, gather, new_year, row }
 
 fn drawn(derivations: Derivations) -> Text {
   var output = List<u8>()
-  write(history.outlines(Chain.of(derivations)), line => output.extend(line))
+  write(history.outlines(Chain.of(derivations)), none, line => output.extend(line))
   output.into_text() else panic("the report is text")
 }
 

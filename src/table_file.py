@@ -1,6 +1,7 @@
 """The Python side of table_file.stet."""
 from __future__ import annotations
 
+import datetime
 import os
 import threading
 
@@ -8,14 +9,15 @@ from stet import Answer, Listing, LoadError, PartListing, PartsAnswer, Row
 
 
 class TableFile:
-    def __init__(self, path: str):
+    def __init__(self, path: str, as_of: datetime.date | None):
         self._path = path
+        self._as_of = as_of
         self._table = None
         self._lock = threading.Lock()
 
     @staticmethod
-    def open(file: str) -> TableFile:
-        return TableFile(file)
+    def open(file: str, as_of: datetime.date | None) -> TableFile:
+        return TableFile(file, as_of)
 
     def step_back(self, section: str) -> Answer:
         table = self._loaded()
@@ -35,7 +37,7 @@ class TableFile:
                 from derivation_table import DerivationTable, TableError
 
                 try:
-                    self._table = DerivationTable(self._path)
+                    self._table = DerivationTable(self._path, self._as_of)
                 except OSError as error:
                     # The sandbox only allows the file that was at the path when this process began.
                     if isinstance(error, PermissionError) and os.access(self._path, os.R_OK):

@@ -41,10 +41,14 @@ LoadError is Shown {
   }
 }
 
+// Python has no year 0, so the table doesn't either.
+pub type TableDate = Date where it.year > 0, "must be in the year 0001 or later"
+
 pub port TableFiles {
   // This doesn't read the file. The first `step_back` does, because a handle has to be made in
-  // main's own task, where a crash during the long load would end the program.
-  TableFile.open(file: grants.Readable) -> TableFile
+  // main's own task, where a crash during the long load would end the program. Every answer leaves
+  // out the rows that are dated after `as_of`.
+  TableFile.open(file: grants.Readable, as_of: TableDate?) -> TableFile
 
   TableFile.step_back(self, section: Str) readonly -> Answer fails LoadError
     // No step is dated later than the section that it derives.

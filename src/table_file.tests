@@ -1,6 +1,6 @@
 // These tests call the real Python module.
 
-fn open(file: Path) -> TableFile { TableFile.open(grants.readable(file)) }
+fn open(file: Path) -> TableFile { TableFile.open(grants.readable(file), none) }
 
 fn date(text: Str) -> Date { Date.parse(text) else panic("a test's dates are valid") }
 

@@ -33,8 +33,8 @@ def install_launcher():
     os.symlink(os.environ["PROGRAM"], "main")
 
 
-def start(table, executable=os.environ["PROGRAM"]):
-    command = [executable, table, "1 0"]
+def start(table, executable=os.environ["PROGRAM"], options=()):
+    command = [executable, table, "1 0", *options]
     return subprocess.Popen(command, stdout=subprocess.PIPE, stderr=subprocess.PIPE, encoding="utf-8")
 
 
@@ -111,10 +111,10 @@ def pause_mid_lookup(program):
     program.send_signal(signal.SIGSTOP)
 
 
-def crash_mid_lookup(rebuilt_from):
+def crash_mid_lookup(rebuilt_from, loaded_from=TABLE, options=()):
     table = pathlib.Path("table.csv")
-    table.write_text(TABLE, encoding="utf-8")
-    program = start(table)
+    table.write_text(loaded_from, encoding="utf-8")
+    program = start(table, options=options)
     pause_mid_lookup(program)
     try:
         kill_module(program)
@@ -128,6 +128,13 @@ def crash_mid_lookup(rebuilt_from):
 def test_crash_mid_lookup():
     exit_code, output, errors = crash_mid_lookup(TABLE)
     assert exit_code == 0 and output == CHAIN, errors
+    assert "killed by signal 9" in errors, errors
+
+
+def test_rebuild_keeps_as_of_date():
+    table = TABLE + f"1 § {STEPS},,1990-01-01,Later Act\n"
+    exit_code, output, errors = crash_mid_lookup(table, table, ["--as-of", "1960-01-01"])
+    assert exit_code == 0 and output == CHAIN.replace("\n", " [as of 1960-01-01]\n", 1), errors
     assert "killed by signal 9" in errors, errors
 
 
@@ -210,6 +217,7 @@ def test_python_fails_at_every_start():
 pathlib.Path("short.csv").write_text(SHORT_TABLE, encoding="utf-8")
 install_launcher()
 test_crash_mid_lookup()
+test_rebuild_keeps_as_of_date()
 test_rebuild_from_edited_file()
 test_file_replaced_at_any_moment()
 test_crash_during_first_load()
