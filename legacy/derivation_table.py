@@ -2,6 +2,9 @@
 
 The file is CSV in UTF-8, under the header section,source,date,act. Each row says that an act, on a
 date, made the section from the source. A row with no source is an original enactment.
+
+A row whose source is "vacated" isn't a step. It ends one period of the section, and of everything
+inside it, and begins the next.
 """
 
 import bisect
@@ -10,10 +13,13 @@ import csv
 import datetime
 import hashlib
 import io
+import itertools
+import operator
 import re
 import sys
 
 HEADER = ["section", "source", "date", "act"]
+VACATED = "vacated"
 
 # Sections are looked up by their text, so a row with any other spelling would never be found. This
 # is the form that src/citation.stet prints, and test/canonical.stet checks that the two agree.
@@ -22,6 +28,14 @@ _CITATION = re.compile(r"%s § %s(?:\([0-9A-Za-z][0-9A-Za-z.-]*\))*" % (_NUMBER,
 _DATE = re.compile(r"[0-9]{4}-[0-9]{2}-[0-9]{2}")
 
 Step = collections.namedtuple("Step", ["source", "date", "act"])
+_date_of = operator.attrgetter("date")
+
+# The days from one vacating up to the next, whose own day is left out. An end is None if there's no
+# vacating on that side.
+Span = collections.namedtuple("Span", ["began", "until"])
+ALL_TIME = Span(None, None)
+
+Vacating = collections.namedtuple("Vacating", ["section", "date", "act"])
 
 # A provision inside another, that has rows of its own. Positions are in the order of first rows, and
 # the dates are those of its oldest and newest steps.
@@ -48,26 +62,51 @@ class DerivationTable:
             contents = file.read()
         self.digest = hashlib.sha256(contents).hexdigest()
         self._steps = {}
+        self._vacatings = {}
         for line, fields in _read_rows(contents):
             try:
                 section, step = _parse_row(fields)
             except ValueError as error:
                 raise TableError(line, str(error)) from None
             if as_of is None or step.date <= as_of:
-                self._steps.setdefault(section, []).append(step)
+                rows = self._vacatings if step.source == VACATED else self._steps
+                rows.setdefault(section, []).append(step)
+
+        # In the order of their dates, the rows of any one period are side by side.
+        for rows in itertools.chain(self._steps.values(), self._vacatings.values()):
+            if len(rows) > 1:
+                rows.sort(key=_date_of)
 
         # In the order of their text, the subsections inside any one provision are side by side.
         self._subsections = [section for section in self._steps if section.endswith(")")]
         self._by_text = sorted(range(len(self._subsections)), key=self._subsections.__getitem__)
         self._oldest_in_parts = {}
 
-    def steps_back(self, section):
-        """Returns the steps that made a section, newest first, and otherwise in the file's order.
+    def steps_back(self, section, span=ALL_TIME):
+        """Returns a section's steps within a span, newest first, and otherwise in the file's order.
 
         A repeated row counts once. A section that isn't in the table has no steps.
         """
-        steps = dict.fromkeys(self._steps.get(section, []))
-        return sorted(steps, key=lambda step: step.date, reverse=True)
+        steps = self._steps.get(section, [])
+        first = bisect.bisect_left(steps, span.began, key=_date_of) if span.began else 0
+        end = bisect.bisect_left(steps, span.until, key=_date_of) if span.until else len(steps)
+        return sorted(dict.fromkeys(steps[first:end]), key=_date_of, reverse=True)
+
+    def span_before(self, section, date):
+        """Returns the span of the period that a section was in on the day before the date."""
+        return self._span(section, date, bisect.bisect_left)
+
+    def span_on(self, section, date):
+        """Returns the span of the period that a section was in on the date."""
+        return self._span(section, date, bisect.bisect_right)
+
+    def vacating_on(self, section, date):
+        """Returns the widest of a section's vacatings on the date, or None if it has none."""
+        for provision, rows in self._vacatings_around(section):
+            at = bisect.bisect_left(rows, date, key=_date_of)
+            if at < len(rows) and rows[at].date == date:
+                return Vacating(provision, date, rows[at].act)
+        return None
 
     def parts(self, provision):
         """Returns the parts of a provision at any depth, oldest first, and otherwise in the file's order."""
@@ -85,6 +124,24 @@ class DerivationTable:
             self._oldest_in_parts[provision] = min(
                 step.date for position in positions for step in self._steps[self._subsections[position]])
         return self._oldest_in_parts.get(provision)
+
+    def _span(self, section, date, count_earlier):
+        if not self._vacatings:
+            return ALL_TIME
+        began = until = None
+        for _, rows in self._vacatings_around(section):
+            at = count_earlier(rows, date, key=_date_of)
+            if at > 0 and (began is None or began < rows[at - 1].date):
+                began = rows[at - 1].date
+            if at < len(rows) and (until is None or rows[at].date < until):
+                until = rows[at].date
+        return Span(began, until)
+
+    def _vacatings_around(self, section):
+        """Yields each vacated provision that is the section or encloses it, and its rows, widest first."""
+        for provision in itertools.accumulate(section.split("("), "{}({}".format):
+            if provision in self._vacatings:
+                yield provision, self._vacatings[provision]
 
     def _positions_inside(self, provision):
         # They begin with the provision and "(", and the character after "(" is ")".
@@ -125,7 +182,7 @@ def _parse_row(fields):
     section, source, date, act = fields
     if not _CITATION.fullmatch(section):
         raise ValueError("the section isn't in the form 42 § 1983(a)")
-    if source and not _CITATION.fullmatch(source):
+    if source and source != VACATED and not _CITATION.fullmatch(source):
         raise ValueError("the source isn't in the form 42 § 1983(a)")
     if not act:
         raise ValueError("the act is missing")

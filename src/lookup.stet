@@ -10,6 +10,7 @@ import ./chain { Chain, Cycle, OutOfOrder }
 import ./citation { Citation }
 import ./derivations { Answer, Entry, Question, Search, Step }
 import ./parts { Part, Parts }
+import ./period { Span }
 import ./table_file { Listing, LoadError, PartListing, Row, TableDate, TableFile }
 import ./whole_table { WholeTable, faults_are_in_table }
 
@@ -137,7 +138,7 @@ fn ask_for_steps(file: TableFile, section: Citation) -> Reply {
     }
   }
 
-  answer = file.step_back(section.text())
+  answer = file.step_back(section.text(), Span {})
   oldest = answer.oldest_in_parts
   listing = answer.listing else return Reply { digest: answer.digest, answer: :steps(none, oldest) }
   var steps = List<Step>()
@@ -185,7 +186,7 @@ pub type Files = Map<Text, WholeTable>
 // This is all that the proofs assume of the module: each answer has the rows or the parts that the
 // file with its digest has for the citation. They assume nothing about when it crashes.
 pub spec fn module_answers_from(files: Files) -> Bool {
-  every TableFile.step_back(_, text) returned answer {
+  every TableFile.step_back(_, text, _) returned answer {
     if Citation.read_canonical(text) is some(asked) {
       files.get(answer.digest) is some(whole)
         and lists(answer.listing, whole.rows.get(asked))

@@ -27,11 +27,12 @@ CallCount is Calls {
 type Flaky { crashes: List<Int>, edited_from: Int? = none }
 
 Flaky is TableFiles {
-  forward open
+  forward open, last_span
 
-  fn step_back(self, file: TableFile, section: Str) -> table_file.Answer fails LoadError {
+  fn step_back(self, file: TableFile, section: Str, span: Span) -> table_file.Answer
+      fails LoadError {
     edited = @begin_call()
-    answer = file.step_back(section)
+    answer = file.step_back(section, span)
     table_file.Answer { ..answer, digest: edited else answer.digest }
   }
 
@@ -90,9 +91,9 @@ test "an edit doesn't matter if it comes before the first answer" {
 type Wrong { row: Row }
 
 Wrong is TableFiles {
-  forward open, parts
+  forward open, last_span, parts
 
-  fn step_back(self, _file: TableFile, _section: Str) -> table_file.Answer {
+  fn step_back(self, _file: TableFile, _section: Str, _span: Span) -> table_file.Answer {
     listing = Listing { dated: new_year(1950), rows: [@row] }
     table_file.Answer { digest: "", listing, oldest_in_parts: none }
   }
@@ -144,7 +145,7 @@ test "parts never come from an edited file" {
 type WrongParts { listings: List<PartListing> }
 
 WrongParts is TableFiles {
-  forward open, step_back
+  forward open, last_span, step_back
 
   fn parts(self, file: TableFile, provision: Str) -> PartsAnswer fails LoadError {
     PartsAnswer { ..file.parts(provision), parts: @listings }

@@ -5,7 +5,7 @@ import datetime
 import os
 import threading
 
-from stet import Answer, Listing, LoadError, PartListing, PartsAnswer, Row
+from stet import Answer, Listing, LoadError, PartListing, PartsAnswer, Row, Span, SpanAnswer, Vacating
 
 
 class TableFile:
@@ -19,11 +19,15 @@ class TableFile:
     def open(file: str, as_of: datetime.date | None) -> TableFile:
         return TableFile(file, as_of)
 
-    def step_back(self, section: str) -> Answer:
+    def last_span(self, section: str) -> SpanAnswer:
         table = self._loaded()
-        rows = [Row(step.source, step.date, step.act) for step in table.steps_back(section)]
+        return SpanAnswer(table.digest, Span(*table.span_on(section, datetime.date.max)))
+
+    def step_back(self, section: str, span: Span) -> Answer:
+        table = self._loaded()
+        rows = [_row(table, step) for step in table.steps_back(section, span)]
         listing = Listing(rows[0].date, rows) if rows else None
-        return Answer(table.digest, listing, table.oldest_in_parts(section))
+        return Answer(table.digest, listing, table.oldest_in_parts(section), _vacating(table, section, span))
 
     def parts(self, provision: str) -> PartsAnswer:
         table = self._loaded()
@@ -46,3 +50,13 @@ class TableFile:
                 except TableError as error:
                     raise LoadError.damaged(error.line, error.reason) from None
             return self._table
+
+
+def _row(table, step) -> Row:
+    began, until = table.span_before(step.source, step.date) if step.source else (None, None)
+    return Row(step.source, step.date, step.act, Span(began, until))
+
+
+def _vacating(table, section: str, span: Span) -> Vacating | None:
+    widest = span.began and table.vacating_on(section, span.began)
+    return widest and Vacating(widest.date, widest.act, widest.section != section)

@@ -2,18 +2,28 @@
 // legacy/derivation_table.py.
 import grants
 import time { Date }
+import ./period { Span, Vacating }
 
 pub foreign type TableFile
 
-// The source is a canonical citation, or none for an original enactment.
-pub data Row { source: Text?, date: Date, act: Text }
+// The source is a canonical citation, or none for an original enactment. The span is that of the
+// period that the source was in on the day before.
+pub data Row { source: Text?, date: Date, act: Text, source_span: Span = Span {} }
 
 // A section is dated by its newest step, which gave it its present form.
 pub data Listing { dated: Date, rows: List<Row> } where rows.size > 0
 
 // The digest identifies the contents of the file that the answer came from. `oldest_in_parts` is
-// the date of the oldest step in any of the section's parts, or none if it has no parts.
-pub data Answer { digest: Text, listing: Listing?, oldest_in_parts: Date? }
+// the date of the oldest step in any of the section's parts, or none if it has no parts. `vacating`
+// is one of the section's on the span's first day.
+pub data Answer {
+  digest: Text,
+  listing: Listing?,
+  oldest_in_parts: Date?,
+  vacating: Vacating? = none,
+}
+
+pub data SpanAnswer { digest: Text, span: Span }
 
 // A provision inside another, that has rows of its own. Positions are in the order of first rows,
 // and the dates are those of its oldest and newest steps.
@@ -45,12 +55,24 @@ LoadError is Shown {
 pub type TableDate = Date where it.year > 0, "must be in the year 0001 or later"
 
 pub port TableFiles {
-  // This doesn't read the file. The first `step_back` does, because a handle has to be made in
+  // This doesn't read the file. The first question does, because a handle has to be made in
   // main's own task, where a crash during the long load would end the program. Every answer leaves
   // out the rows that are dated after `as_of`.
   TableFile.open(file: grants.Readable, as_of: TableDate?) -> TableFile
 
-  TableFile.step_back(self, section: Str) readonly -> Answer fails LoadError
+  TableFile.last_span(self, section: Str) readonly -> SpanAnswer fails LoadError
+    guarded claim if succeeds { result.span.until is none }
+
+  // Lists the section's own steps within the span.
+  TableFile.step_back(self, section: Str, span: Span) readonly -> Answer fails LoadError
+    // No step is from outside the span, and each source's period has the day before its step.
+    guarded claim if succeeds and result.listing is some(listing) {
+      every row in listing.rows {
+        span.has(row.date) and row.source_span.has_day_before(row.date)
+      }
+    }
+    // A vacating began the span, unless it has no beginning.
+    guarded claim if succeeds { result.vacating?.date == span.began }
     // No step is dated later than the section that it derives.
     guarded claim if succeeds and result.listing is some(listing) {
       every row in listing.rows { row.date <= listing.dated }

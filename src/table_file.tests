@@ -1,10 +1,11 @@
 // These tests call the real Python module.
+import ./samples { new_year }
 
 fn open(file: Path) -> TableFile { TableFile.open(grants.readable(file), none) }
 
 fn date(text: Str) -> Date { Date.parse(text) else panic("a test's dates are valid") }
 
-fn listing(file: Path, section: Str) -> Listing? { open(file).step_back(section).listing }
+fn listing(file: Path, section: Str) -> Listing? { open(file).step_back(section, Span {}).listing }
 
 test "a section's steps come newest first, and the newest dates it" {
   expect listing("testdata/code.csv", "9 § 14(b)") == Listing {
@@ -45,8 +46,52 @@ test "a provision isn't its own part, and nor is one that only begins with the s
 
 test "an answer dates the oldest step in the section's parts" {
   file = open("testdata/parts.csv")
-  expect file.step_back("1 § 1").oldest_in_parts == date("1940-01-01")
-  expect file.step_back("1 § 1(bb)").oldest_in_parts is none
+  expect file.step_back("1 § 1", Span {}).oldest_in_parts == date("1940-01-01")
+  expect file.step_back("1 § 1(bb)", Span {}).oldest_in_parts is none
+}
+
+fn years(began: Int?, until: Int?) -> Span {
+  Span { began: began.map(year => new_year(year)), until: until.map(year => new_year(year)) }
+}
+
+fn vacated(section: Str, span: Span) -> Answer {
+  open("testdata/vacatings.csv").step_back(section, span)
+}
+
+test "a vacating isn't a step, and a step on its day is in the period after" {
+  expect vacated("1 § 1", years(none, 1960)).listing?.rows.map(row => row.act) == ["Act of 1940"]
+  expect vacated("1 § 1", years(1960, none)).listing?.rows.map(row => row.act)
+    == ["Act of 1970", "Act of 1960"]
+  expect vacated("1 § 1(a)", years(1980, none)).listing is none
+}
+
+test "a source's period is the one on the day before, and any provision around it may cut that" {
+  expect vacated("1 § 2", Span {}).listing?.rows.map(row => row.source_span)
+    == [years(1960, none), years(1950, 1960), years(none, 1950), years(none, none)]
+}
+
+expect vacated("1 § 3", years(1, none)).listing?.rows[0].source_span == years(none, 1)
+
+test "the last period is the one after the last vacating, up to the as-of date" {
+  (as_of, began): (Date?, Int?) = each(
+    (none, 1980),
+    (date("1980-01-01"), 1980),
+    (date("1979-12-31"), 1960),
+    (date("1949-12-31"), none),
+  )
+  file = TableFile.open(grants.readable("testdata/vacatings.csv"), as_of)
+  expect file.last_span("1 § 1(a)(1)").span == years(began, none)
+}
+
+test "a vacating is shared if any row vacates the enclosing provision that day" {
+  (section, span, act, is_shared) = each(
+    ("1 § 1(a)", years(1950, 1960), "Act of 1950", false),
+    ("1 § 1(a)(1)", years(1950, 1960), "Act of 1950", true),
+    ("1 § 1(a)", years(1960, 1980), "Act of 1960", true),
+    ("1 § 1", years(1960, 1980), "Act of 1960", false),
+  )
+  vacating = vacated(section, span).vacating
+  expect vacating?.act == act and vacating?.is_shared == is_shared
 }
 
 test "a byte-order mark, CR LF, padding, blank rows and a repeated row make no difference" {
@@ -55,9 +100,9 @@ test "a byte-order mark, CR LF, padding, blank rows and a repeated row make no d
 }
 
 test "the digest depends on the file alone" {
-  digest = open("testdata/code.csv").step_back("4 § 2").digest
-  expect open("testdata/code.csv").step_back("1 § 1").digest == digest
-  expect open("testdata/spreadsheet.csv").step_back("1 § 1").digest != digest
+  digest = open("testdata/code.csv").step_back("4 § 2", Span {}).digest
+  expect open("testdata/code.csv").step_back("1 § 1", Span {}).digest == digest
+  expect open("testdata/spreadsheet.csv").step_back("1 § 1", Span {}).digest != digest
 }
 
 test "a damaged table is refused, even if the damage is in another section's row" {
@@ -72,6 +117,8 @@ test "a damaged table is refused, even if the damage is in another section's row
     ("date_form", 3, "the date isn't in the form 1948-06-25"),
     ("date", 3, "there's no such date as 1900-02-29"),
     ("act", 3, "the act is missing"),
+    ("vacated_case", 3, "the source isn't in the form 42 § 1983(a)"),
+    ("vacated_act", 3, "the act is missing"),
     ("latin1", 3, "the text isn't UTF-8"),
     ("macintosh", 3, "the text isn't UTF-8"),
     ("stray_quote", 3, "a quoted field isn't closed on its line"),

@@ -1,0 +1,3 @@
+section,source,date,act
+1 § 1,,2000-01-01,An Act
+1 § 2,Vacated,2000-01-01,An Act
