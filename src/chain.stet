@@ -1,8 +1,8 @@
 // Decides whether a section's derivations make a chain that can be printed.
 import time { Date }
-import ./citation { Citation }
 import ./derivations { Derivations, Name, Step }
 import ./parts { Mention }
+import ./period { Period }
 
 // Each section came from the next, and the last is the first again.
 pub data Cycle { names: List<Name> }
@@ -13,11 +13,11 @@ Cycle is Shown {
   }
 }
 
-pub spec fn Cycle.sections(self) -> List<Citation> { @names.map(name => name.section) }
+pub spec fn Cycle.sections(self) -> List<Period> { @names.map(name => name.section) }
 
 // The section was made from the source on `date`, but `later` has a step after that. It's the
 // source itself, or a part that the source brings in.
-pub data OutOfOrder { section: Name, date: Date, source: Citation, later: Name, later_date: Date }
+pub data OutOfOrder { section: Name, date: Date, source: Period, later: Name, later_date: Date }
 
 OutOfOrder is Shown {
   fn text(self) -> Text {
@@ -27,13 +27,13 @@ OutOfOrder is Shown {
 }
 
 // Numbers sections so that each is above all of its sources, which a cycle would make impossible.
-type Ranks = Map<Citation, Int>
+type Ranks = Map<Period, Int>
 
 // The start's chain, and that of each part that's brought in. `missing` has the sections that
 // are reported as not in the table.
 pub type Chain {
   pub readonly derivations: Derivations,
-  pub readonly missing: List<Citation>,
+  pub readonly missing: List<Period>,
   ranks: Ranks,
 }
   claim @derivations.are_missing(@missing)
@@ -64,10 +64,10 @@ pub fn Chain.of(take derivations: Derivations) -> Chain {
 }
 
 // A section on the way back, and how many of its steps have been followed to their ends.
-data Visit { section: Citation, followed: Size = 0 }
+data Visit { section: Period, followed: Size = 0 }
 
 // Searches depth first. It keeps its own stack, since the table decides how deep a chain goes.
-fn rank_sections(start: Citation, derivations: Derivations, edit ranks: Ranks) {
+fn rank_sections(start: Period, derivations: Derivations, edit ranks: Ranks) {
   proved require not ranks.has(start)
   proved require is_ranked(derivations, ranks) and every _, rank in ranks { rank < ranks.size }
   claim if succeeds {
@@ -124,7 +124,7 @@ fn rank_sections(start: Citation, derivations: Derivations, edit ranks: Ranks) {
   }
 }
 
-fn check_dates(derivations: Derivations, section: Citation) {
+fn check_dates(derivations: Derivations, section: Period) {
   claim if succeeds { goes_back_in_time(derivations, section) }
   claim if fails OutOfOrder(fault) { is_out_of_order(derivations, fault) }
 
@@ -146,8 +146,8 @@ fn find_later_step(derivations: Derivations, source: Mention, date: Date) -> (Na
     return (derivations.name(source.provision), entry.dated)
   }
 
-  late = try (try derivations.parts.get(source.provision)).find_too_late(source)
-  (Name { section: late.section, listed_as: late.section }, late.newest)
+  late = try (try derivations.parts.get(source.provision.citation)).find_too_late(source)
+  (Name { section: late.section, listed_as: late.section.citation }, late.newest)
 }
 
 spec fn is_ranked(derivations: Derivations, ranks: Ranks) -> Bool {
@@ -158,7 +158,7 @@ spec fn is_ranked(derivations: Derivations, ranks: Ranks) -> Bool {
   }
 }
 
-spec fn goes_back_in_time(derivations: Derivations, section: Citation) -> Bool {
+spec fn goes_back_in_time(derivations: Derivations, section: Period) -> Bool {
   every step in derivations.steps(section) {
     if step.source is some(source) {
       every earlier in derivations.steps(source) { earlier.date <= step.date }
@@ -194,7 +194,7 @@ spec fn is_later_source(derivations: Derivations, fault: OutOfOrder) -> Bool {
 
 spec fn is_later_part(derivations: Derivations, fault: OutOfOrder) -> Bool {
   brought = derivations.brought_in(Mention { provision: fault.source, date: fault.date })
-  fault.later.listed_as == fault.later.section and any one in brought {
+  fault.later.listed_as == fault.later.section.citation and any one in brought {
     one.section == fault.later.section and one.newest == fault.later_date
   }
 }
@@ -204,7 +204,7 @@ spec fn is_listed(derivations: Derivations, name: Name) -> Bool {
 }
 
 // Whichever branches a reader follows, they never come to the same section twice.
-pub proof fn no_section_is_revisited(chain: Chain, route: [Citation], first: Int, second: Int) {
+pub proof fn no_section_is_revisited(chain: Chain, route: [Period], first: Int, second: Int) {
   require chain.derivations.is_route(route)
   require 0 <= first < second < route.size
   claim route[first] != route[second]
@@ -213,20 +213,20 @@ pub proof fn no_section_is_revisited(chain: Chain, route: [Citation], first: Int
 }
 
 // Whichever branches a reader follows, the next step back is never later than the one they're on.
-pub proof fn dates_never_advance(chain: Chain, section: Citation, step: Step, next: Step) {
+pub proof fn dates_never_advance(chain: Chain, section: Period, step: Step, next: Step) {
   require chain.derivations.steps(section).has(step)
   require step.source is some(source) and chain.derivations.steps(source).has(next)
   claim next.date <= step.date
 }
 
-pub proof fn Chain.parts_are_no_later(self, section: Citation, step: Step) {
+pub proof fn Chain.parts_are_no_later(self, section: Period, step: Step) {
   require @derivations.steps(section).has(step)
   claim if step.mention() is some(mention) {
     every one in @derivations.brought_in(mention) { one.newest <= step.date }
   }
 }
 
-pub spec fn Chain.rank(self, section: Citation) -> Int { @ranks.get(section) else 0 }
+pub spec fn Chain.rank(self, section: Period) -> Int { @ranks.get(section) else 0 }
 
 pub proof fn Chain.sources_rank_lower(self) {
   claim every section, entry in @derivations.entries {
@@ -236,7 +236,7 @@ pub proof fn Chain.sources_rank_lower(self) {
   }
 }
 
-proof fn ranks_fall(chain: Chain, route: [Citation], first: Int, second: Int) {
+proof fn ranks_fall(chain: Chain, route: [Period], first: Int, second: Int) {
   require chain.derivations.is_route(route)
   require 0 <= first < second < route.size
   claim chain.rank(route[second]) < chain.rank(route[first])

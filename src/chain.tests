@@ -2,7 +2,9 @@ import ./samples { Row, cite, gather, new_year, row }
 
 fn chain_of(rows: [Row]) -> Chain { Chain.of(gather(rows)) }
 
-fn named(section: Int) -> Name { Name { section: cite(section), listed_as: cite(section) } }
+fn named(section: Int) -> Name {
+  Name { section: cite(section), listed_as: cite(section).citation }
+}
 
 fn cycle(sections: [Int]) -> Cycle { Cycle { names: sections.map(section => named(section)) } }
 

@@ -1,13 +1,15 @@
-// The part of the derivation table that one lookup has read.
+// The part of the derivation table that one lookup has read. Here and in the modules that use it, a
+// section is one period of a provision.
 part search
 
 import time { Date }
 import ./citation { Citation }
 import ./parts { Mention, Part, Parts, Tally }
+import ./period { Period, Vacating }
 import ./whole_table { WholeTable }
 
 // An act made a section from the source. A step with no source is an original enactment.
-pub data Step { source: Citation?, date: Date, act: Text }
+pub data Step { source: Period?, date: Date, act: Text }
 
 pub fn Step.mention(self) -> Mention? { Mention { provision: try @source, date: @date } }
 
@@ -31,9 +33,9 @@ pub fn Entry.new(listed_as: Citation, dated: Date, take steps: List<Step>) -> En
 // `rowless` has the sections that the lookup reached, but that have no rows to follow. `parts` only
 // has the provisions that bring some in.
 pub type Derivations {
-  pub readonly start: Citation,
-  pub readonly entries: Map<Citation, Entry>,
-  pub readonly rowless: List<Citation>,
+  pub readonly start: Period,
+  pub readonly entries: Map<Period, Entry>,
+  pub readonly rowless: List<Period>,
   pub readonly parts: Map<Citation, Parts>,
 }
   // No branch is dropped.
@@ -50,7 +52,7 @@ pub type Derivations {
   }
 
 // A section that isn't in the table has no steps.
-pub fn Derivations.steps(self, section: Citation) -> [Step] {
+pub fn Derivations.steps(self, section: Period) -> [Step] {
   from self
   claim if @entries.get(section) is some(entry) { result == entry.steps } else { result.is_empty() }
 
@@ -60,7 +62,7 @@ pub fn Derivations.steps(self, section: Citation) -> [Step] {
 pub fn Derivations.brought_in(self, mention: Mention) -> [Part] {
   from self
 
-  if @parts.get(mention.provision) is some(parts) { parts.brought_in(mention) } else { [] }
+  if @parts.get(mention.provision.citation) is some(parts) { parts.brought_in(mention) } else { [] }
 }
 
 pub fn Derivations.brings_in_parts(self, mention: Mention) -> Bool {
@@ -75,11 +77,11 @@ pub fn Derivations.is_gap(self, mention: Mention) -> Bool {
 pub fn Derivations.lacks_start(self) -> Bool { @is_gap(Mention { provision: @start }) }
 
 // A section with no rows may bring in parts at one step, and still be missing at an older one.
-pub fn Derivations.find_missing(self) -> List<Citation> {
+pub fn Derivations.find_missing(self) -> List<Period> {
   claim @are_missing(result)
   claim if @lacks_start() { result.has(@start) }
 
-  var gaps = Set<Citation>()
+  var gaps = Set<Period>()
   mentions = @mentions()
   for at, mention in mentions {
     invariant every done in mentions[..at] {
@@ -100,10 +102,10 @@ pub fn Derivations.find_missing(self) -> List<Citation> {
   @rowless.filter(section => gaps.has(section))
 }
 
-pub spec fn Derivations.are_missing(self, sections: [Citation]) -> Bool {
+pub spec fn Derivations.are_missing(self, sections: [Period]) -> Bool {
   opaque
 
-  every section: Citation {
+  every section: Period {
     sections.has(section) == any mention: Mention {
       mention.provision == section and @has_mention(mention) and @is_gap(mention)
     }
@@ -122,7 +124,7 @@ fn Derivations.mentions(self) -> List<Mention> {
 }
 
 // `listed_as` has the provision whose rows the section takes, or none if it isn't in the table.
-pub data Name { section: Citation, listed_as: Citation? }
+pub data Name { section: Period, listed_as: Citation? }
 
 Name is Shown {
   fn text(self) -> Text { "{@section}{@listing_mark()}" }
@@ -130,14 +132,14 @@ Name is Shown {
 
 pub fn Name.listing_mark(self) -> Text {
   listed_as = @listed_as else return " [not in the table]"
-  if listed_as == @section { "" } else { " [part of {listed_as}]" }
+  if listed_as == @section.citation { "" } else { " [part of {listed_as}]" }
 }
 
-pub fn Derivations.name(self, section: Citation) -> Name {
+pub fn Derivations.name(self, section: Period) -> Name {
   Name { section, listed_as: @entries.get(section)?.listed_as }
 }
 
-pub spec fn Derivations.has(self, section: Citation) -> Bool {
+pub spec fn Derivations.has(self, section: Period) -> Bool {
   @entries.has(section) or @rowless.has(section)
 }
 
@@ -146,45 +148,45 @@ pub spec fn Derivations.has_mention(self, mention: Mention) -> Bool {
   is_mention_in(@start, @entries, mention)
 }
 
-spec fn is_mention_in(start: Citation, entries: Map<Citation, Entry>, mention: Mention) -> Bool {
+spec fn is_mention_in(start: Period, entries: Map<Period, Entry>, mention: Mention) -> Bool {
   mention == Mention { provision: start } or any _, entry in entries {
     any step in entry.steps { step.mention() == mention }
   }
 }
 
-pub spec fn Derivations.derives(self, section: Citation, source: Citation) -> Bool {
+pub spec fn Derivations.derives(self, section: Period, source: Period) -> Bool {
   any step in @steps(section) { step.source == source }
 }
 
 // Each section in the route came directly from the next.
-pub spec fn Derivations.is_route(self, route: [Citation]) -> Bool {
+pub spec fn Derivations.is_route(self, route: [Period]) -> Bool {
   every at in 1..route.size { @derives(route[at - 1], route[at]) }
 }
 
 // Unlike a list in code, this may be of any length.
-pub spec data Route { sections: List<Citation> }
+pub spec data Route { sections: List<Period> }
 
-pub spec fn Route.joins(self, first: Citation, last: Citation) -> Bool {
+pub spec fn Route.joins(self, first: Period, last: Period) -> Bool {
   @sections.first() == first and @sections.last() == last
 }
 
 // The section is in the chain that begins at the heading.
-pub spec fn Derivations.leads_back(self, heading: Citation, section: Citation) -> Bool {
+pub spec fn Derivations.leads_back(self, heading: Period, section: Period) -> Bool {
   opaque
 
   any route: Route { route.joins(heading, section) and @is_route(route.sections) }
 }
 
-pub proof fn Derivations.leads_back_by(self, heading: Citation, route: Route) {
+pub proof fn Derivations.leads_back_by(self, heading: Period, route: Route) {
   require route.sections.first() == heading and @is_route(route.sections)
   claim @leads_back(heading, route.sections[route.sections.size - 1])
 }
 
 pub proof fn Derivations.leads_back_further(
   self,
-  heading: Citation,
-  section: Citation,
-  source: Citation,
+  heading: Period,
+  section: Period,
+  source: Period,
 ) {
   require @leads_back(heading, section) and @derives(section, source)
   claim @leads_back(heading, source)
@@ -199,9 +201,9 @@ pub proof fn Derivations.leads_back_further(
 // A set that has the heading, and follows each step from its own sections, has the whole chain.
 pub proof fn Derivations.closed_set_has(
   self,
-  heading: Citation,
-  sections: Set<Citation>,
-  section: Citation,
+  heading: Period,
+  sections: Set<Period>,
+  section: Period,
 ) {
   require sections.has(heading) and @entries.has(section) and @leads_back(heading, section)
   require every one in sections {

@@ -10,7 +10,7 @@ test "each section behind the start is asked about once, and no other" (rows: [R
     }
   }
 
-  var asked = List<Citation>()
+  var asked = List<Period>()
   derivations = samples.gather_by(section => {
     asked.push(section)
     entry_in(rows, section)

@@ -6,6 +6,7 @@ import ./citation { Citation }
 import ./derivations { Derivations, Route, Step }
 import ./outline { Outline, lays_out_alike, read_alike }
 import ./parts { Mention, Part, Tally }
+import ./period { Period }
 import ./whole_table { WholeTable, every_branch_is_gathered, the_right_parts_are_brought_in }
 
 // Reads the output from the top as it's laid out. A chain is only added once all of the mentions
@@ -38,7 +39,7 @@ pub fn outlines(chain: Chain) -> List<Outline> {
     }
 
     if mentions.get(read) is some(mention) {
-      headings.bring_in(mention.provision, found.brought_in(mention))
+      headings.bring_in(mention.provision.citation, found.brought_in(mention))
       read += 1
     } else {
       heading = headings.in_order.get(laid_out.size) else return laid_out
@@ -51,12 +52,12 @@ pub fn outlines(chain: Chain) -> List<Outline> {
 }
 
 // The sections that get a chain, each once.
-type Headings { in_order: List<Citation>, seen: Set<Citation>, tally: Tally }
-  claim every section: Citation {
+type Headings { in_order: List<Period>, seen: Set<Period>, tally: Tally }
+  claim every section: Period {
     @in_order.count_of(section) == if @seen.has(section) { 1 } else { 0 }
   }
 
-fn Headings.new(start: Citation) -> Headings {
+fn Headings.new(start: Period) -> Headings {
   Headings { in_order: [start], seen: Set.of([start]), tally: Tally() }
 }
 
@@ -106,11 +107,11 @@ pub spec fn is_history(found: Derivations, outlines: [Outline]) -> Bool {
     }
 }
 
-spec fn has_chain(outlines: [Outline], section: Citation) -> Bool {
+spec fn has_chain(outlines: [Outline], section: Period) -> Bool {
   any outline in outlines { outline.heading.section == section }
 }
 
-spec fn is_brought_in(found: Derivations, above: [Outline], section: Citation) -> Bool {
+spec fn is_brought_in(found: Derivations, above: [Outline], section: Period) -> Bool {
   any mention: Mention {
     is_printed(found, above, mention)
       and any one in found.brought_in(mention) { one.section == section }
@@ -123,14 +124,14 @@ spec fn is_printed(found: Derivations, outlines: [Outline], mention: Mention) ->
   }
 }
 
-pub spec fn has_line(outlines: [Outline], section: Citation, step: Step) -> Bool {
+pub spec fn has_line(outlines: [Outline], section: Period, step: Step) -> Bool {
   any outline in outlines {
     any line in outline.lines { line.section == section and line.step == step }
   }
 }
 
 // A reader is never left without a step that the table has behind their citation.
-pub proof fn no_step_is_left_out(whole: WholeTable, chain: Chain, section: Citation, step: Step) {
+pub proof fn no_step_is_left_out(whole: WholeTable, chain: Chain, section: Period, step: Step) {
   require whole.is_source_of(chain.derivations) and whole.reaches(chain.derivations.start, section)
   require whole.steps(section).has(step)
   claim has_line(outlines(chain), section, step)
@@ -140,15 +141,11 @@ pub proof fn no_step_is_left_out(whole: WholeTable, chain: Chain, section: Citat
   chained_has_line(chain.derivations, outlines(chain), section, step)
 }
 
-// Nor without any row of a provision inside their citation.
-pub proof fn no_row_inside_is_left_out(
-  whole: WholeTable,
-  chain: Chain,
-  inner: Citation,
-  step: Step,
-) {
-  require whole.is_source_of(chain.derivations) and inner.is_inside(chain.derivations.start)
-  require whole.rows.get(inner) is some(steps) and steps.has(step)
+// Nor without any row in the last period of a provision inside their citation.
+pub proof fn no_row_inside_is_left_out(whole: WholeTable, chain: Chain, inner: Period, step: Step) {
+  require whole.is_source_of(chain.derivations)
+    and inner.citation.is_inside(chain.derivations.start.citation)
+  require whole.rows.is_last_period(inner) and whole.rows.own_steps(inner).has(step)
   claim has_line(outlines(chain), inner, step)
 
   spec start = chain.derivations.start
@@ -159,7 +156,7 @@ pub proof fn no_row_inside_is_left_out(
 // Two lookups of a citation in one table have the same outlines, whatever happened during them.
 pub proof fn outlines_depend_on_table_alone(whole: WholeTable, a: Chain, b: Chain) {
   require whole.is_source_of(a.derivations) and whole.is_source_of(b.derivations)
-  require a.derivations.start == b.derivations.start
+  require a.derivations.start.citation == b.derivations.start.citation
   claim outlines(a) == outlines(b)
 
   one_table_reads_alike(whole, a.derivations, b.derivations)

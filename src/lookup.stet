@@ -10,8 +10,8 @@ import ./chain { Chain, Cycle, OutOfOrder }
 import ./citation { Citation }
 import ./derivations { Answer, Entry, Question, Search, Step }
 import ./parts { Part, Parts }
-import ./period { Span }
-import ./table_file { Listing, LoadError, PartListing, Row, TableDate, TableFile }
+import ./period { Period }
+import ./table_file { Listing, LoadError, PartListing, Row, SpanAnswer, TableDate, TableFile }
 import ./whole_table { WholeTable, faults_are_in_table }
 
 // This counts tries at one question, so a lookup can survive any number of crashes in all.
@@ -26,8 +26,8 @@ pub table ModuleError | message: Str {
 data Reply { digest: Text, answer: Answer }
 
 // Only main's own task may call this, since it opens the handle.
-pub fn trace_back(table_path: Path, start: Citation, as_of: TableDate? = none) -> Chain {
-  claim if succeeds { result.derivations.start == start }
+pub fn trace_back(table_path: Path, citation: Citation, as_of: TableDate? = none) -> Chain {
+  claim if succeeds { result.derivations.start.citation == citation }
 
   // However often the module is rebuilt, the chain is the one in a file that it loaded, and never a
   // mixture of two. If the chain is rejected, the fault is in such a file.
@@ -39,51 +39,64 @@ pub fn trace_back(table_path: Path, start: Citation, as_of: TableDate? = none) -
 
   claim every files: Files {
     if fails Cycle(cycle) and module_answers_from(files) {
-      any _, whole in files { whole.has_cycle(start, cycle) }
+      any _, whole in files {
+        any start: Period {
+          is_start(whole, citation, start) and whole.has_cycle(start, cycle)
+        }
+      }
     }
   }
 
   claim every files: Files {
     if fails OutOfOrder(fault) and module_answers_from(files) {
-      any _, whole in files { whole.is_out_of_order(start, fault) }
+      any _, whole in files {
+        any start: Period {
+          is_start(whole, citation, start) and whole.is_out_of_order(start, fault)
+        }
+      }
     }
   }
 
   // A table that has already answered is never blamed for being unreadable or damaged.
-  claim if fails LoadError(_) { ask_despite_crashes never returned _ }
+  claim if fails LoadError(_) {
+    ask_for_start never returned _ and ask_despite_crashes never called
+  }
 
   if not is_usable_name(table_path.display()) { fail LoadError.unusable_name }
   if is_stream(table_path) { fail LoadError.not_a_file }
   file = reopen.after_crash(() => TableFile.open(grants.readable(table_path), as_of))
-  var search = Search(start), first_digest: Text? = none
+  first = ask_for_start(file, citation) catch LoadError(error) {
+    if error is :replaced { fail ModuleError.table_changed }
+    fail error
+  }
+
+  start = Period { citation, span: first.span }
+  var search = Search(start)
   while search.next_question() is some(question) {
     invariant search.start == start
-    invariant if first_digest is none { ask_despite_crashes never returned _ }
-    invariant if first_digest is none {
-      search.asked is not none and every whole: WholeTable { search.agrees_with(whole) }
-    }
-
     invariant every files: Files {
-      if module_answers_from(files) and first_digest is some(digest) {
-        files.get(digest) is some(whole) and search.agrees_with(whole)
+      if module_answers_from(files) {
+        files.get(first.digest) is some(whole) and search.agrees_with(whole)
       }
     }
 
-    reply = ask_despite_crashes(file, question) catch LoadError(error) {
-      // A file that has loaded once would load again if it hadn't changed.
-      if error is :replaced or first_digest is not none { fail ModuleError.table_changed }
-      fail error
+    // A file that has loaded once would load again if it hadn't changed.
+    reply = ask_despite_crashes(file, question) catch LoadError(_) {
+      fail ModuleError.table_changed
     }
 
     // A rebuild reads the file again. If it's been edited, the chain would mix two tables.
-    if first_digest is none { first_digest = reply.digest }
-    if first_digest != reply.digest { fail ModuleError.table_changed }
+    if reply.digest != first.digest { fail ModuleError.table_changed }
     search.take_answer(reply.answer)
   }
 
   found = search.finish()
   proof faults_are_in_table(found)
   Chain.of(found)
+}
+
+spec fn is_start(whole: WholeTable, citation: Citation, start: Period) -> Bool {
+  start.citation == citation and whole.rows.is_last_period(start)
 }
 
 // The sandbox doesn't let the module open a name with a line feed. And the module gets the name as
@@ -99,7 +112,17 @@ fn is_stream(path: Path) -> Bool {
   stat?.kind is some(:pipe | :socket | :char_device)
 }
 
-// A crash is a panic in the call that it interrupts, and the next call rebuilds the table.
+fn ask_for_start(file: TableFile, citation: Citation) -> SpanAnswer {
+  claim every files: Files {
+    if succeeds and module_answers_from(files) {
+      files.get(result.digest) is some(whole)
+        and whole.rows.is_last_period(Period { citation, span: result.span })
+    }
+  }
+
+  despite_crashes(() => file.last_span(citation.text()))
+}
+
 fn ask_despite_crashes(file: TableFile, question: Question) -> Reply {
   claim every files: Files {
     if succeeds and module_answers_from(files) {
@@ -107,8 +130,13 @@ fn ask_despite_crashes(file: TableFile, question: Question) -> Reply {
     }
   }
 
+  despite_crashes(() => ask(file, question))
+}
+
+// A crash is a panic in the call that it interrupts, and the next call rebuilds the table.
+fn despite_crashes<R: Copy + Owned, E: Copy>(call: fn() -> R fails E) -> R {
   for _ in 0..max_tries {
-    return tasks.isolated(() => ask(file, question)) catch tasks.StopReport(_) {
+    return tasks.isolated(() => call()) catch tasks.StopReport(_) {
       // This kind of stop means that an answer broke the port's guarded claim.
       if runtime.last_stop()?.kind == "Ensures" { fail ModuleError.wrong_answer }
       continue
@@ -131,25 +159,26 @@ fn ask(file: TableFile, question: Question) -> Reply {
   }
 }
 
-fn ask_for_steps(file: TableFile, section: Citation) -> Reply {
+fn ask_for_steps(file: TableFile, section: Period) -> Reply {
   claim every files: Files {
     if succeeds and module_answers_from(files) {
       files.get(result.digest) is some(whole) and whole.answers(:steps(section), result.answer)
     }
   }
 
-  answer = file.step_back(section.text(), Span {})
-  oldest = answer.oldest_in_parts
-  listing = answer.listing else return Reply { digest: answer.digest, answer: :steps(none, oldest) }
+  answer = file.step_back(section.citation.text(), section.span)
+  (digest, oldest, vacating) = (answer.digest, answer.oldest_in_parts, answer.vacating)
+  listing = answer.listing else return Reply { digest, answer: :steps(none, oldest, vacating) }
   var steps = List<Step>()
   for at, row in listing.rows {
     invariant steps.size == at and every i in 0..at { is_row_of(listing.rows[i], steps[i]) }
 
-    source = row.source.map(text => read_citation(text))
+    source = row.source.map(text => Period { citation: read_citation(text), span: row.source_span })
     steps.push(Step { source, date: row.date, act: row.act })
   }
 
-  Reply { digest: answer.digest, answer: :steps(Entry(section, listing.dated, steps), oldest) }
+  entry = Entry(section.citation, listing.dated, steps)
+  Reply { digest, answer: :steps(entry, oldest, vacating) }
 }
 
 fn ask_for_parts(file: TableFile, provision: Citation) -> Reply {
@@ -164,7 +193,7 @@ fn ask_for_parts(file: TableFile, provision: Citation) -> Reply {
   for at, listing in answer.parts {
     invariant lists_parts(answer.parts[..at], all)
 
-    section = read_citation(listing.section)
+    section = Period { citation: read_citation(listing.section) }
     all.push(Part {
       section,
       position: listing.position,
@@ -183,16 +212,24 @@ fn read_citation(text: Str) -> Citation {
 // The table in each version of the file, by its digest.
 pub type Files = Map<Text, WholeTable>
 
-// This is all that the proofs assume of the module: each answer has the rows or the parts that the
-// file with its digest has for the citation. They assume nothing about when it crashes.
+// This is all that the proofs assume of the module: each answer has the period, the rows or the
+// parts that the file with its digest has for the citation, up to the as-of date. They assume
+// nothing about when it crashes.
 pub spec fn module_answers_from(files: Files) -> Bool {
-  every TableFile.step_back(_, text, _) returned answer {
+  every TableFile.last_span(_, text) returned answer {
     if Citation.read_canonical(text) is some(asked) {
       files.get(answer.digest) is some(whole)
-        and lists(answer.listing, whole.rows.get(asked))
-        and whole.has_no_older_part(asked, answer.oldest_in_parts)
+        and whole.rows.is_last_period(Period { citation: asked, span: answer.span })
     }
   }
+    and every TableFile.step_back(_, text, span) returned answer {
+      if Citation.read_canonical(text) is some(asked) {
+        files.get(answer.digest) is some(whole)
+          and lists(answer.listing, whole.rows.own_steps(Period { citation: asked, span }))
+          and whole.begins(Period { citation: asked, span }, answer.vacating)
+          and whole.has_no_older_part(asked, answer.oldest_in_parts)
+      }
+    }
     and every TableFile.parts(_, text) returned answer {
       if Citation.read_canonical(text) is some(asked) {
         files.get(answer.digest) is some(whole) and lists_parts(answer.parts, whole.parts_of(asked))
@@ -202,22 +239,22 @@ pub spec fn module_answers_from(files: Files) -> Bool {
 
 spec fn lists_parts(given: [PartListing], held: [Part]) -> Bool {
   given.size == held.size and every at, listing in given {
-    Citation.read_canonical(listing.section) == held[at].section
+    Citation.read_canonical(listing.section) == held[at].section.citation
       and listing.position == held[at].position
       and listing.oldest == held[at].oldest
       and listing.newest == held[at].newest
   }
 }
 
-spec fn lists(listing: Listing?, steps: List<Step>?) -> Bool {
-  given = listing else return steps is none
-  held = steps else return false
+spec fn lists(listing: Listing?, held: [Step]) -> Bool {
+  given = listing else return held.is_empty()
   given.rows.size == held.size and every at, row in given.rows { is_row_of(row, held[at]) }
 }
 
 spec fn is_row_of(row: Row, step: Step) -> Bool {
   row.date == step.date and row.act == step.act and match row.source {
-    some(text) => Citation.read_canonical(text) is some(source) and step.source == source
+    some(text) => Citation.read_canonical(text) is some(citation)
+      and step.source == Period { citation, span: row.source_span }
     none => step.source is none
   }
 }

@@ -2,6 +2,7 @@
 // test/crash.py kills the real one.
 import sim
 import system { FakeDisk }
+import ./period { Span }
 import ./samples { new_year }
 import ./table_file { Listing, LoadError, PartListing, PartsAnswer, Row, TableFiles }
 
@@ -27,7 +28,13 @@ CallCount is Calls {
 type Flaky { crashes: List<Int>, edited_from: Int? = none }
 
 Flaky is TableFiles {
-  forward open, last_span
+  forward open
+
+  fn last_span(self, file: TableFile, section: Str) -> SpanAnswer fails LoadError {
+    edited = @begin_call()
+    answer = file.last_span(section)
+    SpanAnswer { ..answer, digest: edited else answer.digest }
+  }
 
   fn step_back(self, file: TableFile, section: Str, span: Span) -> table_file.Answer
       fails LoadError {
@@ -50,7 +57,7 @@ fn Flaky.begin_call(self) -> Text? {
   if call >= try @edited_from { "edited" } else { none }
 }
 
-// This chain has five sections, so it takes five calls.
+// This chain has five sections, so it takes five calls after the one for the last period.
 fn look_up() -> Chain {
   trace_back("testdata/code.csv", Citation { title: "12", section: "301" })
 }
@@ -74,12 +81,12 @@ test "whichever of the first eight calls crash, the chain is the same unless fiv
 }
 
 test "a lookup survives four crashes at every step" {
-  crashes = List.filled_by(25, at => at + 1).filter(call => call % 5 != 0)
+  crashes = List.filled_by(30, at => at + 1).filter(call => call % 5 != 0)
   expect look_up_with(Flaky { crashes }) == look_up()
 }
 
 test "a rebuild from an edited file is refused" {
-  call = each(2..=5)
+  call = each(2..=6)
   expect look_up_with(Flaky { crashes: [call], edited_from: call }) fails ModuleError.table_changed
 }
 
@@ -93,9 +100,10 @@ type Wrong { row: Row }
 Wrong is TableFiles {
   forward open, last_span, parts
 
-  fn step_back(self, _file: TableFile, _section: Str, _span: Span) -> table_file.Answer {
+  fn step_back(self, file: TableFile, section: Str, span: Span) -> table_file.Answer
+      fails LoadError {
     listing = Listing { dated: new_year(1950), rows: [@row] }
-    table_file.Answer { digest: "", listing, oldest_in_parts: none }
+    table_file.Answer { ..file.step_back(section, span), listing }
   }
 }
 
@@ -119,7 +127,21 @@ test "a source that isn't a canonical citation is refused" {
   }
 }
 
-// This takes ten calls. Two of them ask for parts.
+test "a step or a source that's on the wrong side of a vacating is refused" {
+  sim.allow_panics(1)
+  date = new_year(1950)
+
+  // The last period of 26 § 30 began in 1986.
+  (section, source_span) = each(("30", Span {}), ("41", Span { began: date }))
+  with TableFiles = Wrong { row: Row { source: "1 § 2", date, act: "An Act", source_span } } {
+    expect trace_back("testdata/reused.csv", Citation {
+      title: "26",
+      section,
+    }) fails ModuleError.wrong_answer
+  }
+}
+
+// This takes eleven calls. Two of them ask for parts.
 fn look_up_parts_with(flaky: Flaky) -> Chain {
   sim.allow_panics(flaky.crashes.size)
   with Calls = CallCount {}, TableFiles = flaky {
@@ -128,13 +150,13 @@ fn look_up_parts_with(flaky: Flaky) -> Chain {
 }
 
 test "whichever call crashes, the same parts are brought in" {
-  call = each(1..=10)
+  call = each(1..=11)
   expect look_up_parts_with(Flaky { crashes: [call, call + 1] })
     == look_up_parts_with(Flaky { crashes: [] })
 }
 
 test "parts never come from an edited file" {
-  call = each(2..=10)
+  call = each(2..=11)
   expect look_up_parts_with(Flaky {
     crashes: [call],
     edited_from: call,
@@ -161,6 +183,6 @@ test "parts that aren't oldest first, or aren't canonical citations, are refused
   listings: List<PartListing> =
     each([listed("1 § 1(a)", 1951), listed("1 § 1(b)", 1950)], [listed("1 1(a)", 1950)])
   with TableFiles = WrongParts { listings } {
-    expect trace_back("testdata/parts.csv", samples.cite(1)) fails ModuleError.wrong_answer
+    expect trace_back("testdata/parts.csv", samples.cite(1).citation) fails ModuleError.wrong_answer
   }
 }

@@ -51,7 +51,7 @@ fn answer(options: Options) -> u8 {
   claim every files: lookup.Files {
     if result == 0 and lookup.module_answers_from(files) {
       any lookup.trace_back(_, _, as_of) returned found {
-        Citation.read(options.citation) == found.derivations.start
+        Citation.read(options.citation) == found.derivations.start.citation
           and as_of == options.as_of
           and any _, whole in files { whole.is_source_of(found.derivations) }
           and found.missing.is_empty()

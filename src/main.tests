@@ -283,3 +283,62 @@ test "an as-of date that the table couldn't hold is refused" {
 
 expect run("code.csv", "4 § 2", as_of: "0000-01-01")
   == refused(2, "--as-of: must be in the year 0001 or later (see --help)")
+
+test "two sections can swap numbers without a cycle" {
+  output = """
+    1 § 3
+    ├─ 1970-01-01  from 1 § 1 by Merger Act
+    │  1950-01-01  from 1 § 2 [until 1950-01-01] by Swap Act
+    │  1910-01-01  enacted by Second Act
+    ├─ 1970-01-01  from 1 § 2 by Merger Act
+    │  1950-01-01  from 1 § 1 [until 1950-01-01] by Swap Act
+    │  1900-01-01  enacted by First Act
+    └─ 1940-01-01  from 1 § 1 [until 1950-01-01] [traced above] by Act of 1940
+
+    """
+
+  expect run("swapped.csv", "1 § 3") == Outcome { output }
+}
+
+test "a later vacating doesn't count as of an earlier date" {
+  output = """
+    26 § 30(f) [as of 1984-07-18] [part of 26 § 30]
+    1984-07-18  from 26 § 44F [until 1984-07-18] by Pub. L. 98-369
+    1981-08-13  enacted by Pub. L. 97-34
+
+    """
+
+  expect run("reused.csv", "26 § 30(f)", as_of: "1984-07-18") == Outcome { output }
+}
+
+expect run("late_in_period.csv", "3 § 1") == refused(
+  1,
+  "the dates are out of order: 3 § 1 came from 3 § 2 [until 1960-01-01] on 1950-01-01, "
+    + "but 3 § 2 [until 1960-01-01] has a later step, on 1955-01-01",
+)
+
+expect run("followers.csv", "3 § 3") == refused(
+  1,
+  "the chain has a cycle: 3 § 1 [until 1950-01-01], from 3 § 2, from 3 § 1 [until 1950-01-01]",
+)
+
+test "a subsection passes over an enclosing provision that has no steps in its period" {
+  output = """
+    1 § 2
+    1940-01-01  from 1 § 1(a)(1) [until 1950-01-01] [part of 1 § 1] by Act of 1940
+    1900-01-01  enacted by Act of 1900
+
+    """
+
+  expect run("followers.csv", "1 § 2") == Outcome { output }
+}
+
+test "a subsection follows a section that was vacated on the same day" {
+  output = """
+    2 § 1(a) [as of 1950-01-01] [earlier use ended 1950-01-01] [part of 2 § 1]
+    1950-01-01  enacted by Act of 1950
+
+    """
+
+  expect run("followers.csv", "2 § 1(a)", as_of: "1950-01-01") == Outcome { output }
+}

@@ -2,9 +2,9 @@
 part proofs/outline
 
 import ./chain { Chain }
-import ./citation { Citation }
 import ./derivations { Derivations, Name, Route, Step }
 import ./parts { Mention }
+import ./period { Period }
 import ./whole_table { WholeTable, every_branch_is_gathered }
 
 // Where a step stands among those that made its section.
@@ -13,7 +13,7 @@ pub type Place = only | not_last | last
 // The line for the section's step at position `at`. `fork` is the position of the nearest line
 // above it in the tree that isn't its section's only step.
 pub data Line {
-  section: Citation,
+  section: Period,
   at: Size,
   step: Step,
   source: Name?,
@@ -26,7 +26,7 @@ pub data Line {
 // All that's printed of one chain. Only the citation asked for brings in parts by its heading.
 pub data Outline { heading: Name, is_part: Bool, brings_in_parts: Bool, lines: List<Line> }
 
-pub fn Outline.of(chain: Chain, heading: Citation) -> Outline {
+pub fn Outline.of(chain: Chain, heading: Period) -> Outline {
   claim result.heading.section == heading and result.shows(chain.derivations)
 
   found = chain.derivations
@@ -54,7 +54,7 @@ pub fn Outline.mentions(self) -> List<Mention> {
   @lines.filter_map(line => line.step.mention())
 }
 
-fn lay_out(chain: Chain, heading: Citation) -> List<Line> {
+fn lay_out(chain: Chain, heading: Period) -> List<Line> {
   claim has_each_step_once(chain.derivations, heading, result)
   claim every at in 0..result.size { is_followed(chain.derivations, result, at) }
 
@@ -68,7 +68,7 @@ fn lay_out(chain: Chain, heading: Citation) -> List<Line> {
   var pending = lines_to_pop(found, heading, none)
   while pending.pop() is some(next) {
     invariant every one in lines + pending { is_drawn_from(found, one) }
-    invariant every section: Citation {
+    invariant every section: Period {
       every at: Size {
         count_lines(lines, section, at) + count_lines(pending, section, at)
           == if traced.has(section) and at < found.steps(section).size { 1 } else { 0 }
@@ -118,10 +118,10 @@ fn lay_out(chain: Chain, heading: Citation) -> List<Line> {
 }
 
 // Returns the section's lines from last to first.
-fn lines_to_pop(found: Derivations, section: Citation, fork: Size?) -> List<Line> {
+fn lines_to_pop(found: Derivations, section: Period, fork: Size?) -> List<Line> {
   claim result.size == found.steps(section).size
   claim every i, line in result { is_line_for(found, section, result.size - 1 - i, fork, line) }
-  claim every other: Citation {
+  claim every other: Period {
     every i: Size {
       count_lines(result, other, i) == if other == section and i < result.size { 1 } else { 0 }
     }
@@ -132,7 +132,7 @@ fn lines_to_pop(found: Derivations, section: Citation, fork: Size?) -> List<Line
   for at, step in reverse steps {
     invariant lines.size == steps.size - at
     invariant every i, line in lines { is_line_for(found, section, steps.size - 1 - i, fork, line) }
-    invariant every other: Citation {
+    invariant every other: Period {
       every i: Size {
         count_lines(lines, other, i)
           == if other == section and at <= i < steps.size { 1 } else { 0 }
@@ -152,13 +152,7 @@ fn place_among(steps: Size, at: Size) -> Place {
   if steps == 1 { :only } else if at == steps - 1 { :last } else { :not_last }
 }
 
-spec fn is_line_for(
-  found: Derivations,
-  section: Citation,
-  at: Int,
-  fork: Size?,
-  line: Line,
-) -> Bool {
+spec fn is_line_for(found: Derivations, section: Period, at: Int, fork: Size?, line: Line) -> Bool {
   line.section == section
     and line.at == at
     and line.fork == fork
@@ -179,7 +173,7 @@ pub spec fn Outline.shows(self, found: Derivations) -> Bool {
     and every at in 0..@lines.size { is_followed(found, @lines, at) }
 }
 
-spec fn has_each_step_once(found: Derivations, heading: Citation, lines: [Line]) -> Bool {
+spec fn has_each_step_once(found: Derivations, heading: Period, lines: [Line]) -> Bool {
   every line in lines {
     is_drawn_from(found, line) and found.leads_back(heading, line.section)
   }
@@ -208,11 +202,11 @@ spec fn may_follow(found: Derivations, line: Line, next: Line?) -> Bool {
 }
 
 // The line's source, unless that isn't in the table.
-spec fn listed_source(found: Derivations, line: Line) -> Citation? {
+spec fn listed_source(found: Derivations, line: Line) -> Period? {
   if line.step.source is some(source) and found.entries.has(source) { source } else { none }
 }
 
-spec fn count_lines(lines: [Line], section: Citation, at: Int) -> Int {
+spec fn count_lines(lines: [Line], section: Period, at: Int) -> Int {
   lines.count(line => line.section == section and line.at == at)
 }
 
@@ -226,7 +220,7 @@ spec fn is_drawn_from(found: Derivations, line: Line) -> Bool {
   }
 }
 
-spec fn is_name_of(found: Derivations, section: Citation, given: Name) -> Bool {
+spec fn is_name_of(found: Derivations, section: Period, given: Name) -> Bool {
   given.section == section and match found.entries.get(section) {
     some(entry) => given.listed_as == entry.listed_as
     none => given.listed_as is none

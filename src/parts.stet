@@ -1,13 +1,14 @@
 // Decides which of a provision's parts are brought in when the output names it.
 import time { Date }
 import ./citation { Citation }
+import ./period { Period }
 
 // A provision inside another, that has rows of its own. Positions are in the order of first rows,
 // and the dates are those of its oldest and newest steps.
-pub data Part { section: Citation, position: Int, oldest: Date, newest: Date }
+pub data Part { section: Period, position: Int, oldest: Date, newest: Date }
 
 // The source of a step, with that step's date, or else the citation that was asked for.
-pub data Mention { provision: Citation, date: Date? = none }
+pub data Mention { provision: Period, date: Date? = none }
 
 // A source only brings in a part that was already there to be taken.
 pub fn Mention.brings_in(self, oldest: Date) -> Bool {

@@ -2,7 +2,7 @@ import ./samples { Year, cite, new_year }
 
 fn part_of_1(position: Int, first: Year, second: Year) -> Part {
   Part {
-    section: Citation { ..cite(1), subsection: "({position})" },
+    section: Period { citation: Citation { ..cite(1).citation, subsection: "({position})" } },
     position,
     oldest: new_year(min(first, second)),
     newest: new_year(max(first, second)),
@@ -32,7 +32,7 @@ test "each part is new just once, whatever the order of mentions" (
   parts = Parts(all.sorted_by(one => one.oldest))
   var tally = Tally(), new = List<Part>()
   for year in years {
-    new.extend(tally.add(cite(1), parts.brought_in(source_in(year))))
+    new.extend(tally.add(cite(1).citation, parts.brought_in(source_in(year))))
   }
 
   expect new.sorted_by(one => one.position)

@@ -36,8 +36,10 @@ fn write<E>(outlines: [Outline], as_of: Date?, add: fn([u8]) fails E) {
 fn heading(outline: Outline, as_of: Date?) -> Text {
   if outline.is_part { return "\n{outline.heading}\n" }
 
-  var text = outline.heading.section.text()
+  start = outline.heading.section
+  var text = start.text()
   if as_of is some(date) { text.add(" [as of {date}]") }
+  if start.span.began is some(date) { text.add(" [earlier use ended {date}]") }
   "{text}{marks(outline.heading, outline.brings_in_parts)}\n"
 }
 

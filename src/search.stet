@@ -1,25 +1,26 @@
 // Gathers a lookup's derivations, by asking the table about one citation at a time.
 part of derivations
 
-pub type Question = steps(Citation) | parts(Citation)
+pub type Question = steps(Period) | parts(Citation)
 
-// An entry is none if the citation has no rows, and the date is none if it has no parts.
+// An entry is none if the citation has no steps in the span, the date is none if it has no parts,
+// and the vacating is none if the span has no beginning.
 pub type Answer =
-  | steps(entry: Entry?, oldest_in_parts: Date?)
+  | steps(entry: Entry?, oldest_in_parts: Date?, vacating: Vacating?)
   | parts(provision: Citation, parts: Parts)
 
 // Looks up the start, each source and each part that's brought in once, so it ends even if they
-// form a cycle. `asked` is the last of the sections that are waiting, or a provision that encloses
-// it. `pending` has the mentions whose parts are still to be brought in.
+// form a cycle. `asked` is the last of the sections that are waiting, or the same span of a
+// provision that encloses it. `pending` has the mentions whose parts are still to be brought in.
 pub type Search {
-  pub readonly start: Citation,
-  pub readonly asked: Citation?,
-  found: Set<Citation>,
-  waiting: List<Citation>,
+  pub readonly start: Period,
+  pub readonly asked: Period?,
+  found: Set<Period>,
+  waiting: List<Period>,
   pending: List<Mention>,
   tally: Tally = Tally(),
-  entries: Map<Citation, Entry> = Map(),
-  rowless: List<Citation> = [],
+  entries: Map<Period, Entry> = Map(),
+  rowless: List<Period> = [],
   oldest_in_parts: Map<Citation, Date?> = Map(),
   parts: Map<Citation, Parts> = Map(),
 }
@@ -27,9 +28,11 @@ pub type Search {
   claim @found.has(@start) and is_split_among(@found, @waiting, @entries, @rowless)
   claim every _, entry in @entries { has_sources(@found, entry.steps) }
 
-pub fn Search.new(start: Citation) -> Search {
+pub fn Search.new(start: Period) -> Search {
   claim result.start == start and result.asked == start
-  claim every whole: WholeTable { result.agrees_with(whole) }
+  claim every whole: WholeTable {
+    if whole.rows.is_last_period(start) { result.agrees_with(whole) }
+  }
 
   prove every whole: WholeTable { reaches_all_of(whole, start, Mention { provision: start }) } by {
     whole.reaches_start(start)
@@ -56,8 +59,8 @@ pub fn Search.next_question(edit self) -> Question? {
 
   // Mentions come last, since each provision's own answer says whether to ask for its parts.
   while @asked is none and @pending.last() is some(mention) {
-    if @may_bring_in(mention) and not @parts.has(mention.provision) {
-      return :parts(mention.provision)
+    if @may_bring_in(mention) and not @parts.has(mention.provision.citation) {
+      return :parts(mention.provision.citation)
     }
 
     @bring_in_next()
@@ -67,7 +70,7 @@ pub fn Search.next_question(edit self) -> Question? {
 }
 
 fn Search.may_bring_in(self, mention: Mention) -> Bool {
-  answered = @oldest_in_parts.get(mention.provision) else return true
+  answered = @oldest_in_parts.get(mention.provision.citation) else return true
   answered is some(oldest) and mention.brings_in(oldest)
 }
 
@@ -77,17 +80,17 @@ fn Search.bring_in_next(edit self) {
   claim every whole: WholeTable {
     if (old self).agrees_with(whole)
         and (old @pending).last() is some(mention)
-        and ((old @parts).has(mention.provision) or not (old self).may_bring_in(mention)) {
+        and ((old @parts).has(mention.provision.citation) or not (old self).may_bring_in(mention)) {
       @agrees_with(whole)
     }
   }
 
   mention = @pending.remove(@pending.size - 1)
-  parts = @parts.get(mention.provision) else return
-  new = @tally.add(mention.provision, parts.brought_in(mention))
+  parts = @parts.get(mention.provision.citation) else return
+  new = @tally.add(mention.provision.citation, parts.brought_in(mention))
   for at, one in new {
     invariant is_split_among(@found, @waiting, @entries, @rowless)
-    invariant every section: Citation {
+    invariant every section: Period {
       @found.has(section)
         == ((old @found).has(section) or any done in new[..at] { done.section == section })
     }
@@ -107,27 +110,31 @@ pub fn Search.take_answer(edit self, take answer: Answer) {
   }
 
   match take answer {
-    :steps(entry, oldest) => {
-      @oldest_in_parts[@asked else panic("an answer follows its question")] = oldest
-      @take_entry(entry)
+    :steps(entry, oldest, vacating) => {
+      asked = @asked else panic("an answer follows its question")
+      @oldest_in_parts[asked.citation] = oldest
+      @take_entry(entry, vacating)
     }
     :parts(provision, parts) => @parts[provision] = parts
   }
 }
 
-fn Search.take_entry(edit self, take answer: Entry?) {
+fn Search.take_entry(edit self, take answer: Entry?, vacating: Vacating?) {
   require @asked is not none
   claim @start == old @start
   claim every whole: WholeTable {
     if (old self).agrees_with(whole)
         and old @asked is some(asked)
-        and whole.gives(asked, old answer) {
+        and whole.gives(asked, old answer)
+        and whole.begins(asked, vacating) {
       @agrees_with(whole)
     }
   }
 
-  // A split often takes a subsection from a section that the table only lists whole.
-  if answer is none and @asked?.enclosing() is some(outer) {
+  // A split often takes a subsection from a section that the table only lists whole. But one that
+  // was vacated by itself doesn't inherit that section's history.
+  may_follow = vacating is not some(beginning) or beginning.is_shared
+  if answer is none and may_follow and @asked?.widened() is some(outer) {
     @asked = outer
     return
   }
@@ -137,7 +144,7 @@ fn Search.take_entry(edit self, take answer: Entry?) {
     @entries[section] = entry
     for at, step in @entries[section].steps {
       invariant is_split_among(@found, @waiting, @entries, @rowless)
-      invariant every one: Citation {
+      invariant every one: Period {
         @found.has(one)
           == ((old @found).has(one)
             or any done in @entries[section].steps[..at] { done.source == one })
@@ -196,7 +203,8 @@ pub fn Search.finish(take self) -> Derivations {
 
 // All that's been gathered so far is as the table has it, and no part has been passed over.
 pub spec fn Search.agrees_with(self, whole: WholeTable) -> Bool {
-  whole.agrees_with(@entries, @rowless, @parts)
+  whole.rows.is_last_period(@start)
+    and whole.agrees_with(@entries, @rowless, @parts)
     and if @asked is some(asked) and @waiting.last() is some(section) {
       whole.nearest(asked) == whole.nearest(section)
     } else {
@@ -213,7 +221,7 @@ pub spec fn Search.agrees_with(self, whole: WholeTable) -> Bool {
     and every mention: Mention {
       if is_mention_in(@start, @entries, mention) and not @pending.has(mention) {
         every one in whole.brought_in(mention) {
-          @parts.has(mention.provision) and @found.has(one.section)
+          @parts.has(mention.provision.citation) and @found.has(one.section)
         }
       }
     }
@@ -221,30 +229,30 @@ pub spec fn Search.agrees_with(self, whole: WholeTable) -> Bool {
 
 pub spec fn Search.is_answered(self, whole: WholeTable, answer: Answer) -> Bool {
   match answer {
-    :steps(_, _) => @asked is some(section) and whole.answers(:steps(section), answer)
+    :steps(_, _, _) => @asked is some(section) and whole.answers(:steps(section), answer)
     :parts(provision, _) => whole.answers(:parts(provision), answer)
   }
 }
 
-spec fn reaches_all_of(whole: WholeTable, start: Citation, mention: Mention) -> Bool {
+spec fn reaches_all_of(whole: WholeTable, start: Period, mention: Mention) -> Bool {
   whole.reaches(start, mention.provision)
     and every one in whole.brought_in(mention) { whole.reaches(start, one.section) }
 }
 
 // Each section that's been found is in just one of the other three, and they have no others.
 spec fn is_split_among(
-  found: Set<Citation>,
-  waiting: [Citation],
-  entries: Map<Citation, Entry>,
-  rowless: [Citation],
+  found: Set<Period>,
+  waiting: [Period],
+  entries: Map<Period, Entry>,
+  rowless: [Period],
 ) -> Bool {
-  every one: Citation {
+  every one: Period {
     waiting.count_of(one) + rowless.count_of(one) + (if entries.has(one) { 1 } else { 0 })
       == if found.has(one) { 1 } else { 0 }
   }
 }
 
-spec fn has_sources(found: Set<Citation>, steps: [Step]) -> Bool {
+spec fn has_sources(found: Set<Period>, steps: [Step]) -> Bool {
   every step in steps {
     if step.source is some(source) { found.has(source) }
   }

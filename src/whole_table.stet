@@ -7,28 +7,40 @@ import ./chain { Chain, Cycle, OutOfOrder, is_cycle, is_out_of_order }
 import ./citation { Citation }
 import ./derivations { Answer, Derivations, Entry, Name, Question, Route, Step }
 import ./parts { Mention, Part, Parts }
+import ./period { Period, Vacating }
+import ./rows { Rows }
 
-// The steps in each citation's rows, and its parts, both in the order that the module gives them.
-pub type WholeTable {
-  pub readonly rows: Map<Citation, List<Step>>,
-  pub readonly parts: Map<Citation, List<Part>>,
+// The rows up to the as-of date, and each citation's parts in the order that the module gives them.
+pub type WholeTable { pub readonly rows: Rows, pub readonly parts: Map<Citation, List<Part>> }
+  claim lists_each_part(@rows, @parts) and dates_each_source(@rows)
+
+// A step's source is the period that it was in on the day before the step.
+spec fn dates_each_source(rows: Rows) -> Bool {
+  opaque
+
+  every _, steps in rows.steps {
+    every step in steps {
+      if step.source is some(source) {
+        rows.is_period(source) and source.span.has_day_before(step.date)
+      }
+    }
+  }
 }
-  claim lists_each_part(@rows, @parts)
 
-// A provision's parts are the provisions inside it that have rows, with the dates of those rows.
-spec fn lists_each_part(rows: Map<Citation, List<Step>>, parts: Map<Citation, List<Part>>) -> Bool {
+// A provision's parts are the periods inside it that have steps, with the dates of those steps.
+spec fn lists_each_part(rows: Rows, parts: Map<Citation, List<Part>>) -> Bool {
   opaque
 
   every provision, listed in parts {
     every one in listed {
-      one.section.is_inside(provision)
-        and rows.get(one.section) is some(steps)
-        and spans(one, steps)
+      one.section.citation.is_inside(provision)
+        and rows.is_period(one.section)
+        and spans(one, rows.own_steps(one.section))
     }
   }
     and every provision: Citation {
-      every inner, _ in rows {
-        if inner.is_inside(provision) {
+      every inner: Period {
+        if inner.citation.is_inside(provision) and rows.is_period(inner) and rows.has_steps(inner) {
           parts.get(provision) is some(listed) and any one in listed { one.section == inner }
         }
       }
@@ -41,24 +53,24 @@ spec fn spans(one: Part, steps: [Step]) -> Bool {
     and any step in steps { step.date == one.newest }
 }
 
-// The citation if it has rows, or else the nearest provision that encloses it and has some. If
-// there isn't one, it's the whole section.
-pub spec fn WholeTable.nearest(self, citation: Citation) -> Citation {
-  decreases citation.subsection.size
+// The period if it has steps, or else the same span of the nearest provision that encloses it and
+// has some then. If there isn't one that it may follow, it's the widest that it could have.
+pub spec fn WholeTable.nearest(self, period: Period) -> Period {
+  decreases period.citation.subsection.size
 
-  if @rows.has(citation) { return citation }
-  outer = citation.enclosing() else return citation
-  @nearest(outer)
+  if @rows.has_steps(period) { return period }
+  outer = period.widened() else return period
+  if @rows.may_follow(period, outer.citation) { @nearest(outer) } else { period }
 }
 
-pub spec fn WholeTable.lacks(self, section: Citation) -> Bool { not @rows.has(@nearest(section)) }
-
-pub spec fn WholeTable.steps(self, section: Citation) -> [Step] {
-  @rows.get(@nearest(section)) else []
+pub spec fn WholeTable.lacks(self, section: Period) -> Bool {
+  not @rows.has_steps(@nearest(section))
 }
+
+pub spec fn WholeTable.steps(self, section: Period) -> [Step] { @rows.own_steps(@nearest(section)) }
 
 // Each section in the route came directly from the next.
-pub spec fn WholeTable.is_route(self, route: [Citation]) -> Bool {
+pub spec fn WholeTable.is_route(self, route: [Period]) -> Bool {
   every at in 1..route.size {
     any step in @steps(route[at - 1]) { step.source == route[at] }
   }
@@ -69,26 +81,21 @@ pub spec fn WholeTable.parts_of(self, provision: Citation) -> [Part] {
 }
 
 pub spec fn WholeTable.brought_in(self, mention: Mention) -> [Part] {
-  @parts_of(mention.provision).filter(one => mention.brings_in(one.oldest))
+  @parts_of(mention.provision.citation).filter(one => mention.brings_in(one.oldest))
 }
 
-pub spec fn WholeTable.brings_in(self, mention: Mention, section: Citation) -> Bool {
+pub spec fn WholeTable.brings_in(self, mention: Mention, section: Period) -> Bool {
   any one in @brought_in(mention) { one.section == section }
 }
 
 // The mention is the citation that was asked for, or the source of one of the section's steps.
-pub spec fn WholeTable.has_mention(
-  self,
-  start: Citation,
-  section: Citation,
-  mention: Mention,
-) -> Bool {
+pub spec fn WholeTable.has_mention(self, start: Period, section: Period, mention: Mention) -> Bool {
   (section == start and mention == Mention { provision: start })
     or any step in @steps(section) { step.mention() == mention }
 }
 
 // The next section is one of this one's sources, or a part that's brought in at this one.
-pub spec fn WholeTable.leads_to(self, start: Citation, section: Citation, next: Citation) -> Bool {
+pub spec fn WholeTable.leads_to(self, start: Period, section: Period, next: Period) -> Bool {
   any mention: Mention {
     @has_mention(start, section, mention)
       and (next == mention.provision or @brings_in(mention, next))
@@ -96,7 +103,7 @@ pub spec fn WholeTable.leads_to(self, start: Citation, section: Citation, next: 
 }
 
 // A lookup of the start comes to the section, in one of its chains.
-pub spec fn WholeTable.reaches(self, start: Citation, section: Citation) -> Bool {
+pub spec fn WholeTable.reaches(self, start: Period, section: Period) -> Bool {
   opaque
 
   any route: Route {
@@ -104,20 +111,22 @@ pub spec fn WholeTable.reaches(self, start: Citation, section: Citation) -> Bool
   }
 }
 
-pub spec fn WholeTable.is_way(self, start: Citation, way: [Citation]) -> Bool {
+pub spec fn WholeTable.is_way(self, start: Period, way: [Period]) -> Bool {
   every at in 1..way.size { @leads_to(start, way[at - 1], way[at]) }
 }
 
-pub spec fn WholeTable.is_mentioned(self, start: Citation, mention: Mention) -> Bool {
-  any section: Citation {
+pub spec fn WholeTable.is_mentioned(self, start: Period, mention: Mention) -> Bool {
+  any section: Period {
     @reaches(start, section) and @has_mention(start, section, mention)
   }
 }
 
 // The name says which provision's rows hold the section's steps, so a reader can find them.
-pub spec fn WholeTable.lists(self, name: Name) -> Bool { name.listed_as == @nearest(name.section) }
+pub spec fn WholeTable.lists(self, name: Name) -> Bool {
+  name.listed_as == @nearest(name.section).citation
+}
 
-pub spec fn WholeTable.has_cycle(self, start: Citation, cycle: Cycle) -> Bool {
+pub spec fn WholeTable.has_cycle(self, start: Period, cycle: Cycle) -> Bool {
   sections = cycle.sections()
   sections.size > 1
     and sections.first() == sections.last()
@@ -126,7 +135,7 @@ pub spec fn WholeTable.has_cycle(self, start: Citation, cycle: Cycle) -> Bool {
     and every name in cycle.names { @lists(name) }
 }
 
-pub spec fn WholeTable.is_out_of_order(self, start: Citation, fault: OutOfOrder) -> Bool {
+pub spec fn WholeTable.is_out_of_order(self, start: Period, fault: OutOfOrder) -> Bool {
   fault.date < fault.later_date
     and @lists(fault.section)
     and @lists(fault.later)
@@ -139,17 +148,26 @@ pub spec fn WholeTable.is_out_of_order(self, start: Citation, fault: OutOfOrder)
     }
 }
 
-// The answer has the citation's own rows, or is none if it has no rows.
-pub spec fn WholeTable.gives(self, citation: Citation, answer: Entry?) -> Bool {
-  entry = answer else return not @rows.has(citation)
-  entry.listed_as == citation and @rows.get(citation) == entry.steps
+// The answer has the citation's own steps in the span, or is none if there aren't any.
+pub spec fn WholeTable.gives(self, period: Period, answer: Entry?) -> Bool {
+  entry = answer else return not @rows.has_steps(period)
+  entry.listed_as == period.citation and @rows.own_steps(period) == entry.steps
+}
+
+// The answer says rightly whether the enclosing provision was vacated on the span's first day.
+pub spec fn WholeTable.begins(self, period: Period, answer: Vacating?) -> Bool {
+  vacating = answer else return period.span.began is none
+  outer = period.citation.enclosing() else return true
+  period.span.began == vacating.date
+    and vacating.is_shared == @rows.is_vacated(outer, vacating.date)
 }
 
 pub spec fn WholeTable.answers(self, question: Question, answer: Answer) -> Bool {
   match question {
-    :steps(section) => answer is :steps(entry, oldest)
+    :steps(section) => answer is :steps(entry, oldest, vacating)
       and @gives(section, entry)
-      and @has_no_older_part(section, oldest)
+      and @begins(section, vacating)
+      and @has_no_older_part(section.citation, oldest)
     :parts(asked) =>
       answer is :parts(provision, parts) and provision == asked and parts.all == @parts_of(asked)
   }
@@ -162,8 +180,8 @@ pub spec fn WholeTable.has_no_older_part(self, provision: Citation, oldest: Date
 
 pub spec fn WholeTable.agrees_with(
   self,
-  entries: Map<Citation, Entry>,
-  rowless: [Citation],
+  entries: Map<Period, Entry>,
+  rowless: [Period],
   parts: Map<Citation, Parts>,
 ) -> Bool {
   every section, entry in entries { @gives(@nearest(section), entry) }
@@ -176,8 +194,9 @@ pub spec fn WholeTable.agrees_with(
 pub spec fn WholeTable.is_source_of(self, found: Derivations) -> Bool {
   opaque
 
-  @agrees_with(found.entries, found.rowless, found.parts)
-    and every section: Citation {
+  @rows.is_last_period(found.start)
+    and @agrees_with(found.entries, found.rowless, found.parts)
+    and every section: Period {
       if found.has(section) { @reaches(found.start, section) }
     }
     and every mention: Mention {
@@ -189,23 +208,20 @@ pub spec fn WholeTable.is_source_of(self, found: Derivations) -> Bool {
 }
 
 // The citation asked for brings in all its parts, and a source those that have an older step.
-pub proof fn the_right_parts_are_brought_in(
-  whole: WholeTable,
-  mention: Mention,
-  section: Citation,
-) {
+pub proof fn the_right_parts_are_brought_in(whole: WholeTable, mention: Mention, section: Period) {
   claim whole.brings_in(mention, section)
-    == (section.is_inside(mention.provision)
-      and whole.rows.get(section) is some(steps)
+    == (section.citation.is_inside(mention.provision.citation)
+      and whole.rows.is_period(section)
+      and whole.rows.has_steps(section)
       and if mention.date is some(date) {
-        any step in steps { step.date < date }
+        any step in whole.rows.own_steps(section) { step.date < date }
       } else {
         true
       })
 }
 
 // Every section that the lookup reaches has been gathered, with all of the table's steps.
-pub proof fn every_branch_is_gathered(whole: WholeTable, found: Derivations, section: Citation) {
+pub proof fn every_branch_is_gathered(whole: WholeTable, found: Derivations, section: Period) {
   require whole.is_source_of(found)
   claim found.has(section) == whole.reaches(found.start, section)
   claim if found.has(section) { found.steps(section) == whole.steps(section) }
@@ -221,7 +237,7 @@ pub proof fn every_branch_is_gathered(whole: WholeTable, found: Derivations, sec
 
 // The sections that are reported as not in the table are exactly those that have no rows to follow,
 // and that are mentioned somewhere without bringing in a part.
-pub proof fn missing_is_exact(whole: WholeTable, chain: Chain, section: Citation) {
+pub proof fn missing_is_exact(whole: WholeTable, chain: Chain, section: Period) {
   require whole.is_source_of(chain.derivations)
   claim chain.missing.has(section)
     == (whole.lacks(section) and any mention: Mention {
@@ -242,9 +258,9 @@ pub proof fn missing_is_exact(whole: WholeTable, chain: Chain, section: Citation
 pub proof fn dates_never_advance_into_parts(
   whole: WholeTable,
   chain: Chain,
-  section: Citation,
+  section: Period,
   step: Step,
-  inner: Citation,
+  inner: Period,
   next: Step,
 ) {
   require whole.is_source_of(chain.derivations) and whole.reaches(chain.derivations.start, section)

@@ -1,11 +1,11 @@
 // The lemmas behind the claims in history.stet.
 part of history
 
-spec fn is_in_a_chain(found: Derivations, history: [Outline], section: Citation) -> Bool {
+spec fn is_in_a_chain(found: Derivations, history: [Outline], section: Period) -> Bool {
   any outline in history { found.leads_back(outline.heading.section, section) }
 }
 
-proof fn chained_has_line(found: Derivations, history: [Outline], section: Citation, step: Step) {
+proof fn chained_has_line(found: Derivations, history: [Outline], section: Period, step: Step) {
   require every outline in history { outline.shows(found) }
   require is_in_a_chain(found, history, section) and found.steps(section).has(step)
   claim has_line(history, section, step)
@@ -27,7 +27,7 @@ proof fn reached_is_in_a_chain(
   whole: WholeTable,
   found: Derivations,
   history: [Outline],
-  section: Citation,
+  section: Period,
 ) {
   require whole.is_source_of(found)
     and is_history(found, history)
@@ -47,7 +47,7 @@ proof fn way_is_in_chains(
   whole: WholeTable,
   found: Derivations,
   history: [Outline],
-  way: [Citation],
+  way: [Period],
   at: Int,
 ) {
   require whole.is_source_of(found) and is_history(found, history)
@@ -71,7 +71,7 @@ proof fn way_is_in_chains(
   }
 }
 
-proof fn heading_is_in_a_chain(found: Derivations, history: [Outline], section: Citation) {
+proof fn heading_is_in_a_chain(found: Derivations, history: [Outline], section: Period) {
   require has_chain(history, section)
   claim is_in_a_chain(found, history, section)
 
@@ -81,7 +81,7 @@ proof fn heading_is_in_a_chain(found: Derivations, history: [Outline], section: 
 proof fn mention_is_followed(
   found: Derivations,
   history: [Outline],
-  section: Citation,
+  section: Period,
   mention: Mention,
 ) {
   require is_history(found, history) and is_in_a_chain(found, history, section)
@@ -109,7 +109,7 @@ proof fn one_table_reads_alike(whole: WholeTable, a: Derivations, b: Derivations
   require whole.is_source_of(a) and whole.is_source_of(b) and a.start == b.start
   claim read_alike(a, b)
 
-  prove every section: Citation {
+  prove every section: Period {
     a.steps(section) == b.steps(section)
       and a.entries.get(section)?.listed_as == b.entries.get(section)?.listed_as
   } by {
@@ -117,7 +117,7 @@ proof fn one_table_reads_alike(whole: WholeTable, a: Derivations, b: Derivations
     every_branch_is_gathered(whole, b, section)
   }
 
-  prove every section: Citation {
+  prove every section: Period {
     every step in a.steps(section) {
       if step.mention() is some(mention) { a.has_mention(mention) and b.has_mention(mention) }
     }
@@ -138,7 +138,7 @@ proof fn passes_alike(a: Chain, b: Chain, passes: Int) {
     a.derivations.has_mention(mention)
   }
 
-  prove every heading: Citation {
+  prove every heading: Period {
     if Outline.of(a, heading) returns ours and Outline.of(b, heading) returns theirs {
       ours == theirs
     }

@@ -3,8 +3,8 @@ part of outline
 
 proof fn every_entry_is_traced(
   found: Derivations,
-  heading: Citation,
-  traced: Set<Citation>,
+  heading: Period,
+  traced: Set<Period>,
   lines: [Line],
 ) {
   require traced.has(heading)
@@ -41,20 +41,20 @@ pub spec fn read_alike(a: Derivations, b: Derivations) -> Bool {
     and every mention: Mention {
       if a.has_mention(mention) { a.brought_in(mention) == b.brought_in(mention) }
     }
-    and every section: Citation {
+    and every section: Period {
       a.steps(section) == b.steps(section)
         and a.entries.get(section)?.listed_as == b.entries.get(section)?.listed_as
     }
 }
 
-pub proof fn lays_out_alike(a: Chain, b: Chain, heading: Citation) {
+pub proof fn lays_out_alike(a: Chain, b: Chain, heading: Period) {
   require read_alike(a.derivations, b.derivations)
   claim Outline.of(a, heading) == Outline.of(b, heading)
 
   lines_alike(a, b, heading)
 }
 
-proof fn lines_alike(a: Chain, b: Chain, heading: Citation) {
+proof fn lines_alike(a: Chain, b: Chain, heading: Period) {
   require read_alike(a.derivations, b.derivations)
   claim lay_out(a, heading) == lay_out(b, heading)
 
@@ -66,7 +66,7 @@ proof fn lines_alike(a: Chain, b: Chain, heading: Citation) {
   )
 }
 
-proof fn passes_alike(a: Chain, b: Chain, heading: Citation, passes: Int) {
+proof fn passes_alike(a: Chain, b: Chain, heading: Period, passes: Int) {
   require read_alike(a.derivations, b.derivations)
   require passes >= 0
     and lay_out.given(a, heading).reaches(passes)
@@ -78,7 +78,7 @@ proof fn passes_alike(a: Chain, b: Chain, heading: Citation, passes: Int) {
   claim lay_out.given(a, heading).after(passes).lines
     == lay_out.given(b, heading).after(passes).lines
 
-  prove every section: Citation {
+  prove every section: Period {
     every fork: Size? {
       if lines_to_pop(a.derivations, section, fork) returns ours
           and lines_to_pop(b.derivations, section, fork) returns theirs {
@@ -92,7 +92,7 @@ proof fn passes_alike(a: Chain, b: Chain, heading: Citation, passes: Int) {
   if passes > 0 { passes_alike(a, b, heading, passes - 1) }
 }
 
-proof fn pops_alike(a: Derivations, b: Derivations, section: Citation, fork: Size?) {
+proof fn pops_alike(a: Derivations, b: Derivations, section: Period, fork: Size?) {
   require read_alike(a, b)
   claim if lines_to_pop(a, section, fork) returns ours
       and lines_to_pop(b, section, fork) returns theirs {
@@ -100,7 +100,7 @@ proof fn pops_alike(a: Derivations, b: Derivations, section: Citation, fork: Siz
   }
 }
 
-pub proof fn Outline.has_line_for(self, found: Derivations, section: Citation, at: Int) {
+pub proof fn Outline.has_line_for(self, found: Derivations, section: Period, at: Int) {
   require @shows(found) and found.leads_back(@heading.section, section)
   require 0 <= at < found.steps(section).size
   claim any line in @lines {

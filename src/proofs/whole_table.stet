@@ -1,19 +1,14 @@
 // The lemmas behind the claims about a whole table.
 part of whole_table
 
-pub proof fn WholeTable.reaches_start(self, start: Citation) {
+pub proof fn WholeTable.reaches_start(self, start: Period) {
   claim @reaches(start, start)
 
   reaches_by(self, start, Route { sections: [start] })
 }
 
 // A lookup that comes to a mention also comes to its provision, and to the parts that it brings in.
-pub proof fn WholeTable.reaches_further(
-  self,
-  start: Citation,
-  section: Citation,
-  mention: Mention,
-) {
+pub proof fn WholeTable.reaches_further(self, start: Period, section: Period, mention: Mention) {
   require @reaches(start, section) and @has_mention(start, section, mention)
   claim @reaches(start, mention.provision) by {
     reaches_next(self, start, section, mention.provision)
@@ -22,7 +17,7 @@ pub proof fn WholeTable.reaches_further(
   claim every one in @brought_in(mention) { @reaches(start, one.section) }
 }
 
-proof fn reaches_next(whole: WholeTable, start: Citation, section: Citation, next: Citation) {
+proof fn reaches_next(whole: WholeTable, start: Period, section: Period, next: Period) {
   require whole.reaches(start, section) and whole.leads_to(start, section, next)
   claim whole.reaches(start, next)
 
@@ -35,12 +30,12 @@ proof fn reaches_next(whole: WholeTable, start: Citation, section: Citation, nex
   }
 }
 
-proof fn reaches_by(whole: WholeTable, start: Citation, route: Route) {
+proof fn reaches_by(whole: WholeTable, start: Period, route: Route) {
   require route.sections.first() == start and whole.is_way(start, route.sections)
   claim whole.reaches(start, route.sections[route.sections.size - 1])
 }
 
-proof fn way_is_gathered(whole: WholeTable, found: Derivations, way: [Citation], at: Int) {
+proof fn way_is_gathered(whole: WholeTable, found: Derivations, way: [Period], at: Int) {
   require whole.is_source_of(found)
     and whole.is_way(found.start, way)
     and way.first() == found.start
@@ -61,7 +56,7 @@ proof fn mentions_are_gathered(whole: WholeTable, found: Derivations, mention: M
   require whole.is_source_of(found)
   claim found.has_mention(mention) == whole.is_mentioned(found.start, mention)
 
-  prove every section: Citation {
+  prove every section: Period {
     found.has(section) == whole.reaches(found.start, section)
       and if found.has(section) { found.steps(section) == whole.steps(section) } else { true }
   } by {
@@ -73,7 +68,7 @@ proof fn mentions_are_gathered(whole: WholeTable, found: Derivations, mention: M
 
 proof fn part_is_listed(whole: WholeTable, mention: Mention, one: Part) {
   require whole.brought_in(mention).has(one)
-  claim whole.rows.has(one.section) and whole.nearest(one.section) == one.section
+  claim whole.rows.has_steps(one.section) and whole.nearest(one.section) == one.section
   claim spans(one, whole.steps(one.section))
 }
 
