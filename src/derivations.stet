@@ -30,12 +30,14 @@ pub fn Entry.new(listed_as: Citation, dated: Date, take steps: List<Step>) -> En
   Entry { listed_as, dated, steps }
 }
 
-// `rowless` has the sections that the lookup reached, but that have no rows to follow. `parts` only
-// has the provisions that bring some in.
+// `rowless` has the sections that the lookup reached, but that have no rows to follow, and
+// `vacatings` has those that began any of them. `parts` only has the provisions that may bring some
+// in.
 pub type Derivations {
   pub readonly start: Period,
   pub readonly entries: Map<Period, Entry>,
   pub readonly rowless: List<Period>,
+  pub readonly vacatings: Map<Period, Vacating>,
   pub readonly parts: Map<Citation, Parts>,
 }
   // No branch is dropped.

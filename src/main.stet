@@ -10,6 +10,7 @@ import ./chain { Chain }
 import ./citation { Citation }
 import ./history
 import ./lookup
+import ./period { Period }
 import ./report
 import ./table_file { LoadError, TableDate }
 
@@ -92,7 +93,8 @@ fn print_chains(found: Chain, as_of: Date?) -> u8 {
   }
 
   if found.derivations.lacks_start() {
-    return complain(:no_full_chain, "{found.derivations.start} isn't in the table")
+    start = found.derivations.start
+    return complain(:no_full_chain, "{start} isn't in the table{vacating_note(found, start)}")
   }
 
   report.print(history.outlines(found), as_of) catch e {
@@ -100,6 +102,12 @@ fn print_chains(found: Chain, as_of: Date?) -> u8 {
   }
 
   if found.missing.is_empty() { return 0 }
-  names = found.missing.map(section => section.text()).join(", ")
+  names = found.missing.map(section => "{section}{vacating_note(found, section)}").join(", ")
   complain(:no_full_chain, "the chain stops short of an enactment, as the table lacks {names}")
+}
+
+// A missing period that a vacating began was probably repealed or renumbered, so say by what.
+fn vacating_note(found: Chain, missing: Period) -> Text {
+  vacating = found.derivations.vacatings.get(missing) else return ""
+  " (earlier use ended {vacating.date} by {vacating.act})"
 }

@@ -342,3 +342,45 @@ test "a subsection follows a section that was vacated on the same day" {
 
   expect run("followers.csv", "2 § 1(a)", as_of: "1950-01-01") == Outcome { output }
 }
+
+test "a vacating's own day is in the period after, which is missing until it has a step" {
+  citation = each("26 § 30(f)", "26 § 30(f)(1)")
+  expect run("reused.csv", citation, as_of: "1986-10-22")
+    == refused(1, "{citation} isn't in the table (earlier use ended 1986-10-22 by Pub. L. 99-514)")
+}
+
+test "a repealed subsection doesn't inherit its section's history" {
+  output = """
+    5 § 9
+    ├─ 1960-01-01  from 5 § 7(a)(2) [until 1960-01-01] [part of 5 § 7] by Act of 1960
+    │  1940-01-01  enacted by Act of 1940
+    └─ 1958-01-01  from 5 § 7(b) [not in the table] by Act of 1958
+
+    """
+
+  lacked = "5 § 7(b) (earlier use ended 1955-01-01 by Repeal of 1955)"
+  expect run("repealed.csv", "5 § 9") == Outcome {
+    ..refused(1, "the chain stops short of an enactment, as the table lacks {lacked}"),
+    output,
+  }
+}
+
+expect run("repealed.csv", "5 § 7(a)(2)")
+  == refused(1, "5 § 7(a)(2) isn't in the table (earlier use ended 1960-01-01 by Act of 1960)")
+
+test "a missing period is named with its end, and only with a vacating that began it" {
+  output = """
+    1 § 3 [earlier use ended 0001-01-01]
+    0001-01-01  from 1 § 3 [until 0001-01-01] [not in the table] by First Act
+
+    """
+
+  lacked = "1 § 3 [until 0001-01-01]"
+  expect run("vacatings.csv", "1 § 3") == Outcome {
+    ..refused(1, "the chain stops short of an enactment, as the table lacks {lacked}"),
+    output,
+  }
+}
+
+expect run("followers.csv", "4 § 1")
+  == refused(1, "4 § 1 isn't in the table (earlier use ended 1950-01-01 by An\\x1b[2J Act)")

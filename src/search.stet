@@ -21,6 +21,7 @@ pub type Search {
   tally: Tally = Tally(),
   entries: Map<Period, Entry> = Map(),
   rowless: List<Period> = [],
+  vacatings: Map<Period, Vacating> = Map(),
   oldest_in_parts: Map<Citation, Date?> = Map(),
   parts: Map<Citation, Parts> = Map(),
 }
@@ -184,6 +185,7 @@ fn Search.take_entry(edit self, take answer: Entry?, vacating: Vacating?) {
     }
   } else {
     @rowless.push(section)
+    if vacating is some(beginning) { @vacatings[section] = beginning }
   }
 
   @asked = @waiting.last()
@@ -198,7 +200,13 @@ pub fn Search.finish(take self) -> Derivations {
     if @agrees_with(whole) { whole.is_source_of(result) }
   }
 
-  Derivations { start: @start, entries: @entries, rowless: @rowless, parts: @parts }
+  Derivations {
+    start: @start,
+    entries: @entries,
+    rowless: @rowless,
+    vacatings: @vacatings,
+    parts: @parts,
+  }
 }
 
 // All that's been gathered so far is as the table has it, and no part has been passed over.

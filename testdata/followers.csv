@@ -11,3 +11,4 @@ section,source,date,act
 3 § 2,3 § 1,1940-01-01,Act of 1940
 3 § 1,vacated,1950-01-01,Act of 1950
 3 § 3,3 § 1,1950-01-01,Act of 1950
+4 § 1,vacated,1950-01-01,An[2J Act
