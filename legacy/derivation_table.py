@@ -11,6 +11,7 @@ import bisect
 import collections
 import csv
 import datetime
+import functools
 import hashlib
 import io
 import itertools
@@ -28,7 +29,9 @@ _CITATION = re.compile(r"%s § %s(?:\([0-9A-Za-z][0-9A-Za-z.-]*\))*" % (_NUMBER,
 _DATE = re.compile(r"[0-9]{4}-[0-9]{2}-[0-9]{2}")
 
 Step = collections.namedtuple("Step", ["source", "date", "act"])
+_Row = collections.namedtuple("_Row", [*Step._fields, "line"])
 _date_of = operator.attrgetter("date")
+_line_of = operator.attrgetter("line")
 
 # The days from one vacating up to the next, whose own day is left out. An end is None if there's no
 # vacating on that side.
@@ -37,9 +40,9 @@ ALL_TIME = Span(None, None)
 
 Vacating = collections.namedtuple("Vacating", ["section", "date", "act"])
 
-# A provision inside another, that has rows of its own. Positions are in the order of first rows, and
-# the dates are those of its oldest and newest steps.
-Part = collections.namedtuple("Part", ["section", "position", "oldest", "newest"])
+# A period of a provision inside another, that has steps of its own. Its position is the line of their
+# first row, and the dates are those of the oldest and newest.
+Part = collections.namedtuple("Part", ["section", "span", "position", "oldest", "newest"])
 
 
 class TableError(Exception):
@@ -65,12 +68,12 @@ class DerivationTable:
         self._vacatings = {}
         for line, fields in _read_rows(contents):
             try:
-                section, step = _parse_row(fields)
+                section, row = _parse_row(line, fields)
             except ValueError as error:
                 raise TableError(line, str(error)) from None
-            if as_of is None or step.date <= as_of:
-                rows = self._vacatings if step.source == VACATED else self._steps
-                rows.setdefault(section, []).append(step)
+            if as_of is None or row.date <= as_of:
+                rows = self._vacatings if row.source == VACATED else self._steps
+                rows.setdefault(section, []).append(row)
 
         # In the order of their dates, the rows of any one period are side by side.
         for rows in itertools.chain(self._steps.values(), self._vacatings.values()):
@@ -78,8 +81,7 @@ class DerivationTable:
                 rows.sort(key=_date_of)
 
         # In the order of their text, the subsections inside any one provision are side by side.
-        self._subsections = [section for section in self._steps if section.endswith(")")]
-        self._by_text = sorted(range(len(self._subsections)), key=self._subsections.__getitem__)
+        self._subsections = sorted(section for section in self._steps if section.endswith(")"))
         self._oldest_in_parts = {}
 
     def steps_back(self, section, span=ALL_TIME):
@@ -87,10 +89,9 @@ class DerivationTable:
 
         A repeated row counts once. A section that isn't in the table has no steps.
         """
-        steps = self._steps.get(section, [])
-        first = bisect.bisect_left(steps, span.began, key=_date_of) if span.began else 0
-        end = bisect.bisect_left(steps, span.until, key=_date_of) if span.until else len(steps)
-        return sorted(dict.fromkeys(steps[first:end]), key=_date_of, reverse=True)
+        rows = _within(span, self._steps.get(section, []))
+        steps = dict.fromkeys(Step(row.source, row.date, row.act) for row in rows)
+        return sorted(steps, key=_date_of, reverse=True)
 
     def span_before(self, section, date):
         """Returns the span of the period that a section was in on the day before the date."""
@@ -111,18 +112,20 @@ class DerivationTable:
     def parts(self, provision):
         """Returns the parts of a provision at any depth, oldest first, and otherwise in the file's order."""
         parts = []
-        for position in self._positions_inside(provision):
-            section = self._subsections[position]
-            dates = [step.date for step in self._steps[section]]
-            parts.append(Part(section, position, min(dates), max(dates)))
+        for section in self._inside(provision):
+            rows, done = self._steps[section], 0
+            while done < len(rows):
+                span = self.span_on(section, rows[done].date)
+                own = _within(span, rows)
+                parts.append(Part(section, span, min(map(_line_of, own)), own[0].date, own[-1].date))
+                done += len(own)
         return sorted(parts, key=lambda part: (part.oldest, part.position))
 
     def oldest_in_parts(self, provision):
         """Returns the date of the oldest step in any of a provision's parts, or None if it has no parts."""
         # A provision is asked about again for each of its subsections that has no rows.
-        if provision not in self._oldest_in_parts and (positions := self._positions_inside(provision)):
-            self._oldest_in_parts[provision] = min(
-                step.date for position in positions for step in self._steps[self._subsections[position]])
+        if provision not in self._oldest_in_parts and (inside := self._inside(provision)):
+            self._oldest_in_parts[provision] = min(self._steps[section][0].date for section in inside)
         return self._oldest_in_parts.get(provision)
 
     def _span(self, section, date, count_earlier):
@@ -143,11 +146,18 @@ class DerivationTable:
             if provision in self._vacatings:
                 yield provision, self._vacatings[provision]
 
-    def _positions_inside(self, provision):
+    def _inside(self, provision):
         # They begin with the provision and "(", and the character after "(" is ")".
-        first = bisect.bisect_left(self._by_text, provision + "(", key=self._subsections.__getitem__)
-        end = bisect.bisect_left(self._by_text, provision + ")", first, key=self._subsections.__getitem__)
-        return self._by_text[first:end]
+        first = bisect.bisect_left(self._subsections, provision + "(")
+        end = bisect.bisect_left(self._subsections, provision + ")", first)
+        return self._subsections[first:end]
+
+
+def _within(span, rows):
+    """Returns the rows that are dated within the span. They have to be oldest first."""
+    first = bisect.bisect_left(rows, span.began, key=_date_of) if span.began else 0
+    end = bisect.bisect_left(rows, span.until, key=_date_of) if span.until else len(rows)
+    return rows[first:end]
 
 
 def _read_rows(contents):
@@ -176,7 +186,7 @@ def _read_rows(contents):
         raise TableError(line, "the row isn't valid CSV: %s" % error) from None
 
 
-def _parse_row(fields):
+def _parse_row(line, fields):
     if len(fields) != len(HEADER):
         raise ValueError("expected %d fields, but found %d" % (len(HEADER), len(fields)))
     section, source, date, act = fields
@@ -187,9 +197,10 @@ def _parse_row(fields):
     if not act:
         raise ValueError("the act is missing")
     # One act is behind many rows, so they share its name.
-    return section, Step(source or None, _parse_date(date), sys.intern(act))
+    return section, _Row(source or None, _parse_date(date), sys.intern(act), line)
 
 
+@functools.cache  # Many rows share each date.
 def _parse_date(text):
     if not _DATE.fullmatch(text):
         raise ValueError("the date isn't in the form 1948-06-25")

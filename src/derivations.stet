@@ -4,8 +4,9 @@ part search
 
 import time { Date }
 import ./citation { Citation }
-import ./parts { Mention, Part, Parts, Tally }
+import ./parts { Mention, Part, Parts }
 import ./period { Period, Vacating }
+import ./tally { Tally }
 import ./whole_table { WholeTable }
 
 // An act made a section from the source. A step with no source is an original enactment.
@@ -61,14 +62,20 @@ pub fn Derivations.steps(self, section: Period) -> [Step] {
   if @entries.get(section) is some(entry) { entry.steps } else { [] }
 }
 
-pub fn Derivations.brought_in(self, mention: Mention) -> [Part] {
+pub fn Derivations.older_parts(self, mention: Mention) -> [Part] {
   from self
 
-  if @parts.get(mention.provision.citation) is some(parts) { parts.brought_in(mention) } else { [] }
+  if @parts.get(mention.provision.citation) is some(parts) { parts.older_than(mention) } else { [] }
+}
+
+pub spec fn Derivations.brought_in(self, mention: Mention) -> [Part] {
+  @older_parts(mention).filter(one => mention.brings_in(one))
 }
 
 pub fn Derivations.brings_in_parts(self, mention: Mention) -> Bool {
-  not @brought_in(mention).is_empty()
+  claim result == not @brought_in(mention).is_empty()
+
+  @parts.get(mention.provision.citation) is some(parts) and parts.any_brought_in(mention)
 }
 
 // The mention leads nowhere, so it's marked as not in the table.

@@ -2,11 +2,11 @@
 part proofs/history
 
 import ./chain { Chain }
-import ./citation { Citation }
 import ./derivations { Derivations, Route, Step }
 import ./outline { Outline, lays_out_alike, read_alike }
-import ./parts { Mention, Part, Tally }
+import ./parts { Mention }
 import ./period { Period }
+import ./tally { Tally }
 import ./whole_table { WholeTable, every_branch_is_gathered, the_right_parts_are_brought_in }
 
 // Reads the output from the top as it's laid out. A chain is only added once all of the mentions
@@ -39,7 +39,7 @@ pub fn outlines(chain: Chain) -> List<Outline> {
     }
 
     if mentions.get(read) is some(mention) {
-      headings.bring_in(mention.provision.citation, found.brought_in(mention))
+      headings.bring_in(mention, found)
       read += 1
     } else {
       heading = headings.in_order.get(laid_out.size) else return laid_out
@@ -61,22 +61,16 @@ fn Headings.new(start: Period) -> Headings {
   Headings { in_order: [start], seen: Set.of([start]), tally: Tally() }
 }
 
-fn Headings.bring_in(edit self, provision: Citation, brought: [Part]) {
-  claim (old @in_order).is_prefix_of(@in_order)
+fn Headings.bring_in(edit self, mention: Mention, found: Derivations) {
+  proved require @has_counted(found)
+  claim @has_counted(found) and (old @in_order).is_prefix_of(@in_order)
   claim every at in (old @in_order).size..@in_order.size {
-    any one in brought { one.section == @in_order[at] }
+    any one in found.brought_in(mention) { one.section == @in_order[at] }
   }
 
-  claim every at, one in brought {
-    if at >= (old @tally).count(provision) { @in_order.has(one.section) }
-  }
+  claim every one in found.brought_in(mention) { @in_order.has(one.section) }
 
-  claim every other: Citation {
-    @tally.count(other)
-      == max((old @tally).count(other), if other == provision { brought.size } else { 0 })
-  }
-
-  for one in @tally.add(provision, brought).sorted_by(one => one.position) {
+  for one in @tally.add(mention, found.older_parts(mention)).sorted_by(one => one.position) {
     if @seen.add(one.section) { @in_order.push(one.section) }
   }
 }
@@ -84,7 +78,7 @@ fn Headings.bring_in(edit self, provision: Citation, brought: [Part]) {
 spec fn Headings.has_counted(self, found: Derivations) -> Bool {
   every provision, parts in found.parts {
     every at, one in parts.all {
-      if at < @tally.count(provision) { @in_order.has(one.section) }
+      if @tally.skips(provision, at, one) { @in_order.has(one.section) }
     }
   }
 }

@@ -193,7 +193,7 @@ fn ask_for_parts(file: TableFile, provision: Citation) -> Reply {
   for at, listing in answer.parts {
     invariant lists_parts(answer.parts[..at], all)
 
-    section = Period { citation: read_citation(listing.section) }
+    section = Period { citation: read_citation(listing.section), span: listing.span }
     all.push(Part {
       section,
       position: listing.position,
@@ -240,6 +240,7 @@ pub spec fn module_answers_from(files: Files) -> Bool {
 spec fn lists_parts(given: [PartListing], held: [Part]) -> Bool {
   given.size == held.size and every at, listing in given {
     Citation.read_canonical(listing.section) == held[at].section.citation
+      and listing.span == held[at].section.span
       and listing.position == held[at].position
       and listing.oldest == held[at].oldest
       and listing.newest == held[at].newest

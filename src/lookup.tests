@@ -174,14 +174,17 @@ WrongParts is TableFiles {
   }
 }
 
-fn listed(section: Str, year: Int) -> PartListing {
-  PartListing { section, position: 0, oldest: new_year(year), newest: new_year(year) }
+fn listed(section: Str, year: Int, span: Span = Span {}) -> PartListing {
+  PartListing { section, span, position: 0, oldest: new_year(year), newest: new_year(year) }
 }
 
-test "parts that aren't oldest first, or aren't canonical citations, are refused" {
+test "parts that aren't oldest first, canonical citations or within their spans are refused" {
   sim.allow_panics(1)
-  listings: List<PartListing> =
-    each([listed("1 § 1(a)", 1951), listed("1 § 1(b)", 1950)], [listed("1 1(a)", 1950)])
+  listings: List<PartListing> = each(
+    [listed("1 § 1(a)", 1951), listed("1 § 1(b)", 1950)],
+    [listed("1 1(a)", 1950)],
+    [listed("1 § 1(a)", 1950, Span { until: new_year(1950) })],
+  )
   with TableFiles = WrongParts { listings } {
     expect trace_back("testdata/parts.csv", samples.cite(1).citation) fails ModuleError.wrong_answer
   }

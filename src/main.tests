@@ -344,7 +344,7 @@ test "a subsection follows a section that was vacated on the same day" {
 }
 
 test "a vacating's own day is in the period after, which is missing until it has a step" {
-  citation = each("26 § 30(f)", "26 § 30(f)(1)")
+  citation = each("26 § 30", "26 § 30(f)", "26 § 30(f)(1)")
   expect run("reused.csv", citation, as_of: "1986-10-22")
     == refused(1, "{citation} isn't in the table (earlier use ended 1986-10-22 by Pub. L. 99-514)")
 }
@@ -384,3 +384,48 @@ test "a missing period is named with its end, and only with a vacating that bega
 
 expect run("followers.csv", "4 § 1")
   == refused(1, "4 § 1 isn't in the table (earlier use ended 1950-01-01 by An\\x1b[2J Act)")
+
+test "a renumbered section has the history and the parts of its old number's earlier use" {
+  output = """
+    26 § 41
+    1986-10-22  from 26 § 30 [until 1986-10-22] [see its subsections] by Pub. L. 99-514
+    1984-07-18  from 26 § 44F [until 1984-07-18] by Pub. L. 98-369
+    1981-08-13  enacted by Pub. L. 97-34
+
+    26 § 30(f) [until 1986-10-22]
+    1985-06-01  enacted by Act of 1985
+
+    """
+
+  expect run("reused.csv", "26 § 41") == Outcome { output }
+}
+
+test "a reused number has only its last period's history and parts, whatever its date note" {
+  output = """
+    26 § 30 [earlier use ended 1986-10-22] [see its subsections]
+    1992-10-24  enacted by Pub. L. 102-486
+
+    26 § 30(b)
+    1996-08-20  enacted by Pub. L. 104-188
+
+    """
+
+  expect run("reused.csv", "26 U.S.C. § 30 (1982)") == Outcome { output }
+}
+
+test "a source leaves out a repealed part, and may bring in another period of the citation" {
+  output = """
+    8 § 1(a) [as of 2000-01-01] [earlier use ended 1980-06-01]
+    1980-06-01  from 8 § 1 [until 1980-06-01] [see its subsections] by Revision of 1980
+    1930-01-01  enacted by Act of 1930
+
+    8 § 1(b) [until 1980-06-01]
+    1936-01-01  enacted by Act of 1936
+
+    8 § 1(a) [until 1980-06-01]
+    1932-01-01  enacted by Act of 1932
+
+    """
+
+  expect run("recast.csv", "8 § 1(a)", as_of: "2000-01-01") == Outcome { output }
+}

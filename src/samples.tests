@@ -2,7 +2,8 @@
 import time { Date }
 import ./citation { Citation }
 import ./derivations { Derivations, Entry, Search, Step }
-import ./period { Period }
+import ./parts { Mention, Part }
+import ./period { Period, Span }
 
 // Few sections and years, so that generated rows often share them.
 pub type Section = Int where 1 <= it <= 6
@@ -16,6 +17,34 @@ pub fn cite(section: Int) -> Period {
 }
 
 pub fn new_year(year: Int) -> Date { Date.of(year, 1, 1) else panic("a test's years are valid") }
+
+pub fn part_of_1(position: Int, first: Int, second: Int, until: Int? = none) -> Part {
+  Part {
+    section: Period {
+      citation: Citation { ..cite(1).citation, subsection: "({position})" },
+      span: Span { until: until.map(year => new_year(year)) },
+    },
+    position,
+    oldest: new_year(min(first, second)),
+    newest: new_year(max(first, second)),
+  }
+}
+
+// The years of two steps, and of the eve of a vacating, which is moved up to the later step's.
+pub data PartYears { first: Year, second: Year, last: Year? }
+
+// The parts are oldest first.
+pub fn parts_of_1(years: [PartYears]) -> List<Part> {
+  List
+    .filled_by(years.size, at => {
+      one = years[at]
+      until = one.last.map(last => max(last, max(one.first, one.second)) + 1)
+      part_of_1(at, one.first, one.second, until)
+    })
+    .sorted_by(one => one.oldest)
+}
+
+pub fn source_in(year: Int) -> Mention { Mention { provision: cite(1), date: new_year(year) } }
 
 pub fn entry_in(rows: [Row], section: Period) -> Entry? {
   steps = rows.filter(row => cite(row.section) == section).map(row => Step {

@@ -72,7 +72,7 @@ pub fn Search.next_question(edit self) -> Question? {
 
 fn Search.may_bring_in(self, mention: Mention) -> Bool {
   answered = @oldest_in_parts.get(mention.provision.citation) else return true
-  answered is some(oldest) and mention.brings_in(oldest)
+  answered is some(oldest) and mention.is_after(oldest)
 }
 
 fn Search.bring_in_next(edit self) {
@@ -88,7 +88,7 @@ fn Search.bring_in_next(edit self) {
 
   mention = @pending.remove(@pending.size - 1)
   parts = @parts.get(mention.provision.citation) else return
-  new = @tally.add(mention.provision.citation, parts.brought_in(mention))
+  new = @tally.add(mention, parts.older_than(mention))
   for at, one in new {
     invariant is_split_among(@found, @waiting, @entries, @rowless)
     invariant every section: Period {
@@ -223,14 +223,13 @@ pub spec fn Search.agrees_with(self, whole: WholeTable) -> Bool {
     and every mention in @pending { reaches_all_of(whole, @start, mention) }
     and every provision: Citation {
       every at, one in whole.parts_of(provision) {
-        if at < @tally.count(provision) { @found.has(one.section) }
+        if @tally.skips(provision, at, one) { @found.has(one.section) }
       }
     }
     and every mention: Mention {
       if is_mention_in(@start, @entries, mention) and not @pending.has(mention) {
-        every one in whole.brought_in(mention) {
-          @parts.has(mention.provision.citation) and @found.has(one.section)
-        }
+        (whole.older_parts(mention).is_empty() or @parts.has(mention.provision.citation))
+          and every one in whole.brought_in(mention) { @found.has(one.section) }
       }
     }
 }

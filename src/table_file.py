@@ -31,7 +31,9 @@ class TableFile:
 
     def parts(self, provision: str) -> PartsAnswer:
         table = self._loaded()
-        return PartsAnswer(table.digest, [PartListing(*part) for part in table.parts(provision)])
+        parts = [PartListing(section, Span(*span), position, oldest, newest)
+                 for section, span, position, oldest, newest in table.parts(provision)]
+        return PartsAnswer(table.digest, parts)
 
     def _loaded(self):
         with self._lock:

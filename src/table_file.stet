@@ -25,9 +25,9 @@ pub data Answer {
 
 pub data SpanAnswer { digest: Text, span: Span }
 
-// A provision inside another, that has rows of its own. Positions are in the order of first rows,
-// and the dates are those of its oldest and newest steps.
-pub data PartListing { section: Text, position: Int, oldest: Date, newest: Date }
+// A period of a provision inside another, that has steps of its own. Positions are in the order of
+// their first rows, and the dates are those of the oldest and newest.
+pub data PartListing { section: Text, span: Span, position: Int, oldest: Date, newest: Date }
 
 pub data PartsAnswer { digest: Text, parts: List<PartListing> }
 
@@ -82,7 +82,12 @@ pub port TableFiles {
       any row in listing.rows { row.date == listing.dated }
     }
 
+  // Lists the parts from all of the provision's periods.
   TableFile.parts(self, provision: Str) readonly -> PartsAnswer fails LoadError
+    // No part has a step from outside its span.
+    guarded claim if succeeds {
+      every one in result.parts { one.span.has(one.oldest) and one.span.has(one.newest) }
+    }
     // The oldest come first.
     guarded claim if succeeds {
       every at in 1..result.parts.size { result.parts[at - 1].oldest <= result.parts[at].oldest }

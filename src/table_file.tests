@@ -33,9 +33,9 @@ fn parts(provision: Str) -> List<PartListing> { open("testdata/parts.csv").parts
 
 test "parts at any depth come oldest first, with the order of their first rows" {
   expect parts("1 § 1").map(one => (one.section, one.position, "{one.oldest} to {one.newest}")) == [
-    ("1 § 1(b)(2)", 2, "1940-01-01 to 1980-01-01"),
-    ("1 § 1(bb)", 0, "1960-01-01 to 1960-01-01"),
-    ("1 § 1(b)", 3, "1960-01-01 to 1960-01-01"),
+    ("1 § 1(b)(2)", 4, "1940-01-01 to 1980-01-01"),
+    ("1 § 1(bb)", 2, "1960-01-01 to 1960-01-01"),
+    ("1 § 1(b)", 6, "1960-01-01 to 1960-01-01"),
   ]
 }
 
@@ -81,6 +81,18 @@ test "the last period is the one after the last vacating, up to the as-of date" 
   )
   file = TableFile.open(grants.readable("testdata/vacatings.csv"), as_of)
   expect file.last_span("1 § 1(a)(1)").span == years(began, none)
+}
+
+test "each period with steps is a part of its own, placed by its first step's row" {
+  recast = date("1980-06-01")
+  listed = open("testdata/recast.csv").parts("8 § 1").parts
+  expect listed.map(one => (one.section, one.span, one.position)) == [
+    ("8 § 1(a)", Span { until: recast }, 6),
+    ("8 § 1(c)", years(none, 1945), 3),
+    ("8 § 1(b)", Span { until: recast }, 5),
+    ("8 § 1(a)", Span { began: recast }, 8),
+    ("8 § 1(b)", Span { began: recast }, 9),
+  ]
 }
 
 test "a vacating is shared if any row vacates the enclosing provision that day" {

@@ -80,8 +80,12 @@ pub spec fn WholeTable.parts_of(self, provision: Citation) -> [Part] {
   @parts.get(provision) else []
 }
 
+pub spec fn WholeTable.older_parts(self, mention: Mention) -> [Part] {
+  @parts_of(mention.provision.citation).filter(one => mention.is_after(one.oldest))
+}
+
 pub spec fn WholeTable.brought_in(self, mention: Mention) -> [Part] {
-  @parts_of(mention.provision.citation).filter(one => mention.brings_in(one.oldest))
+  @older_parts(mention).filter(one => mention.brings_in(one))
 }
 
 pub spec fn WholeTable.brings_in(self, mention: Mention, section: Period) -> Bool {
@@ -201,22 +205,25 @@ pub spec fn WholeTable.is_source_of(self, found: Derivations) -> Bool {
     }
     and every mention: Mention {
       if found.has_mention(mention) {
-        found.brought_in(mention) == @brought_in(mention)
+        found.older_parts(mention) == @older_parts(mention)
+          and found.brought_in(mention) == @brought_in(mention)
           and every one in @brought_in(mention) { found.has(one.section) }
       }
     }
 }
 
-// The citation asked for brings in all its parts, and a source those that have an older step.
+// The citation asked for brings in the last period of each of its parts. A source brings in the
+// period that each was in on the day before, if that has an older step.
 pub proof fn the_right_parts_are_brought_in(whole: WholeTable, mention: Mention, section: Period) {
   claim whole.brings_in(mention, section)
     == (section.citation.is_inside(mention.provision.citation)
       and whole.rows.is_period(section)
       and whole.rows.has_steps(section)
       and if mention.date is some(date) {
-        any step in whole.rows.own_steps(section) { step.date < date }
+        section.span.has_day_before(date)
+          and any step in whole.rows.own_steps(section) { step.date < date }
       } else {
-        true
+        section.span.until is none
       })
 }
 

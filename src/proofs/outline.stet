@@ -39,7 +39,7 @@ proof fn every_entry_is_traced(
 pub spec fn read_alike(a: Derivations, b: Derivations) -> Bool {
   a.start == b.start
     and every mention: Mention {
-      if a.has_mention(mention) { a.brought_in(mention) == b.brought_in(mention) }
+      if a.has_mention(mention) { a.older_parts(mention) == b.older_parts(mention) }
     }
     and every section: Period {
       a.steps(section) == b.steps(section)

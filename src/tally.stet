@@ -1,0 +1,93 @@
+// Keeps track of the parts that have been brought in, so that each is only dealt with once.
+import ./citation { Citation }
+import ./parts { Mention, Part }
+
+// A mention skips whole blocks of parts that are already in, or were vacated too soon. So among a
+// million parts, it looks at about 2,000 blocks, and into just the last and those with a new part.
+const block_size = 512
+
+pub type Tally { checklists: Map<Citation, Checklist> = Map() }
+
+pub fn Tally.new() -> Tally {
+  claim every provision: Citation {
+    every at: Size {
+      every one: Part { not result.skips(provision, at, one) }
+    }
+  }
+
+  Tally {}
+}
+
+// No later mention will return this part, if it has this position among the provision's.
+pub spec fn Tally.skips(self, provision: Citation, at: Int, one: Part) -> Bool {
+  @checklists.get(provision) is some(checklist) and checklist.skips(at, one)
+}
+
+// Returns the parts that the mention brings in, but that no earlier one of its provision did.
+// `older` is the first few of that provision's parts.
+pub fn Tally.add(edit self, mention: Mention, older: [Part]) -> List<Part> {
+  claim every one in result { older.has(one) and mention.brings_in(one) }
+  claim every at, one in older {
+    if mention.brings_in(one) {
+      (old self).skips(mention.provision.citation, at, one) or result.has(one)
+    }
+  }
+
+  // A part is only skipped once it's been returned.
+  claim every provision: Citation {
+    every at: Size {
+      every one: Part {
+        if @skips(provision, at, one) and not (old self).skips(provision, at, one) {
+          provision == mention.provision.citation
+            and at < older.size
+            and (older[at] != one or result.has(one))
+        }
+      }
+    }
+  }
+
+  if older.is_empty() { return [] }
+  edit checklist = @checklists.get_or_insert(mention.provision.citation, Checklist {})
+  checklist.add(mention, older)
+}
+
+// Which of one provision's parts are in. No part that's left in a block has a later last day than
+// the block's.
+type Checklist { is_in: List<Bool> = [], last_days: List<Int> = [] }
+
+spec fn Checklist.skips(self, at: Int, one: Part) -> Bool {
+  at >= 0
+    and (@is_in.get(at) == true
+      or (@last_days.get(at / block_size) is some(last) and last < one.last_day()))
+}
+
+fn Checklist.add(edit self, mention: Mention, older: [Part]) -> List<Part> {
+  @is_in.grow_to(older.size, false)
+  @last_days.grow_to(older.size.ceil_div(block_size), Int.max_value())
+
+  var new = List<Part>()
+  day = mention.day()
+  for block in 0..older.size.ceil_div(block_size) {
+    if day <= @last_days[block] { new.append(@add_block(mention, older, block)) }
+  }
+
+  new
+}
+
+fn Checklist.add_block(edit self, mention: Mention, older: [Part], block: Size) -> List<Part> {
+  end = (block + 1) * block_size
+  var new = List<Part>(), last_day = Int.min_value()
+  for at in block * block_size..min(end, older.size) {
+    if @is_in[at] { continue }
+    if mention.brings_in(older[at]) {
+      @is_in[at] = true
+      new.push(older[at])
+    } else {
+      last_day = max(last_day, older[at].last_day())
+    }
+  }
+
+  // Otherwise the block may have parts that weren't looked at.
+  if end <= older.size { @last_days[block] = last_day }
+  new
+}
