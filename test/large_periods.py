@@ -1,0 +1,58 @@
+#!/usr/bin/env python3
+"""Runs the built program on a million rows with many vacatings, with and without an as-of date.
+
+Each lookup would take billions of steps if a question went through all of a provision's periods, or a
+mention through all of the parts that were vacated before it.
+"""
+import datetime
+import os
+import subprocess
+
+USES = 50_000
+TABLE_ROWS = 1_000_000
+
+
+def day(n):
+    return datetime.date(1800, 1, 1) + datetime.timedelta(n)
+
+
+def rows():
+    for n in range(USES):
+        # 1 § 1 is vacated every day, and comes from a subsection of its last use that has no rows.
+        yield "1 § 1", "vacated", day(n)
+        yield "1 § 1", "1 § 1(a)" if n else "", day(n)
+
+        # 3 § 1 is never vacated, but its subsection is, and each step from it brings in another period.
+        yield "2 § 1", "3 § 1", day(n + 1)
+        yield "3 § 1(a)", "", day(n)
+        yield "3 § 1(a)", "vacated", day(n + 1)
+
+
+def write_table():
+    table = list(rows())
+    table += [(f"4 § {n // 2}(a)", "vacated" if n % 2 else "", day(n % USES))
+              for n in range(TABLE_ROWS - len(table))]
+    with open("table.csv", "w", encoding="utf-8") as file:
+        file.write("section,source,date,act\n")
+        file.writelines(f"{section},{source},{date},An Act\n" for section, source, date in reversed(table))
+
+
+def look_up(*arguments):
+    command = [os.environ["PROGRAM"], "table.csv", *arguments]
+    result = subprocess.run(command, capture_output=True, encoding="utf-8", timeout=120)
+    assert result.returncode == 0, result.stderr[:1000]
+    return result.stdout.removesuffix("\n")
+
+
+write_table()
+
+last = USES - 10
+assert look_up("1 1", "--as-of", str(day(last))).split("\n") == [
+    f"1 § 1 [as of {day(last)}] [earlier use ended {day(last)}]",
+    *(f"{day(n)}  from 1 § 1(a) [until {day(n)}] [part of 1 § 1] by An Act" for n in range(last, 0, -1)),
+    f"{day(0)}  enacted by An Act",
+]
+
+merger, *parts = look_up("2 1").split("\n\n")
+assert merger.count("\n") == USES and merger.count("from 3 § 1 [see its subsections]") == USES
+assert parts == [f"3 § 1(a) [until {day(n + 1)}]\n{day(n)}  enacted by An Act" for n in reversed(range(USES))]
