@@ -29,7 +29,7 @@ _CITATION = re.compile(r"%s § %s(?:\([0-9A-Za-z][0-9A-Za-z.-]*\))*" % (_NUMBER,
 _DATE = re.compile(r"[0-9]{4}-[0-9]{2}-[0-9]{2}")
 
 Step = collections.namedtuple("Step", ["source", "date", "act"])
-_Row = collections.namedtuple("_Row", [*Step._fields, "line"])
+_Row = collections.namedtuple("_Row", ["section", *Step._fields, "line"])
 _date_of = operator.attrgetter("date")
 _line_of = operator.attrgetter("line")
 
@@ -68,12 +68,12 @@ class DerivationTable:
         self._vacatings = {}
         for line, fields in _read_rows(contents):
             try:
-                section, row = _parse_row(line, fields)
+                row = _parse_row(line, fields)
             except ValueError as error:
                 raise TableError(line, str(error)) from None
             if as_of is None or row.date <= as_of:
                 rows = self._vacatings if row.source == VACATED else self._steps
-                rows.setdefault(section, []).append(row)
+                rows.setdefault(row.section, []).append(row)
 
         # In the order of their dates, the rows of any one period are side by side.
         for rows in itertools.chain(self._steps.values(), self._vacatings.values()):
@@ -82,7 +82,7 @@ class DerivationTable:
 
         # In the order of their text, the subsections inside any one provision are side by side.
         self._subsections = sorted(section for section in self._steps if section.endswith(")"))
-        self._oldest_in_parts = {}
+        self._rows_in_parts = {}
 
     def steps_back(self, section, span=ALL_TIME):
         """Returns a section's steps within a span, newest first, and otherwise in the file's order.
@@ -109,24 +109,23 @@ class DerivationTable:
                 return Vacating(provision, date, rows[at].act)
         return None
 
-    def parts(self, provision):
-        """Returns the parts of a provision at any depth, oldest first, and otherwise in the file's order."""
+    def parts(self, provision, span=ALL_TIME):
+        """Returns a provision's parts in one of its periods, oldest first, and otherwise in the file's order."""
         parts = []
-        for section in self._inside(provision):
-            rows, done = self._steps[section], 0
+        for section in {row.section for row in _within(span, self._rows_inside(provision))}:
+            rows, done = _within(span, self._steps[section]), 0
             while done < len(rows):
-                span = self.span_on(section, rows[done].date)
-                own = _within(span, rows)
-                parts.append(Part(section, span, min(map(_line_of, own)), own[0].date, own[-1].date))
+                own_span = self.span_on(section, rows[done].date)
+                own = _within(own_span, rows)
+                parts.append(Part(section, own_span, min(map(_line_of, own)), own[0].date, own[-1].date))
                 done += len(own)
         return sorted(parts, key=lambda part: (part.oldest, part.position))
 
-    def oldest_in_parts(self, provision):
-        """Returns the date of the oldest step in any of a provision's parts, or None if it has no parts."""
-        # A provision is asked about again for each of its subsections that has no rows.
-        if provision not in self._oldest_in_parts and (inside := self._inside(provision)):
-            self._oldest_in_parts[provision] = min(self._steps[section][0].date for section in inside)
-        return self._oldest_in_parts.get(provision)
+    def oldest_in_parts(self, provision, span=ALL_TIME):
+        """Returns the date of the oldest step within a span in any of a provision's parts, or None."""
+        rows = self._rows_inside(provision)
+        first, end = _bounds(span, rows)
+        return rows[first].date if first < end else None
 
     def _span(self, section, date, count_earlier):
         if not self._vacatings:
@@ -146,18 +145,30 @@ class DerivationTable:
             if provision in self._vacatings:
                 yield provision, self._vacatings[provision]
 
-    def _inside(self, provision):
-        # They begin with the provision and "(", and the character after "(" is ")".
-        first = bisect.bisect_left(self._subsections, provision + "(")
-        end = bisect.bisect_left(self._subsections, provision + ")", first)
-        return self._subsections[first:end]
+    def _rows_inside(self, provision):
+        """Returns the rows of the steps of every provision inside this one, oldest first."""
+        # A provision is asked about again for each of its periods, and each subsection that has no rows.
+        if provision not in self._rows_in_parts:
+            # They begin with the provision and "(", and the character after "(" is ")".
+            first = bisect.bisect_left(self._subsections, provision + "(")
+            end = bisect.bisect_left(self._subsections, provision + ")", first)
+            if first == end:
+                return []
+            rows = itertools.chain.from_iterable(map(self._steps.get, self._subsections[first:end]))
+            self._rows_in_parts[provision] = sorted(rows, key=_date_of)
+        return self._rows_in_parts[provision]
 
 
 def _within(span, rows):
     """Returns the rows that are dated within the span. They have to be oldest first."""
+    first, end = _bounds(span, rows)
+    return rows[first:end]
+
+
+def _bounds(span, rows):
     first = bisect.bisect_left(rows, span.began, key=_date_of) if span.began else 0
     end = bisect.bisect_left(rows, span.until, key=_date_of) if span.until else len(rows)
-    return rows[first:end]
+    return first, end
 
 
 def _read_rows(contents):
@@ -197,7 +208,7 @@ def _parse_row(line, fields):
     if not act:
         raise ValueError("the act is missing")
     # One act is behind many rows, so they share its name.
-    return section, _Row(source or None, _parse_date(date), sys.intern(act), line)
+    return _Row(section, source or None, _parse_date(date), sys.intern(act), line)
 
 
 @functools.cache  # Many rows share each date.

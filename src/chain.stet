@@ -146,7 +146,7 @@ fn find_later_step(derivations: Derivations, source: Mention, date: Date) -> (Na
     return (derivations.name(source.provision), entry.dated)
   }
 
-  late = try (try derivations.parts.get(source.provision.citation)).find_too_late(source)
+  late = try (try derivations.parts.get(source.provision)).find_too_late(source)
   (Name { section: late.section, listed_as: late.section.citation }, late.newest)
 }
 

@@ -39,7 +39,7 @@ pub type Derivations {
   pub readonly entries: Map<Period, Entry>,
   pub readonly rowless: List<Period>,
   pub readonly vacatings: Map<Period, Vacating>,
-  pub readonly parts: Map<Citation, Parts>,
+  pub readonly parts: Map<Period, Parts>,
 }
   // No branch is dropped.
   claim @entries.has(@start) or @rowless.has(@start)
@@ -65,7 +65,7 @@ pub fn Derivations.steps(self, section: Period) -> [Step] {
 pub fn Derivations.older_parts(self, mention: Mention) -> [Part] {
   from self
 
-  if @parts.get(mention.provision.citation) is some(parts) { parts.older_than(mention) } else { [] }
+  if @parts.get(mention.provision) is some(parts) { parts.older_than(mention) } else { [] }
 }
 
 pub spec fn Derivations.brought_in(self, mention: Mention) -> [Part] {
@@ -75,7 +75,7 @@ pub spec fn Derivations.brought_in(self, mention: Mention) -> [Part] {
 pub fn Derivations.brings_in_parts(self, mention: Mention) -> Bool {
   claim result == not @brought_in(mention).is_empty()
 
-  @parts.get(mention.provision.citation) is some(parts) and parts.any_brought_in(mention)
+  @parts.get(mention.provision) is some(parts) and parts.any_brought_in(mention)
 }
 
 // The mention leads nowhere, so it's marked as not in the table.

@@ -181,14 +181,14 @@ fn ask_for_steps(file: TableFile, section: Period) -> Reply {
   Reply { digest, answer: :steps(entry, oldest, vacating) }
 }
 
-fn ask_for_parts(file: TableFile, provision: Citation) -> Reply {
+fn ask_for_parts(file: TableFile, provision: Period) -> Reply {
   claim every files: Files {
     if succeeds and module_answers_from(files) {
       files.get(result.digest) is some(whole) and whole.answers(:parts(provision), result.answer)
     }
   }
 
-  answer = file.parts(provision.text())
+  answer = file.parts(provision.citation.text(), provision.span)
   var all = List<Part>()
   for at, listing in answer.parts {
     invariant lists_parts(answer.parts[..at], all)
@@ -227,12 +227,13 @@ pub spec fn module_answers_from(files: Files) -> Bool {
         files.get(answer.digest) is some(whole)
           and lists(answer.listing, whole.rows.own_steps(Period { citation: asked, span }))
           and whole.begins(Period { citation: asked, span }, answer.vacating)
-          and whole.has_no_older_part(asked, answer.oldest_in_parts)
+          and whole.has_no_older_part(Period { citation: asked, span }, answer.oldest_in_parts)
       }
     }
-    and every TableFile.parts(_, text) returned answer {
+    and every TableFile.parts(_, text, span) returned answer {
       if Citation.read_canonical(text) is some(asked) {
-        files.get(answer.digest) is some(whole) and lists_parts(answer.parts, whole.parts_of(asked))
+        files.get(answer.digest) is some(whole)
+          and lists_parts(answer.parts, whole.parts_of(Period { citation: asked, span }))
       }
     }
 }

@@ -43,9 +43,9 @@ Flaky is TableFiles {
     table_file.Answer { ..answer, digest: edited else answer.digest }
   }
 
-  fn parts(self, file: TableFile, provision: Str) -> PartsAnswer fails LoadError {
+  fn parts(self, file: TableFile, provision: Str, span: Span) -> PartsAnswer fails LoadError {
     edited = @begin_call()
-    answer = file.parts(provision)
+    answer = file.parts(provision, span)
     PartsAnswer { ..answer, digest: edited else answer.digest }
   }
 }
@@ -169,8 +169,8 @@ type WrongParts { listings: List<PartListing> }
 WrongParts is TableFiles {
   forward open, last_span, step_back
 
-  fn parts(self, file: TableFile, provision: Str) -> PartsAnswer fails LoadError {
-    PartsAnswer { ..file.parts(provision), parts: @listings }
+  fn parts(self, file: TableFile, provision: Str, span: Span) -> PartsAnswer fails LoadError {
+    PartsAnswer { ..file.parts(provision, span), parts: @listings }
   }
 }
 

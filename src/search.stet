@@ -1,13 +1,13 @@
 // Gathers a lookup's derivations, by asking the table about one citation at a time.
 part of derivations
 
-pub type Question = steps(Period) | parts(Citation)
+pub type Question = steps(Period) | parts(Period)
 
 // An entry is none if the citation has no steps in the span, the date is none if it has no parts,
 // and the vacating is none if the span has no beginning.
 pub type Answer =
   | steps(entry: Entry?, oldest_in_parts: Date?, vacating: Vacating?)
-  | parts(provision: Citation, parts: Parts)
+  | parts(provision: Period, parts: Parts)
 
 // Looks up the start, each source and each part that's brought in once, so it ends even if they
 // form a cycle. `asked` is the last of the sections that are waiting, or the same span of a
@@ -22,8 +22,8 @@ pub type Search {
   entries: Map<Period, Entry> = Map(),
   rowless: List<Period> = [],
   vacatings: Map<Period, Vacating> = Map(),
-  oldest_in_parts: Map<Citation, Date?> = Map(),
-  parts: Map<Citation, Parts> = Map(),
+  oldest_in_parts: Map<Period, Date?> = Map(),
+  parts: Map<Period, Parts> = Map(),
 }
   claim (@asked is none) == @waiting.is_empty()
   claim @found.has(@start) and is_split_among(@found, @waiting, @entries, @rowless)
@@ -60,8 +60,8 @@ pub fn Search.next_question(edit self) -> Question? {
 
   // Mentions come last, since each provision's own answer says whether to ask for its parts.
   while @asked is none and @pending.last() is some(mention) {
-    if @may_bring_in(mention) and not @parts.has(mention.provision.citation) {
-      return :parts(mention.provision.citation)
+    if @may_bring_in(mention) and not @parts.has(mention.provision) {
+      return :parts(mention.provision)
     }
 
     @bring_in_next()
@@ -71,7 +71,7 @@ pub fn Search.next_question(edit self) -> Question? {
 }
 
 fn Search.may_bring_in(self, mention: Mention) -> Bool {
-  answered = @oldest_in_parts.get(mention.provision.citation) else return true
+  answered = @oldest_in_parts.get(mention.provision) else return true
   answered is some(oldest) and mention.is_after(oldest)
 }
 
@@ -81,13 +81,13 @@ fn Search.bring_in_next(edit self) {
   claim every whole: WholeTable {
     if (old self).agrees_with(whole)
         and (old @pending).last() is some(mention)
-        and ((old @parts).has(mention.provision.citation) or not (old self).may_bring_in(mention)) {
+        and ((old @parts).has(mention.provision) or not (old self).may_bring_in(mention)) {
       @agrees_with(whole)
     }
   }
 
   mention = @pending.remove(@pending.size - 1)
-  parts = @parts.get(mention.provision.citation) else return
+  parts = @parts.get(mention.provision) else return
   new = @tally.add(mention, parts.older_than(mention))
   for at, one in new {
     invariant is_split_among(@found, @waiting, @entries, @rowless)
@@ -112,8 +112,7 @@ pub fn Search.take_answer(edit self, take answer: Answer) {
 
   match take answer {
     :steps(entry, oldest, vacating) => {
-      asked = @asked else panic("an answer follows its question")
-      @oldest_in_parts[asked.citation] = oldest
+      @oldest_in_parts[@asked else panic("an answer follows its question")] = oldest
       @take_entry(entry, vacating)
     }
     :parts(provision, parts) => @parts[provision] = parts
@@ -221,14 +220,14 @@ pub spec fn Search.agrees_with(self, whole: WholeTable) -> Bool {
     and every provision, oldest in @oldest_in_parts { whole.has_no_older_part(provision, oldest) }
     and every section in @found { whole.reaches(@start, section) }
     and every mention in @pending { reaches_all_of(whole, @start, mention) }
-    and every provision: Citation {
+    and every provision: Period {
       every at, one in whole.parts_of(provision) {
         if @tally.skips(provision, at, one) { @found.has(one.section) }
       }
     }
     and every mention: Mention {
       if is_mention_in(@start, @entries, mention) and not @pending.has(mention) {
-        (whole.older_parts(mention).is_empty() or @parts.has(mention.provision.citation))
+        (whole.older_parts(mention).is_empty() or @parts.has(mention.provision))
           and every one in whole.brought_in(mention) { @found.has(one.section) }
       }
     }

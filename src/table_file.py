@@ -27,12 +27,12 @@ class TableFile:
         table = self._loaded()
         rows = [_row(table, step) for step in table.steps_back(section, span)]
         listing = Listing(rows[0].date, rows) if rows else None
-        return Answer(table.digest, listing, table.oldest_in_parts(section), _vacating(table, section, span))
+        return Answer(table.digest, listing, table.oldest_in_parts(section, span), _vacating(table, section, span))
 
-    def parts(self, provision: str) -> PartsAnswer:
+    def parts(self, provision: str, span: Span) -> PartsAnswer:
         table = self._loaded()
-        parts = [PartListing(section, Span(*span), position, oldest, newest)
-                 for section, span, position, oldest, newest in table.parts(provision)]
+        parts = [PartListing(section, Span(*own_span), position, oldest, newest)
+                 for section, own_span, position, oldest, newest in table.parts(provision, span)]
         return PartsAnswer(table.digest, parts)
 
     def _loaded(self):

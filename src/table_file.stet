@@ -14,8 +14,8 @@ pub data Row { source: Text?, date: Date, act: Text, source_span: Span = Span {}
 pub data Listing { dated: Date, rows: List<Row> } where rows.size > 0
 
 // The digest identifies the contents of the file that the answer came from. `oldest_in_parts` is
-// the date of the oldest step in any of the section's parts, or none if it has no parts. `vacating`
-// is one of the section's on the span's first day.
+// the date of the oldest step within the span in any of the section's parts, if there is one.
+// `vacating` is one of the section's on the span's first day.
 pub data Answer {
   digest: Text,
   listing: Listing?,
@@ -82,8 +82,8 @@ pub port TableFiles {
       any row in listing.rows { row.date == listing.dated }
     }
 
-  // Lists the parts from all of the provision's periods.
-  TableFile.parts(self, provision: Str) readonly -> PartsAnswer fails LoadError
+  // Lists the parts in one of the provision's periods. Some may have been vacated before it ended.
+  TableFile.parts(self, provision: Str, span: Span) readonly -> PartsAnswer fails LoadError
     // No part has a step from outside its span.
     guarded claim if succeeds {
       every one in result.parts { one.span.has(one.oldest) and one.span.has(one.newest) }

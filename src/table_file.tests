@@ -29,7 +29,9 @@ test "an original enactment has no source" {
 
 expect listing("testdata/code.csv", "39 § 8") is none
 
-fn parts(provision: Str) -> List<PartListing> { open("testdata/parts.csv").parts(provision).parts }
+fn parts(provision: Str) -> List<PartListing> {
+  open("testdata/parts.csv").parts(provision, Span {}).parts
+}
 
 test "parts at any depth come oldest first, with the order of their first rows" {
   expect parts("1 § 1").map(one => (one.section, one.position, "{one.oldest} to {one.newest}")) == [
@@ -85,7 +87,9 @@ test "the last period is the one after the last vacating, up to the as-of date" 
 
 test "each period with steps is a part of its own, placed by its first step's row" {
   recast = date("1980-06-01")
-  listed = open("testdata/recast.csv").parts("8 § 1").parts
+  listed = [Span { until: recast }, Span { began: recast }].flat_map(
+    span => open("testdata/recast.csv").parts("8 § 1", span).parts
+  )
   expect listed.map(one => (one.section, one.span, one.position)) == [
     ("8 § 1(a)", Span { until: recast }, 6),
     ("8 § 1(c)", years(none, 1945), 3),
@@ -93,6 +97,13 @@ test "each period with steps is a part of its own, placed by its first step's ro
     ("8 § 1(a)", Span { began: recast }, 8),
     ("8 § 1(b)", Span { began: recast }, 9),
   ]
+}
+
+test "an answer only dates the parts' steps within its span" {
+  file = open("testdata/recast.csv")
+  recast = date("1980-06-01")
+  expect file.step_back("8 § 1", Span { began: recast }).oldest_in_parts == recast
+  expect file.step_back("8 § 1", years(none, 1932)).oldest_in_parts is none
 }
 
 test "a vacating is shared if any row vacates the enclosing provision that day" {

@@ -1,15 +1,15 @@
 // Keeps track of the parts that have been brought in, so that each is only dealt with once.
-import ./citation { Citation }
 import ./parts { Mention, Part }
+import ./period { Period }
 
 // A mention skips whole blocks of parts that are already in, or were vacated too soon. So among a
 // million parts, it looks at about 2,000 blocks, and into just the last and those with a new part.
 const block_size = 512
 
-pub type Tally { checklists: Map<Citation, Checklist> = Map() }
+pub type Tally { checklists: Map<Period, Checklist> = Map() }
 
 pub fn Tally.new() -> Tally {
-  claim every provision: Citation {
+  claim every provision: Period {
     every at: Size {
       every one: Part { not result.skips(provision, at, one) }
     }
@@ -19,7 +19,7 @@ pub fn Tally.new() -> Tally {
 }
 
 // No later mention will return this part, if it has this position among the provision's.
-pub spec fn Tally.skips(self, provision: Citation, at: Int, one: Part) -> Bool {
+pub spec fn Tally.skips(self, provision: Period, at: Int, one: Part) -> Bool {
   @checklists.get(provision) is some(checklist) and checklist.skips(at, one)
 }
 
@@ -29,16 +29,16 @@ pub fn Tally.add(edit self, mention: Mention, older: [Part]) -> List<Part> {
   claim every one in result { older.has(one) and mention.brings_in(one) }
   claim every at, one in older {
     if mention.brings_in(one) {
-      (old self).skips(mention.provision.citation, at, one) or result.has(one)
+      (old self).skips(mention.provision, at, one) or result.has(one)
     }
   }
 
   // A part is only skipped once it's been returned.
-  claim every provision: Citation {
+  claim every provision: Period {
     every at: Size {
       every one: Part {
         if @skips(provision, at, one) and not (old self).skips(provision, at, one) {
-          provision == mention.provision.citation
+          provision == mention.provision
             and at < older.size
             and (older[at] != one or result.has(one))
         }
@@ -47,7 +47,7 @@ pub fn Tally.add(edit self, mention: Mention, older: [Part]) -> List<Part> {
   }
 
   if older.is_empty() { return [] }
-  edit checklist = @checklists.get_or_insert(mention.provision.citation, Checklist {})
+  edit checklist = @checklists.get_or_insert(mention.provision, Checklist {})
   checklist.add(mention, older)
 }
 

@@ -76,12 +76,14 @@ pub spec fn WholeTable.is_route(self, route: [Period]) -> Bool {
   }
 }
 
-pub spec fn WholeTable.parts_of(self, provision: Citation) -> [Part] {
-  @parts.get(provision) else []
+pub spec fn WholeTable.parts_of(self, provision: Period) -> [Part] {
+  opaque
+
+  (@parts.get(provision.citation) else []).filter(one => provision.span.has(one.oldest))
 }
 
 pub spec fn WholeTable.older_parts(self, mention: Mention) -> [Part] {
-  @parts_of(mention.provision.citation).filter(one => mention.is_after(one.oldest))
+  @parts_of(mention.provision).filter(one => mention.is_after(one.oldest))
 }
 
 pub spec fn WholeTable.brought_in(self, mention: Mention) -> [Part] {
@@ -171,14 +173,14 @@ pub spec fn WholeTable.answers(self, question: Question, answer: Answer) -> Bool
     :steps(section) => answer is :steps(entry, oldest, vacating)
       and @gives(section, entry)
       and @begins(section, vacating)
-      and @has_no_older_part(section.citation, oldest)
+      and @has_no_older_part(section, oldest)
     :parts(asked) =>
       answer is :parts(provision, parts) and provision == asked and parts.all == @parts_of(asked)
   }
 }
 
 // If there's no date, the provision has no parts at all.
-pub spec fn WholeTable.has_no_older_part(self, provision: Citation, oldest: Date?) -> Bool {
+pub spec fn WholeTable.has_no_older_part(self, provision: Period, oldest: Date?) -> Bool {
   every one in @parts_of(provision) { oldest is some(date) and date <= one.oldest }
 }
 
@@ -186,7 +188,7 @@ pub spec fn WholeTable.agrees_with(
   self,
   entries: Map<Period, Entry>,
   rowless: [Period],
-  parts: Map<Citation, Parts>,
+  parts: Map<Period, Parts>,
 ) -> Bool {
   every section, entry in entries { @gives(@nearest(section), entry) }
     and every section in rowless { @lacks(section) }

@@ -27,10 +27,14 @@ def rows():
         yield "3 § 1(a)", "", day(n)
         yield "3 § 1(a)", "vacated", day(n + 1)
 
+    # 4 § 1 has the rest of the table as its parts, but just one is from its last use.
+    yield "4 § 1", "vacated", day(USES)
+    yield "4 § 1(new)", "", day(USES)
+
 
 def write_table():
     table = list(rows())
-    table += [(f"4 § {n // 2}(a)", "vacated" if n % 2 else "", day(n % USES))
+    table += [(f"4 § 1({n // 2})", "vacated" if n % 2 else "", day(n % USES))
               for n in range(TABLE_ROWS - len(table))]
     with open("table.csv", "w", encoding="utf-8") as file:
         file.write("section,source,date,act\n")
@@ -56,3 +60,6 @@ assert look_up("1 1", "--as-of", str(day(last))).split("\n") == [
 merger, *parts = look_up("2 1").split("\n\n")
 assert merger.count("\n") == USES and merger.count("from 3 § 1 [see its subsections]") == USES
 assert parts == [f"3 § 1(a) [until {day(n + 1)}]\n{day(n)}  enacted by An Act" for n in reversed(range(USES))]
+
+assert look_up("4 1") == (
+    f"4 § 1 [earlier use ended {day(USES)}] [see its subsections]\n\n4 § 1(new)\n{day(USES)}  enacted by An Act")
