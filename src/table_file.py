@@ -2,6 +2,7 @@
 from __future__ import annotations
 
 import datetime
+import gc
 import os
 import threading
 
@@ -42,6 +43,8 @@ class TableFile:
                 # So none of the older module's code runs until it's asked a question.
                 from derivation_table import DerivationTable, TableError
 
+                # The table has no cycles, so looking for them among its rows only wastes time.
+                gc.disable()
                 try:
                     self._table = DerivationTable(self._path, self._as_of)
                 except OSError as error:
@@ -51,6 +54,9 @@ class TableFile:
                     raise LoadError.unreadable(error.strerror) from None
                 except TableError as error:
                     raise LoadError.damaged(error.line, error.reason) from None
+                finally:
+                    gc.freeze()
+                    gc.enable()
             return self._table
 
 
