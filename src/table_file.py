@@ -43,7 +43,8 @@ class TableFile:
                 # So none of the older module's code runs until it's asked a question.
                 from derivation_table import DerivationTable, TableError
 
-                # The table has no cycles, so looking for them among its rows only wastes time.
+                # Neither the table nor its answers have reference cycles, and looking for them among
+                # a million rows takes a fifth of the time.
                 gc.disable()
                 try:
                     self._table = DerivationTable(self._path, self._as_of)
@@ -54,9 +55,6 @@ class TableFile:
                     raise LoadError.unreadable(error.strerror) from None
                 except TableError as error:
                     raise LoadError.damaged(error.line, error.reason) from None
-                finally:
-                    gc.freeze()
-                    gc.enable()
             return self._table
 
 
