@@ -126,6 +126,14 @@ fn Derivations.mentions(self) -> List<Mention> {
 
   var mentions: List<Mention> = [Mention { provision: @start }]
   for _, entry in @entries {
+    // The proof doesn't need this, but is much quicker with it.
+    invariant every mention: Mention {
+      mentions.has(mention)
+        == (mention == Mention { provision: @start } or any section, done in @entries {
+          not _rest.has(section) and any step in done.steps { step.mention() == mention }
+        })
+    }
+
     mentions.append(entry.steps.filter_map(step => step.mention()))
   }
 

@@ -4,8 +4,9 @@ part proofs/history
 import ./chain { Chain }
 import ./derivations { Derivations, Route, Step }
 import ./outline { Outline, lays_out_alike, read_alike }
-import ./parts { Mention }
+import ./parts { Mention, Part }
 import ./period { Period }
+import ./rows { VacatingRow }
 import ./tally { Tally }
 import ./whole_table { WholeTable, every_branch_is_gathered, the_right_parts_are_brought_in }
 
@@ -39,7 +40,7 @@ pub fn outlines(chain: Chain) -> List<Outline> {
     }
 
     if mentions.get(read) is some(mention) {
-      headings.bring_in(mention, found)
+      headings.bring_in(mention, found.older_parts(mention))
       read += 1
     } else {
       heading = headings.in_order.get(laid_out.size) else return laid_out
@@ -61,17 +62,36 @@ fn Headings.new(start: Period) -> Headings {
   Headings { in_order: [start], seen: Set.of([start]), tally: Tally() }
 }
 
-fn Headings.bring_in(edit self, mention: Mention, found: Derivations) {
-  proved require @has_counted(found)
-  claim @has_counted(found) and (old @in_order).is_prefix_of(@in_order)
+fn Headings.bring_in(edit self, mention: Mention, older: [Part]) {
+  claim (old @in_order).is_prefix_of(@in_order)
   claim every at in (old @in_order).size..@in_order.size {
-    any one in found.brought_in(mention) { one.section == @in_order[at] }
+    any one in older { mention.brings_in(one) and one.section == @in_order[at] }
   }
 
-  claim every one in found.brought_in(mention) { @in_order.has(one.section) }
+  claim every found: Derivations {
+    if (old self).has_counted(found) and older == found.older_parts(mention) {
+      @has_counted(found) and every one in found.brought_in(mention) { @in_order.has(one.section) }
+    }
+  }
 
-  for one in @tally.add(mention, found.older_parts(mention)).sorted_by(one => one.position) {
+  new = @tally.add(mention, older)
+  spec returned = new
+  for one in new.sorted_by(one => one.position) {
     if @seen.add(one.section) { @in_order.push(one.section) }
+  }
+
+  prove every one in returned { @in_order.has(one.section) }
+  prove every found: Derivations {
+    every at, one in older {
+      if (old self).has_counted(found)
+          and older == found.older_parts(mention)
+          and mention.brings_in(one) {
+        @in_order.has(one.section)
+      }
+    }
+  } by {
+    prove found.parts.get(mention.provision) is some(parts) and parts.all.get(at) == one
+    prove (old @tally).skips(mention.provision, at, one) or returned.has(one)
   }
 }
 
@@ -143,8 +163,34 @@ pub proof fn no_row_inside_is_left_out(whole: WholeTable, chain: Chain, inner: P
   claim has_line(outlines(chain), inner, step)
 
   spec start = chain.derivations.start
+  whole.mention_is_dated(chain.derivations, Mention { provision: start })
   the_right_parts_are_brought_in(whole, Mention { provision: start }, inner)
   no_step_is_left_out(whole, chain, inner, step)
+}
+
+// Nor is a reader shown another use of a number. If a provision was vacated before the step that
+// names it or brings it in, its lines are all from that day on, and otherwise they're all earlier.
+// The citation asked for comes after every vacating.
+pub proof fn no_step_crosses_a_vacating(
+  whole: WholeTable,
+  chain: Chain,
+  mention: Mention,
+  section: Period,
+  step: Step,
+  row: VacatingRow,
+) {
+  require whole.is_source_of(chain.derivations) and chain.derivations.has_mention(mention)
+  require section == mention.provision or whole.brings_in(mention, section)
+  require has_line(outlines(chain), section, step)
+  require whole.rows.vacatings.has(row)
+  require section.citation == row.provision or section.citation.is_inside(row.provision)
+  claim (row.date <= step.date) == (mention.date is not some(date) or row.date < date)
+
+  line_is_in_table(whole, chain.derivations, outlines(chain), section, step)
+  whole.steps_are_within(section)
+  whole.mention_is_dated(chain.derivations, mention)
+  the_right_parts_are_brought_in(whole, mention, section)
+  prove whole.rows.is_vacated(section.citation, row.date)
 }
 
 // Two lookups of a citation in one table have the same outlines, whatever happened during them.
@@ -153,6 +199,7 @@ pub proof fn outlines_depend_on_table_alone(whole: WholeTable, a: Chain, b: Chai
   require a.derivations.start.citation == b.derivations.start.citation
   claim outlines(a) == outlines(b)
 
+  whole.rows.has_one_last_period(a.derivations.start, b.derivations.start)
   one_table_reads_alike(whole, a.derivations, b.derivations)
   passes_alike(a, b, min(outlines.given(a).passes(), outlines.given(b).passes()))
 }

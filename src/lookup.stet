@@ -57,6 +57,8 @@ pub fn trace_back(table_path: Path, citation: Citation, as_of: TableDate? = none
     }
   }
 
+  claim before TableFile.open(_, given) { given == as_of }
+
   // A table that has already answered is never blamed for being unreadable or damaged.
   claim if fails LoadError(_) {
     ask_for_start never returned _ and ask_despite_crashes never called

@@ -56,7 +56,7 @@ fn answer(options: Options) -> u8 {
           and as_of == options.as_of
           and any _, whole in files { whole.is_source_of(found.derivations) }
           and found.missing.is_empty()
-          and report.was_printed(history.outlines(found), as_of)
+          and report.was_printed(history.outlines(found), options.as_of)
       }
     }
   }

@@ -28,6 +28,13 @@ pub fn Part.last_day(self) -> Int { day_or_last(@section.span.until) }
 
 fn day_or_last(date: Date?) -> Int { date?.day_number() else Int.max_value() }
 
+pub proof fn Mention.brings_in_by_date(self, one: Part) {
+  claim @brings_in(one) == match @date {
+    some(date) => one.oldest < date and (one.section.span.until is not some(until) or date <= until)
+    none => one.section.span.until is none
+  }
+}
+
 // One provision's parts. They're oldest first, so any mention is after the first few, and many
 // steps from a section with many parts don't each have to go through them all.
 pub type Parts {

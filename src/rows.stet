@@ -48,3 +48,17 @@ pub spec fn Rows.has_steps(self, period: Period) -> Bool { not @own_steps(period
 pub spec fn Rows.may_follow(self, period: Period, outer: Citation) -> Bool {
   period.span.began is not some(began) or @is_vacated(outer, began)
 }
+
+pub proof fn Rows.has_one_last_period(self, a: Period, b: Period) {
+  require @is_last_period(a) and @is_last_period(b) and a.citation == b.citation
+  claim a == b
+}
+
+pub proof fn Rows.vacates_inside(self, outer: Citation, inner: Citation, date: Date) {
+  require @is_vacated(outer, date) and inner.is_inside(outer)
+  claim @is_vacated(inner, date)
+
+  prove every row in @vacatings {
+    if outer.is_inside(row.provision) { inner.is_inside(row.provision) }
+  }
+}

@@ -87,8 +87,27 @@ fn Search.bring_in_next(edit self) {
   }
 
   mention = @pending.remove(@pending.size - 1)
+  prove every whole: WholeTable {
+    if (old self).agrees_with(whole) {
+      if @parts.get(mention.provision) is some(held) {
+        held.older_than(mention) == whole.older_parts(mention)
+          and whole.older_parts(mention).is_prefix_of(whole.parts_of(mention.provision))
+      } else {
+        (old self).may_bring_in(mention) or whole.older_parts(mention).is_empty()
+      }
+    }
+  }
+
   parts = @parts.get(mention.provision) else return
   new = @tally.add(mention, parts.older_than(mention))
+  prove every whole: WholeTable {
+    every one in new {
+      if (old self).agrees_with(whole) {
+        whole.brought_in(mention).has(one) and whole.reaches(@start, one.section)
+      }
+    }
+  }
+
   for at, one in new {
     invariant is_split_among(@found, @waiting, @entries, @rowless)
     invariant every section: Period {
@@ -97,6 +116,38 @@ fn Search.bring_in_next(edit self) {
     }
 
     if @found.add(one.section) { @waiting.push(one.section) }
+  }
+
+  prove every one in new { @found.has(one.section) }
+  prove every whole: WholeTable {
+    every at, one in whole.older_parts(mention) {
+      if (old self).agrees_with(whole) and mention.brings_in(one) { @found.has(one.section) }
+    }
+  } by {
+    prove whole.parts_of(mention.provision).get(at) == one
+    prove parts.older_than(mention).get(at) == one
+    prove (old @tally).skips(mention.provision, at, one) or new.has(one)
+  }
+
+  prove every whole: WholeTable {
+    every provision: Period {
+      every at, one in whole.parts_of(provision) {
+        if (old self).agrees_with(whole) and @tally.skips(provision, at, one) {
+          @found.has(one.section)
+        }
+      }
+    }
+  } by {
+    if not (old @tally).skips(provision, at, one) {
+      prove provision == mention.provision and parts.older_than(mention).get(at) == one
+      prove new.has(one)
+    }
+  }
+
+  prove every whole: WholeTable {
+    every section in @found {
+      if (old self).agrees_with(whole) { whole.reaches(@start, section) }
+    }
   }
 
   @asked = @waiting.last()

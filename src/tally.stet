@@ -61,13 +61,42 @@ spec fn Checklist.skips(self, at: Int, one: Part) -> Bool {
       or (@last_days.get(at / block_size) is some(last) and last < one.last_day()))
 }
 
+// What's skipped now was skipped before, or has been returned, unless it isn't the part that has
+// that position.
+spec fn Checklist.only_skips(self, before: Checklist, older: [Part], returned: [Part]) -> Bool {
+  every at: Size {
+    every one: Part {
+      if @skips(at, one) and not before.skips(at, one) {
+        at < older.size and (older[at] != one or returned.has(one))
+      }
+    }
+  }
+}
+
 fn Checklist.add(edit self, mention: Mention, older: [Part]) -> List<Part> {
+  claim every one in result { older.has(one) and mention.brings_in(one) }
+  claim every at, one in older {
+    if mention.brings_in(one) { (old self).skips(at, one) or result.has(one) }
+  }
+
+  claim @only_skips(old self, older, result)
+
+  blocks = older.size.ceil_div(block_size)
   @is_in.grow_to(older.size, false)
-  @last_days.grow_to(older.size.ceil_div(block_size), Int.max_value())
+  @last_days.grow_to(blocks, Int.max_value())
 
   var new = List<Part>()
   day = mention.day()
-  for block in 0..older.size.ceil_div(block_size) {
+  for block in 0..blocks {
+    invariant older.size <= @is_in.size and blocks <= @last_days.size
+    invariant every one in new { older.has(one) and mention.brings_in(one) }
+    invariant @only_skips(old self, older, new)
+    invariant every at, one in older {
+      if at < block * block_size and mention.brings_in(one) {
+        (old self).skips(at, one) or new.has(one)
+      }
+    }
+
     if day <= @last_days[block] { new.append(@add_block(mention, older, block)) }
   }
 
@@ -75,9 +104,35 @@ fn Checklist.add(edit self, mention: Mention, older: [Part]) -> List<Part> {
 }
 
 fn Checklist.add_block(edit self, mention: Mention, older: [Part], block: Size) -> List<Part> {
-  end = (block + 1) * block_size
+  require block * block_size < older.size <= @is_in.size and block < @last_days.size
+  claim @is_in.size == (old @is_in).size and @last_days.size == (old @last_days).size
+  claim every one in result { older.has(one) and mention.brings_in(one) }
+  claim every at, one in older {
+    if at / block_size == block and mention.brings_in(one) {
+      (old self).skips(at, one) or result.has(one)
+    }
+  }
+
+  claim @only_skips(old self, older, result)
+
+  (first, end) = (block * block_size, (block + 1) * block_size)
   var new = List<Part>(), last_day = Int.min_value()
-  for at in block * block_size..min(end, older.size) {
+  for at in first..min(end, older.size) {
+    invariant @is_in.size == (old @is_in).size
+    invariant every one in new { older.has(one) and mention.brings_in(one) }
+    invariant every i in 0..@is_in.size {
+      @is_in[i] == ((old @is_in)[i] or (first <= i < at and mention.brings_in(older[i])))
+    }
+
+    invariant every i in first..at {
+      (old @is_in)[i]
+        or if mention.brings_in(older[i]) {
+          new.has(older[i])
+        } else {
+          older[i].last_day() <= last_day
+        }
+    }
+
     if @is_in[at] { continue }
     if mention.brings_in(older[at]) {
       @is_in[at] = true

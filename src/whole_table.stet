@@ -56,6 +56,7 @@ spec fn spans(one: Part, steps: [Step]) -> Bool {
 // The period if it has steps, or else the same span of the nearest provision that encloses it and
 // has some then. If there isn't one that it may follow, it's the widest that it could have.
 pub spec fn WholeTable.nearest(self, period: Period) -> Period {
+  claim result.span == period.span
   decreases period.citation.subsection.size
 
   if @rows.has_steps(period) { return period }
@@ -214,9 +215,16 @@ pub spec fn WholeTable.is_source_of(self, found: Derivations) -> Bool {
     }
 }
 
+// The mention's provision is the period that it was in on the day before, or else its last.
+pub spec fn WholeTable.is_dated(self, mention: Mention) -> Bool {
+  date = mention.date else return @rows.is_last_period(mention.provision)
+  @rows.is_period(mention.provision) and mention.provision.span.has_day_before(date)
+}
+
 // The citation asked for brings in the last period of each of its parts. A source brings in the
 // period that each was in on the day before, if that has an older step.
 pub proof fn the_right_parts_are_brought_in(whole: WholeTable, mention: Mention, section: Period) {
+  require whole.is_dated(mention)
   claim whole.brings_in(mention, section)
     == (section.citation.is_inside(mention.provision.citation)
       and whole.rows.is_period(section)
@@ -227,6 +235,14 @@ pub proof fn the_right_parts_are_brought_in(whole: WholeTable, mention: Mention,
       } else {
         section.span.until is none
       })
+
+  prove if whole.brings_in(mention, section) { is_due(whole.rows, mention, section) } by {
+    prove every one in whole.brought_in(mention) { is_due(whole.rows, mention, one.section) } by {
+      part_is_due(whole, mention, one)
+    }
+  }
+
+  if is_due(whole.rows, mention, section) { due_part_is_brought_in(whole, mention, section) }
 }
 
 // Every section that the lookup reaches has been gathered, with all of the table's steps.

@@ -148,3 +148,22 @@ proof fn passes_alike(a: Chain, b: Chain, passes: Int) {
 
   if passes > 0 { passes_alike(a, b, passes - 1) }
 }
+
+proof fn line_is_in_table(
+  whole: WholeTable,
+  found: Derivations,
+  history: [Outline],
+  section: Period,
+  step: Step,
+) {
+  require whole.is_source_of(found)
+    and is_history(found, history)
+    and has_line(history, section, step)
+  claim whole.steps(section).has(step)
+
+  prove every outline in history {
+    every line in outline.lines { found.steps(line.section).has(line.step) }
+  }
+
+  every_branch_is_gathered(whole, found, section)
+}

@@ -70,6 +70,11 @@ proof fn part_is_listed(whole: WholeTable, mention: Mention, one: Part) {
   require whole.brought_in(mention).has(one)
   claim whole.rows.has_steps(one.section) and whole.nearest(one.section) == one.section
   claim spans(one, whole.steps(one.section))
+  claim one.section.citation.is_inside(mention.provision.citation)
+    and whole.rows.is_period(one.section)
+
+  prove whole.parts_of(mention.provision).has(one)
+  prove whole.parts.get(mention.provision.citation) is some(listed) and listed.has(one)
 }
 
 pub proof fn faults_are_in_table(found: Derivations) {
@@ -106,5 +111,56 @@ proof fn dates_are_in_table(whole: WholeTable, found: Derivations, fault: OutOfO
       and any later in whole.steps(one.section) { later.date == one.newest }
   } by {
     part_is_listed(whole, mention, one)
+  }
+}
+
+pub proof fn WholeTable.steps_are_within(self, section: Period) {
+  claim every step in @steps(section) { section.span.has(step.date) }
+}
+
+pub proof fn WholeTable.mention_is_dated(self, found: Derivations, mention: Mention) {
+  require @is_source_of(found) and found.has_mention(mention)
+  claim @is_dated(mention)
+}
+
+spec fn is_due(rows: Rows, mention: Mention, section: Period) -> Bool {
+  section.citation.is_inside(mention.provision.citation)
+    and rows.is_period(section)
+    and rows.has_steps(section)
+    and if mention.date is some(date) {
+      section.span.has_day_before(date) and any step in rows.own_steps(section) { step.date < date }
+    } else {
+      section.span.until is none
+    }
+}
+
+proof fn part_is_due(whole: WholeTable, mention: Mention, one: Part) {
+  require whole.brought_in(mention).has(one)
+  claim is_due(whole.rows, mention, one.section)
+
+  part_is_listed(whole, mention, one)
+  whole.steps_are_within(one.section)
+  mention.brings_in_by_date(one)
+}
+
+proof fn due_part_is_brought_in(whole: WholeTable, mention: Mention, section: Period) {
+  require whole.is_dated(mention) and is_due(whole.rows, mention, section)
+  claim whole.brings_in(mention, section)
+
+  spec listed = whole.parts.get(mention.provision.citation) else []
+  prove any one in listed { one.section == section }
+  prove every one in listed {
+    if one.section == section { whole.brought_in(mention).has(one) }
+  } by {
+    prove spans(one, whole.rows.own_steps(section))
+    whole.steps_are_within(section)
+    prove section.span.has(one.oldest)
+    mention.brings_in_by_date(one)
+    if mention.provision.span.began is some(began) {
+      whole.rows.vacates_inside(mention.provision.citation, section.citation, began)
+    }
+
+    prove mention.provision.span.has(one.oldest)
+    prove whole.parts_of(mention.provision).has(one)
   }
 }
