@@ -52,8 +52,6 @@ pub fn Chain.of(take derivations: Derivations) -> Chain {
 
   var ranks = Ranks()
   for section, _ in derivations.entries {
-    invariant is_ranked(derivations, ranks) and every _, rank in ranks { rank < ranks.size }
-
     if not ranks.has(section) { rank_sections(section, derivations, edit ranks) }
   }
 
@@ -84,7 +82,6 @@ fn rank_sections(start: Period, derivations: Derivations, edit ranks: Ranks) {
   var depths = Map.of_pairs([(start, 0)])  // This has the position of each section in `path`.
   while not path.is_empty() {
     invariant is_ranked(derivations, ranks) and every _, rank in ranks { rank < ranks.size }
-    invariant every section, _ in old ranks { ranks.has(section) }
     invariant if path.is_empty() { ranks.has(start) } else { path[0].section == start }
     invariant every at, visit in path {
       depths.get(visit.section) == at and not ranks.has(visit.section)

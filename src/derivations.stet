@@ -230,10 +230,4 @@ pub proof fn Derivations.closed_set_has(
   }
 
   claim sections.has(section)
-
-  prove every route: Route {
-    if route.joins(heading, section) and @is_route(route.sections) { sections.has(section) }
-  } by {
-    prove every at in 0..route.sections.size { sections.has(route.sections[at]) }
-  }
 }

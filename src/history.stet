@@ -163,7 +163,6 @@ pub proof fn no_row_inside_is_left_out(whole: WholeTable, chain: Chain, inner: P
   claim has_line(outlines(chain), inner, step)
 
   spec start = chain.derivations.start
-  whole.mention_is_dated(chain.derivations, Mention { provision: start })
   the_right_parts_are_brought_in(whole, Mention { provision: start }, inner)
   no_step_is_left_out(whole, chain, inner, step)
 }

@@ -75,7 +75,6 @@ pub fn trace_back(table_path: Path, citation: Citation, as_of: TableDate? = none
   start = Period { citation, span: first.span }
   var search = Search(start)
   while search.next_question() is some(question) {
-    invariant search.start == start
     invariant every files: Files {
       if module_answers_from(files) {
         files.get(first.digest) is some(whole) and search.agrees_with(whole)

@@ -50,10 +50,7 @@ pub fn Parts.new(take all: List<Part>) -> Parts {
   claim result.all == old all
 
   var newest_so_far = List<Date>(), last_day_so_far = List<Int>()
-  for at, one in all {
-    invariant is_bounded_by(all[..at], newest_so_far)
-    invariant has_last_days(all[..at], last_day_so_far)
-
+  for one in all {
     newest_so_far.push(max(newest_so_far.last() else one.newest, one.newest))
     last_day_so_far.push(max(last_day_so_far.last() else one.last_day(), one.last_day()))
   }

@@ -57,8 +57,4 @@ pub proof fn Rows.has_one_last_period(self, a: Period, b: Period) {
 pub proof fn Rows.vacates_inside(self, outer: Citation, inner: Citation, date: Date) {
   require @is_vacated(outer, date) and inner.is_inside(outer)
   claim @is_vacated(inner, date)
-
-  prove every row in @vacatings {
-    if outer.is_inside(row.provision) { inner.is_inside(row.provision) }
-  }
 }

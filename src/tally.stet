@@ -88,8 +88,6 @@ fn Checklist.add(edit self, mention: Mention, older: [Part]) -> List<Part> {
   var new = List<Part>()
   day = mention.day()
   for block in 0..blocks {
-    invariant older.size <= @is_in.size and blocks <= @last_days.size
-    invariant every one in new { older.has(one) and mention.brings_in(one) }
     invariant @only_skips(old self, older, new)
     invariant every at, one in older {
       if at < block * block_size and mention.brings_in(one) {
@@ -118,12 +116,6 @@ fn Checklist.add_block(edit self, mention: Mention, older: [Part], block: Size) 
   (first, end) = (block * block_size, (block + 1) * block_size)
   var new = List<Part>(), last_day = Int.min_value()
   for at in first..min(end, older.size) {
-    invariant @is_in.size == (old @is_in).size
-    invariant every one in new { older.has(one) and mention.brings_in(one) }
-    invariant every i in 0..@is_in.size {
-      @is_in[i] == ((old @is_in)[i] or (first <= i < at and mention.brings_in(older[i])))
-    }
-
     invariant every i in first..at {
       (old @is_in)[i]
         or if mention.brings_in(older[i]) {

@@ -65,7 +65,6 @@ proof fn way_is_in_chains(
         found.has(way[at]) and is_in_a_chain(found, history, way[at])
       }
     } by {
-      prove found.has_mention(mention) and found.has(mention.provision)
       mention_is_followed(found, history, way[at - 1], mention)
     }
   }

@@ -73,7 +73,6 @@ proof fn part_is_listed(whole: WholeTable, mention: Mention, one: Part) {
   claim one.section.citation.is_inside(mention.provision.citation)
     and whole.rows.is_period(one.section)
 
-  prove whole.parts_of(mention.provision).has(one)
   prove whole.parts.get(mention.provision.citation) is some(listed) and listed.has(one)
 }
 
@@ -139,8 +138,6 @@ proof fn part_is_due(whole: WholeTable, mention: Mention, one: Part) {
   claim is_due(whole.rows, mention, one.section)
 
   part_is_listed(whole, mention, one)
-  whole.steps_are_within(one.section)
-  mention.brings_in_by_date(one)
 }
 
 proof fn due_part_is_brought_in(whole: WholeTable, mention: Mention, section: Period) {
@@ -153,7 +150,6 @@ proof fn due_part_is_brought_in(whole: WholeTable, mention: Mention, section: Pe
     if one.section == section { whole.brought_in(mention).has(one) }
   } by {
     prove spans(one, whole.rows.own_steps(section))
-    whole.steps_are_within(section)
     prove section.span.has(one.oldest)
     mention.brings_in_by_date(one)
     if mention.provision.span.began is some(began) {
