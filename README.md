@@ -32,12 +32,13 @@ follows a space, and whose last word is exactly four digits. A label or other te
 - A space, which may be a no-break space, is what tells a year from a label. `9 § 1 (2018)` is
   section 1, but `9 § 1(2018)` is its subsection (2018).
 - The year doesn't choose an edition of the code. Every year gets the same chain, from the one table.
+  For an earlier date, use `--as-of`.
 
 | Exit code | Meaning |
 |-|-|
 | 0 | Every chain was printed whole. |
 | 1 | A chain has a cycle or a date out of order, or a section isn't in the table. |
-| 2 | The citation or the table can't be read, or the file's name can't be used. |
+| 2 | The citation, the as-of date or the table can't be read, or the file's name can't be used. |
 | 3 | The table's module keeps crashing or answered wrongly, the file changed during the lookup, or output was lost. |
 
 ## Subsections
@@ -60,6 +61,41 @@ part that's brought in gets one chain of its own, and whatever brings it in is m
 - Chains come in the order that they're brought in, reading from the top, and those of one line in the
   order of their first rows. `[traced above]` refers only to the same chain.
 
+## Reused numbers
+A row whose source is exactly `vacated` says that a provision, and everything inside it, was given up on
+that day. It's checked like any row, but isn't a step. Vacatings cut a provision's history into
+*periods*, and a vacating's own day is in the period after. In all the rules here, each period counts as
+a separate provision.
+
+    26 § 30,,1984-07-18,Act of 1984
+    26 § 41,26 § 30,1986-10-22,Act of 1986
+    26 § 30,vacated,1986-10-22,Act of 1986
+    26 § 30,,1992-10-24,Act of 1992
+
+With those rows, 26 § 41 and 26 § 30 each get their own history:
+
+    26 § 41
+    1986-10-22  from 26 § 30 [until 1986-10-22] by Act of 1986
+    1984-07-18  enacted by Act of 1984
+
+    26 § 30 [earlier use ended 1986-10-22]
+    1992-10-24  enacted by Act of 1992
+
+- The citation that you ask for means its last period, and a step's source means the period that it was
+  in on the day before. So do the parts that each brings in, whose other periods are left out.
+- A subsection with no steps in its period takes those that the nearest enclosing provision has in that
+  period. It never follows one whose own period began earlier, so a repealed subsection doesn't inherit
+  its section's history.
+- If a period is missing, and a vacating began it, the message gives that date and act.
+- `--as-of 1985-01-01` answers as if the table had only the rows dated on or before that day, vacatings
+  included, and marks the first heading `[as of 1985-01-01]`. A malformed row still refuses the table,
+  whatever its date.
+
+There are three limits.
+- Reuse is never guessed. Without a vacating, all of a number's rows are one provision's history.
+- A date that's mistyped into another period, or past the as-of date, hides its step, and nothing says so.
+- On the day that a number is vacated, no step can take from its new holder.
+
 ## The table
 It's a CSV file in UTF-8, with a row for each step, in any order. Citations are in canonical form,
 with no date notes, and a row with no source is an original enactment. It has to be an ordinary file,
@@ -75,8 +111,8 @@ with rows missing or its last act shortened.
 
 The Python module legacy/derivation_table.py holds it, in a process of its own. If that crashes, the
 command rebuilds the table from the file and goes on. Loading a million rows takes about 6 seconds
-and 400 MB, and a second or two more if they're all subsections. A lookup that brings in 900,000 parts
-takes about 40 seconds, and 1.5 GB besides the module's.
+and 400 MB, and a second or two more if they're all subsections. Vacatings and `--as-of` make little
+difference. A lookup that brings in 900,000 parts takes about 40 seconds, and 2.1 GB besides the module's.
 
 Stet starts that process before the program's own code, so the script's one job is to start over if
 it crashes then. `main` also runs by itself, but a crash in its first 40 ms or so ends it with 2 or
@@ -87,24 +123,31 @@ it crashes then. `main` also runs by itself, but a crash in its first 40 ms or s
 - In an accepted chain, no way back comes to a section twice, and no step is dated later than the one
   before it. This holds whatever the module answers.
 
-The rest assume that each of the module's answers has the rows or the parts that its file has for that
-citation, and that files with the same SHA-256 digest are the same. They hold whichever calls crash.
+The rest assume that each of the module's answers has the periods, rows and parts that its file has for
+that citation up to the as-of date, and that files with the same SHA-256 digest are the same. They hold
+whichever calls crash, and each period counts as a provision of its own.
+- No step is shown from the other side of a vacating. The steps of a source, and of each part that it
+  brings in, are on the same side of each of their vacatings as the day before the step that names it.
+  Those of the citation asked for, and of its parts, are on or after all of theirs.
 - Every branch is followed. In each chain, each section or subsection that it reaches gets one line for
   each of its steps, with the table's source, date and act, and there are no other steps. A source's
   steps begin on the next line, or else they're all above in that chain and it's marked `[traced above]`.
-- The citation asked for brings in all its parts, and a source just those with a step strictly before
-  the one that it's the source of. Each is marked exactly when it brings in a part.
+- The citation asked for brings in the last period of each of its parts. A source brings in the period
+  that each was in on the day before, if that has a step by then. Each is marked exactly when it brings
+  in a part.
 - The first chain is the citation's own. Each other part that's brought in gets one chain, below a
   line that brings it in, and there are no other chains.
-- Every row of every provision inside the citation gets a line.
+- Every step of each period that's reached or brought in gets a line, and so does every step in the last
+  period of every provision inside the citation.
 - No step of a part is later than a step whose source brings it in.
-- The sections that are reported as not in the table are exactly those that have no rows in them or in
-  a provision that encloses them, and that are asked for or reached without bringing in a part.
+- The sections that are reported as not in the table are exactly those that have no steps in their period,
+  in their own rows or those of a provision that they may follow, and that are asked for or reached
+  without bringing in a part.
 - A lookup only gives exit code 0 if there are no such sections, and it has printed each chain's
   heading and lines, in order, and nothing else.
-- A rebuild never changes the output: any two lookups of a citation in one table that aren't refused
-  get the same chains, in the same order and with the same lines. If the file is edited meanwhile, they
-  never mix two versions of it.
+- A rebuild never changes the output: any two lookups of a citation in one table, as of one date, that
+  aren't refused get the same chains, in the same order and with the same lines. If the file is edited
+  meanwhile, they never mix two versions of it.
 - When a lookup is rejected, the cycle or the two steps that are named are really in the table, behind
   the citation or a part that's brought in, in the rows of the provisions that it names.
 - Once the table has answered, the lookup never refuses it as unreadable or damaged.
@@ -116,12 +159,18 @@ the command.
 ## What's checked at run time
 - No step that the module returns is dated later than the section it derives, and that section's date
   is that of one of its steps. The proofs about dates rely on this.
+- Each step that it returns is within the period that was asked about, or within its part's. Each source's
+  period has the day before its step.
 - Each source and each part that the module returns is a canonical citation, and parts come oldest first.
 - All of a lookup's answers have the same digest, or no chain is printed.
 
 ## What's only tested
-- That the module answers with its file's rows and parts, and refuses a damaged file at the right line.
-  The built program is compared with a plain model on 200 random tables, with two lookups in each.
+- That the module answers with its file's rows and parts, finds their periods from its vacatings, and
+  refuses a damaged file at the right line. The built program is compared with a plain model on 400
+  random tables, half of them with vacatings, with two lookups in each.
+- That rows after the as-of date never change the answer, also after a crash. The module leaves them out
+  as it loads, and the model's as-of lookups are run again on a file without them.
+- Which vacating is named for a missing period.
 - That a pipe or an unusable name is refused, and that a file that's replaced while Python starts
   gives exit code 3.
 - That Stet and Python accept the same canonical citations, on about 20,000 texts.
