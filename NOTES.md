@@ -1,7 +1,9 @@
 # Notes
 
 ## Open questions
-None.
+- Which row should `--currency` name with `--as-of`? Its ticket says the newest row in the file, but a
+  later row would then change the answer, against rule 14. So it names the newest row up to the as-of
+  date, and there's no line if every row is later. To name the file's newest, rule 14 needs an exception.
 
 ## Rules that must always hold
 In each rule here and below, every period of a provision counts as a separate provision, whose rows
@@ -25,6 +27,8 @@ are just its steps. With `--as-of`, the table is just its rows up to that day.
 12. No provision is ever shown with a step from the other side of one of its vacatings.
 13. A lookup that exits 0 shows every step of each period that it reaches or brings in.
 14. Well-formed rows dated after the as-of date never change the answer.
+15. `--currency` never changes a chain, another message or the exit code.
+16. The act and the date in the currency line come from one row, in the same table as the chains above it.
 
 ## Other rules
 - A citation names one section until it's vacated. If a chain passes through a section in 1950, and
@@ -39,6 +43,9 @@ are just its steps. With `--as-of`, the table is just its rows up to that day.
   of 1955)`. No message has the mark `[as of …]`.
 - An as-of date has no padding, and isn't in the year 0000, which the table can't hold either. It may be
   in the future.
+- On standard error, the currency line doesn't begin with `derivation:`, and its act is shown as in a
+  step's line, though the message above it may escape the same act's control characters.
+- The currency line is output like any other, so the exit code is 3 if it can't be written after the chains.
 - A table covers one code, and the canonical form doesn't name it. A user may write "U.S.C.", which is
   dropped. Any other code's name is refused.
 - A title or section number begins with a digit, and may have letters, hyphens and periods. Letters
