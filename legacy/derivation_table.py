@@ -57,13 +57,15 @@ class TableError(Exception):
 class DerivationTable:
     """A whole table, in memory. Its digest identifies the bytes that it was loaded from.
 
-    Rows dated after `as_of` are checked, and then left out.
+    Rows dated after `as_of` are checked, and then left out. Of the rest, `newest` is the first with the
+    latest date, whether it's a step or a vacating. It's None if there are no rows.
     """
 
     def __init__(self, path, as_of=None):
         with open(path, "rb") as file:
             contents = file.read()
         self.digest = hashlib.sha256(contents).hexdigest()
+        self.newest = None
         self._steps = {}
         self._vacatings = {}
         for line, fields in _read_rows(contents):
@@ -74,6 +76,8 @@ class DerivationTable:
             if as_of is None or row.date <= as_of:
                 rows = self._vacatings if row.source == VACATED else self._steps
                 rows.setdefault(row.section, []).append(row)
+                if self.newest is None or row.date > self.newest.date:
+                    self.newest = row
 
         # In the order of their dates, the rows of any one period are side by side.
         for rows in itertools.chain(self._steps.values(), self._vacatings.values()):

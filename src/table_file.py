@@ -6,7 +6,7 @@ import gc
 import os
 import threading
 
-from stet import Answer, Listing, LoadError, PartListing, PartsAnswer, Row, Span, SpanAnswer, Vacating
+from stet import Answer, Listing, LoadError, NewestRow, PartListing, PartsAnswer, Row, Span, SpanAnswer, Vacating
 
 
 class TableFile:
@@ -22,7 +22,8 @@ class TableFile:
 
     def last_span(self, section: str) -> SpanAnswer:
         table = self._loaded()
-        return SpanAnswer(table.digest, Span(*table.span_on(section, datetime.date.max)))
+        newest = table.newest and NewestRow(table.newest.date, table.newest.act)
+        return SpanAnswer(table.digest, Span(*table.span_on(section, datetime.date.max)), newest)
 
     def step_back(self, section: str, span: Span) -> Answer:
         table = self._loaded()

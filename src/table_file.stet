@@ -23,7 +23,12 @@ pub data Answer {
   vacating: Vacating? = none,
 }
 
-pub data SpanAnswer { digest: Text, span: Span }
+// The first row with the table's latest date, whether it's a step or a vacating.
+pub data NewestRow { date: Date, act: Text }
+
+// Every lookup begins with this answer, so `newest` comes with it. A question of its own would be
+// one more that could crash. It's none if the table has no rows.
+pub data SpanAnswer { digest: Text, span: Span, newest: NewestRow? }
 
 // A period of a provision inside another, that has steps of its own. Positions are in the order of
 // their first rows, and the dates are those of the oldest and newest.

@@ -85,6 +85,28 @@ test "the last period is the one after the last vacating, up to the as-of date" 
   expect file.last_span("1 § 1(a)(1)").span == years(began, none)
 }
 
+fn newest(file: Path, as_of: Date? = none) -> NewestRow? {
+  TableFile.open(grants.readable(file), as_of).last_span("1 § 1").newest
+}
+
+test "the newest row is the first with the latest date, whether it's a step or a vacating" {
+  (name, day, act) = each(
+    ("current", "1997-08-05", "Act of 1997"),
+    ("current_repeal", "2014-12-19", "Repeal of 2014"),
+    ("current_tie", "2004-01-01", "Laws 2003, ch. 40"),
+  )
+  expect newest("testdata/{name}.csv") == NewestRow { date: date(day), act }
+}
+
+test "the newest row is never after the as-of date" {
+  (as_of, act) =
+    each(("1960-01-01", "Act of 1960"), ("1959-12-31", "Act of 1950"), ("1939-12-31", "First Act"))
+  expect newest("testdata/vacatings.csv", date(as_of))?.act == act
+}
+
+expect newest("testdata/current.csv", date("1984-07-17")) is none
+expect newest("testdata/no_rows.csv") is none
+
 test "each period with steps is a part of its own, placed by its first step's row" {
   recast = date("1980-06-01")
   listed = [Span { until: recast }, Span { began: recast }].flat_map(

@@ -1,0 +1,1 @@
+section,source,date,act
