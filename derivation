@@ -1,5 +1,5 @@
 #!/bin/sh
-# derivation TABLE CITATION [--as-of DATE]
+# derivation TABLE CITATION [--as-of DATE] [--currency]
 #
 # Runs the program `main` that's beside this script, and runs it again if the table's module crashes
 # as it starts. The program recovers from any later crash itself. It can't from these, since Stet

@@ -11,7 +11,9 @@ import ./citation { Citation }
 import ./derivations { Answer, Entry, Question, Search, Step }
 import ./parts { Part, Parts }
 import ./period { Period }
-import ./table_file { Listing, LoadError, PartListing, Row, SpanAnswer, TableDate, TableFile }
+import ./table_file {
+  Listing, LoadError, NewestRow, PartListing, Row, SpanAnswer, TableDate, TableFile,
+}
 import ./whole_table { WholeTable, faults_are_in_table }
 
 // This counts tries at one question, so a lookup can survive any number of crashes in all.
@@ -25,15 +27,22 @@ pub table ModuleError | message: Str {
 
 data Reply { digest: Text, answer: Answer }
 
-// Only main's own task may call this, since it opens the handle.
-pub fn trace_back(table_path: Path, citation: Citation, as_of: TableDate? = none) -> Chain {
-  claim if succeeds { result.derivations.start.citation == citation }
+// `newest` is none if the table has no rows.
+pub data Findings { chain: Chain, newest: NewestRow? }
 
-  // However often the module is rebuilt, the chain is the one in a file that it loaded, and never a
-  // mixture of two. If the chain is rejected, the fault is in such a file.
+pub spec fn Findings.come_from(self, whole: WholeTable) -> Bool {
+  whole.is_source_of(@chain.derivations) and @newest == whole.newest
+}
+
+// Only main's own task may call this, since it opens the handle.
+pub fn trace_back(table_path: Path, citation: Citation, as_of: TableDate? = none) -> Findings {
+  claim if succeeds { result.chain.derivations.start.citation == citation }
+
+  // However often the module is rebuilt, the chain and the newest row are those of one file that it
+  // loaded, and never a mixture of two. If the chain is rejected, the fault is in such a file.
   claim every files: Files {
     if succeeds and module_answers_from(files) {
-      any _, whole in files { whole.is_source_of(result.derivations) }
+      any _, whole in files { result.come_from(whole) }
     }
   }
 
@@ -93,7 +102,7 @@ pub fn trace_back(table_path: Path, citation: Citation, as_of: TableDate? = none
 
   found = search.finish()
   proof faults_are_in_table(found)
-  Chain.of(found)
+  Findings { chain: Chain.of(found), newest: first.newest }
 }
 
 spec fn is_start(whole: WholeTable, citation: Citation, start: Period) -> Bool {
@@ -118,6 +127,7 @@ fn ask_for_start(file: TableFile, citation: Citation) -> SpanAnswer {
     if succeeds and module_answers_from(files) {
       files.get(result.digest) is some(whole)
         and whole.rows.is_last_period(Period { citation, span: result.span })
+        and result.newest == whole.newest
     }
   }
 
@@ -214,13 +224,14 @@ fn read_citation(text: Str) -> Citation {
 pub type Files = Map<Text, WholeTable>
 
 // This is all that the proofs assume of the module: each answer has the period, the rows or the
-// parts that the file with its digest has for the citation, up to the as-of date. They assume
-// nothing about when it crashes.
+// parts that the file with its digest has for the citation, up to the as-of date, and the first has
+// that file's newest row. They assume nothing about when it crashes.
 pub spec fn module_answers_from(files: Files) -> Bool {
   every TableFile.last_span(_, text) returned answer {
     if Citation.read_canonical(text) is some(asked) {
       files.get(answer.digest) is some(whole)
         and whole.rows.is_last_period(Period { citation: asked, span: answer.span })
+        and answer.newest == whole.newest
     }
   }
     and every TableFile.step_back(_, text, span) returned answer {

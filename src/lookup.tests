@@ -58,11 +58,11 @@ fn Flaky.begin_call(self) -> Text? {
 }
 
 // This chain has five sections, so it takes five calls after the one for the last period.
-fn look_up() -> Chain {
+fn look_up() -> Findings {
   trace_back("testdata/code.csv", Citation { title: "12", section: "301" })
 }
 
-fn look_up_with(flaky: Flaky) -> Chain {
+fn look_up_with(flaky: Flaky) -> Findings {
   sim.allow_panics(flaky.crashes.size)
   with Calls = CallCount {}, TableFiles = flaky { look_up() }
 }
@@ -142,7 +142,7 @@ test "a step or a source that's on the wrong side of a vacating is refused" {
 }
 
 // This takes eleven calls. Two of them ask for parts.
-fn look_up_parts_with(flaky: Flaky) -> Chain {
+fn look_up_parts_with(flaky: Flaky) -> Findings {
   sim.allow_panics(flaky.crashes.size)
   with Calls = CallCount {}, TableFiles = flaky {
     trace_back("testdata/revised.csv", Citation { title: "49", section: "101" })

@@ -1,4 +1,4 @@
-// derivation TABLE CITATION [--as-of DATE]
+// derivation TABLE CITATION [--as-of DATE] [--currency]
 //
 // Prints where a section of a code came from, back to its original enactment.
 import cli
@@ -12,17 +12,18 @@ import ./history
 import ./lookup
 import ./period { Period }
 import ./report
-import ./table_file { LoadError, TableDate }
+import ./table_file { LoadError, NewestRow, TableDate }
 
 // Prints where a section came from, with the date and the act behind each step.
 data Options {
   table_file: cli.File,  // a CSV file with the columns section, source, date and act
   citation: Text,        // such as "42 U.S.C. § 1983(a)" or "42 1983(a)"
   as_of: TableDate?,     // leave out the rows dated after this day, such as 1985-01-01
+  currency: Bool,        // end with the act and the date of the table's newest row
 }
 
 Options is cli.Cli {
-  table_file as "TABLE", citation as "CITATION", as_of as "--as-of DATE"
+  table_file as "TABLE", citation as "CITATION", as_of as "--as-of DATE", currency as "--currency"
 }
 
 table Failure   | exit_code: u8 {
@@ -48,15 +49,19 @@ fn run_command() -> u8 {
 
 fn answer(options: Options) -> u8 {
   // Exit code 0 means that each of the citation's chains was printed whole, as a file that the
-  // module loaded has it.
+  // module loaded has it, and that `--currency` only added that file's newest row.
   claim every files: lookup.Files {
     if result == 0 and lookup.module_answers_from(files) {
       any lookup.trace_back(_, _, as_of) returned found {
-        Citation.read(options.citation) == found.derivations.start.citation
+        Citation.read(options.citation) == found.chain.derivations.start.citation
           and as_of == options.as_of
-          and any _, whole in files { whole.is_source_of(found.derivations) }
-          and found.missing.is_empty()
-          and report.was_printed(history.outlines(found), options.as_of)
+          and any _, whole in files { found.come_from(whole) }
+          and found.chain.missing.is_empty()
+          and report.was_printed(
+            history.outlines(found.chain),
+            options.as_of,
+            if options.currency { found.newest } else { none },
+          )
       }
     }
   }
@@ -73,10 +78,10 @@ fn answer(options: Options) -> u8 {
     }
   }
 
-  print_chains(found, options.as_of)
+  print_chains(found.chain, options.as_of, if options.currency { found.newest } else { none })
 }
 
-fn print_chains(found: Chain, as_of: Date?) -> u8 {
+fn print_chains(found: Chain, as_of: Date?, currency: NewestRow?) -> u8 {
   // Unless output is lost, the chains are printed, and the exit code says whether one has a gap.
   claim if report.print never failed {
     result == if found.missing.is_empty() { 0 } else { 1 }
@@ -85,19 +90,21 @@ fn print_chains(found: Chain, as_of: Date?) -> u8 {
   }
 
   claim if result != 3 and not found.derivations.lacks_start() {
-    report.was_printed(history.outlines(found), as_of)
+    report.was_printed(history.outlines(found), as_of, currency)
   }
 
   claim if result == 0 {
-    found.missing.is_empty() and report.was_printed(history.outlines(found), as_of)
+    found.missing.is_empty() and report.was_printed(history.outlines(found), as_of, currency)
   }
 
   if found.derivations.lacks_start() {
     start = found.derivations.start
-    return complain(:no_full_chain, "{start} isn't in the table{vacating_note(found, start)}")
+    exit_code = complain(:no_full_chain, "{start} isn't in the table{vacating_note(found, start)}")
+    if currency is some(newest) { Log.line(system.unquoted_line(report.currency_line(newest))) }
+    return exit_code
   }
 
-  report.print(history.outlines(found), as_of) catch e {
+  report.print(history.outlines(found), as_of, currency) catch e {
     return complain(:breakdown, "the output is incomplete: {e}")
   }
 

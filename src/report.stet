@@ -3,18 +3,27 @@
 import io
 import printf
 import time { Date }
-import ./derivations { Name, Step }
+import ./derivations { Name }
 import ./outline { Line, Outline, Place }
+import ./table_file { NewestRow }
 
-pub fn print(outlines: [Outline], as_of: Date?) {
-  claim if succeeds { was_printed(outlines, as_of) }
+// `currency` is the row to name below the chains, if there's one to name.
+pub fn print(outlines: [Outline], as_of: Date?, currency: NewestRow?) {
+  claim if succeeds { was_printed(outlines, as_of, currency) }
 
-  io.with_stdout(add => write(outlines, as_of, add))
+  io.with_stdout(add => {
+    write(outlines, as_of, add)
+    if currency is some(newest) { add(footer(newest)) }
+  })
 }
 
-// Standard output has had each heading and each line, once and in order, and nothing else.
-pub spec fn was_printed(outlines: [Outline], as_of: Date?) -> Bool {
-  io.printed() == text_of(outlines, as_of)
+// Standard output has had each heading and each line, once and in order, then any footer, and
+// nothing else.
+pub spec fn was_printed(outlines: [Outline], as_of: Date?, currency: NewestRow?) -> Bool {
+  io.printed() == match currency {
+    some(newest) => text_of(outlines, as_of) + footer(newest).bytes
+    none => text_of(outlines, as_of)
+  }
 }
 
 spec fn text_of(outlines: [Outline], as_of: Date?) -> [u8] {
@@ -44,7 +53,14 @@ fn heading(outline: Outline, as_of: Date?) -> Text {
 }
 
 fn draw(outline: Outline, line: Line) -> Text {
-  "{indent(outline, line)}{mark(line.place)}{line.step.date}  {origin(line)} by {act(line.step)}\n"
+  step = line.step
+  "{indent(outline, line)}{mark(line.place)}{step.date}  {origin(line)} by {act(step.act)}\n"
+}
+
+fn footer(newest: NewestRow) -> Text { "\n{currency_line(newest)}\n" }
+
+pub fn currency_line(newest: NewestRow) -> Text {
+  "Table current through {act(newest.act)} ({newest.date})"
 }
 
 table mark(place: Place) -> Str {
@@ -83,4 +99,4 @@ fn marks(name: Name, brings_in_parts: Bool, is_traced_above: Bool = false) -> Te
 }
 
 // The table's text mustn't be able to move a terminal's cursor and redraw the chain.
-fn act(step: Step) -> Text { printf.replace_control_chars(step.act) }
+fn act(name: Str) -> Text { printf.replace_control_chars(name) }

@@ -1,5 +1,5 @@
 import ./chain { Chain }
-import ./derivations { Derivations, Entry }
+import ./derivations { Derivations, Entry, Step }
 import ./history
 import ./samples { Row, cite, gather, new_year, row }
 

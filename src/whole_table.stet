@@ -9,9 +9,15 @@ import ./derivations { Answer, Derivations, Entry, Name, Question, Route, Step }
 import ./parts { Mention, Part, Parts }
 import ./period { Period, Vacating }
 import ./rows { Rows }
+import ./table_file { NewestRow }
 
-// The rows up to the as-of date, and each citation's parts in the order that the module gives them.
-pub type WholeTable { pub readonly rows: Rows, pub readonly parts: Map<Citation, List<Part>> }
+// The rows up to the as-of date, each citation's parts in the order that the module gives them, and
+// the row that it names as the newest.
+pub type WholeTable {
+  pub readonly rows: Rows,
+  pub readonly parts: Map<Citation, List<Part>>,
+  pub readonly newest: NewestRow?,
+}
   claim lists_each_part(@rows, @parts) and dates_each_source(@rows)
 
 // A step's source is the period that it was in on the day before the step.
