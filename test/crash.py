@@ -138,6 +138,16 @@ def test_rebuild_keeps_as_of_date():
     assert "killed by signal 9" in errors, errors
 
 
+def test_currency_is_never_from_another_table():
+    exit_code, output, errors = crash_mid_lookup(TABLE, options=["--currency"])
+    assert exit_code == 0 and output == CHAIN + "\nTable current through Act 0 (1950-01-01)\n", errors
+    assert "killed by signal 9" in errors, errors
+
+    # The new row isn't in the chain, so only the line could show it.
+    exit_code, output, errors = crash_mid_lookup(TABLE + "2 § 1,,1990-01-01,Later Act\n", options=["--currency"])
+    assert exit_code == 3 and output == "" and errors.endswith(CHANGED), errors
+
+
 def test_rebuild_from_edited_file():
     half_written = TABLE[:TABLE.index(",1 § 500,")]
     for contents in [TABLE.replace("First Act", "Other Act"), half_written]:
@@ -218,6 +228,7 @@ pathlib.Path("short.csv").write_text(SHORT_TABLE, encoding="utf-8")
 install_launcher()
 test_crash_mid_lookup()
 test_rebuild_keeps_as_of_date()
+test_currency_is_never_from_another_table()
 test_rebuild_from_edited_file()
 test_file_replaced_at_any_moment()
 test_crash_during_first_load()

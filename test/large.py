@@ -31,14 +31,15 @@ def rows():
 
 def write_table():
     table = list(rows())
-    table += [(f"5 § {n}", "") for n in range(TABLE_ROWS - len(table))]
+    table += [(f"5 § {n}", "") for n in range(TABLE_ROWS - len(table) - 1)]
     with open("table.csv", "w", encoding="utf-8") as file:
         file.write("section,source,date,act\n")
         file.writelines(f"{section},{source},1950-01-01,An Act\n" for section, source in table)
+        file.write("6 § 1,,1950-01-02,Last Act\n")
 
 
-def look_up(citation, exit_code=0):
-    command = [os.environ["PROGRAM"], "table.csv", citation]
+def look_up(citation, *options, exit_code=0):
+    command = [os.environ["PROGRAM"], "table.csv", citation, *options]
     result = subprocess.run(command, capture_output=True, encoding="utf-8", timeout=120)
     assert result.returncode == exit_code, result.stderr[:1000]
     return result
@@ -60,3 +61,5 @@ assert diamonds.count("\n") == 2 + 4 * DIAMONDS and diamonds.count("[traced abov
 
 # The date notes nearly fill the 128 KiB that Linux allows for one argument.
 assert look_up("4 0" + " (2018)" * 18_000).stdout == diamonds
+
+assert look_up("4 0", "--currency").stdout == f"{diamonds}\nTable current through Last Act (1950-01-02)\n"

@@ -165,10 +165,23 @@ def can_find_rows(rows, message):
             and any((row.section, row.date) == (listed[2], later) for row in rows))
 
 
-def look_up(rows, citation, as_of):
+def with_currency(rows, result):
+    """Returns what a lookup's result becomes with --currency."""
+    exit_code, output, errors = result
+    if not rows:
+        return result
+    latest = max(row.date for row in rows)
+    act = next(row.act for row in rows if row.date == latest)
+    line = f"Table current through {act} ({latest})\n"
+    if output:
+        return exit_code, f"{output}\n{line}", errors
+    return exit_code, output, errors + line if "isn't in the table" in errors else errors
+
+
+def look_up(rows, citation, as_of, *options):
     with open("table.csv", "w", encoding="utf-8", newline="") as file:
         csv.writer(file).writerows([Row._fields, *rows])
-    command = [os.environ["PROGRAM"], "table.csv", citation, *(["--as-of", as_of] if as_of else [])]
+    command = [os.environ["PROGRAM"], "table.csv", citation, *options, *(["--as-of", as_of] if as_of else [])]
     result = subprocess.run(command, capture_output=True, encoding="utf-8", timeout=60)
     return result.returncode, result.stdout, result.stderr
 
@@ -184,6 +197,7 @@ def check(all_rows, citation, as_of=None):
     if rows != all_rows:
         # The model allows a choice of messages, but later rows mustn't even change that.
         assert look_up(rows, citation, as_of) == result, case
+    assert look_up(all_rows, citation, as_of, "--currency") == with_currency(rows, result), case
 
     start = period_on(rows, citation, LAST_DAY)
     own_parts = parts_on(rows, citation, LAST_DAY)
