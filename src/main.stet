@@ -66,6 +66,18 @@ fn answer(options: Options) -> u8 {
     }
   }
 
+  // Whatever the exit code, the currency line is about the same file as the chains.
+  claim before print_chains(found, _, currency) {
+    every files: lookup.Files {
+      if lookup.module_answers_from(files) {
+        any _, whole in files {
+          whole.is_source_of(found.derivations)
+            and currency == if options.currency { whole.newest } else { none }
+        }
+      }
+    }
+  }
+
   start = Citation.read(options.citation)
     else return complain(:bad_input, "\"{options.citation}\" isn't a citation such as 42 § 1983(a)")
 

@@ -11,19 +11,18 @@ import ./table_file { NewestRow }
 pub fn print(outlines: [Outline], as_of: Date?, currency: NewestRow?) {
   claim if succeeds { was_printed(outlines, as_of, currency) }
 
+  // This fails if any output was lost. The footer shares the chains' flush, since a second one
+  // would find the pipe closed after `| head`, and change the exit code.
   io.with_stdout(add => {
-    write(outlines, as_of, add)
-    if currency is some(newest) { add(footer(newest)) }
+    write(outlines, as_of)
+    add(footer(currency))
   })
 }
 
 // Standard output has had each heading and each line, once and in order, then any footer, and
 // nothing else.
 pub spec fn was_printed(outlines: [Outline], as_of: Date?, currency: NewestRow?) -> Bool {
-  io.printed() == match currency {
-    some(newest) => text_of(outlines, as_of) + footer(newest).bytes
-    none => text_of(outlines, as_of)
-  }
+  io.printed() == text_of(outlines, as_of) + footer(currency).bytes
 }
 
 spec fn text_of(outlines: [Outline], as_of: Date?) -> [u8] {
@@ -34,11 +33,12 @@ spec fn text_of(outlines: [Outline], as_of: Date?) -> [u8] {
   })
 }
 
-// Passes the outlines to `add`, a line at a time.
-fn write<E>(outlines: [Outline], as_of: Date?, add: fn([u8]) fails E) {
+fn write(outlines: [Outline], as_of: Date?) {
+  claim io.printed() == text_of(outlines, as_of)
+
   for outline in outlines {
-    add(heading(outline, as_of))
-    for line in outline.lines { add(draw(outline, line)) }
+    Stdout.write(heading(outline, as_of))
+    for line in outline.lines { Stdout.write(draw(outline, line)) }
   }
 }
 
@@ -57,7 +57,12 @@ fn draw(outline: Outline, line: Line) -> Text {
   "{indent(outline, line)}{mark(line.place)}{step.date}  {origin(line)} by {act(step.act)}\n"
 }
 
-fn footer(newest: NewestRow) -> Text { "\n{currency_line(newest)}\n" }
+fn footer(currency: NewestRow?) -> Text {
+  claim result.is_empty() == (currency is none)
+
+  newest = currency else return ""
+  "\n{currency_line(newest)}\n"
+}
 
 pub fn currency_line(newest: NewestRow) -> Text {
   "Table current through {act(newest.act)} ({newest.date})"

@@ -1,12 +1,14 @@
+import system { FakeStdout }
 import ./chain { Chain }
 import ./derivations { Derivations, Entry, Step }
 import ./history
 import ./samples { Row, cite, gather, new_year, row }
 
+with Stdout, Console = FakeStdout.new()
+
 fn drawn(derivations: Derivations) -> Text {
-  var output = List<u8>()
-  write(history.outlines(Chain.of(derivations)), none, line => output.extend(line))
-  output.into_text() else panic("the report is text")
+  print(history.outlines(Chain.of(derivations)), none, none)
+  Stdout.out.utf8() else panic("the report is text")
 }
 
 test "a chain with no fork stays in one column" {

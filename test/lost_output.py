@@ -1,0 +1,20 @@
+#!/usr/bin/env python3
+"""Sends the built program's output to a full disk. It has to say so, with --currency or without."""
+import os
+import subprocess
+
+STEPS = 5_000
+FULL = 'derivation: the output is incomplete: "standard output": the disk is full\n'
+
+with open("table.csv", "w", encoding="utf-8") as file:
+    file.write("section,source,date,act\n")
+    file.writelines(f"1 § {n},1 § {n + 1},1950-01-01,An Act\n" for n in range(STEPS))
+    file.write(f"1 § {STEPS},,1900-01-01,First Act\n")
+
+# The long chain overflows the output's buffer, and the short one doesn't.
+for citation in ["1 0", f"1 {STEPS}"]:
+    for options in [[], ["--currency"]]:
+        with open("/dev/full", "w") as full:
+            command = [os.environ["PROGRAM"], "table.csv", citation, *options]
+            result = subprocess.run(command, stdout=full, stderr=subprocess.PIPE, encoding="utf-8", timeout=60)
+        assert (result.returncode, result.stderr) == (3, FULL), result
