@@ -74,6 +74,8 @@ fn Headings.bring_in(edit self, mention: Mention, older: [Part]) {
     }
   }
 
+  claim @tally.remembers(old @tally)
+
   new = @tally.add(mention, older)
   spec returned = new
   for one in new.sorted_by(one => one.position) {

@@ -78,6 +78,7 @@ fn Search.may_bring_in(self, mention: Mention) -> Bool {
 fn Search.bring_in_next(edit self) {
   require @asked is none and not @pending.is_empty()
   claim @start == old @start
+  claim @tally.remembers(old @tally)
   claim every whole: WholeTable {
     if (old self).agrees_with(whole)
         and (old @pending).last() is some(mention)

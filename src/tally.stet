@@ -15,7 +15,34 @@ pub fn Tally.new() -> Tally {
     }
   }
 
+  claim every provision: Period { result.handed_over(provision).is_empty() }
+
   Tally {}
+}
+
+// The position among the provision's parts of each one that's been returned so far, in order.
+pub spec fn Tally.handed_over(self, provision: Period) -> [Int] {
+  if @checklists.get(provision) is some(checklist) { checklist.handed_over } else { [] }
+}
+
+pub spec fn Tally.remembers(self, earlier: Tally) -> Bool {
+  opaque
+
+  every provision: Period {
+    earlier.handed_over(provision).is_prefix_of(@handed_over(provision))
+  }
+}
+
+// No part is handed over twice, however many mentions name its provision.
+pub proof fn Tally.hands_over_once(self, provision: Period, at: Int) {
+  claim @handed_over(provision).count_of(at) <= 1
+}
+
+// The record has kept all that it had, and gained the position in `older` of each returned part.
+spec fn records(before: [Int], after: [Int], older: [Part], returned: [Part]) -> Bool {
+  before.is_prefix_of(after)
+    and after.size == before.size + returned.size
+    and every n, one in returned { older.get(after[before.size + n]) == one }
 }
 
 // No later mention will return this part, if it has this position among the provision's.
@@ -46,6 +73,12 @@ pub fn Tally.add(edit self, mention: Mention, older: [Part]) -> List<Part> {
     }
   }
 
+  // All that's returned goes on the record, and nothing ever comes off it.
+  claim every provision: Period {
+    returned = if provision == mention.provision { result[..] } else { [] }
+    records((old self).handed_over(provision), @handed_over(provision), older, returned)
+  }
+
   if older.is_empty() { return [] }
   edit checklist = @checklists.get_or_insert(mention.provision, Checklist {})
   checklist.add(mention, older)
@@ -53,7 +86,14 @@ pub fn Tally.add(edit self, mention: Mention, older: [Part]) -> List<Part> {
 
 // Which of one provision's parts are in. No part that's left in a block has a later last day than
 // the block's.
-type Checklist { is_in: List<Bool> = [], last_days: List<Int> = [] }
+type Checklist {
+  is_in: List<Bool> = [],
+  last_days: List<Int> = [],
+  handed_over: ProofOnly<List<Int>> = proof_only([]),
+}
+  claim every at: Int {
+    @handed_over.count_of(at) == if @is_in.get(at) == true { 1 } else { 0 }
+  }
 
 spec fn Checklist.skips(self, at: Int, one: Part) -> Bool {
   at >= 0
@@ -80,6 +120,7 @@ fn Checklist.add(edit self, mention: Mention, older: [Part]) -> List<Part> {
   }
 
   claim @only_skips(old self, older, result)
+  claim records(old @handed_over, @handed_over, older, result)
 
   blocks = older.size.ceil_div(block_size)
   @is_in.grow_to(older.size, false)
@@ -89,6 +130,7 @@ fn Checklist.add(edit self, mention: Mention, older: [Part]) -> List<Part> {
   day = mention.day()
   for block in 0..blocks {
     invariant @only_skips(old self, older, new)
+    invariant records(old @handed_over, @handed_over, older, new)
     invariant every at, one in older {
       if at < block * block_size and mention.brings_in(one) {
         (old self).skips(at, one) or new.has(one)
@@ -112,10 +154,16 @@ fn Checklist.add_block(edit self, mention: Mention, older: [Part], block: Size) 
   }
 
   claim @only_skips(old self, older, result)
+  claim records(old @handed_over, @handed_over, older, result)
 
   (first, end) = (block * block_size, (block + 1) * block_size)
   var new = List<Part>(), last_day = Int.min_value()
   for at in first..min(end, older.size) {
+    invariant records(old @handed_over, @handed_over, older, new)
+    invariant every i: Int {
+      @handed_over.count_of(i) == if @is_in.get(i) == true { 1 } else { 0 }
+    }
+
     invariant every i in first..at {
       (old @is_in)[i]
         or if mention.brings_in(older[i]) {
@@ -128,6 +176,7 @@ fn Checklist.add_block(edit self, mention: Mention, older: [Part], block: Size) 
     if @is_in[at] { continue }
     if mention.brings_in(older[at]) {
       @is_in[at] = true
+      @handed_over = proof_only(@handed_over + [at])
       new.push(older[at])
     } else {
       last_day = max(last_day, older[at].last_day())
