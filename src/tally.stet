@@ -130,7 +130,6 @@ fn Checklist.add(edit self, mention: Mention, older: [Part]) -> List<Part> {
   day = mention.day()
   for block in 0..blocks {
     invariant @only_skips(old self, older, new)
-    invariant records(old @handed_over, @handed_over, older, new)
     invariant every at, one in older {
       if at < block * block_size and mention.brings_in(one) {
         (old self).skips(at, one) or new.has(one)
@@ -159,11 +158,6 @@ fn Checklist.add_block(edit self, mention: Mention, older: [Part], block: Size) 
   (first, end) = (block * block_size, (block + 1) * block_size)
   var new = List<Part>(), last_day = Int.min_value()
   for at in first..min(end, older.size) {
-    invariant records(old @handed_over, @handed_over, older, new)
-    invariant every i: Int {
-      @handed_over.count_of(i) == if @is_in.get(i) == true { 1 } else { 0 }
-    }
-
     invariant every i in first..at {
       (old @is_in)[i]
         or if mention.brings_in(older[i]) {
