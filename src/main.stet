@@ -66,6 +66,13 @@ fn answer(options: Options) -> u8 {
     }
   }
 
+  // With `--currency` or without, the chains that were found go on to decide the exit code.
+  claim after lookup.trace_back(_, _, _) returned found {
+    any print_chains(printed, as_of, _) returned exit_code {
+      identical(printed, found.chain) and as_of == options.as_of and result == exit_code
+    }
+  }
+
   // Whatever the exit code, the currency line is about the same file as the chains.
   claim before print_chains(found, _, currency) {
     every files: lookup.Files {
