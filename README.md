@@ -96,6 +96,26 @@ There are three limits.
 - A date that's mistyped into another period, or past the as-of date, hides its step, and nothing says so.
 - On the day that a number is vacated, no step can take from its new holder.
 
+## How current the table is
+`--currency` ends the answer with the act and the date of the table's newest row.
+
+    $ tmp/derivation testdata/current.csv '26 41' --currency
+    26 § 41
+    1986-10-22  from 26 § 30 by Act of 1986
+    1984-07-18  enacted by Act of 1984
+
+    Table current through Act of 1997 (1997-08-05)
+
+- That row may be a step or a vacating, and the lookup needn't reach it. If several share its date, it's
+  the first of them in the file.
+- The line follows the last chain, even if one stops short. If the citation asked for isn't in the table,
+  it follows that message on standard error. No other refusal gets it, and nor does a table with no rows.
+- With `--as-of`, it names the newest row on or before that day, and there's no line if there's no such
+  row. To see how far the whole file goes, leave out `--as-of`.
+
+The line only names the newest row. So it doesn't show that older acts are all there, and one date that's
+mistyped as too late makes the table look newer than it is.
+
 ## The table
 It's a CSV file in UTF-8, with a row for each step, in any order. Citations are in canonical form,
 with no date notes, and a row with no source is an original enactment. It has to be an ordinary file,
@@ -111,8 +131,8 @@ with rows missing or its last act shortened.
 
 The Python module legacy/derivation_table.py holds it, in a process of its own. If that crashes, the
 command rebuilds the table from the file and goes on. Loading a million rows takes about 6 seconds
-and 400 MB, and a second or two more if they're all subsections. Vacatings and `--as-of` make little
-difference. A lookup that brings in 900,000 parts takes about 40 seconds, and 2.1 GB besides the module's.
+and 400 MB, and a second or two more if they're all subsections. Vacatings, `--as-of` and `--currency`
+make little difference. A lookup that brings in 900,000 parts takes about 40 seconds, and 2.1 GB besides the module's.
 
 Stet starts that process before the program's own code, so the script's one job is to start over if
 it crashes then. `main` also runs by itself, but a crash in its first 40 ms or so ends it with 2 or
@@ -122,10 +142,13 @@ it crashes then. `main` also runs by itself, but a crash in its first 40 ms or s
 - Every citation's printed form reads back as the same citation.
 - In an accepted chain, no way back comes to a section twice, and no step is dated later than the one
   before it. This holds whatever the module answers.
+- The tally of parts hands over each entry in a provision's list of parts at most once, however many
+  steps name that provision.
 
 The rest assume that each of the module's answers has the periods, rows and parts that its file has for
-that citation up to the as-of date, and that files with the same SHA-256 digest are the same. They hold
-whichever calls crash, and each period counts as a provision of its own.
+that citation up to the as-of date, that the row it gives as the newest depends only on that file and
+date, and that files with the same SHA-256 digest are the same. They hold whichever calls crash, and each
+period counts as a provision of its own.
 - No step is shown from the other side of a vacating. The steps of a source, and of each part that it
   brings in, are on the same side of each of their vacatings as the day before the step that names it.
   Those of the citation asked for, and of its parts, are on or after all of theirs.
@@ -144,7 +167,11 @@ whichever calls crash, and each period counts as a provision of its own.
   in their own rows or those of a provision that they may follow, and that are asked for or reached
   without bringing in a part.
 - A lookup only gives exit code 0 if there are no such sections, and it has printed each chain's
-  heading and lines, in order, and nothing else.
+  heading and lines, in order, then any currency line, and nothing else.
+- The chains only end in a currency line if it's asked for. Its row is the one that the module gave as the
+  newest in the same version of the file as the chains. Finding that row is only tested.
+- Once a lookup has found its chains, the same ones are printed with the currency line as without it,
+  and the exit code is the same, unless output is lost.
 - A rebuild never changes the output: any two lookups of a citation in one table, as of one date, that
   aren't refused get the same chains, in the same order and with the same lines. If the file is edited
   meanwhile, they never mix two versions of it.
@@ -167,10 +194,12 @@ the command.
 ## What's only tested
 - That the module answers with its file's rows and parts, finds their periods from its vacatings, and
   refuses a damaged file at the right line. The built program is compared with a plain model on 400
-  random tables, half of them with vacatings, with two lookups in each.
+  random tables, half of them with vacatings, with two lookups in each, with and without `--currency`.
 - That rows after the as-of date never change the answer, also after a crash. The module leaves them out
   as it loads, and the model's as-of lookups are run again on a file without them.
 - Which vacating is named for a missing period.
+- That the currency line has the act and the date of the first of the newest rows, which refusals get it,
+  and that `--currency` changes no other message, and no refusal's exit code.
 - That a pipe or an unusable name is refused, and that a file that's replaced while Python starts
   gives exit code 3.
 - That Stet and Python accept the same canonical citations, on about 20,000 texts.
