@@ -139,49 +139,56 @@ it crashes then. `main` also runs by itself, but a crash in its first 40 ms or s
 101 and no chain.
 
 ## What's proved
-- Every citation's printed form reads back as the same citation.
-- In an accepted chain, no way back comes to a section twice, and no step is dated later than the one
-  before it. This holds whatever the module answers.
-- The tally of parts hands over each entry in a provision's list of parts at most once, however many
-  steps name that provision.
+As above, each period counts as a separate provision. So a chain may come to a number again, if it was
+vacated in between.
 
-The rest assume that each of the module's answers has the periods, rows and parts that its file has for
-that citation up to the as-of date, that the row it gives as the newest depends only on that file and
-date, and that files with the same SHA-256 digest are the same. They hold whichever calls crash, and each
-period counts as a provision of its own.
-- No step is shown from the other side of a vacating. The steps of a source, and of each part that it
-  brings in, are on the same side of each of their vacatings as the day before the step that names it.
-  Those of the citation asked for, and of its parts, are on or after all of theirs.
-- Every branch is followed. In each chain, each section or subsection that it reaches gets one line for
-  each of its steps, with the table's source, date and act, and there are no other steps. A source's
-  steps begin on the next line, or else they're all above in that chain and it's marked `[traced above]`.
-- The citation asked for brings in the last period of each of its parts. A source brings in the period
-  that each was in on the day before, if that has a step by then. Each is marked exactly when it brings
-  in a part.
-- The first chain is the citation's own. Each other part that's brought in gets one chain, below a
-  line that brings it in, and there are no other chains.
+These hold whatever the Python module answers:
+- Every citation's printed form reads back as the same citation.
+- In an accepted chain, no way back comes to a section twice. Two chains may still bring in each other.
+- In an accepted chain, no step is dated later than the one before it.
+- The tally, which keeps track of the parts that are already in, hands over each of a provision's listed
+  parts at most once, however many steps name that provision.
+- Once the table has answered, the lookup never refuses it as unreadable or damaged.
+
+The rest hold whichever calls crash, but they trust the module to read its file rightly. That is, it gives
+the rows, periods and parts that the file has up to the as-of date, and always the same newest row for the
+same file and date. They also take files with the same SHA-256 digest to be the same.
+- Every branch is followed. In each chain, each provision that it reaches gets one line for each of its
+  steps, with the table's source, date and act. There are no other steps.
+- A source's steps begin on the next line, or else they're all above in that chain and it's marked
+  `[traced above]`.
+- No step is shown from the other side of a vacating. A source and its parts only show the periods that they
+  were in on the day before the step. The citation asked for and its parts only show their last periods.
+- The citation asked for brings in each part that has a step in its last period. A source brings in each part
+  that had a step by the day before, in the period that it was in then. Either is marked
+  `[see its subsections]` exactly when it brings in a part.
+- The first chain is the citation's own. Each other part that's brought in gets one chain, below whatever
+  brings it in, and there are no other chains.
 - Every step of each period that's reached or brought in gets a line, and so does every step in the last
   period of every provision inside the citation.
 - No step of a part is later than a step whose source brings it in.
-- The sections that are reported as not in the table are exactly those that have no steps in their period,
-  in their own rows or those of a provision that they may follow, and that are asked for or reached
-  without bringing in a part.
-- A lookup only gives exit code 0 if there are no such sections, and it has printed each chain's
-  heading and lines, in order, then any currency line, and nothing else.
+- A provision that's asked for or reached counts as not in the table exactly when it has no steps to follow,
+  its own or an enclosing provision's, and somewhere it's named without bringing in a part.
+- A lookup only gives exit code 0 if none counts as not in the table, and it has printed each chain's heading
+  and lines, in order, then any currency line, and nothing else.
 - The chains only end in a currency line if it's asked for. Its row is the one that the module gave as the
-  newest in the same version of the file as the chains. Finding that row is only tested.
-- Once a lookup has found its chains, the same ones are printed with the currency line as without it,
-  and the exit code is the same, unless output is lost.
-- A rebuild never changes the output: any two lookups of a citation in one table, as of one date, that
-  aren't refused get the same chains, in the same order and with the same lines. If the file is edited
-  meanwhile, they never mix two versions of it.
-- When a lookup is rejected, the cycle or the two steps that are named are really in the table, behind
-  the citation or a part that's brought in, in the rows of the provisions that it names.
-- Once the table has answered, the lookup never refuses it as unreadable or damaged.
+  newest, in the same version of the file as the chains.
+- Once a lookup has found its chains, `--currency` changes neither them nor the exit code, unless output
+  is lost.
+- A rebuild never changes the chains. Any two lookups of a citation in one table, as of one date, get the
+  same chains and lines in the same order, unless one is refused. If the file is edited meanwhile, the chains
+  never mix two versions of it.
+- When a lookup is rejected for a cycle or for two steps out of order, the lookup really reaches them, and
+  they're in the rows of the provisions that it names.
 
-The proofs stop at what a line holds, so its wording and indentation are only tested. Nor do they say
-that a lookup ends, or that it doesn't give up with exit code 2 or 3. If the module hangs, so does
-the command.
+The proofs leave out three things.
+- **The text that you read.** They settle which source, date, act and marks belong in each line, and which
+  sections and dates belong in a refusal. That the text then shows them, and indents each step under the
+  right branch, is only tested.
+- **That you get an answer.** They don't say that a lookup ends, or that it doesn't give up with exit code
+  2 or 3. If the module hangs, so does the command.
+- **Some exit codes.** Which code a refusal gets, that lost output is noticed, and that the script
+  `derivation` passes on the program's code, are only tested.
 
 ## What's checked at run time
 - No step that the module returns is dated later than the section it derives, and that section's date
