@@ -104,10 +104,13 @@ def kill_module(program):
     wait_until(program, lambda: stat_fields(module)[:1] in ([], [b"Z"]))
 
 
+def resident_bytes(pid):
+    return int(pathlib.Path(f"/proc/{pid}/statm").read_text().split()[1]) * PAGE_BYTES
+
+
 def pause_mid_lookup(program):
     """The program's own memory only grows as the module's answers come in."""
-    statm = pathlib.Path(f"/proc/{program.pid}/statm")
-    wait_until(program, lambda: int(statm.read_text().split()[1]) * PAGE_BYTES > 20 << 20)
+    wait_until(program, lambda: resident_bytes(program.pid) > 20 << 20)
     program.send_signal(signal.SIGSTOP)
 
 
@@ -224,15 +227,16 @@ def test_python_fails_at_every_start():
     assert result.stderr.count("can't start") == 5, result
 
 
-pathlib.Path("short.csv").write_text(SHORT_TABLE, encoding="utf-8")
-install_launcher()
-test_crash_mid_lookup()
-test_rebuild_keeps_as_of_date()
-test_currency_is_never_from_another_table()
-test_rebuild_from_edited_file()
-test_file_replaced_at_any_moment()
-test_crash_during_first_load()
-test_crash_after_last_answer()
-test_crash_at_any_moment()
-test_crash_while_restarting()
-test_python_fails_at_every_start()
+if __name__ == "__main__":
+    pathlib.Path("short.csv").write_text(SHORT_TABLE, encoding="utf-8")
+    install_launcher()
+    test_crash_mid_lookup()
+    test_rebuild_keeps_as_of_date()
+    test_currency_is_never_from_another_table()
+    test_rebuild_from_edited_file()
+    test_file_replaced_at_any_moment()
+    test_crash_during_first_load()
+    test_crash_after_last_answer()
+    test_crash_at_any_moment()
+    test_crash_while_restarting()
+    test_python_fails_at_every_start()
