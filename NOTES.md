@@ -29,6 +29,7 @@ are just its steps. With `--as-of`, the table is just its rows up to that day.
 14. Well-formed rows dated after the as-of date never change the answer.
 15. `--currency` never changes a chain, another message or the exit code.
 16. The act and the date in the currency line come from one row, in the same table as the chains above it.
+17. The chains never mix two versions of the file, unless it sits half-written and untouched for a whole load.
 
 ## Other rules
 - A citation names one section until it's vacated. If a chain passes through a section in 1950, and
@@ -73,6 +74,10 @@ are just its steps. With `--as-of`, the table is just its rows up to that day.
 - A table needn't end in a line break.
 - A table that has answered once, and can't be loaded after a crash, counts as changed, with exit
   code 3. So does one that's replaced by another file while Python is starting.
+- A table that's written to or touched during a load counts as changed, even if its bytes end up the
+  same. The load isn't tried again.
+- A malformed table that's empty, or doesn't end in a line break, is refused a quarter of a second later,
+  in case it's being saved.
 - Each crash is logged on standard error. Five in a row on one question end the lookup.
 - Five crashes in a row while Python is starting end the command with exit code 3.
 - A module that hangs is waited for, with no time limit.

@@ -129,6 +129,10 @@ line break.
 The last row needn't end in a line break. So beware that a file that's been cut short may still load,
 with rows missing or its last act shortened.
 
+**To update a table, write a new file and rename it into place.** If the table itself is written to while
+it's being loaded, the lookup prints no chain, says that the file changed and exits with 3. But a file that
+sits half-written and untouched for that whole time can't be told from one that's cut short.
+
 The Python module legacy/derivation_table.py holds it, in a process of its own. If that crashes, the
 command rebuilds the table from the file and goes on. Loading a million rows takes about 6 seconds
 and 400 MB, and a second or two more if they're all subsections. Vacatings, `--as-of` and `--currency`
@@ -151,8 +155,8 @@ These hold whatever the Python module answers:
 - Once the table has answered, the lookup never refuses it as unreadable or damaged.
 
 The rest hold whichever calls crash, but they trust the module to read its file rightly. That is, it gives
-the rows, periods and parts that the file has up to the as-of date, and always the same newest row for the
-same file and date. They also take files with the same SHA-256 digest to be the same.
+the rows, periods and parts that one version of the file has up to the as-of date, and always the same newest
+row for the same file and date. They also take files with the same SHA-256 digest to be the same.
 - Every branch is followed. In each chain, each provision that it reaches gets one line for each of its
   steps, with the table's source, date and act. There are no other steps.
 - A source's steps begin on the next line, or else they're all above in that chain and it's marked
@@ -176,8 +180,8 @@ same file and date. They also take files with the same SHA-256 digest to be the 
 - Once a lookup has found its chains, `--currency` changes neither them nor the exit code, unless output
   is lost.
 - A rebuild never changes the chains. Any two lookups of a citation in one table, as of one date, get the
-  same chains and lines in the same order, unless one is refused. If the file is edited meanwhile, the chains
-  never mix two versions of it.
+  same chains and lines in the same order, unless one is refused. If the file is edited between two loads,
+  the chains never mix the two versions. Noticing an edit during a load is only tested.
 - When a lookup is rejected for a cycle or for two steps out of order, the lookup really reaches them, and
   they're in the rows of the provisions that it names.
 
@@ -204,6 +208,8 @@ The proofs leave out three things.
   random tables, half of them with vacatings, with two lookups in each, with and without `--currency`.
 - That rows after the as-of date never change the answer, also after a crash. The module leaves them out
   as it loads, and the model's as-of lookups are run again on a file without them.
+- That a save during a load or a rebuild gives one whole version or exit code 3, on 2,000 random saves
+  and with the built program.
 - Which vacating is named for a missing period.
 - That the currency line has the act and the date of the first of the newest rows, which refusals get it,
   and that `--currency` changes no other message, and no refusal's exit code.

@@ -16,11 +16,16 @@ import hashlib
 import io
 import itertools
 import operator
+import os
 import re
 import sys
+import time
 
 HEADER = ["section", "source", "date", "act"]
 VACATED = "vacated"
+
+# How long a save gets to go on, before a file that ends partway through a row is called malformed.
+_SAVE_PAUSE_SECONDS = 0.25
 
 # Sections are looked up by their text, so a row with any other spelling would never be found. This
 # is the form that src/citation.stet prints, and test/canonical.stet checks that the two agree.
@@ -32,6 +37,7 @@ Step = collections.namedtuple("Step", ["source", "date", "act"])
 _Row = collections.namedtuple("_Row", ["section", *Step._fields, "line"])
 _date_of = operator.attrgetter("date")
 _line_of = operator.attrgetter("line")
+_links_and_access = operator.attrgetter("st_nlink", "st_mode", "st_uid", "st_gid")
 
 # The days from one vacating up to the next, whose own day is left out. An end is None if there's no
 # vacating on that side.
@@ -54,6 +60,10 @@ class TableError(Exception):
         self.reason = reason
 
 
+class FileChanged(Exception):
+    """The file was written to while it was being loaded, so what was read may not be a whole version."""
+
+
 class DerivationTable:
     """A whole table, in memory. Its digest identifies the bytes that it was loaded from.
 
@@ -63,8 +73,20 @@ class DerivationTable:
 
     def __init__(self, path, as_of=None):
         with open(path, "rb") as file:
+            before = os.fstat(file.fileno())
             contents = file.read()
-        self.digest = hashlib.sha256(contents).hexdigest()
+            self.digest = hashlib.sha256(contents).hexdigest()
+            try:
+                self._load(contents, as_of)
+            except TableError:
+                # A copy begins by emptying the file, which is refused too quickly to see the rest come.
+                if not contents.endswith((b"\n", b"\r")):
+                    time.sleep(_SAVE_PAUSE_SECONDS)
+                _check_unchanged(file, before, self.digest)
+                raise
+            _check_unchanged(file, before, self.digest)
+
+    def _load(self, contents, as_of):
         self.newest = None
         self._steps = {}
         self._vacatings = {}
@@ -173,6 +195,22 @@ def _bounds(span, rows):
     first = bisect.bisect_left(rows, span.began, key=_date_of) if span.began else 0
     end = bisect.bisect_left(rows, span.until, key=_date_of) if span.until else len(rows)
     return first, end
+
+
+def _check_unchanged(file, before, digest):
+    """Raises FileChanged if an open file has been written to since it had this status and digest."""
+    # Times can miss a write that was under way, or went through a memory map. The bytes can miss one
+    # that was undone.
+    file.seek(0)
+    has_same_bytes = hashlib.file_digest(file, "sha256").hexdigest() == digest
+    after = os.fstat(file.fileno())
+
+    # A writer can put the modified time back, but not the change time. That also moves when the file
+    # loses its name to one that's renamed into place, which does the load no harm.
+    has_same_times = after.st_mtime_ns == before.st_mtime_ns and (
+        after.st_ctime_ns == before.st_ctime_ns or _links_and_access(after) != _links_and_access(before))
+    if not (has_same_bytes and has_same_times):
+        raise FileChanged
 
 
 def _read_rows(contents):

@@ -77,7 +77,7 @@ pub fn trace_back(table_path: Path, citation: Citation, as_of: TableDate? = none
   if is_stream(table_path) { fail LoadError.not_a_file }
   file = reopen.after_crash(() => TableFile.open(grants.readable(table_path), as_of))
   first = ask_for_start(file, citation) catch LoadError(error) {
-    if error is :replaced { fail ModuleError.table_changed }
+    if error is :changed { fail ModuleError.table_changed }
     fail error
   }
 

@@ -42,7 +42,7 @@ class TableFile:
             if self._table is None:
                 # This file is imported before main starts, when nothing can recover from a crash.
                 # So none of the older module's code runs until it's asked a question.
-                from derivation_table import DerivationTable, TableError
+                from derivation_table import DerivationTable, FileChanged, TableError
 
                 # Neither the table nor its answers have reference cycles, and looking for them among
                 # a million rows takes a fifth of the time.
@@ -52,8 +52,10 @@ class TableFile:
                 except OSError as error:
                     # The sandbox only allows the file that was at the path when this process began.
                     if isinstance(error, PermissionError) and os.access(self._path, os.R_OK):
-                        raise LoadError.replaced() from None
+                        raise LoadError.changed() from None
                     raise LoadError.unreadable(error.strerror) from None
+                except FileChanged:
+                    raise LoadError.changed() from None
                 except TableError as error:
                     raise LoadError.damaged(error.line, error.reason) from None
             return self._table

@@ -39,7 +39,7 @@ pub data PartsAnswer { digest: Text, parts: List<PartListing> }
 pub type LoadError =
   | unusable_name
   | not_a_file
-  | replaced
+  | changed
   | unreadable(reason: Text)
   | damaged(line: Int, reason: Text)
 
@@ -49,7 +49,7 @@ LoadError is Shown {
       :unusable_name => "the file's name can't be used, as it has a line break or isn't UTF-8"
       :not_a_file =>
         "the table has to be an ordinary file, so that it can be read again after a crash"
-      :replaced => "the file was replaced while the module was starting"
+      :changed => "the file changed while the module was starting or loading it"
       :unreadable(reason) => reason
       :damaged(line, reason) => "line {line}: {reason}"
     }
