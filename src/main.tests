@@ -250,7 +250,7 @@ test "a lookup as of a date has that day's rows, and no later ones" {
 }
 
 expect run("code.csv", "9 § 14(b)", as_of: "1947-06-29")
-  == refused(1, "9 § 14(b) isn't in the table")
+  == refused(1, "9 § 14(b) isn't in the table [as of 1947-06-29]")
 
 test "the as-of date is the first mark, and only the first heading has it" {
   output = """
@@ -351,8 +351,9 @@ test "a subsection follows a section that was vacated on the same day" {
 
 test "a vacating's own day is in the period after, which is missing until it has a step" {
   citation = each("26 § 30", "26 § 30(f)", "26 § 30(f)(1)")
+  note = "(earlier use ended 1986-10-22 by Pub. L. 99-514)"
   expect run("reused.csv", citation, as_of: "1986-10-22")
-    == refused(1, "{citation} isn't in the table (earlier use ended 1986-10-22 by Pub. L. 99-514)")
+    == refused(1, "{citation} isn't in the table {note} [as of 1986-10-22]")
 }
 
 test "a repealed subsection doesn't inherit its section's history" {
@@ -508,7 +509,7 @@ test "rows after the as-of date don't change the currency line" {
     26 § 30 [as of 1997-08-04]
     1984-07-18  enacted by Act of 1984
 
-    Table current through Act of 1986 (1986-10-22)
+    Table current through Act of 1986 (1986-10-22) [as of 1997-08-04]
 
     """
 
@@ -517,7 +518,38 @@ test "rows after the as-of date don't change the currency line" {
 }
 
 expect run("current.csv", "26 § 30", as_of: "1984-07-17", currency: true)
-  == refused(1, "26 § 30 isn't in the table")
+  == refused(1, "26 § 30 isn't in the table [as of 1984-07-17]")
+
+const through_1984 = "Table current through Act of 1984 (1984-07-18) [as of 1985-01-01]"
+
+expect run("current_reused.csv", "26 § 30", as_of: "1985-01-01", currency: true) == Outcome {
+  output: "26 § 30 [as of 1985-01-01]\n1984-07-18  enacted by Act of 1984\n\n{through_1984}\n",
+}
+
+expect run("current_reused.csv", "26 § 41", as_of: "1985-01-01", currency: true) == Outcome {
+  exit_code: 1,
+  errors: ["derivation: 26 § 41 isn't in the table [as of 1985-01-01]", through_1984],
+}
+
+expect run("current_reused.csv", "26 § 30", as_of: "1990-01-01") == refused(
+  1,
+  "26 § 30 isn't in the table (earlier use ended 1986-10-22 by Act of 1986) [as of 1990-01-01]",
+)
+
+test "the currency line has an as-of date that's after every row, but a gap's message doesn't" {
+  output = """
+    26 § 45 [as of 2020-01-01]
+    1992-10-24  from 26 § 29 [not in the table] by Act of 1992
+
+    {through_1997} [as of 2020-01-01]
+
+    """
+
+  expect run("current_reused.csv", "26 § 45", as_of: "2020-01-01", currency: true) == Outcome {
+    ..refused(1, "the chain stops short of an enactment, as the table lacks 26 § 29"),
+    output,
+  }
+}
 
 test "the currency line shows an act as a step's line does, on either stream" {
   line = "Table current through An\u{fffd}[2J Act (1950-01-01)"
