@@ -165,14 +165,14 @@ def can_find_rows(rows, message):
             and any((row.section, row.date) == (listed[2], later) for row in rows))
 
 
-def with_currency(rows, result):
+def with_currency(rows, result, as_of_mark):
     """Returns what a lookup's result becomes with --currency."""
     exit_code, output, errors = result
     if not rows:
         return result
     latest = max(row.date for row in rows)
     act = next(row.act for row in rows if row.date == latest)
-    line = f"Table current through {act} ({latest})\n"
+    line = f"Table current through {act} ({latest}){as_of_mark}\n"
     if output:
         return exit_code, f"{output}\n{line}", errors
     return exit_code, output, errors + line if "isn't in the table" in errors else errors
@@ -197,13 +197,16 @@ def check(all_rows, citation, as_of=None):
     if rows != all_rows:
         # The model allows a choice of messages, but later rows mustn't even change that.
         assert look_up(rows, citation, as_of) == result, case
-    assert look_up(all_rows, citation, as_of, "--currency") == with_currency(rows, result), case
+    as_of_mark = f" [as of {as_of}]" if as_of else ""
+    currency = look_up(all_rows, citation, as_of, "--currency")
+    assert currency == with_currency(rows, result, as_of_mark), case
 
     start = period_on(rows, citation, LAST_DAY)
     own_parts = parts_on(rows, citation, LAST_DAY)
     if not steps(rows, start) and not own_parts:
         assert outcome == (1, ""), case
-        assert message in [f"{start} isn't in the table{note}" for note in vacating_notes(rows, start)], case
+        notes = vacating_notes(rows, start)
+        assert message in [f"{start} isn't in the table{note}{as_of_mark}" for note in notes], case
         return "not in the table"
 
     chains = headings(rows, start)
@@ -215,8 +218,7 @@ def check(all_rows, citation, as_of=None):
             return "cycle"
         return "part out of order" if re.search(r"from (1 § \S+) .* but \1\(", message) else "out of order"
 
-    marks = f" [as of {as_of}]" if as_of else ""
-    marks += f" [earlier use ended {start.began}]" if start.began != FIRST_DAY else ""
+    marks = as_of_mark + (f" [earlier use ended {start.began}]" if start.began != FIRST_DAY else "")
     titles = [with_parts(name(rows, start, marks), own_parts), *chains[1:]]
     output = "\n".join(f"{title}\n" + "".join(tree(rows, heading, "", set()))
                        for title, heading in zip(titles, chains))
