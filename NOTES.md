@@ -1,9 +1,7 @@
 # Notes
 
 ## Open questions
-- Which row should `--currency` name with `--as-of`? Its ticket says the newest row in the file, but a
-  later row would then change the answer, against rule 14. So it names the newest row up to the as-of
-  date, and there's no line if every row is later. To name the file's newest, rule 14 needs an exception.
+None.
 
 ## Rules that must always hold
 In each rule here and below, every period of a provision counts as a separate provision, whose rows
@@ -41,7 +39,7 @@ are just its steps. With `--as-of`, the table is just its rows up to that day.
   whichever rows say so.
 - A part's place among the chains is that of its first step's row in that period. A vacating has none.
 - A missing period's vacating follows its name, as in `5 § 7(b) (earlier use ended 1955-01-01 by Repeal
-  of 1955)`. No message has the mark `[as of …]`.
+  of 1955)`.
 - An as-of date has no padding, and isn't in the year 0000, which the table can't hold either. It may be
   in the future.
 - On standard error, the currency line doesn't begin with `derivation:`, and its act is shown as in a

@@ -88,8 +88,9 @@ With those rows, 26 § 41 and 26 § 30 each get their own history:
   its section's history.
 - If a period is missing, and a vacating began it, the message gives that date and act.
 - `--as-of 1985-01-01` answers as if the table had only the rows dated on or before that day, vacatings
-  included, and marks the first heading `[as of 1985-01-01]`. A malformed row still refuses the table,
-  whatever its date.
+  included. The mark `[as of 1985-01-01]` is in the first heading, and ends the currency line and the message
+  that the citation asked for isn't in the table. No other message has it. A malformed row still refuses
+  the table, whatever its date.
 
 There are three limits.
 - Reuse is never guessed. Without a vacating, all of a number's rows are one provision's history.
@@ -110,8 +111,8 @@ There are three limits.
   the first of them in the file.
 - The line follows the last chain, even if one stops short. If the citation asked for isn't in the table,
   it follows that message on standard error. No other refusal gets it, and nor does a table with no rows.
-- With `--as-of`, it names the newest row on or before that day, and there's no line if there's no such
-  row. To see how far the whole file goes, leave out `--as-of`.
+- With `--as-of`, it names the newest row on or before that day, and ends in `[as of …]`. There's no line
+  if there's no such row. To see how far the whole file goes, leave out `--as-of`.
 
 The line only names the newest row. So it doesn't show that older acts are all there, and one date that's
 mistyped as too late makes the table look newer than it is.
@@ -210,7 +211,7 @@ The proofs leave out three things.
   as it loads, and the model's as-of lookups are run again on a file without them.
 - That a save during a load or a rebuild gives one whole version or exit code 3, on 2,000 random saves
   and with the built program.
-- Which vacating is named for a missing period.
+- Which vacating is named for a missing period, and which lines and messages get the as-of mark.
 - That the currency line has the act and the date of the first of the newest rows, which refusals get it,
   and that `--currency` changes no other message, and no refusal's exit code.
 - That a pipe or an unusable name is refused, and that a file that's replaced while Python starts

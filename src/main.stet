@@ -118,8 +118,12 @@ fn print_chains(found: Chain, as_of: Date?, currency: NewestRow?) -> u8 {
 
   if found.derivations.lacks_start() {
     start = found.derivations.start
-    exit_code = complain(:no_full_chain, "{start} isn't in the table{vacating_note(found, start)}")
-    if currency is some(newest) { Log.line(system.unquoted_line(report.currency_line(newest))) }
+    notes = "{vacating_note(found, start)}{report.as_of_mark(as_of)}"
+    exit_code = complain(:no_full_chain, "{start} isn't in the table{notes}")
+    if currency is some(newest) {
+      Log.line(system.unquoted_line(report.currency_line(newest, as_of)))
+    }
+
     return exit_code
   }
 

@@ -15,14 +15,14 @@ pub fn print(outlines: [Outline], as_of: Date?, currency: NewestRow?) {
   // would find the pipe closed after `| head`, and change the exit code.
   io.with_stdout(add => {
     write(outlines, as_of)
-    add(footer(currency))
+    add(footer(currency, as_of))
   })
 }
 
 // Standard output has had each heading and each line, once and in order, then any footer, and
 // nothing else.
 pub spec fn was_printed(outlines: [Outline], as_of: Date?, currency: NewestRow?) -> Bool {
-  io.printed() == text_of(outlines, as_of) + footer(currency).bytes
+  io.printed() == text_of(outlines, as_of) + footer(currency, as_of).bytes
 }
 
 spec fn text_of(outlines: [Outline], as_of: Date?) -> [u8] {
@@ -46,8 +46,7 @@ fn heading(outline: Outline, as_of: Date?) -> Text {
   if outline.is_part { return "\n{outline.heading}\n" }
 
   start = outline.heading.section
-  var text = start.text()
-  if as_of is some(date) { text.add(" [as of {date}]") }
+  var text = "{start}{as_of_mark(as_of)}"
   if start.span.began is some(date) { text.add(" [earlier use ended {date}]") }
   "{text}{marks(outline.heading, outline.brings_in_parts)}\n"
 }
@@ -57,15 +56,21 @@ fn draw(outline: Outline, line: Line) -> Text {
   "{indent(outline, line)}{mark(line.place)}{step.date}  {origin(line)} by {act(step.act)}\n"
 }
 
-fn footer(currency: NewestRow?) -> Text {
+fn footer(currency: NewestRow?, as_of: Date?) -> Text {
   claim result.is_empty() == (currency is none)
 
   newest = currency else return ""
-  "\n{currency_line(newest)}\n"
+  "\n{currency_line(newest, as_of)}\n"
 }
 
-pub fn currency_line(newest: NewestRow) -> Text {
-  "Table current through {act(newest.act)} ({newest.date})"
+pub fn currency_line(newest: NewestRow, as_of: Date?) -> Text {
+  "Table current through {act(newest.act)} ({newest.date}){as_of_mark(as_of)}"
+}
+
+// Without this, what's said of the rows up to the as-of date would seem to be about the whole file.
+pub fn as_of_mark(as_of: Date?) -> Text {
+  date = as_of else return ""
+  " [as of {date}]"
 }
 
 table mark(place: Place) -> Str {
