@@ -28,12 +28,15 @@ are just its steps. With `--as-of`, the table is just its rows up to that day.
 15. `--currency` never changes a chain, another message or the exit code.
 16. The act and the date in the currency line come from one row, in the same table as the chains above it.
 17. The chains never mix two versions of the file, unless it sits half-written and untouched for a whole load.
+18. Padding a field never changes the answer.
 
 ## Other rules
 - A citation names one section until it's vacated. If a chain passes through a section in 1950, and
   the table gives that section a step in 1980, with no vacating between, the lookup is refused as out
   of order.
-- `vacated` may be padded with spaces, like any field. In any other case, as `Vacated`, it's malformed.
+- `vacated` may be padded or quoted, like any field. In any other case, as `Vacated`, it's malformed.
+- Blanks just inside a field's quotes are dropped too. So are other blanks around its text, such as a
+  no-break space, but only spaces and tabs may stand outside its quotes.
 - A vacating counts even if its provision has no steps. Several on one day make one cut.
 - A subsection may follow an enclosing provision that was vacated on the day that its own period began,
   whichever rows say so.

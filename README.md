@@ -127,6 +127,10 @@ line break.
     12 § 205,7 § 12,1961-03-15,"Laws 1961, ch. 230"
     7 § 12,,1923-05-02,"Laws 1923, ch. 88"
 
+Any field may be padded with spaces or tabs, whether it's quoted or not, also in the header. Other text after
+a closing quote refuses the table. A field that doesn't begin with a quote keeps any that it has, as in
+`The "X" Act`.
+
 The last row needn't end in a line break. So beware that a file that's been cut short may still load,
 with rows missing or its last act shortened.
 
@@ -207,6 +211,7 @@ The proofs leave out three things.
 - That the module answers with its file's rows and parts, finds their periods from its vacatings, and
   refuses a damaged file at the right line. The built program is compared with a plain model on 400
   random tables, half of them with vacatings, with two lookups in each, with and without `--currency`.
+- That padding a field never changes the rows that are read, or a refusal, on 10,000 random tables.
 - That rows after the as-of date never change the answer, also after a crash. The module leaves them out
   as it loads, and the model's as-of lookups are run again on a file without them.
 - That a save during a load or a rebuild gives one whole version or exit code 3, on 2,000 random saves

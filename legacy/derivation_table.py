@@ -33,6 +33,10 @@ _NUMBER = r"[0-9](?:[0-9A-Za-z.-]*[0-9A-Za-z])?"
 _CITATION = re.compile(r"%s § %s(?:\([0-9A-Za-z][0-9A-Za-z.-]*\))*" % (_NUMBER, _NUMBER))
 _DATE = re.compile(r"[0-9]{4}-[0-9]{2}-[0-9]{2}")
 
+# A comma and the field after it. The group leaves out the padding, and has any quoted text that the
+# field begins with, and then any other text. The csv module judges whether that's a valid field.
+_FIELD = re.compile(r',[ \t]*((?:"[^"]*")*(?:[^,]*[^ \t,\n]|))')
+
 Step = collections.namedtuple("Step", ["source", "date", "act"])
 _Row = collections.namedtuple("_Row", ["section", *Step._fields, "line"])
 _date_of = operator.attrgetter("date")
@@ -220,8 +224,8 @@ def _read_rows(contents):
     except UnicodeDecodeError as error:
         raise TableError(len(contents[:error.end].splitlines()), "the text isn't UTF-8") from None
 
-    lines = io.TextIOWrapper(io.BytesIO(contents), encoding="utf-8-sig", newline="")
-    reader = csv.reader(lines, strict=True)
+    lines = io.TextIOWrapper(io.BytesIO(contents), encoding="utf-8-sig")
+    reader = csv.reader(_without_padding(lines), strict=True, skipinitialspace=True)
     line = 1
     try:
         if [name.strip() for name in next(reader, [])] != HEADER:
@@ -237,6 +241,19 @@ def _read_rows(contents):
             line += 1
     except csv.Error as error:
         raise TableError(line, "the row isn't valid CSV: %s" % error) from None
+
+
+def _without_padding(lines):
+    """Yields each line, without any padding that would change how the csv module reads it.
+
+    That skips the spaces before a field. But any other padding hides a quote from it, and counts toward
+    its limit on a field's size. Lines with no such padding are left alone, for speed.
+    """
+    size_limit = csv.field_size_limit()
+    for line in lines:
+        if ('"' in line and ('" ' in line or "\t" in line)) or len(line) > size_limit:
+            line = ",".join(_FIELD.findall("," + line)) + "\n"
+        yield line
 
 
 def _parse_row(line, fields):

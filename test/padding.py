@@ -67,3 +67,7 @@ def check(seed):
 time.sleep = lambda _: None  # Nobody is saving these tables, so a refusal needn't wait.
 outcomes = collections.Counter(map(check, range(10_000)))
 assert min(outcomes["good"], outcomes["damaged"]) >= 4000, outcomes
+
+# Even after a quote that's never closed, padding doesn't count toward the limit on a field's size.
+unclosed = 'section,source,date,act\n1 § 1,,1950-01-01,"'
+assert load(unclosed + " " * LONGEST + "\n", []) == load(unclosed + "\n", [])
