@@ -1,7 +1,9 @@
 #!/usr/bin/env python3
-"""Sends the built program's output to a full disk. It has to say so, with --currency or without."""
+"""Sends the command's output to a full disk, or closes it. It has to say so, with --currency or without."""
 import os
 import subprocess
+
+from crash import install_launcher
 
 STEPS = 5_000
 FULL = 'derivation: the output is incomplete: "standard output": the disk is full\n'
@@ -18,3 +20,17 @@ for citation in ["1 0", f"1 {STEPS}"]:
             command = [os.environ["PROGRAM"], "table.csv", citation, *options]
             result = subprocess.run(command, stdout=full, stderr=subprocess.PIPE, encoding="utf-8", timeout=60)
         assert (result.returncode, result.stderr) == (3, FULL), result
+
+
+def run(command):
+    result = subprocess.run(["bash", "-c", command], capture_output=True, encoding="utf-8", timeout=60)
+    return result.returncode, result.stdout, result.stderr
+
+
+install_launcher()
+
+exit_code, _, errors = run(f"./derivation table.csv '1 {STEPS}' >&-")
+assert exit_code == 3 and errors.startswith("derivation: the output is incomplete: "), (exit_code, errors)
+
+# This lookup has nothing to print there.
+assert run("./derivation table.csv '2 1' >&-") == (1, "", "derivation: 2 § 1 isn't in the table\n")
