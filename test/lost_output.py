@@ -1,5 +1,6 @@
 #!/usr/bin/env python3
 """Sends the command's output to a full disk, or closes it. It has to say so, with --currency or without."""
+import itertools
 import os
 import subprocess
 
@@ -34,3 +35,12 @@ assert exit_code == 3 and errors.startswith("derivation: the output is incomplet
 
 # This lookup has nothing to print there.
 assert run("./derivation table.csv '2 1' >&-") == (1, "", "derivation: 2 § 1 isn't in the table\n")
+
+# However its streams are set up, the script ends as the program does, and only lost chains change the exit code.
+LOOKUPS = [(f"'1 {STEPS}'", 0), (f"'1 {STEPS}' --currency", 0), ("'2 1' --currency", 1), ("twelve", 2)]
+for (arguments, usual_code), stdin, stdout, stderr in itertools.product(
+        LOOKUPS, ["", "<&-"], ["", ">&-", ">/dev/full", "1</dev/null"], ["", "2>&-", "2>/dev/full"]):
+    rest = f"table.csv {arguments} {stdin} {stdout} {stderr}"
+    result = run(f"./derivation {rest}")
+    assert result[0] == (3 if stdout and usual_code == 0 else usual_code), (rest, result)
+    assert result == run(f'"$PROGRAM" {rest}'), (rest, result)
