@@ -47,6 +47,7 @@ are just its steps. With `--as-of`, the table is just its rows up to that day.
   in the future.
 - On standard error, the currency line doesn't begin with `derivation:`, and its act is shown as in a
   step's line, though the message above it may escape the same act's control characters.
+- Closed standard output only counts as lost if the lookup had a chain to print.
 - The currency line is output like any other, so the exit code is 3 if it can't be written after the chains.
 - A table covers one code, and the canonical form doesn't name it. A user may write "U.S.C.", which is
   dropped. Any other code's name is refused.

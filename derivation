@@ -8,6 +8,10 @@
 
 program=$(dirname -- "$(readlink -f -- "$0")")/main
 
+# The shell can't pass on a closed output. One that's only open for reading fails each write in the
+# same way, and leaves it to the program to say whether anything was lost.
+{ true 3>&1; } 2>/dev/null || exec 1</dev/null
+
 for _ in 1 2 3 4 5; do
   { errors=$("$program" "$@" 2>&1 >&3); } 3>&1
   exit_code=$?
