@@ -1,6 +1,7 @@
 #!/usr/bin/env python3
 """Gives the command a folder as its table. It has to refuse that once, and not blame the module."""
 import os
+import pathlib
 import subprocess
 
 from crash import LAUNCHER, install_launcher
@@ -21,3 +22,17 @@ os.makedirs(HOME)
 
 assert refusal("/", "1 § 1") == "derivation: /: Is a directory"
 assert refusal("top/users", "1 § 1") == "derivation: top/users: Is a directory"
+
+# Every folder from the root to below the home folder gets the same words, however it's named.
+os.mkdir(f"{HOME}/tables")
+for at, folder in enumerate(pathlib.Path(HOME, "tables/code.csv").parents):
+    link = f"link {at}, which is * \\n %s"
+    os.symlink(folder, link)
+    for name in [str(folder), f"{folder}/.", os.path.relpath(folder), link, f"{link}/"]:
+        for options in [[], ["--as-of", "1985-01-01", "--currency", "--"]]:
+            for home in [HOME, "/"]:
+                assert refusal(*options, name, "1 1", home=home) == f"derivation: {name}: Is a directory"
+
+# The runtime refuses these in words of its own.
+for name in ["/dev", "/proc", "/sys"]:
+    assert refusal(name, "1 1").endswith(f"{name}, which is in /dev, /proc or /sys")
