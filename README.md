@@ -120,7 +120,7 @@ mistyped as too late makes the table look newer than it is.
 ## The table
 It's a CSV file in UTF-8, with a row for each step, in any order. Citations are in canonical form,
 with no date notes, and a row with no source is an original enactment. It has to be an ordinary file,
-outside /dev, and not a pipe, since it's read again after a crash. Its path has to be UTF-8, with no
+outside /dev, and not a folder or a pipe, since it's read again after a crash. Its path has to be UTF-8, with no
 line break.
 
     section,source,date,act
@@ -143,9 +143,9 @@ command rebuilds the table from the file and goes on. Loading a million rows tak
 and 400 MB, and a second or two more if they're all subsections. Vacatings, `--as-of` and `--currency`
 make little difference. A lookup that brings in 900,000 parts takes about 40 seconds, and 2.1 GB besides the module's.
 
-Stet starts that process before the program's own code, so the script's one job is to start over if
+Stet starts that process before the program's own code, so the script's main job is to start over if
 it crashes then. `main` also runs by itself, but a crash in its first 40 ms or so ends it with 2 or
-101 and no chain.
+101 and no chain, and it refuses `/` or a folder above your home folder in Stet's own words.
 
 ## What's proved
 As above, each period counts as a separate provision. So a chain may come to a number again, if it was
@@ -219,7 +219,7 @@ The proofs leave out three things.
 - Which vacating is named for a missing period, and which lines and messages get the as-of mark.
 - That the currency line has the act and the date of the first of the newest rows, which refusals get it,
   and that `--currency` changes no other message, and no refusal's exit code.
-- That a pipe or an unusable name is refused, and that a file that's replaced while Python starts
+- That a folder, a pipe or an unusable name is refused, and that a file that's replaced while Python starts
   gives exit code 3.
 - That Stet and Python accept the same canonical citations, on about 20,000 texts.
 - Reading other spellings of a citation, telling a date note from a label, and that adding notes never

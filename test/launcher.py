@@ -12,6 +12,9 @@ import subprocess
 NO_START = (2, "stopped: the foreign module src/table_file can't start: its process was lost")
 NO_HANDLE = (101, "src/table_file: TableFile.open failed: the library's process ended")
 
+# What the runtime says, before main, if the table is the root folder.
+NO_GRANT = "stopped: the foreign module src/table_file can't start: it can't be granted /, which is / or contains HOME"
+
 # The runtime passes on what the module prints, after its name.
 LAST_WORDS = [[], ["src/table_file: Traceback (most recent call last):", "src/table_file: MemoryError"]]
 
@@ -62,6 +65,7 @@ for code, message in [
     (1, "derivation: 1 isn't in the table"),
     (2, f'derivation: "{NO_START[1]}" isn\'t a citation'),
     (2, f'derivation: "{NO_HANDLE[1]}" isn\'t a citation'),
+    (2, f'derivation: "{NO_GRANT}" isn\'t a citation'),
     (3, "derivation: the table's module crashes again each time that it's rebuilt"),
     (101, "stopped: Panic"),
 ]:
