@@ -120,8 +120,8 @@ mistyped as too late makes the table look newer than it is.
 ## The table
 It's a CSV file in UTF-8, with a row for each step, in any order. Citations are in canonical form,
 with no date notes, and a row with no source is an original enactment. It has to be an ordinary file,
-outside /dev, and not a folder or a pipe, since it's read again after a crash. Its path has to be UTF-8, with no
-line break.
+outside /dev, and not a folder or a pipe, since it's read again after a crash. Its path has to be
+UTF-8, with no line break.
 
     section,source,date,act
     12 § 205,7 § 12,1961-03-15,"Laws 1961, ch. 230"
@@ -140,8 +140,9 @@ sits half-written and untouched for that whole time can't be told from one that'
 
 The Python module legacy/derivation_table.py holds it, in a process of its own. If that crashes, the
 command rebuilds the table from the file and goes on. Loading a million rows takes about 6 seconds
-and 400 MB, and a second or two more if they're all subsections. Vacatings, `--as-of` and `--currency`
-make little difference. A lookup that brings in 900,000 parts takes about 40 seconds, and 2.1 GB besides the module's.
+and 400 MB, and a second or two more if they're all subsections, or all have a tab or a space after a quote.
+Vacatings, `--as-of` and `--currency` make little difference. A lookup that brings in 900,000 parts takes
+about 40 seconds, and 2.1 GB besides the module's.
 
 Stet starts that process before the program's own code, so the script's main job is to start over if
 it crashes then. `main` also runs by itself, but a crash in its first 40 ms or so ends it with 2 or
@@ -214,8 +215,8 @@ The proofs leave out three things.
 - That padding a field never changes the rows that are read, or a refusal, on 10,000 random tables.
 - That rows after the as-of date never change the answer, also after a crash. The module leaves them out
   as it loads, and the model's as-of lookups are run again on a file without them.
-- That a save during a load or a rebuild gives one whole version or exit code 3, on 2,000 random saves
-  and with the built program.
+- That a save during a load or a rebuild gives one whole version or exit code 3, unless it pauses
+  for the whole load. The module is tried on 2,000 random saves, and the built program on a few.
 - Which vacating is named for a missing period, and which lines and messages get the as-of mark.
 - That the currency line has the act and the date of the first of the newest rows, which refusals get it,
   and that `--currency` changes no other message, and no refusal's exit code.
@@ -229,4 +230,4 @@ The proofs leave out three things.
   module's process as it starts, loads, answers, restarts and shuts down.
 
 Run the tests with `stet test --thorough --scripts`. Without `--thorough`, the scripts get a
-development build, whose warning about a slow load fails the scripts with a million rows.
+development build, whose warning about a slow load fails the scripts with large tables.
