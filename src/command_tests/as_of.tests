@@ -49,6 +49,11 @@ test "a malformed row refuses the table, even if it's after the as-of date" {
     == refused(2, "testdata/damaged/act.csv: line 3: the act is missing")
 }
 
+expect run("damaged/late_vacated.csv", "1 § 1", as_of: "1950-01-01") == refused(
+  2,
+  "testdata/damaged/late_vacated.csv: line 3: the source isn't in the form 42 § 1983(a)",
+)
+
 test "an as-of date that the table couldn't hold is refused" {
   date = each(
     "",
@@ -65,6 +70,9 @@ test "an as-of date that the table couldn't hold is refused" {
   expect run("code.csv", "4 § 2", as_of: date)
     == refused(2, "--as-of must be a date, such as 2026-01-02 (see --help)")
 }
+
+expect run("own_step.csv", "1 § 1", as_of: "1985-02-29")
+  == refused(2, "--as-of must be a date, such as 2026-01-02 (see --help)")
 
 expect run("code.csv", "4 § 2", as_of: "0000-01-01")
   == refused(2, "--as-of: must be in the year 0001 or later (see --help)")

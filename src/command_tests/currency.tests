@@ -48,6 +48,22 @@ test "a chain that stops short has the currency line too" {
   }
 }
 
+test "the currency line follows a chain with several gaps, which are all named" {
+  output = """
+    5 § 9
+    ├─ 1970-01-01  from 6 § 1 [not in the table] by An\u{fffd}[2J Act
+    └─ 1960-01-01  from 6 § 2 [not in the table] by Act of 1960
+
+    Table current through An\u{fffd}[2J Act (1970-01-01)
+
+    """
+
+  expect run("two_gaps.csv", "5 § 9", currency: true) == Outcome {
+    ..refused(1, "the chain stops short of an enactment, as the table lacks 6 § 2, 6 § 1"),
+    output,
+  }
+}
+
 expect run("current.csv", "26 § 199A", currency: true)
   == Outcome { exit_code: 1, errors: ["derivation: 26 § 199A isn't in the table", through_1997] }
 

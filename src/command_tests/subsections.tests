@@ -10,9 +10,48 @@ test "a subsection with no rows follows the nearest provision that has some" {
     """
 }
 
+test "a section's steps are printed under each of its subsections that follows it" {
+  output = """
+    42 § 2000e-2
+    ├─ 1964-07-02  from 8 § 43(a) [part of 8 § 43] by Act of 1964
+    │  1871-04-20  enacted by Act of 1871
+    └─ 1964-07-02  from 8 § 43(b) [part of 8 § 43] by Act of 1964
+       1871-04-20  enacted by Act of 1871
+
+    """
+
+  expect run("rejoined.csv", "42 USC 2000e–2") == Outcome { output }
+}
+
+test "a subsection with a step of its own doesn't follow its section" {
+  output = """
+    1 § 1(a)
+    1960-01-01  from 3 § 3 by Act of 1960
+    1950-01-01  enacted by Act of 1950
+
+    """
+
+  expect run("own_step.csv", "1 § 1(a)") == Outcome { output }
+}
+
+test "any label with no rows follows its section, even if it's mistyped, a note or added later" {
+  (citation, as_of, heading): (Str, Str?, Str) = each(
+    ("1 § 1(A)", none, "1 § 1(A)"),
+    ("1 § 1 (West)", none, "1 § 1(West)"),
+    ("1 § 1(a)", "1955-01-01", "1 § 1(a) [as of 1955-01-01]"),
+  )
+  expect run("own_step.csv", citation, as_of)
+    == Outcome { output: "{heading} [part of 1 § 1]\n1940-01-01  enacted by Act of 1940\n" }
+}
+
 test "a section can't come from a part of itself that has no rows" {
   part = "60 § 1(a) [part of 60 § 1]"
   expect run("code.csv", "60 1") == refused(1, "the chain has a cycle: {part}, from {part}")
+}
+
+test "a section that comes from its part with no rows is a cycle even if it has an older step" {
+  part = "1 § 1(a) [part of 1 § 1]"
+  expect run("promoted.csv", "1 § 1") == refused(1, "the chain has a cycle: {part}, from {part}")
 }
 
 test "a date out of order is traced to the provision whose row has it" {
@@ -100,6 +139,17 @@ test "a source only brings in the parts that are older than the step" {
     ..refused(1, "the chain stops short of an enactment, as the table lacks 4 § 2"),
     output,
   }
+}
+
+test "a source doesn't bring in a part that was made on the day of the step" {
+  output = """
+    1 § 1
+    1960-01-01  from 2 § 2 by Act of 1960
+    1940-01-01  enacted by Act of 1940
+
+    """
+
+  expect run("same_day_part.csv", "1 § 1") == Outcome { output }
 }
 
 test "the citation asked for can still be missing as a source" {

@@ -1,0 +1,3 @@
+section,source,date,act
+1 § 1,,1940-01-01,Act of 1940
+1 § 1,1 § 1(a),1960-01-01,Act of 1960
