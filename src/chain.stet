@@ -1,10 +1,10 @@
-// Decides whether a section's derivations make a chain that can be printed.
+// Decides whether a lookup's derivations make a chain that can be printed.
 import time { Date }
 import ./derivations { Derivations, Name, Step }
 import ./parts { Mention }
 import ./period { Period }
 
-// Each section came from the next, and the last is the first again.
+// Each period came from the next, and the last is the first again.
 pub data Cycle { names: List<Name> }
 
 Cycle is Shown {
@@ -13,23 +13,23 @@ Cycle is Shown {
   }
 }
 
-pub spec fn Cycle.sections(self) -> List<Period> { @names.map(name => name.section) }
+pub spec fn Cycle.periods(self) -> List<Period> { @names.map(name => name.period) }
 
-// The section was made from the source on `date`, but `later` has a step after that. It's the
+// `derived` was made from the source on `date`, but `later` has a step after that. It's the
 // source itself, or a part that the source brings in.
-pub data OutOfOrder { section: Name, date: Date, source: Period, later: Name, later_date: Date }
+pub data OutOfOrder { derived: Name, date: Date, source: Period, later: Name, later_date: Date }
 
 OutOfOrder is Shown {
   fn text(self) -> Text {
-    "the dates are out of order: {@section} came from {@source} on {@date}, "
+    "the dates are out of order: {@derived} came from {@source} on {@date}, "
       + "but {@later} has a later step, on {@later_date}"
   }
 }
 
-// Numbers sections so that each is above all of its sources, which a cycle would make impossible.
+// Numbers periods so that each is above all of its sources, which a cycle would make impossible.
 type Ranks = Map<Period, Int>
 
-// The start's chain, and that of each part that's brought in. `missing` has the sections that
+// The start's chain, and that of each part that's brought in. `missing` has the periods that
 // are reported as not in the table.
 pub type Chain {
   pub readonly derivations: Derivations,
@@ -39,8 +39,8 @@ pub type Chain {
   claim @derivations.are_missing(@missing)
   claim if @derivations.lacks_start() { not @missing.is_empty() }
   claim is_ranked(@derivations, @ranks)
-    and every section, _ in @derivations.entries { @ranks.has(section) }
-  claim every section, _ in @ranks { goes_back_in_time(@derivations, section) }
+    and every period, _ in @derivations.entries { @ranks.has(period) }
+  claim every period, _ in @ranks { goes_back_in_time(@derivations, period) }
 
 // A cycle nearly always has a date out of order too, so it's looked for first.
 pub fn Chain.of(take derivations: Derivations) -> Chain {
@@ -51,21 +51,21 @@ pub fn Chain.of(take derivations: Derivations) -> Chain {
   claim if fails OutOfOrder(fault) { is_out_of_order(old derivations, fault) }
 
   var ranks = Ranks()
-  for section, _ in derivations.entries {
-    if not ranks.has(section) { rank_sections(section, derivations, edit ranks) }
+  for period, _ in derivations.entries {
+    if not ranks.has(period) { rank_periods(period, derivations, edit ranks) }
   }
 
-  for section, _ in ranks { check_dates(derivations, section) }
+  for period, _ in ranks { check_dates(derivations, period) }
 
   missing = derivations.find_missing()
   Chain { derivations, missing, ranks }
 }
 
-// A section on the way back, and how many of its steps have been followed to their ends.
-data Visit { section: Period, followed: Size = 0 }
+// A period on the way back, and how many of its steps have been followed to their ends.
+data Visit { period: Period, followed: Size = 0 }
 
 // Searches depth first. It keeps its own stack, since the table decides how deep a chain goes.
-fn rank_sections(start: Period, derivations: Derivations, edit ranks: Ranks) {
+fn rank_periods(start: Period, derivations: Derivations, edit ranks: Ranks) {
   proved require not ranks.has(start)
   proved require is_ranked(derivations, ranks) and every _, rank in ranks { rank < ranks.size }
   claim if succeeds {
@@ -73,65 +73,63 @@ fn rank_sections(start: Period, derivations: Derivations, edit ranks: Ranks) {
   }
 
   claim if succeeds {
-    ranks.has(start) and every section, _ in old ranks { ranks.has(section) }
+    ranks.has(start) and every period, _ in old ranks { ranks.has(period) }
   }
 
   claim if fails Cycle(cycle) { is_cycle(derivations, cycle) }
 
-  var path: List<Visit> = [Visit { section: start }]
-  var depths = Map.of_pairs([(start, 0)])  // This has the position of each section in `path`.
+  var path: List<Visit> = [Visit { period: start }]
+  var depths = Map.of_pairs([(start, 0)])  // This has the position of each period in `path`.
   while not path.is_empty() {
     invariant is_ranked(derivations, ranks) and every _, rank in ranks { rank < ranks.size }
-    invariant if path.is_empty() { ranks.has(start) } else { path[0].section == start }
+    invariant if path.is_empty() { ranks.has(start) } else { path[0].period == start }
     invariant every at, visit in path {
-      depths.get(visit.section) == at and not ranks.has(visit.section)
+      depths.get(visit.period) == at and not ranks.has(visit.period)
     }
 
-    invariant every visited, at in depths { 0 <= at < path.size and path[at].section == visited }
-    invariant every at in 1..path.size {
-      derivations.derives(path[at - 1].section, path[at].section)
-    }
+    invariant every visited, at in depths { 0 <= at < path.size and path[at].period == visited }
+    invariant every at in 1..path.size { derivations.derives(path[at - 1].period, path[at].period) }
 
     invariant every visit in path {
-      every at, step in derivations.steps(visit.section) {
+      every at, step in derivations.steps(visit.period) {
         if at < visit.followed and step.source is some(source) { ranks.has(source) }
       }
     }
 
     top = path.size - 1
-    section = path[top].section
-    step = derivations.steps(section).get(path[top].followed) else {
-      ranks[section] = ranks.size
-      _ = depths.swap_remove(section)
+    period = path[top].period
+    step = derivations.steps(period).get(path[top].followed) else {
+      ranks[period] = ranks.size
+      _ = depths.swap_remove(period)
       path.truncate(top)
       continue
     }
 
     if step.source is some(source) and not ranks.has(source) {
       if depths.get(source) is some(depth) {
-        sections = path[depth..].map(visit => visit.section) + [source]
-        fail Cycle { names: sections.map(one => derivations.name(one)) }
+        periods = path[depth..].map(visit => visit.period) + [source]
+        fail Cycle { names: periods.map(one => derivations.name(one)) }
       }
 
       depths[source] = path.size
-      path.push(Visit { section: source })
+      path.push(Visit { period: source })
     } else {
       path[top].followed += 1
     }
   }
 }
 
-fn check_dates(derivations: Derivations, section: Period) {
-  claim if succeeds { goes_back_in_time(derivations, section) }
+fn check_dates(derivations: Derivations, period: Period) {
+  claim if succeeds { goes_back_in_time(derivations, period) }
   claim if fails OutOfOrder(fault) { is_out_of_order(derivations, fault) }
 
-  for step in derivations.steps(section) {
+  for step in derivations.steps(period) {
     mention = step.mention() else continue
     (later, later_date) = find_later_step(derivations, mention, step.date) else continue
     fail OutOfOrder {
-      section: derivations.name(section),
+      derived: derivations.name(period),
       date: step.date,
-      source: mention.provision,
+      source: mention.period,
       later,
       later_date,
     }
@@ -139,27 +137,27 @@ fn check_dates(derivations: Derivations, section: Period) {
 }
 
 fn find_later_step(derivations: Derivations, source: Mention, date: Date) -> (Name, Date)? {
-  if derivations.entries.get(source.provision) is some(entry) and entry.dated > date {
-    return (derivations.name(source.provision), entry.dated)
+  if derivations.entries.get(source.period) is some(entry) and entry.dated > date {
+    return (derivations.name(source.period), entry.dated)
   }
 
-  late = try (try derivations.parts.get(source.provision)).find_too_late(source)
-  (Name { section: late.section, listed_as: late.section.citation }, late.newest)
+  late = try (try derivations.parts.get(source.period)).find_too_late(source)
+  (Name { period: late.period, listed_as: late.period.citation }, late.newest)
 }
 
 spec fn is_ranked(derivations: Derivations, ranks: Ranks) -> Bool {
-  every section, rank in ranks {
-    every step in derivations.steps(section) {
+  every period, rank in ranks {
+    every step in derivations.steps(period) {
       if step.source is some(source) { ranks.get(source) is some(lower) and lower < rank }
     }
   }
 }
 
-spec fn goes_back_in_time(derivations: Derivations, section: Period) -> Bool {
-  every step in derivations.steps(section) {
+spec fn goes_back_in_time(derivations: Derivations, period: Period) -> Bool {
+  every step in derivations.steps(period) {
     if step.source is some(source) {
       every earlier in derivations.steps(source) { earlier.date <= step.date }
-        and every one in derivations.brought_in(Mention { provision: source, date: step.date }) {
+        and every one in derivations.brought_in(Mention { period: source, date: step.date }) {
           one.newest <= step.date
         }
     }
@@ -167,41 +165,41 @@ spec fn goes_back_in_time(derivations: Derivations, section: Period) -> Bool {
 }
 
 pub spec fn is_cycle(derivations: Derivations, cycle: Cycle) -> Bool {
-  sections = cycle.sections()
-  sections.size > 1
-    and sections[0] == sections[sections.size - 1]
-    and derivations.is_route(sections)
+  periods = cycle.periods()
+  periods.size > 1
+    and periods[0] == periods[periods.size - 1]
+    and derivations.is_route(periods)
     and every name in cycle.names { is_listed(derivations, name) }
 }
 
 pub spec fn is_out_of_order(derivations: Derivations, fault: OutOfOrder) -> Bool {
   fault.date < fault.later_date
-    and is_listed(derivations, fault.section)
-    and any step in derivations.steps(fault.section.section) {
+    and is_listed(derivations, fault.derived)
+    and any step in derivations.steps(fault.derived.period) {
       step.source == fault.source and step.date == fault.date
     }
     and (is_later_source(derivations, fault) or is_later_part(derivations, fault))
 }
 
 spec fn is_later_source(derivations: Derivations, fault: OutOfOrder) -> Bool {
-  fault.later.section == fault.source
+  fault.later.period == fault.source
     and is_listed(derivations, fault.later)
     and any later in derivations.steps(fault.source) { later.date == fault.later_date }
 }
 
 spec fn is_later_part(derivations: Derivations, fault: OutOfOrder) -> Bool {
-  brought = derivations.brought_in(Mention { provision: fault.source, date: fault.date })
-  fault.later.listed_as == fault.later.section.citation and any one in brought {
-    one.section == fault.later.section and one.newest == fault.later_date
+  brought = derivations.brought_in(Mention { period: fault.source, date: fault.date })
+  fault.later.listed_as == fault.later.period.citation and any one in brought {
+    one.period == fault.later.period and one.newest == fault.later_date
   }
 }
 
 spec fn is_listed(derivations: Derivations, name: Name) -> Bool {
-  derivations.entries.get(name.section) is some(entry) and name.listed_as == entry.listed_as
+  derivations.entries.get(name.period) is some(entry) and name.listed_as == entry.listed_as
 }
 
-// Whichever branches a reader follows, they never come to the same section twice.
-pub proof fn no_section_is_revisited(chain: Chain, route: [Period], first: Int, second: Int) {
+// Whichever branches a reader follows, they never come to the same period twice.
+pub proof fn no_period_is_revisited(chain: Chain, route: [Period], first: Int, second: Int) {
   require chain.derivations.is_route(route)
   require 0 <= first < second < route.size
   claim route[first] != route[second]
@@ -210,25 +208,25 @@ pub proof fn no_section_is_revisited(chain: Chain, route: [Period], first: Int, 
 }
 
 // Whichever branches a reader follows, the next step back is never later than the one they're on.
-pub proof fn dates_never_advance(chain: Chain, section: Period, step: Step, next: Step) {
-  require chain.derivations.steps(section).has(step)
+pub proof fn dates_never_advance(chain: Chain, period: Period, step: Step, next: Step) {
+  require chain.derivations.steps(period).has(step)
   require step.source is some(source) and chain.derivations.steps(source).has(next)
   claim next.date <= step.date
 }
 
-pub proof fn Chain.parts_are_no_later(self, section: Period, step: Step) {
-  require @derivations.steps(section).has(step)
+pub proof fn Chain.parts_are_no_later(self, period: Period, step: Step) {
+  require @derivations.steps(period).has(step)
   claim if step.mention() is some(mention) {
     every one in @derivations.brought_in(mention) { one.newest <= step.date }
   }
 }
 
-pub spec fn Chain.rank(self, section: Period) -> Int { @ranks.get(section) else 0 }
+pub spec fn Chain.rank(self, period: Period) -> Int { @ranks.get(period) else 0 }
 
 pub proof fn Chain.sources_rank_lower(self) {
-  claim every section, entry in @derivations.entries {
+  claim every period, entry in @derivations.entries {
     every step in entry.steps {
-      if step.source is some(source) { @rank(source) < @rank(section) }
+      if step.source is some(source) { @rank(source) < @rank(period) }
     }
   }
 }

@@ -3,7 +3,7 @@ import ./samples { Row, cite, gather, new_year, row }
 fn chain_of(rows: [Row]) -> Chain { Chain.of(gather(rows)) }
 
 fn named(section: Int) -> Name {
-  Name { section: cite(section), listed_as: cite(section).citation }
+  Name { period: cite(section), listed_as: cite(section).citation }
 }
 
 fn cycle(sections: [Int]) -> Cycle { Cycle { names: sections.map(section => named(section)) } }
@@ -46,7 +46,7 @@ test "a fault elsewhere in the table doesn't matter" {
 test "a shared source is checked against each branch that reaches it" {
   rows = [row(1, 2, 1953), row(1, 3, 1953), row(2, 4, 1952), row(3, 4, 1950), row(4, none, 1951)]
   expect verdict(rows) == :out_of_order(OutOfOrder {
-    section: named(3),
+    derived: named(3),
     date: new_year(1950),
     source: cite(4),
     later: named(4),

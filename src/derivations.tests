@@ -11,14 +11,14 @@ test "each section behind the start is asked about once, and no other" (rows: [R
   }
 
   var asked = List<Period>()
-  derivations = samples.gather_by(section => {
-    asked.push(section)
-    entry_in(rows, section)
+  derivations = samples.gather_by(period => {
+    asked.push(period)
+    entry_in(rows, period)
   })
 
   expect asked.size == reachable.size and Set.of(asked) == Set.of(reachable.map(n => cite(n)))
-  for section in asked {
-    expect derivations.entries.get(section) == entry_in(rows, section)
+  for period in asked {
+    expect derivations.entries.get(period) == entry_in(rows, period)
   }
 }
 

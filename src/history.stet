@@ -17,12 +17,12 @@ pub fn outlines(chain: Chain) -> List<Outline> {
 
   found = chain.derivations
   var headings = Headings(found.start), laid_out = List<Outline>()
-  var mentions: List<Mention> = [Mention { provision: found.start }], read = 0
+  var mentions: List<Mention> = [Mention { period: found.start }], read = 0
   loop {
     invariant headings.in_order.first() == found.start and headings.has_counted(found)
     invariant laid_out.size <= headings.in_order.size and 0 <= read <= mentions.size
     invariant every at, outline in laid_out {
-      outline.heading.section == headings.in_order[at] and outline.shows(found)
+      outline.heading.period == headings.in_order[at] and outline.shows(found)
     }
 
     invariant every mention in mentions {
@@ -31,7 +31,7 @@ pub fn outlines(chain: Chain) -> List<Outline> {
 
     invariant every mention: Mention {
       if is_printed(found, laid_out, mention) and not mentions[read..].has(mention) {
-        every one in found.brought_in(mention) { headings.in_order.has(one.section) }
+        every one in found.brought_in(mention) { headings.in_order.has(one.period) }
       }
     }
 
@@ -52,10 +52,10 @@ pub fn outlines(chain: Chain) -> List<Outline> {
   }
 }
 
-// The sections that get a chain, each once.
+// The periods that get a chain, each once.
 type Headings { in_order: List<Period>, seen: Set<Period>, tally: Tally }
-  claim every section: Period {
-    @in_order.count_of(section) == if @seen.has(section) { 1 } else { 0 }
+  claim every period: Period {
+    @in_order.count_of(period) == if @seen.has(period) { 1 } else { 0 }
   }
 
 fn Headings.new(start: Period) -> Headings {
@@ -65,12 +65,12 @@ fn Headings.new(start: Period) -> Headings {
 fn Headings.bring_in(edit self, mention: Mention, older: [Part]) {
   claim (old @in_order).is_prefix_of(@in_order)
   claim every at in (old @in_order).size..@in_order.size {
-    any one in older { mention.brings_in(one) and one.section == @in_order[at] }
+    any one in older { mention.brings_in(one) and one.period == @in_order[at] }
   }
 
   claim every found: Derivations {
     if (old self).has_counted(found) and older == found.older_parts(mention) {
-      @has_counted(found) and every one in found.brought_in(mention) { @in_order.has(one.section) }
+      @has_counted(found) and every one in found.brought_in(mention) { @in_order.has(one.period) }
     }
   }
 
@@ -79,28 +79,28 @@ fn Headings.bring_in(edit self, mention: Mention, older: [Part]) {
   new = @tally.add(mention, older)
   spec returned = new
   for one in new.sorted_by(one => one.position) {
-    if @seen.add(one.section) { @in_order.push(one.section) }
+    if @seen.add(one.period) { @in_order.push(one.period) }
   }
 
-  prove every one in returned { @in_order.has(one.section) }
+  prove every one in returned { @in_order.has(one.period) }
   prove every found: Derivations {
     every at, one in older {
       if (old self).has_counted(found)
           and older == found.older_parts(mention)
           and mention.brings_in(one) {
-        @in_order.has(one.section)
+        @in_order.has(one.period)
       }
     }
   } by {
-    prove found.parts.get(mention.provision) is some(parts) and parts.all.get(at) == one
-    prove (old @tally).skips(mention.provision, at, one) or returned.has(one)
+    prove found.parts.get(mention.period) is some(parts) and parts.all.get(at) == one
+    prove (old @tally).skips(mention.period, at, one) or returned.has(one)
   }
 }
 
 spec fn Headings.has_counted(self, found: Derivations) -> Bool {
-  every provision, parts in found.parts {
+  every period, parts in found.parts {
     every at, one in parts.all {
-      if @tally.skips(provision, at, one) { @in_order.has(one.section) }
+      if @tally.skips(period, at, one) { @in_order.has(one.period) }
     }
   }
 }
@@ -110,51 +110,51 @@ spec fn Headings.has_counted(self, found: Derivations) -> Bool {
 pub spec fn is_history(found: Derivations, outlines: [Outline]) -> Bool {
   opaque
 
-  outlines.first()?.heading.section == found.start
+  outlines.first()?.heading.period == found.start
     and every outline in outlines { outline.shows(found) }
-    and every at, outline in outlines { not has_chain(outlines[..at], outline.heading.section) }
+    and every at, outline in outlines { not has_chain(outlines[..at], outline.heading.period) }
     and every at in 1..outlines.size {
-      is_brought_in(found, outlines[..at], outlines[at].heading.section)
+      is_brought_in(found, outlines[..at], outlines[at].heading.period)
     }
     and every mention: Mention {
       if is_printed(found, outlines, mention) {
-        every one in found.brought_in(mention) { has_chain(outlines, one.section) }
+        every one in found.brought_in(mention) { has_chain(outlines, one.period) }
       }
     }
 }
 
-spec fn has_chain(outlines: [Outline], section: Period) -> Bool {
-  any outline in outlines { outline.heading.section == section }
+spec fn has_chain(outlines: [Outline], period: Period) -> Bool {
+  any outline in outlines { outline.heading.period == period }
 }
 
-spec fn is_brought_in(found: Derivations, above: [Outline], section: Period) -> Bool {
+spec fn is_brought_in(found: Derivations, above: [Outline], period: Period) -> Bool {
   any mention: Mention {
     is_printed(found, above, mention)
-      and any one in found.brought_in(mention) { one.section == section }
+      and any one in found.brought_in(mention) { one.period == period }
   }
 }
 
 spec fn is_printed(found: Derivations, outlines: [Outline], mention: Mention) -> Bool {
-  mention == Mention { provision: found.start } or any outline in outlines {
+  mention == Mention { period: found.start } or any outline in outlines {
     any line in outline.lines { line.step.mention() == mention }
   }
 }
 
-pub spec fn has_line(outlines: [Outline], section: Period, step: Step) -> Bool {
+pub spec fn has_line(outlines: [Outline], period: Period, step: Step) -> Bool {
   any outline in outlines {
-    any line in outline.lines { line.section == section and line.step == step }
+    any line in outline.lines { line.period == period and line.step == step }
   }
 }
 
 // A reader is never left without a step that the table has behind their citation.
-pub proof fn no_step_is_left_out(whole: WholeTable, chain: Chain, section: Period, step: Step) {
-  require whole.is_source_of(chain.derivations) and whole.reaches(chain.derivations.start, section)
-  require whole.steps(section).has(step)
-  claim has_line(outlines(chain), section, step)
+pub proof fn no_step_is_left_out(whole: WholeTable, chain: Chain, period: Period, step: Step) {
+  require whole.is_source_of(chain.derivations) and whole.reaches(chain.derivations.start, period)
+  require whole.steps(period).has(step)
+  claim has_line(outlines(chain), period, step)
 
-  every_branch_is_gathered(whole, chain.derivations, section)
-  reached_is_in_a_chain(whole, chain.derivations, outlines(chain), section)
-  chained_has_line(chain.derivations, outlines(chain), section, step)
+  every_branch_is_gathered(whole, chain.derivations, period)
+  reached_is_in_a_chain(whole, chain.derivations, outlines(chain), period)
+  chained_has_line(chain.derivations, outlines(chain), period, step)
 }
 
 // Nor without any row in the last period of a provision inside their citation.
@@ -165,7 +165,7 @@ pub proof fn no_row_inside_is_left_out(whole: WholeTable, chain: Chain, inner: P
   claim has_line(outlines(chain), inner, step)
 
   spec start = chain.derivations.start
-  the_right_parts_are_brought_in(whole, Mention { provision: start }, inner)
+  the_right_parts_are_brought_in(whole, Mention { period: start }, inner)
   no_step_is_left_out(whole, chain, inner, step)
 }
 
@@ -176,22 +176,22 @@ pub proof fn no_step_crosses_a_vacating(
   whole: WholeTable,
   chain: Chain,
   mention: Mention,
-  section: Period,
+  period: Period,
   step: Step,
   row: VacatingRow,
 ) {
   require whole.is_source_of(chain.derivations) and chain.derivations.has_mention(mention)
-  require section == mention.provision or whole.brings_in(mention, section)
-  require has_line(outlines(chain), section, step)
+  require period == mention.period or whole.brings_in(mention, period)
+  require has_line(outlines(chain), period, step)
   require whole.rows.vacatings.has(row)
-  require section.citation == row.provision or section.citation.is_inside(row.provision)
+  require period.citation == row.citation or period.citation.is_inside(row.citation)
   claim (row.date <= step.date) == (mention.date is not some(date) or row.date < date)
 
-  line_is_in_table(whole, chain.derivations, outlines(chain), section, step)
-  whole.steps_are_within(section)
+  line_is_in_table(whole, chain.derivations, outlines(chain), period, step)
+  whole.steps_are_within(period)
   whole.mention_is_dated(chain.derivations, mention)
-  the_right_parts_are_brought_in(whole, mention, section)
-  prove whole.rows.is_vacated(section.citation, row.date)
+  the_right_parts_are_brought_in(whole, mention, period)
+  prove whole.rows.is_vacated(period.citation, row.date)
 }
 
 // Two lookups of a citation in one table have the same outlines, whatever happened during them.

@@ -165,19 +165,19 @@ fn ask(file: TableFile, question: Question) -> Reply {
   }
 
   match question {
-    :steps(section) => ask_for_steps(file, section)
-    :parts(provision) => ask_for_parts(file, provision)
+    :steps(period) => ask_for_steps(file, period)
+    :parts(period) => ask_for_parts(file, period)
   }
 }
 
-fn ask_for_steps(file: TableFile, section: Period) -> Reply {
+fn ask_for_steps(file: TableFile, period: Period) -> Reply {
   claim every files: Files {
     if succeeds and module_answers_from(files) {
-      files.get(result.digest) is some(whole) and whole.answers(:steps(section), result.answer)
+      files.get(result.digest) is some(whole) and whole.answers(:steps(period), result.answer)
     }
   }
 
-  answer = file.step_back(section.citation.text(), section.span)
+  answer = file.step_back(period.citation.text(), period.span)
   (digest, oldest, vacating) = (answer.digest, answer.oldest_in_parts, answer.vacating)
   listing = answer.listing else return Reply { digest, answer: :steps(none, oldest, vacating) }
   var steps = List<Step>()
@@ -188,32 +188,31 @@ fn ask_for_steps(file: TableFile, section: Period) -> Reply {
     steps.push(Step { source, date: row.date, act: row.act })
   }
 
-  entry = Entry(section.citation, listing.dated, steps)
+  entry = Entry(period.citation, listing.dated, steps)
   Reply { digest, answer: :steps(entry, oldest, vacating) }
 }
 
-fn ask_for_parts(file: TableFile, provision: Period) -> Reply {
+fn ask_for_parts(file: TableFile, period: Period) -> Reply {
   claim every files: Files {
     if succeeds and module_answers_from(files) {
-      files.get(result.digest) is some(whole) and whole.answers(:parts(provision), result.answer)
+      files.get(result.digest) is some(whole) and whole.answers(:parts(period), result.answer)
     }
   }
 
-  answer = file.parts(provision.citation.text(), provision.span)
+  answer = file.parts(period.citation.text(), period.span)
   var all = List<Part>()
   for at, listing in answer.parts {
     invariant lists_parts(answer.parts[..at], all)
 
-    section = Period { citation: read_citation(listing.section), span: listing.span }
     all.push(Part {
-      section,
+      period: Period { citation: read_citation(listing.citation), span: listing.span },
       position: listing.position,
       oldest: listing.oldest,
       newest: listing.newest,
     })
   }
 
-  Reply { digest: answer.digest, answer: :parts(provision, Parts(all)) }
+  Reply { digest: answer.digest, answer: :parts(period, Parts(all)) }
 }
 
 fn read_citation(text: Str) -> Citation {
@@ -252,8 +251,8 @@ pub spec fn module_answers_from(files: Files) -> Bool {
 
 spec fn lists_parts(given: [PartListing], held: [Part]) -> Bool {
   given.size == held.size and every at, listing in given {
-    Citation.read_canonical(listing.section) == held[at].section.citation
-      and listing.span == held[at].section.span
+    Citation.read_canonical(listing.citation) == held[at].period.citation
+      and listing.span == held[at].period.span
       and listing.position == held[at].position
       and listing.oldest == held[at].oldest
       and listing.newest == held[at].newest

@@ -30,22 +30,22 @@ type Flaky { crashes: List<Int>, edited_from: Int? = none }
 Flaky is TableFiles {
   forward open
 
-  fn last_span(self, file: TableFile, section: Str) -> SpanAnswer fails LoadError {
+  fn last_span(self, file: TableFile, citation: Str) -> SpanAnswer fails LoadError {
     edited = @begin_call()
-    answer = file.last_span(section)
+    answer = file.last_span(citation)
     SpanAnswer { ..answer, digest: edited else answer.digest }
   }
 
-  fn step_back(self, file: TableFile, section: Str, span: Span) -> table_file.Answer
+  fn step_back(self, file: TableFile, citation: Str, span: Span) -> table_file.Answer
       fails LoadError {
     edited = @begin_call()
-    answer = file.step_back(section, span)
+    answer = file.step_back(citation, span)
     table_file.Answer { ..answer, digest: edited else answer.digest }
   }
 
-  fn parts(self, file: TableFile, provision: Str, span: Span) -> PartsAnswer fails LoadError {
+  fn parts(self, file: TableFile, citation: Str, span: Span) -> PartsAnswer fails LoadError {
     edited = @begin_call()
-    answer = file.parts(provision, span)
+    answer = file.parts(citation, span)
     PartsAnswer { ..answer, digest: edited else answer.digest }
   }
 }
@@ -100,10 +100,10 @@ type Wrong { row: Row }
 Wrong is TableFiles {
   forward open, last_span, parts
 
-  fn step_back(self, file: TableFile, section: Str, span: Span) -> table_file.Answer
+  fn step_back(self, file: TableFile, citation: Str, span: Span) -> table_file.Answer
       fails LoadError {
     listing = Listing { dated: new_year(1950), rows: [@row] }
-    table_file.Answer { ..file.step_back(section, span), listing }
+    table_file.Answer { ..file.step_back(citation, span), listing }
   }
 }
 
@@ -169,13 +169,13 @@ type WrongParts { listings: List<PartListing> }
 WrongParts is TableFiles {
   forward open, last_span, step_back
 
-  fn parts(self, file: TableFile, provision: Str, span: Span) -> PartsAnswer fails LoadError {
-    PartsAnswer { ..file.parts(provision, span), parts: @listings }
+  fn parts(self, file: TableFile, citation: Str, span: Span) -> PartsAnswer fails LoadError {
+    PartsAnswer { ..file.parts(citation, span), parts: @listings }
   }
 }
 
-fn listed(section: Str, year: Int, span: Span = Span {}) -> PartListing {
-  PartListing { section, span, position: 0, oldest: new_year(year), newest: new_year(year) }
+fn listed(citation: Str, year: Int, span: Span = Span {}) -> PartListing {
+  PartListing { citation, span, position: 0, oldest: new_year(year), newest: new_year(year) }
 }
 
 test "parts that aren't oldest first, canonical citations or within their spans are refused" {

@@ -132,7 +132,7 @@ fn print_chains(found: Chain, as_of: Date?, currency: NewestRow?) -> u8 {
   }
 
   if found.missing.is_empty() { return 0 }
-  names = found.missing.map(section => "{section}{vacating_note(found, section)}").join(", ")
+  names = found.missing.map(period => "{period}{vacating_note(found, period)}").join(", ")
   complain(:no_full_chain, "the chain stops short of an enactment, as the table lacks {names}")
 }
 

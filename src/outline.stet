@@ -7,13 +7,13 @@ import ./parts { Mention }
 import ./period { Period }
 import ./whole_table { WholeTable, every_branch_is_gathered }
 
-// Where a step stands among those that made its section.
+// Where a step stands among those that made its period.
 pub type Place = only | not_last | last
 
-// The line for the section's step at position `at`. `fork` is the position of the nearest line
-// above it in the tree that isn't its section's only step.
+// The line for the period's step at position `at`. `fork` is the position of the nearest line
+// above it in the tree that isn't its period's only step.
 pub data Line {
-  section: Period,
+  period: Period,
   at: Size,
   step: Step,
   source: Name?,
@@ -27,14 +27,14 @@ pub data Line {
 pub data Outline { heading: Name, is_part: Bool, brings_in_parts: Bool, lines: List<Line> }
 
 pub fn Outline.of(chain: Chain, heading: Period) -> Outline {
-  claim result.heading.section == heading and result.shows(chain.derivations)
+  claim result.heading.period == heading and result.shows(chain.derivations)
 
   found = chain.derivations
   is_part = heading != found.start
   Outline {
     heading: found.name(heading),
     is_part,
-    brings_in_parts: not is_part and found.brings_in_parts(Mention { provision: heading }),
+    brings_in_parts: not is_part and found.brings_in_parts(Mention { period: heading }),
     lines: lay_out(chain, heading),
   }
 }
@@ -60,23 +60,23 @@ fn lay_out(chain: Chain, heading: Period) -> List<Line> {
 
   found = chain.derivations
   proof chain.sources_rank_lower()
-  proof found.leads_back_by(heading, Route { sections: [heading] })
+  proof found.leads_back_by(heading, Route { periods: [heading] })
 
-  // A section that several branches share is traced once. Repeating it would double the output
+  // A period that several branches share is traced once. Repeating it would double the output
   // each time that a section was split and merged again.
   var traced = Set.of([heading]), lines = List<Line>()
   var pending = lines_to_pop(found, heading, none)
   while pending.pop() is some(next) {
     invariant every one in lines + pending { is_drawn_from(found, one) }
-    invariant every section: Period {
+    invariant every period: Period {
       every at: Size {
-        count_lines(lines, section, at) + count_lines(pending, section, at)
-          == if traced.has(section) and at < found.steps(section).size { 1 } else { 0 }
+        count_lines(lines, period, at) + count_lines(pending, period, at)
+          == if traced.has(period) and at < found.steps(period).size { 1 } else { 0 }
       }
     }
 
-    invariant traced.has(heading) and every section in traced { found.leads_back(heading, section) }
-    invariant every one in lines + pending { traced.has(one.section) }
+    invariant traced.has(heading) and every period in traced { found.leads_back(heading, period) }
+    invariant every one in lines + pending { traced.has(one.period) }
     invariant every done in lines {
       if listed_source(found, done) is some(source) { traced.has(source) }
     }
@@ -84,14 +84,14 @@ fn lay_out(chain: Chain, heading: Period) -> List<Line> {
     invariant every one in pending { not one.is_traced_above }
     invariant every upper in 0..pending.size {
       every lower in 0..upper {
-        chain.rank(pending[upper].section) <= chain.rank(pending[lower].section)
+        chain.rank(pending[upper].period) <= chain.rank(pending[lower].period)
       }
     }
 
     invariant every at, done in lines {
       if done.is_traced_above {
         listed_source(found, done) is some(source)
-          and every one in lines[at..] + pending { one.section != source }
+          and every one in lines[at..] + pending { one.period != source }
       }
     }
 
@@ -103,7 +103,7 @@ fn lay_out(chain: Chain, heading: Period) -> List<Line> {
       if traced.has(source) {
         line.is_traced_above = true
       } else {
-        proof found.leads_back_further(heading, line.section, source)
+        proof found.leads_back_further(heading, line.period, source)
         traced.add(source)
         fork = if line.place is :only { line.fork } else { lines.size }
         pending.append(lines_to_pop(found, source, fork))
@@ -117,32 +117,31 @@ fn lay_out(chain: Chain, heading: Period) -> List<Line> {
   lines
 }
 
-// Returns the section's lines from last to first.
-fn lines_to_pop(found: Derivations, section: Period, fork: Size?) -> List<Line> {
-  claim result.size == found.steps(section).size
-  claim every i, line in result { is_line_for(found, section, result.size - 1 - i, fork, line) }
+// Returns the period's lines from last to first.
+fn lines_to_pop(found: Derivations, period: Period, fork: Size?) -> List<Line> {
+  claim result.size == found.steps(period).size
+  claim every i, line in result { is_line_for(found, period, result.size - 1 - i, fork, line) }
   claim every other: Period {
     every i: Size {
-      count_lines(result, other, i) == if other == section and i < result.size { 1 } else { 0 }
+      count_lines(result, other, i) == if other == period and i < result.size { 1 } else { 0 }
     }
   }
 
-  steps = found.steps(section)
+  steps = found.steps(period)
   var lines = List<Line>()
   for at, step in reverse steps {
     invariant lines.size == steps.size - at
-    invariant every i, line in lines { is_line_for(found, section, steps.size - 1 - i, fork, line) }
+    invariant every i, line in lines { is_line_for(found, period, steps.size - 1 - i, fork, line) }
     invariant every other: Period {
       every i: Size {
-        count_lines(lines, other, i)
-          == if other == section and at <= i < steps.size { 1 } else { 0 }
+        count_lines(lines, other, i) == if other == period and at <= i < steps.size { 1 } else { 0 }
       }
     }
 
     source = step.source.map(cited => found.name(cited))
     place = place_among(steps.size, at)
     brings_in_parts = step.mention() is some(mention) and found.brings_in_parts(mention)
-    lines.push(Line { section, at, step, source, place, fork, brings_in_parts })
+    lines.push(Line { period, at, step, source, place, fork, brings_in_parts })
   }
 
   lines
@@ -152,34 +151,34 @@ fn place_among(steps: Size, at: Size) -> Place {
   if steps == 1 { :only } else if at == steps - 1 { :last } else { :not_last }
 }
 
-spec fn is_line_for(found: Derivations, section: Period, at: Int, fork: Size?, line: Line) -> Bool {
-  line.section == section
+spec fn is_line_for(found: Derivations, period: Period, at: Int, fork: Size?, line: Line) -> Bool {
+  line.period == period
     and line.at == at
     and line.fork == fork
     and not line.is_traced_above
     and is_drawn_from(found, line)
-    and line.place == place_among(found.steps(section).size, line.at)
+    and line.place == place_among(found.steps(period).size, line.at)
 }
 
 // Each step behind the heading has one line, and there are no other lines.
 pub spec fn Outline.shows(self, found: Derivations) -> Bool {
   opaque
 
-  is_name_of(found, @heading.section, @heading)
-    and @is_part == (@heading.section != found.start)
+  is_name_of(found, @heading.period, @heading)
+    and @is_part == (@heading.period != found.start)
     and @brings_in_parts
-      == (not @is_part and found.brings_in_parts(Mention { provision: found.start }))
-    and has_each_step_once(found, @heading.section, @lines)
+      == (not @is_part and found.brings_in_parts(Mention { period: found.start }))
+    and has_each_step_once(found, @heading.period, @lines)
     and every at in 0..@lines.size { is_followed(found, @lines, at) }
 }
 
 spec fn has_each_step_once(found: Derivations, heading: Period, lines: [Line]) -> Bool {
   every line in lines {
-    is_drawn_from(found, line) and found.leads_back(heading, line.section)
+    is_drawn_from(found, line) and found.leads_back(heading, line.period)
   }
-    and every section, entry in found.entries {
-      if found.leads_back(heading, section) {
-        every at in 0..entry.steps.size { count_lines(lines, section, at) == 1 }
+    and every period, entry in found.entries {
+      if found.leads_back(heading, period) {
+        every at in 0..entry.steps.size { count_lines(lines, period, at) == 1 }
       }
     }
 }
@@ -190,7 +189,7 @@ spec fn is_followed(found: Derivations, lines: [Line], at: Int) -> Bool {
 
   if lines[at].is_traced_above {
     listed_source(found, lines[at]) is some(source)
-      and every below in lines[at..] { below.section != source }
+      and every below in lines[at..] { below.period != source }
   } else {
     may_follow(found, lines[at], lines.get(at + 1))
   }
@@ -198,7 +197,7 @@ spec fn is_followed(found: Derivations, lines: [Line], at: Int) -> Bool {
 
 spec fn may_follow(found: Derivations, line: Line, next: Line?) -> Bool {
   source = listed_source(found, line) else return true
-  line.is_traced_above or (next?.section == source and next?.at == 0)
+  line.is_traced_above or (next?.period == source and next?.at == 0)
 }
 
 // The line's source, unless that isn't in the table.
@@ -206,22 +205,22 @@ spec fn listed_source(found: Derivations, line: Line) -> Period? {
   if line.step.source is some(source) and found.entries.has(source) { source } else { none }
 }
 
-spec fn count_lines(lines: [Line], section: Period, at: Int) -> Int {
-  lines.count(line => line.section == section and line.at == at)
+spec fn count_lines(lines: [Line], period: Period, at: Int) -> Int {
+  lines.count(line => line.period == period and line.at == at)
 }
 
 spec fn is_drawn_from(found: Derivations, line: Line) -> Bool {
-  found.steps(line.section).get(line.at) == line.step and match line.step.source {
+  found.steps(line.period).get(line.at) == line.step and match line.step.source {
     some(source) => line.source is some(given)
       and is_name_of(found, source, given)
       and line.brings_in_parts
-        == found.brings_in_parts(Mention { provision: source, date: line.step.date })
+        == found.brings_in_parts(Mention { period: source, date: line.step.date })
     none => line.source is none and not line.brings_in_parts
   }
 }
 
-spec fn is_name_of(found: Derivations, section: Period, given: Name) -> Bool {
-  given.section == section and match found.entries.get(section) {
+spec fn is_name_of(found: Derivations, period: Period, given: Name) -> Bool {
+  given.period == period and match found.entries.get(period) {
     some(entry) => given.listed_as == entry.listed_as
     none => given.listed_as is none
   }

@@ -1,13 +1,13 @@
-// Decides which of a provision's parts are brought in when the output names it.
+// Decides which of a period's parts are brought in when the output names it.
 import time { Date }
 import ./period { Period }
 
 // A period of a provision inside another, that has steps of its own. Positions are in the order of
 // their first rows, and the dates are those of the oldest and newest.
-pub data Part { section: Period, position: Int, oldest: Date, newest: Date }
+pub data Part { period: Period, position: Int, oldest: Date, newest: Date }
 
 // The source of a step, with that step's date, or else the citation that was asked for.
-pub data Mention { provision: Period, date: Date? = none }
+pub data Mention { period: Period, date: Date? = none }
 
 pub fn Mention.is_after(self, oldest: Date) -> Bool {
   date = @date else return true
@@ -24,19 +24,19 @@ pub fn Mention.brings_in(self, one: Part) -> Bool {
 pub fn Mention.day(self) -> Int { day_or_last(@date) }
 
 // The last day on which a step can take from the part.
-pub fn Part.last_day(self) -> Int { day_or_last(@section.span.until) }
+pub fn Part.last_day(self) -> Int { day_or_last(@period.span.until) }
 
 fn day_or_last(date: Date?) -> Int { date?.day_number() else Int.max_value() }
 
 pub proof fn Mention.brings_in_by_date(self, one: Part) {
   claim @brings_in(one) == match @date {
-    some(date) => one.oldest < date and (one.section.span.until is not some(until) or date <= until)
-    none => one.section.span.until is none
+    some(date) => one.oldest < date and (one.period.span.until is not some(until) or date <= until)
+    none => one.period.span.until is none
   }
 }
 
-// One provision's parts. They're oldest first, so any mention is after the first few, and many
-// steps from a section with many parts don't each have to go through them all.
+// One period's parts. They're oldest first, so any mention is after the first few, and many
+// steps from a period with many parts don't each have to go through them all.
 pub type Parts {
   pub readonly all: List<Part>,
   newest_so_far: List<Date>,

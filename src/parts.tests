@@ -4,7 +4,7 @@ test "a source is after the parts that are strictly older, and the citation aske
   parts = Parts([part_of_1(0, 1950, 1950), part_of_1(1, 1951, 1951), part_of_1(2, 1952, 1952)])
   expect parts.older_than(source_in(1950)).is_empty()
   expect parts.older_than(source_in(1951)) == parts.all[..1]
-  expect parts.older_than(Mention { provision: cite(1) }) == parts.all
+  expect parts.older_than(Mention { period: cite(1) }) == parts.all
 }
 
 test "a part is too late only if it has steps on both sides of the date" {
@@ -17,7 +17,7 @@ test "a part can be taken from on the day that it's vacated, but not later" {
   parts = Parts([part_of_1(0, 1950, 1950, until: 1952)])
   expect parts.any_brought_in(source_in(each(1951, 1952)))
   expect not parts.any_brought_in(each(source_in(1950), source_in(1953), Mention {
-    provision: cite(1),
+    period: cite(1),
   }))
 }
 
@@ -26,6 +26,6 @@ test "a mention is marked exactly when it brings in a part" (
   year: samples.Year?,
 ) {
   parts = Parts(parts_of_1(years))
-  mention = Mention { provision: cite(1), date: year.map(given => new_year(given)) }
+  mention = Mention { period: cite(1), date: year.map(given => new_year(given)) }
   expect parts.any_brought_in(mention) == parts.all.any(one => mention.brings_in(one))
 }

@@ -45,7 +45,7 @@ fn write(outlines: [Outline], as_of: Date?) {
 fn heading(outline: Outline, as_of: Date?) -> Text {
   if outline.is_part { return "\n{outline.heading}\n" }
 
-  start = outline.heading.section
+  start = outline.heading.period
   var text = "{start}{as_of_mark(as_of)}"
   if start.span.began is some(date) { text.add(" [earlier use ended {date}]") }
   "{text}{marks(outline.heading, outline.brings_in_parts)}\n"
@@ -97,7 +97,7 @@ fn indent(outline: Outline, line: Line) -> Text {
 
 fn origin(line: Line) -> Text {
   source = line.source else return "enacted"
-  "from {source.section}{marks(source, line.brings_in_parts, line.is_traced_above)}"
+  "from {source.period}{marks(source, line.brings_in_parts, line.is_traced_above)}"
 }
 
 // A provision that brings in parts isn't missing, even if it has no rows to follow.

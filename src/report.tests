@@ -46,7 +46,7 @@ test "every branch is drawn, and ends at an enactment, a gap or a section that's
 
 test "an act's control characters aren't printed" {
   step = Step { source: none, date: new_year(1950), act: "An\u{1b}[2J Act" }
-  derivations = samples.gather_by(section => Entry(section.citation, step.date, [step]))
+  derivations = samples.gather_by(period => Entry(period.citation, step.date, [step]))
   expect drawn(derivations) == "1 § 1\n1950-01-01  enacted by An\u{fffd}[2J Act\n"
 }
 

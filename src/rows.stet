@@ -5,7 +5,7 @@ import ./derivations { Step }
 import ./period { Period }
 
 // A row whose source is `vacated`.
-pub data VacatingRow { provision: Citation, date: Date }
+pub data VacatingRow { citation: Citation, date: Date }
 
 // Each citation's steps are in the order that the module gives them.
 pub data Rows { steps: Map<Citation, List<Step>>, vacatings: List<VacatingRow> }
@@ -14,7 +14,7 @@ pub spec fn Rows.is_vacated(self, citation: Citation, date: Date) -> Bool {
   opaque
 
   any row in @vacatings {
-    row.date == date and (citation == row.provision or citation.is_inside(row.provision))
+    row.date == date and (citation == row.citation or citation.is_inside(row.citation))
   }
 }
 

@@ -20,7 +20,7 @@ pub fn new_year(year: Int) -> Date { Date.of(year, 1, 1) else panic("a test's ye
 
 pub fn part_of_1(position: Int, first: Int, second: Int, until: Int? = none) -> Part {
   Part {
-    section: Period {
+    period: Period {
       citation: Citation { ..cite(1).citation, subsection: "({position})" },
       span: Span { until: until.map(year => new_year(year)) },
     },
@@ -44,26 +44,26 @@ pub fn parts_of_1(years: [PartYears]) -> List<Part> {
     .sorted_by(one => one.oldest)
 }
 
-pub fn source_in(year: Int) -> Mention { Mention { provision: cite(1), date: new_year(year) } }
+pub fn source_in(year: Int) -> Mention { Mention { period: cite(1), date: new_year(year) } }
 
-pub fn entry_in(rows: [Row], section: Period) -> Entry? {
-  steps = rows.filter(row => cite(row.section) == section).map(row => Step {
+pub fn entry_in(rows: [Row], period: Period) -> Entry? {
+  steps = rows.filter(row => cite(row.section) == period).map(row => Step {
     source: row.source.map(source => cite(source)),
     date: new_year(row.year),
     act: "Act {row.section}",
   })
 
-  Entry(section.citation, try steps.map(step => step.date).max(), steps)
+  Entry(period.citation, try steps.map(step => step.date).max(), steps)
 }
 
 // Gathers what's behind section 1.
-pub fn gather(rows: [Row]) -> Derivations { gather_by(section => entry_in(rows, section)) }
+pub fn gather(rows: [Row]) -> Derivations { gather_by(period => entry_in(rows, period)) }
 
 pub fn gather_by(ask: fn(Period) -> Entry?) -> Derivations {
   var search = Search(cite(1))
   while search.next_question() is some(question) {
-    :steps(section) = question else panic("these tables have no parts to ask for")
-    search.take_answer(:steps(ask(section), none, none))
+    :steps(period) = question else panic("these tables have no parts to ask for")
+    search.take_answer(:steps(ask(period), none, none))
   }
 
   search.finish()

@@ -7,10 +7,10 @@ pub type Question = steps(Period) | parts(Period)
 // and the vacating is none if the span has no beginning.
 pub type Answer =
   | steps(entry: Entry?, oldest_in_parts: Date?, vacating: Vacating?)
-  | parts(provision: Period, parts: Parts)
+  | parts(period: Period, parts: Parts)
 
 // Looks up the start, each source and each part that's brought in once, so it ends even if they
-// form a cycle. `asked` is the last of the sections that are waiting, or the same span of a
+// form a cycle. `asked` is the last of the periods that are waiting, or the same span of a
 // provision that encloses it. `pending` has the mentions whose parts are still to be brought in.
 pub type Search {
   pub readonly start: Period,
@@ -35,12 +35,12 @@ pub fn Search.new(start: Period) -> Search {
     if whole.rows.is_last_period(start) { result.agrees_with(whole) }
   }
 
-  prove every whole: WholeTable { reaches_all_of(whole, start, Mention { provision: start }) } by {
+  prove every whole: WholeTable { reaches_all_of(whole, start, Mention { period: start }) } by {
     whole.reaches_start(start)
-    whole.reaches_further(start, start, Mention { provision: start })
+    whole.reaches_further(start, start, Mention { period: start })
   }
 
-  pending = [Mention { provision: start }]
+  pending = [Mention { period: start }]
   Search { start, asked: start, found: Set.of([start]), waiting: [start], pending }
 }
 
@@ -49,7 +49,7 @@ pub fn Search.next_question(edit self) -> Question? {
   claim @start == old @start
   claim if old @asked is not none { result is not none }
   claim match result {
-    some(:steps(section)) => @asked == section
+    some(:steps(period)) => @asked == period
     some(:parts(_)) => true
     none => @is_done()
   }
@@ -58,11 +58,9 @@ pub fn Search.next_question(edit self) -> Question? {
     if (old self).agrees_with(whole) { @agrees_with(whole) }
   }
 
-  // Mentions come last, since each provision's own answer says whether to ask for its parts.
+  // Mentions come last, since each period's own answer says whether to ask for its parts.
   while @asked is none and @pending.last() is some(mention) {
-    if @may_bring_in(mention) and not @parts.has(mention.provision) {
-      return :parts(mention.provision)
-    }
+    if @may_bring_in(mention) and not @parts.has(mention.period) { return :parts(mention.period) }
 
     @bring_in_next()
   }
@@ -71,7 +69,7 @@ pub fn Search.next_question(edit self) -> Question? {
 }
 
 fn Search.may_bring_in(self, mention: Mention) -> Bool {
-  answered = @oldest_in_parts.get(mention.provision) else return true
+  answered = @oldest_in_parts.get(mention.period) else return true
   answered is some(oldest) and mention.is_after(oldest)
 }
 
@@ -82,7 +80,7 @@ fn Search.bring_in_next(edit self) {
   claim every whole: WholeTable {
     if (old self).agrees_with(whole)
         and (old @pending).last() is some(mention)
-        and ((old @parts).has(mention.provision) or not (old self).may_bring_in(mention)) {
+        and ((old @parts).has(mention.period) or not (old self).may_bring_in(mention)) {
       @agrees_with(whole)
     }
   }
@@ -90,64 +88,64 @@ fn Search.bring_in_next(edit self) {
   mention = @pending.remove(@pending.size - 1)
   prove every whole: WholeTable {
     if (old self).agrees_with(whole) {
-      if @parts.get(mention.provision) is some(held) {
+      if @parts.get(mention.period) is some(held) {
         held.older_than(mention) == whole.older_parts(mention)
-          and whole.older_parts(mention).is_prefix_of(whole.parts_of(mention.provision))
+          and whole.older_parts(mention).is_prefix_of(whole.parts_of(mention.period))
       } else {
         (old self).may_bring_in(mention) or whole.older_parts(mention).is_empty()
       }
     }
   }
 
-  parts = @parts.get(mention.provision) else return
+  parts = @parts.get(mention.period) else return
   new = @tally.add(mention, parts.older_than(mention))
   prove every whole: WholeTable {
     every one in new {
       if (old self).agrees_with(whole) {
-        whole.brought_in(mention).has(one) and whole.reaches(@start, one.section)
+        whole.brought_in(mention).has(one) and whole.reaches(@start, one.period)
       }
     }
   }
 
   for at, one in new {
     invariant is_split_among(@found, @waiting, @entries, @rowless)
-    invariant every section: Period {
-      @found.has(section)
-        == ((old @found).has(section) or any done in new[..at] { done.section == section })
+    invariant every period: Period {
+      @found.has(period)
+        == ((old @found).has(period) or any done in new[..at] { done.period == period })
     }
 
-    if @found.add(one.section) { @waiting.push(one.section) }
+    if @found.add(one.period) { @waiting.push(one.period) }
   }
 
-  prove every one in new { @found.has(one.section) }
+  prove every one in new { @found.has(one.period) }
   prove every whole: WholeTable {
     every at, one in whole.older_parts(mention) {
-      if (old self).agrees_with(whole) and mention.brings_in(one) { @found.has(one.section) }
+      if (old self).agrees_with(whole) and mention.brings_in(one) { @found.has(one.period) }
     }
   } by {
-    prove whole.parts_of(mention.provision).get(at) == one
+    prove whole.parts_of(mention.period).get(at) == one
     prove parts.older_than(mention).get(at) == one
-    prove (old @tally).skips(mention.provision, at, one) or new.has(one)
+    prove (old @tally).skips(mention.period, at, one) or new.has(one)
   }
 
   prove every whole: WholeTable {
-    every provision: Period {
-      every at, one in whole.parts_of(provision) {
-        if (old self).agrees_with(whole) and @tally.skips(provision, at, one) {
-          @found.has(one.section)
+    every period: Period {
+      every at, one in whole.parts_of(period) {
+        if (old self).agrees_with(whole) and @tally.skips(period, at, one) {
+          @found.has(one.period)
         }
       }
     }
   } by {
-    if not (old @tally).skips(provision, at, one) {
-      prove provision == mention.provision and parts.older_than(mention).get(at) == one
+    if not (old @tally).skips(period, at, one) {
+      prove period == mention.period and parts.older_than(mention).get(at) == one
       prove new.has(one)
     }
   }
 
   prove every whole: WholeTable {
-    every section in @found {
-      if (old self).agrees_with(whole) { whole.reaches(@start, section) }
+    every period in @found {
+      if (old self).agrees_with(whole) { whole.reaches(@start, period) }
     }
   }
 
@@ -167,7 +165,7 @@ pub fn Search.take_answer(edit self, take answer: Answer) {
       @oldest_in_parts[@asked else panic("an answer follows its question")] = oldest
       @take_entry(entry, vacating)
     }
-    :parts(provision, parts) => @parts[provision] = parts
+    :parts(period, parts) => @parts[period] = parts
   }
 }
 
@@ -191,25 +189,25 @@ fn Search.take_entry(edit self, take answer: Entry?, vacating: Vacating?) {
     return
   }
 
-  section = @waiting.remove(@waiting.size - 1)
+  period = @waiting.remove(@waiting.size - 1)
   if take answer is some(entry) {
-    @entries[section] = entry
-    for at, step in @entries[section].steps {
+    @entries[period] = entry
+    for at, step in @entries[period].steps {
       invariant is_split_among(@found, @waiting, @entries, @rowless)
       invariant every one: Period {
         @found.has(one)
           == ((old @found).has(one)
-            or any done in @entries[section].steps[..at] { done.source == one })
+            or any done in @entries[period].steps[..at] { done.source == one })
       }
 
       invariant every one: Mention {
         @pending.has(one)
           == ((old @pending).has(one)
-            or any done in @entries[section].steps[..at] { done.mention() == one })
+            or any done in @entries[period].steps[..at] { done.mention() == one })
       }
 
       mention = step.mention() else continue
-      if @found.add(mention.provision) { @waiting.push(mention.provision) }
+      if @found.add(mention.period) { @waiting.push(mention.period) }
       @pending.push(mention)
     }
 
@@ -226,17 +224,17 @@ fn Search.take_entry(edit self, take answer: Entry?, vacating: Vacating?) {
           and old @asked is some(asked)
           and whole.gives(asked, old answer)
           and not (old @pending).has(mention) {
-        prove whole.reaches(@start, section) and whole.steps(section) == @entries[section].steps
-        whole.reaches_further(@start, section, mention)
+        prove whole.reaches(@start, period) and whole.steps(period) == @entries[period].steps
+        whole.reaches_further(@start, period, mention)
       }
     }
 
     prove every one in @found {
-      (old @found).has(one) or any mention in @pending { mention.provision == one }
+      (old @found).has(one) or any mention in @pending { mention.period == one }
     }
   } else {
-    @rowless.push(section)
-    if vacating is some(beginning) { @vacatings[section] = beginning }
+    @rowless.push(period)
+    if vacating is some(beginning) { @vacatings[period] = beginning }
   }
 
   @asked = @waiting.last()
@@ -264,40 +262,40 @@ pub fn Search.finish(take self) -> Derivations {
 pub spec fn Search.agrees_with(self, whole: WholeTable) -> Bool {
   whole.rows.is_last_period(@start)
     and whole.agrees_with(@entries, @rowless, @parts)
-    and if @asked is some(asked) and @waiting.last() is some(section) {
-      whole.nearest(asked) == whole.nearest(section)
+    and if @asked is some(asked) and @waiting.last() is some(period) {
+      whole.nearest(asked) == whole.nearest(period)
     } else {
       true
     }
-    and every provision, oldest in @oldest_in_parts { whole.has_no_older_part(provision, oldest) }
-    and every section in @found { whole.reaches(@start, section) }
+    and every period, oldest in @oldest_in_parts { whole.has_no_older_part(period, oldest) }
+    and every period in @found { whole.reaches(@start, period) }
     and every mention in @pending { reaches_all_of(whole, @start, mention) }
-    and every provision: Period {
-      every at, one in whole.parts_of(provision) {
-        if @tally.skips(provision, at, one) { @found.has(one.section) }
+    and every period: Period {
+      every at, one in whole.parts_of(period) {
+        if @tally.skips(period, at, one) { @found.has(one.period) }
       }
     }
     and every mention: Mention {
       if is_mention_in(@start, @entries, mention) and not @pending.has(mention) {
-        (whole.older_parts(mention).is_empty() or @parts.has(mention.provision))
-          and every one in whole.brought_in(mention) { @found.has(one.section) }
+        (whole.older_parts(mention).is_empty() or @parts.has(mention.period))
+          and every one in whole.brought_in(mention) { @found.has(one.period) }
       }
     }
 }
 
 pub spec fn Search.is_answered(self, whole: WholeTable, answer: Answer) -> Bool {
   match answer {
-    :steps(_, _, _) => @asked is some(section) and whole.answers(:steps(section), answer)
-    :parts(provision, _) => whole.answers(:parts(provision), answer)
+    :steps(_, _, _) => @asked is some(period) and whole.answers(:steps(period), answer)
+    :parts(period, _) => whole.answers(:parts(period), answer)
   }
 }
 
 spec fn reaches_all_of(whole: WholeTable, start: Period, mention: Mention) -> Bool {
-  whole.reaches(start, mention.provision)
-    and every one in whole.brought_in(mention) { whole.reaches(start, one.section) }
+  whole.reaches(start, mention.period)
+    and every one in whole.brought_in(mention) { whole.reaches(start, one.period) }
 }
 
-// Each section that's been found is in just one of the other three, and they have no others.
+// Each period that's been found is in just one of the other three, and they have no others.
 spec fn is_split_among(
   found: Set<Period>,
   waiting: [Period],

@@ -20,21 +20,21 @@ class TableFile:
     def open(file: str, as_of: datetime.date | None) -> TableFile:
         return TableFile(file, as_of)
 
-    def last_span(self, section: str) -> SpanAnswer:
+    def last_span(self, citation: str) -> SpanAnswer:
         table = self._loaded()
         newest = table.newest and NewestRow(table.newest.date, table.newest.act)
-        return SpanAnswer(table.digest, Span(*table.span_on(section, datetime.date.max)), newest)
+        return SpanAnswer(table.digest, Span(*table.span_on(citation, datetime.date.max)), newest)
 
-    def step_back(self, section: str, span: Span) -> Answer:
+    def step_back(self, citation: str, span: Span) -> Answer:
         table = self._loaded()
-        rows = [_row(table, step) for step in table.steps_back(section, span)]
+        rows = [_row(table, step) for step in table.steps_back(citation, span)]
         listing = Listing(rows[0].date, rows) if rows else None
-        return Answer(table.digest, listing, table.oldest_in_parts(section, span), _vacating(table, section, span))
+        return Answer(table.digest, listing, table.oldest_in_parts(citation, span), _vacating(table, citation, span))
 
-    def parts(self, provision: str, span: Span) -> PartsAnswer:
+    def parts(self, citation: str, span: Span) -> PartsAnswer:
         table = self._loaded()
-        parts = [PartListing(section, Span(*own_span), position, oldest, newest)
-                 for section, own_span, position, oldest, newest in table.parts(provision, span)]
+        parts = [PartListing(citation, Span(*own_span), position, oldest, newest)
+                 for citation, own_span, position, oldest, newest in table.parts(citation, span)]
         return PartsAnswer(table.digest, parts)
 
     def _loaded(self):
@@ -66,6 +66,6 @@ def _row(table, step) -> Row:
     return Row(step.source, step.date, step.act, Span(began, until))
 
 
-def _vacating(table, section: str, span: Span) -> Vacating | None:
-    widest = span.began and table.vacating_on(section, span.began)
-    return widest and Vacating(widest.date, widest.act, widest.section != section)
+def _vacating(table, citation: str, span: Span) -> Vacating | None:
+    widest = span.began and table.vacating_on(citation, span.began)
+    return widest and Vacating(widest.date, widest.act, widest.section != citation)

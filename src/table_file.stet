@@ -32,7 +32,7 @@ pub data SpanAnswer { digest: Text, span: Span, newest: NewestRow? }
 
 // A period of a provision inside another, that has steps of its own. Positions are in the order of
 // their first rows, and the dates are those of the oldest and newest.
-pub data PartListing { section: Text, span: Span, position: Int, oldest: Date, newest: Date }
+pub data PartListing { citation: Text, span: Span, position: Int, oldest: Date, newest: Date }
 
 pub data PartsAnswer { digest: Text, parts: List<PartListing> }
 
@@ -65,11 +65,11 @@ pub port TableFiles {
   // out the rows that are dated after `as_of`.
   TableFile.open(file: grants.Readable, as_of: TableDate?) -> TableFile
 
-  TableFile.last_span(self, section: Str) readonly -> SpanAnswer fails LoadError
+  TableFile.last_span(self, citation: Str) readonly -> SpanAnswer fails LoadError
     guarded claim if succeeds { result.span.until is none }
 
   // Lists the section's own steps within the span.
-  TableFile.step_back(self, section: Str, span: Span) readonly -> Answer fails LoadError
+  TableFile.step_back(self, citation: Str, span: Span) readonly -> Answer fails LoadError
     // No step is from outside the span, and each source's period has the day before its step.
     guarded claim if succeeds and result.listing is some(listing) {
       every row in listing.rows {
@@ -88,7 +88,7 @@ pub port TableFiles {
     }
 
   // Lists the parts in one of the provision's periods. Some may have been vacated before it ended.
-  TableFile.parts(self, provision: Str, span: Span) readonly -> PartsAnswer fails LoadError
+  TableFile.parts(self, citation: Str, span: Span) readonly -> PartsAnswer fails LoadError
     // No part has a step from outside its span.
     guarded claim if succeeds {
       every one in result.parts { one.span.has(one.oldest) and one.span.has(one.newest) }

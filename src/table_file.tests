@@ -5,7 +5,9 @@ fn open(file: Path) -> TableFile { TableFile.open(grants.readable(file), none) }
 
 fn date(text: Str) -> Date { Date.parse(text) else panic("a test's dates are valid") }
 
-fn listing(file: Path, section: Str) -> Listing? { open(file).step_back(section, Span {}).listing }
+fn listing(file: Path, citation: Str) -> Listing? {
+  open(file).step_back(citation, Span {}).listing
+}
 
 test "a section's steps come newest first, and the newest dates it" {
   expect listing("testdata/code.csv", "9 § 14(b)") == Listing {
@@ -29,20 +31,21 @@ test "an original enactment has no source" {
 
 expect listing("testdata/code.csv", "39 § 8") is none
 
-fn parts(provision: Str) -> List<PartListing> {
-  open("testdata/parts.csv").parts(provision, Span {}).parts
+fn parts(citation: Str) -> List<PartListing> {
+  open("testdata/parts.csv").parts(citation, Span {}).parts
 }
 
 test "parts at any depth come oldest first, with the order of their first rows" {
-  expect parts("1 § 1").map(one => (one.section, one.position, "{one.oldest} to {one.newest}")) == [
-    ("1 § 1(b)(2)", 4, "1940-01-01 to 1980-01-01"),
-    ("1 § 1(bb)", 2, "1960-01-01 to 1960-01-01"),
-    ("1 § 1(b)", 6, "1960-01-01 to 1960-01-01"),
-  ]
+  expect parts("1 § 1").map(one => (one.citation, one.position, "{one.oldest} to {one.newest}"))
+    == [
+      ("1 § 1(b)(2)", 4, "1940-01-01 to 1980-01-01"),
+      ("1 § 1(bb)", 2, "1960-01-01 to 1960-01-01"),
+      ("1 § 1(b)", 6, "1960-01-01 to 1960-01-01"),
+    ]
 }
 
 test "a provision isn't its own part, and nor is one that only begins with the same text" {
-  expect parts("1 § 1(b)").map(one => one.section) == ["1 § 1(b)(2)"]
+  expect parts("1 § 1(b)").map(one => one.citation) == ["1 § 1(b)(2)"]
   expect parts("1 § 1(b)(2)").is_empty() and parts("1 § 2").is_empty()
 }
 
@@ -56,8 +59,8 @@ fn years(began: Int?, until: Int?) -> Span {
   Span { began: began.map(year => new_year(year)), until: until.map(year => new_year(year)) }
 }
 
-fn vacated(section: Str, span: Span) -> Answer {
-  open("testdata/vacatings.csv").step_back(section, span)
+fn vacated(citation: Str, span: Span) -> Answer {
+  open("testdata/vacatings.csv").step_back(citation, span)
 }
 
 test "a vacating isn't a step, and a step on its day is in the period after" {
@@ -112,7 +115,7 @@ test "each period with steps is a part of its own, placed by its first step's ro
   listed = [Span { until: recast }, Span { began: recast }].flat_map(
     span => open("testdata/recast.csv").parts("8 § 1", span).parts
   )
-  expect listed.map(one => (one.section, one.span, one.position)) == [
+  expect listed.map(one => (one.citation, one.span, one.position)) == [
     ("8 § 1(a)", Span { until: recast }, 6),
     ("8 § 1(c)", years(none, 1945), 3),
     ("8 § 1(b)", Span { until: recast }, 5),
@@ -129,13 +132,13 @@ test "an answer only dates the parts' steps within its span" {
 }
 
 test "a vacating is shared if any row vacates the enclosing provision that day" {
-  (section, span, act, is_shared) = each(
+  (citation, span, act, is_shared) = each(
     ("1 § 1(a)", years(1950, 1960), "Act of 1950", false),
     ("1 § 1(a)(1)", years(1950, 1960), "Act of 1950", true),
     ("1 § 1(a)", years(1960, 1980), "Act of 1960", true),
     ("1 § 1", years(1960, 1980), "Act of 1960", false),
   )
-  vacating = vacated(section, span).vacating
+  vacating = vacated(citation, span).vacating
   expect vacating?.act == act and vacating?.is_shared == is_shared
 }
 

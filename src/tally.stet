@@ -9,33 +9,33 @@ const block_size = 512
 pub type Tally { checklists: Map<Period, Checklist> = Map() }
 
 pub fn Tally.new() -> Tally {
-  claim every provision: Period {
+  claim every period: Period {
     every at: Size {
-      every one: Part { not result.skips(provision, at, one) }
+      every one: Part { not result.skips(period, at, one) }
     }
   }
 
-  claim every provision: Period { result.handed_over(provision).is_empty() }
+  claim every period: Period { result.handed_over(period).is_empty() }
 
   Tally {}
 }
 
-// The position among the provision's parts of each one that's been returned so far, in order.
-pub spec fn Tally.handed_over(self, provision: Period) -> [Int] {
-  if @checklists.get(provision) is some(checklist) { checklist.handed_over } else { [] }
+// The position among the period's parts of each one that's been returned so far, in order.
+pub spec fn Tally.handed_over(self, period: Period) -> [Int] {
+  if @checklists.get(period) is some(checklist) { checklist.handed_over } else { [] }
 }
 
 pub spec fn Tally.remembers(self, earlier: Tally) -> Bool {
   opaque
 
-  every provision: Period {
-    earlier.handed_over(provision).is_prefix_of(@handed_over(provision))
+  every period: Period {
+    earlier.handed_over(period).is_prefix_of(@handed_over(period))
   }
 }
 
-// No part is handed over twice, however many mentions name its provision.
-pub proof fn Tally.hands_over_once(self, provision: Period, at: Int) {
-  claim @handed_over(provision).count_of(at) <= 1
+// No part is handed over twice, however many mentions name its period.
+pub proof fn Tally.hands_over_once(self, period: Period, at: Int) {
+  claim @handed_over(period).count_of(at) <= 1
 }
 
 // The record has kept all that it had, and gained the position in `older` of each returned part.
@@ -45,46 +45,42 @@ spec fn records(before: [Int], after: [Int], older: [Part], returned: [Part]) ->
     and every n, one in returned { older.get(after[before.size + n]) == one }
 }
 
-// No later mention will return this part, if it has this position among the provision's.
-pub spec fn Tally.skips(self, provision: Period, at: Int, one: Part) -> Bool {
-  @checklists.get(provision) is some(checklist) and checklist.skips(at, one)
+// No later mention will return this part, if it has this position among the period's.
+pub spec fn Tally.skips(self, period: Period, at: Int, one: Part) -> Bool {
+  @checklists.get(period) is some(checklist) and checklist.skips(at, one)
 }
 
-// Returns the parts that the mention brings in, but that no earlier one of its provision did.
-// `older` is the first few of that provision's parts.
+// Returns the parts that the mention brings in, but that no earlier one of its period did.
+// `older` is the first few of that period's parts.
 pub fn Tally.add(edit self, mention: Mention, older: [Part]) -> List<Part> {
   claim every one in result { older.has(one) and mention.brings_in(one) }
   claim every at, one in older {
-    if mention.brings_in(one) {
-      (old self).skips(mention.provision, at, one) or result.has(one)
-    }
+    if mention.brings_in(one) { (old self).skips(mention.period, at, one) or result.has(one) }
   }
 
   // A part is only skipped once it's been returned.
-  claim every provision: Period {
+  claim every period: Period {
     every at: Size {
       every one: Part {
-        if @skips(provision, at, one) and not (old self).skips(provision, at, one) {
-          provision == mention.provision
-            and at < older.size
-            and (older[at] != one or result.has(one))
+        if @skips(period, at, one) and not (old self).skips(period, at, one) {
+          period == mention.period and at < older.size and (older[at] != one or result.has(one))
         }
       }
     }
   }
 
   // All that's returned goes on the record, and nothing ever comes off it.
-  claim every provision: Period {
-    returned = if provision == mention.provision { result[..] } else { [] }
-    records((old self).handed_over(provision), @handed_over(provision), older, returned)
+  claim every period: Period {
+    returned = if period == mention.period { result[..] } else { [] }
+    records((old self).handed_over(period), @handed_over(period), older, returned)
   }
 
   if older.is_empty() { return [] }
-  edit checklist = @checklists.get_or_insert(mention.provision, Checklist {})
+  edit checklist = @checklists.get_or_insert(mention.period, Checklist {})
   checklist.add(mention, older)
 }
 
-// Which of one provision's parts are in. No part that's left in a block has a later last day than
+// Which of one period's parts are in. No part that's left in a block has a later last day than
 // the block's.
 type Checklist {
   is_in: List<Bool> = [],

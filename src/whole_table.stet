@@ -37,17 +37,17 @@ spec fn dates_each_source(rows: Rows) -> Bool {
 spec fn lists_each_part(rows: Rows, parts: Map<Citation, List<Part>>) -> Bool {
   opaque
 
-  every provision, listed in parts {
+  every outer, listed in parts {
     every one in listed {
-      one.section.citation.is_inside(provision)
-        and rows.is_period(one.section)
-        and spans(one, rows.own_steps(one.section))
+      one.period.citation.is_inside(outer)
+        and rows.is_period(one.period)
+        and spans(one, rows.own_steps(one.period))
     }
   }
-    and every provision: Citation {
+    and every outer: Citation {
       every inner: Period {
-        if inner.citation.is_inside(provision) and rows.is_period(inner) and rows.has_steps(inner) {
-          parts.get(provision) is some(listed) and any one in listed { one.section == inner }
+        if inner.citation.is_inside(outer) and rows.is_period(inner) and rows.has_steps(inner) {
+          parts.get(outer) is some(listed) and any one in listed { one.period == inner }
         }
       }
     }
@@ -70,58 +70,53 @@ pub spec fn WholeTable.nearest(self, period: Period) -> Period {
   if @rows.may_follow(period, outer.citation) { @nearest(outer) } else { period }
 }
 
-pub spec fn WholeTable.lacks(self, section: Period) -> Bool {
-  not @rows.has_steps(@nearest(section))
-}
+pub spec fn WholeTable.lacks(self, period: Period) -> Bool { not @rows.has_steps(@nearest(period)) }
 
-pub spec fn WholeTable.steps(self, section: Period) -> [Step] { @rows.own_steps(@nearest(section)) }
+pub spec fn WholeTable.steps(self, period: Period) -> [Step] { @rows.own_steps(@nearest(period)) }
 
-// Each section in the route came directly from the next.
+// Each period in the route came directly from the next.
 pub spec fn WholeTable.is_route(self, route: [Period]) -> Bool {
   every at in 1..route.size {
     any step in @steps(route[at - 1]) { step.source == route[at] }
   }
 }
 
-pub spec fn WholeTable.parts_of(self, provision: Period) -> [Part] {
+pub spec fn WholeTable.parts_of(self, period: Period) -> [Part] {
   opaque
 
-  (@parts.get(provision.citation) else []).filter(one => provision.span.has(one.oldest))
+  (@parts.get(period.citation) else []).filter(one => period.span.has(one.oldest))
 }
 
 pub spec fn WholeTable.older_parts(self, mention: Mention) -> [Part] {
-  @parts_of(mention.provision).filter(one => mention.is_after(one.oldest))
+  @parts_of(mention.period).filter(one => mention.is_after(one.oldest))
 }
 
 pub spec fn WholeTable.brought_in(self, mention: Mention) -> [Part] {
   @older_parts(mention).filter(one => mention.brings_in(one))
 }
 
-pub spec fn WholeTable.brings_in(self, mention: Mention, section: Period) -> Bool {
-  any one in @brought_in(mention) { one.section == section }
+pub spec fn WholeTable.brings_in(self, mention: Mention, period: Period) -> Bool {
+  any one in @brought_in(mention) { one.period == period }
 }
 
-// The mention is the citation that was asked for, or the source of one of the section's steps.
-pub spec fn WholeTable.has_mention(self, start: Period, section: Period, mention: Mention) -> Bool {
-  (section == start and mention == Mention { provision: start })
-    or any step in @steps(section) { step.mention() == mention }
+// The mention is the citation that was asked for, or the source of one of the period's steps.
+pub spec fn WholeTable.has_mention(self, start: Period, period: Period, mention: Mention) -> Bool {
+  (period == start and mention == Mention { period: start })
+    or any step in @steps(period) { step.mention() == mention }
 }
 
-// The next section is one of this one's sources, or a part that's brought in at this one.
-pub spec fn WholeTable.leads_to(self, start: Period, section: Period, next: Period) -> Bool {
+// The next period is one of this one's sources, or a part that's brought in at this one.
+pub spec fn WholeTable.leads_to(self, start: Period, period: Period, next: Period) -> Bool {
   any mention: Mention {
-    @has_mention(start, section, mention)
-      and (next == mention.provision or @brings_in(mention, next))
+    @has_mention(start, period, mention) and (next == mention.period or @brings_in(mention, next))
   }
 }
 
-// A lookup of the start comes to the section, in one of its chains.
-pub spec fn WholeTable.reaches(self, start: Period, section: Period) -> Bool {
+// A lookup of the start comes to the period, in one of its chains.
+pub spec fn WholeTable.reaches(self, start: Period, period: Period) -> Bool {
   opaque
 
-  any route: Route {
-    route.joins(start, section) and @is_way(start, route.sections)
-  }
+  any route: Route { route.joins(start, period) and @is_way(start, route.periods) }
 }
 
 pub spec fn WholeTable.is_way(self, start: Period, way: [Period]) -> Bool {
@@ -129,34 +124,34 @@ pub spec fn WholeTable.is_way(self, start: Period, way: [Period]) -> Bool {
 }
 
 pub spec fn WholeTable.is_mentioned(self, start: Period, mention: Mention) -> Bool {
-  any section: Period {
-    @reaches(start, section) and @has_mention(start, section, mention)
+  any period: Period {
+    @reaches(start, period) and @has_mention(start, period, mention)
   }
 }
 
-// The name says which provision's rows hold the section's steps, so a reader can find them.
+// The name says which provision's rows hold the period's steps, so a reader can find them.
 pub spec fn WholeTable.lists(self, name: Name) -> Bool {
-  name.listed_as == @nearest(name.section).citation
+  name.listed_as == @nearest(name.period).citation
 }
 
 pub spec fn WholeTable.has_cycle(self, start: Period, cycle: Cycle) -> Bool {
-  sections = cycle.sections()
-  sections.size > 1
-    and sections.first() == sections.last()
-    and @is_route(sections)
-    and @reaches(start, sections[0])
+  periods = cycle.periods()
+  periods.size > 1
+    and periods.first() == periods.last()
+    and @is_route(periods)
+    and @reaches(start, periods[0])
     and every name in cycle.names { @lists(name) }
 }
 
 pub spec fn WholeTable.is_out_of_order(self, start: Period, fault: OutOfOrder) -> Bool {
   fault.date < fault.later_date
-    and @lists(fault.section)
+    and @lists(fault.derived)
     and @lists(fault.later)
-    and (fault.later.section == fault.source
-      or @brings_in(Mention { provision: fault.source, date: fault.date }, fault.later.section))
-    and @reaches(start, fault.section.section)
-    and any later in @steps(fault.later.section) { later.date == fault.later_date }
-    and any step in @steps(fault.section.section) {
+    and (fault.later.period == fault.source
+      or @brings_in(Mention { period: fault.source, date: fault.date }, fault.later.period))
+    and @reaches(start, fault.derived.period)
+    and any later in @steps(fault.later.period) { later.date == fault.later_date }
+    and any step in @steps(fault.derived.period) {
       step.source == fault.source and step.date == fault.date
     }
 }
@@ -177,18 +172,18 @@ pub spec fn WholeTable.begins(self, period: Period, answer: Vacating?) -> Bool {
 
 pub spec fn WholeTable.answers(self, question: Question, answer: Answer) -> Bool {
   match question {
-    :steps(section) => answer is :steps(entry, oldest, vacating)
-      and @gives(section, entry)
-      and @begins(section, vacating)
-      and @has_no_older_part(section, oldest)
+    :steps(period) => answer is :steps(entry, oldest, vacating)
+      and @gives(period, entry)
+      and @begins(period, vacating)
+      and @has_no_older_part(period, oldest)
     :parts(asked) =>
-      answer is :parts(provision, parts) and provision == asked and parts.all == @parts_of(asked)
+      answer is :parts(period, parts) and period == asked and parts.all == @parts_of(asked)
   }
 }
 
-// If there's no date, the provision has no parts at all.
-pub spec fn WholeTable.has_no_older_part(self, provision: Period, oldest: Date?) -> Bool {
-  every one in @parts_of(provision) { oldest is some(date) and date <= one.oldest }
+// If there's no date, the period has no parts at all.
+pub spec fn WholeTable.has_no_older_part(self, period: Period, oldest: Date?) -> Bool {
+  every one in @parts_of(period) { oldest is some(date) and date <= one.oldest }
 }
 
 pub spec fn WholeTable.agrees_with(
@@ -197,82 +192,82 @@ pub spec fn WholeTable.agrees_with(
   rowless: [Period],
   parts: Map<Period, Parts>,
 ) -> Bool {
-  every section, entry in entries { @gives(@nearest(section), entry) }
-    and every section in rowless { @lacks(section) }
-    and every provision, held in parts { held.all == @parts_of(provision) }
+  every period, entry in entries { @gives(@nearest(period), entry) }
+    and every period in rowless { @lacks(period) }
+    and every period, held in parts { held.all == @parts_of(period) }
 }
 
-// The lookup has the table's rows for just the sections that it reaches, and the parts that they
+// The lookup has the table's rows for just the periods that it reaches, and the parts that they
 // bring in.
 pub spec fn WholeTable.is_source_of(self, found: Derivations) -> Bool {
   opaque
 
   @rows.is_last_period(found.start)
     and @agrees_with(found.entries, found.rowless, found.parts)
-    and every section: Period {
-      if found.has(section) { @reaches(found.start, section) }
+    and every period: Period {
+      if found.has(period) { @reaches(found.start, period) }
     }
     and every mention: Mention {
       if found.has_mention(mention) {
         found.older_parts(mention) == @older_parts(mention)
           and found.brought_in(mention) == @brought_in(mention)
-          and every one in @brought_in(mention) { found.has(one.section) }
+          and every one in @brought_in(mention) { found.has(one.period) }
       }
     }
 }
 
-// The mention's provision is the period that it was in on the day before, or else its last.
+// The mention has the period that its provision was in on the day before, or else its last.
 pub spec fn WholeTable.is_dated(self, mention: Mention) -> Bool {
-  date = mention.date else return @rows.is_last_period(mention.provision)
-  @rows.is_period(mention.provision) and mention.provision.span.has_day_before(date)
+  date = mention.date else return @rows.is_last_period(mention.period)
+  @rows.is_period(mention.period) and mention.period.span.has_day_before(date)
 }
 
 // The citation asked for brings in the last period of each of its parts. A source brings in the
 // period that each was in on the day before, if that has an older step.
-pub proof fn the_right_parts_are_brought_in(whole: WholeTable, mention: Mention, section: Period) {
+pub proof fn the_right_parts_are_brought_in(whole: WholeTable, mention: Mention, period: Period) {
   require whole.is_dated(mention)
-  claim whole.brings_in(mention, section)
-    == (section.citation.is_inside(mention.provision.citation)
-      and whole.rows.is_period(section)
-      and whole.rows.has_steps(section)
+  claim whole.brings_in(mention, period)
+    == (period.citation.is_inside(mention.period.citation)
+      and whole.rows.is_period(period)
+      and whole.rows.has_steps(period)
       and if mention.date is some(date) {
-        section.span.has_day_before(date)
-          and any step in whole.rows.own_steps(section) { step.date < date }
+        period.span.has_day_before(date)
+          and any step in whole.rows.own_steps(period) { step.date < date }
       } else {
-        section.span.until is none
+        period.span.until is none
       })
 
-  prove if whole.brings_in(mention, section) { is_due(whole.rows, mention, section) } by {
-    prove every one in whole.brought_in(mention) { is_due(whole.rows, mention, one.section) } by {
+  prove if whole.brings_in(mention, period) { is_due(whole.rows, mention, period) } by {
+    prove every one in whole.brought_in(mention) { is_due(whole.rows, mention, one.period) } by {
       part_is_due(whole, mention, one)
     }
   }
 
-  if is_due(whole.rows, mention, section) { due_part_is_brought_in(whole, mention, section) }
+  if is_due(whole.rows, mention, period) { due_part_is_brought_in(whole, mention, period) }
 }
 
-// Every section that the lookup reaches has been gathered, with all of the table's steps.
-pub proof fn every_branch_is_gathered(whole: WholeTable, found: Derivations, section: Period) {
+// Every period that the lookup reaches has been gathered, with all of the table's steps.
+pub proof fn every_branch_is_gathered(whole: WholeTable, found: Derivations, period: Period) {
   require whole.is_source_of(found)
-  claim found.has(section) == whole.reaches(found.start, section)
-  claim if found.has(section) { found.steps(section) == whole.steps(section) }
+  claim found.has(period) == whole.reaches(found.start, period)
+  claim if found.has(period) { found.steps(period) == whole.steps(period) }
 
   prove every route: Route {
-    if route.joins(found.start, section) and whole.is_way(found.start, route.sections) {
-      found.has(section)
+    if route.joins(found.start, period) and whole.is_way(found.start, route.periods) {
+      found.has(period)
     }
   } by {
-    way_is_gathered(whole, found, route.sections, route.sections.size - 1)
+    way_is_gathered(whole, found, route.periods, route.periods.size - 1)
   }
 }
 
-// The sections that are reported as not in the table are exactly those that have no rows to follow,
+// The periods that are reported as not in the table are exactly those that have no rows to follow,
 // and that are mentioned somewhere without bringing in a part.
-pub proof fn missing_is_exact(whole: WholeTable, chain: Chain, section: Period) {
+pub proof fn missing_is_exact(whole: WholeTable, chain: Chain, period: Period) {
   require whole.is_source_of(chain.derivations)
-  claim chain.missing.has(section)
-    == (whole.lacks(section) and any mention: Mention {
-      mention.provision == section
+  claim chain.missing.has(period)
+    == (whole.lacks(period) and any mention: Mention {
+      mention.period == period
         and whole.is_mentioned(chain.derivations.start, mention)
         and whole.brought_in(mention).is_empty()
     })
@@ -289,21 +284,21 @@ pub proof fn missing_is_exact(whole: WholeTable, chain: Chain, section: Period) 
 pub proof fn dates_never_advance_into_parts(
   whole: WholeTable,
   chain: Chain,
-  section: Period,
+  period: Period,
   step: Step,
   inner: Period,
   next: Step,
 ) {
-  require whole.is_source_of(chain.derivations) and whole.reaches(chain.derivations.start, section)
-  require whole.steps(section).has(step) and whole.steps(inner).has(next)
+  require whole.is_source_of(chain.derivations) and whole.reaches(chain.derivations.start, period)
+  require whole.steps(period).has(step) and whole.steps(inner).has(next)
   require step.mention() is some(mention) and whole.brings_in(mention, inner)
   claim next.date <= step.date
 
-  every_branch_is_gathered(whole, chain.derivations, section)
-  chain.parts_are_no_later(section, step)
+  every_branch_is_gathered(whole, chain.derivations, period)
+  chain.parts_are_no_later(period, step)
   prove every mention: Mention {
     every one in whole.brought_in(mention) {
-      if one.section == inner { next.date <= one.newest }
+      if one.period == inner { next.date <= one.newest }
     }
   } by {
     part_is_listed(whole, mention, one)

@@ -1,25 +1,23 @@
 // The lemmas behind the claims in history.stet.
 part of history
 
-spec fn is_in_a_chain(found: Derivations, history: [Outline], section: Period) -> Bool {
-  any outline in history { found.leads_back(outline.heading.section, section) }
+spec fn is_in_a_chain(found: Derivations, history: [Outline], period: Period) -> Bool {
+  any outline in history { found.leads_back(outline.heading.period, period) }
 }
 
-proof fn chained_has_line(found: Derivations, history: [Outline], section: Period, step: Step) {
+proof fn chained_has_line(found: Derivations, history: [Outline], period: Period, step: Step) {
   require every outline in history { outline.shows(found) }
-  require is_in_a_chain(found, history, section) and found.steps(section).has(step)
-  claim has_line(history, section, step)
+  require is_in_a_chain(found, history, period) and found.steps(period).has(step)
+  claim has_line(history, period, step)
 
   prove every outline in history {
-    every at, own in found.steps(section) {
-      if found.leads_back(outline.heading.section, section) {
-        any line in outline.lines { line.section == section and line.step == own }
+    every at, own in found.steps(period) {
+      if found.leads_back(outline.heading.period, period) {
+        any line in outline.lines { line.period == period and line.step == own }
       }
     }
   } by {
-    if found.leads_back(outline.heading.section, section) {
-      outline.has_line_for(found, section, at)
-    }
+    if found.leads_back(outline.heading.period, period) { outline.has_line_for(found, period, at) }
   }
 }
 
@@ -27,19 +25,19 @@ proof fn reached_is_in_a_chain(
   whole: WholeTable,
   found: Derivations,
   history: [Outline],
-  section: Period,
+  period: Period,
 ) {
   require whole.is_source_of(found)
     and is_history(found, history)
-    and whole.reaches(found.start, section)
-  claim is_in_a_chain(found, history, section)
+    and whole.reaches(found.start, period)
+  claim is_in_a_chain(found, history, period)
 
   prove every route: Route {
-    if route.joins(found.start, section) and whole.is_way(found.start, route.sections) {
-      is_in_a_chain(found, history, section)
+    if route.joins(found.start, period) and whole.is_way(found.start, route.periods) {
+      is_in_a_chain(found, history, period)
     }
   } by {
-    way_is_in_chains(whole, found, history, route.sections, route.sections.size - 1)
+    way_is_in_chains(whole, found, history, route.periods, route.periods.size - 1)
   }
 }
 
@@ -61,7 +59,7 @@ proof fn way_is_in_chains(
     every_branch_is_gathered(whole, found, way[at - 1])
     prove every mention: Mention {
       if whole.has_mention(found.start, way[at - 1], mention)
-          and (way[at] == mention.provision or whole.brings_in(mention, way[at])) {
+          and (way[at] == mention.period or whole.brings_in(mention, way[at])) {
         found.has(way[at]) and is_in_a_chain(found, history, way[at])
       }
     } by {
@@ -70,37 +68,36 @@ proof fn way_is_in_chains(
   }
 }
 
-proof fn heading_is_in_a_chain(found: Derivations, history: [Outline], section: Period) {
-  require has_chain(history, section)
-  claim is_in_a_chain(found, history, section)
+proof fn heading_is_in_a_chain(found: Derivations, history: [Outline], period: Period) {
+  require has_chain(history, period)
+  claim is_in_a_chain(found, history, period)
 
-  found.leads_back_by(section, Route { sections: [section] })
+  found.leads_back_by(period, Route { periods: [period] })
 }
 
 proof fn mention_is_followed(
   found: Derivations,
   history: [Outline],
-  section: Period,
+  period: Period,
   mention: Mention,
 ) {
-  require is_history(found, history) and is_in_a_chain(found, history, section)
-  require mention == Mention { provision: found.start }
-    or any step in found.steps(section) { step.mention() == mention }
-  claim is_in_a_chain(found, history, mention.provision)
-  claim every one in found.brought_in(mention) { is_in_a_chain(found, history, one.section) }
+  require is_history(found, history) and is_in_a_chain(found, history, period)
+  require mention == Mention { period: found.start }
+    or any step in found.steps(period) { step.mention() == mention }
+  claim is_in_a_chain(found, history, mention.period)
+  claim every one in found.brought_in(mention) { is_in_a_chain(found, history, one.period) }
 
   heading_is_in_a_chain(found, history, found.start)
-  prove every step in found.steps(section) { has_line(history, section, step) } by {
-    chained_has_line(found, history, section, step)
+  prove every step in found.steps(period) { has_line(history, period, step) } by {
+    chained_has_line(found, history, period, step)
   }
 
   prove every outline in history {
-    if found.leads_back(outline.heading.section, section)
-        and found.derives(section, mention.provision) {
-      found.leads_back(outline.heading.section, mention.provision)
+    if found.leads_back(outline.heading.period, period) and found.derives(period, mention.period) {
+      found.leads_back(outline.heading.period, mention.period)
     }
   } by {
-    found.leads_back_further(outline.heading.section, section, mention.provision)
+    found.leads_back_further(outline.heading.period, period, mention.period)
   }
 }
 
@@ -108,16 +105,16 @@ proof fn one_table_reads_alike(whole: WholeTable, a: Derivations, b: Derivations
   require whole.is_source_of(a) and whole.is_source_of(b) and a.start == b.start
   claim read_alike(a, b)
 
-  prove every section: Period {
-    a.steps(section) == b.steps(section)
-      and a.entries.get(section)?.listed_as == b.entries.get(section)?.listed_as
+  prove every period: Period {
+    a.steps(period) == b.steps(period)
+      and a.entries.get(period)?.listed_as == b.entries.get(period)?.listed_as
   } by {
-    every_branch_is_gathered(whole, a, section)
-    every_branch_is_gathered(whole, b, section)
+    every_branch_is_gathered(whole, a, period)
+    every_branch_is_gathered(whole, b, period)
   }
 
-  prove every section: Period {
-    every step in a.steps(section) {
+  prove every period: Period {
+    every step in a.steps(period) {
       if step.mention() is some(mention) { a.has_mention(mention) and b.has_mention(mention) }
     }
   }
@@ -152,17 +149,17 @@ proof fn line_is_in_table(
   whole: WholeTable,
   found: Derivations,
   history: [Outline],
-  section: Period,
+  period: Period,
   step: Step,
 ) {
   require whole.is_source_of(found)
     and is_history(found, history)
-    and has_line(history, section, step)
-  claim whole.steps(section).has(step)
+    and has_line(history, period, step)
+  claim whole.steps(period).has(step)
 
   prove every outline in history {
-    every line in outline.lines { found.steps(line.section).has(line.step) }
+    every line in outline.lines { found.steps(line.period).has(line.step) }
   }
 
-  every_branch_is_gathered(whole, found, section)
+  every_branch_is_gathered(whole, found, period)
 }

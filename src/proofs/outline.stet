@@ -13,26 +13,26 @@ proof fn every_entry_is_traced(
     if listed_source(found, line) is some(source) { traced.has(source) }
   }
 
-  require every section in traced {
-    every at in 0..found.steps(section).size { count_lines(lines, section, at) == 1 }
+  require every period in traced {
+    every at in 0..found.steps(period).size { count_lines(lines, period, at) == 1 }
   }
 
-  claim every section, _ in found.entries {
-    if found.leads_back(heading, section) { traced.has(section) }
+  claim every period, _ in found.entries {
+    if found.leads_back(heading, period) { traced.has(period) }
   }
 
-  prove every section in traced {
-    every at, step in found.steps(section) {
+  prove every period in traced {
+    every at, step in found.steps(period) {
       if step.source is some(source) and found.entries.has(source) { traced.has(source) }
     }
   } by {
-    prove any line in lines { line.section == section and line.at == at }
+    prove any line in lines { line.period == period and line.at == at }
   }
 
-  prove every section, _ in found.entries {
-    if found.leads_back(heading, section) { traced.has(section) }
+  prove every period, _ in found.entries {
+    if found.leads_back(heading, period) { traced.has(period) }
   } by {
-    found.closed_set_has(heading, traced, section)
+    found.closed_set_has(heading, traced, period)
   }
 }
 
@@ -41,9 +41,9 @@ pub spec fn read_alike(a: Derivations, b: Derivations) -> Bool {
     and every mention: Mention {
       if a.has_mention(mention) { a.older_parts(mention) == b.older_parts(mention) }
     }
-    and every section: Period {
-      a.steps(section) == b.steps(section)
-        and a.entries.get(section)?.listed_as == b.entries.get(section)?.listed_as
+    and every period: Period {
+      a.steps(period) == b.steps(period)
+        and a.entries.get(period)?.listed_as == b.entries.get(period)?.listed_as
     }
 }
 
@@ -78,34 +78,34 @@ proof fn passes_alike(a: Chain, b: Chain, heading: Period, passes: Int) {
   claim lay_out.given(a, heading).after(passes).lines
     == lay_out.given(b, heading).after(passes).lines
 
-  prove every section: Period {
+  prove every period: Period {
     every fork: Size? {
-      if lines_to_pop(a.derivations, section, fork) returns ours
-          and lines_to_pop(b.derivations, section, fork) returns theirs {
+      if lines_to_pop(a.derivations, period, fork) returns ours
+          and lines_to_pop(b.derivations, period, fork) returns theirs {
         ours == theirs
       }
     }
   } by {
-    pops_alike(a.derivations, b.derivations, section, fork)
+    pops_alike(a.derivations, b.derivations, period, fork)
   }
 
   if passes > 0 { passes_alike(a, b, heading, passes - 1) }
 }
 
-proof fn pops_alike(a: Derivations, b: Derivations, section: Period, fork: Size?) {
+proof fn pops_alike(a: Derivations, b: Derivations, period: Period, fork: Size?) {
   require read_alike(a, b)
-  claim if lines_to_pop(a, section, fork) returns ours
-      and lines_to_pop(b, section, fork) returns theirs {
+  claim if lines_to_pop(a, period, fork) returns ours
+      and lines_to_pop(b, period, fork) returns theirs {
     ours == theirs
   }
 }
 
-pub proof fn Outline.has_line_for(self, found: Derivations, section: Period, at: Int) {
-  require @shows(found) and found.leads_back(@heading.section, section)
-  require 0 <= at < found.steps(section).size
+pub proof fn Outline.has_line_for(self, found: Derivations, period: Period, at: Int) {
+  require @shows(found) and found.leads_back(@heading.period, period)
+  require 0 <= at < found.steps(period).size
   claim any line in @lines {
-    line.section == section and line.step == found.steps(section)[at]
+    line.period == period and line.step == found.steps(period)[at]
   }
 
-  prove count_lines(@lines, section, at) == 1
+  prove count_lines(@lines, period, at) == 1
 }
