@@ -1,7 +1,7 @@
 // Puts a lookup's chains in order: the start's, and then one for each part that's brought in.
 part proofs/history
 
-import ./chain { Chain }
+import ./chains { Chains }
 import ./derivations { Derivations, Route, Step }
 import ./outline { Outline, lays_out_alike, read_alike }
 import ./parts { Mention, Part }
@@ -12,10 +12,10 @@ import ./whole_table { WholeTable, every_branch_is_gathered, the_right_parts_are
 
 // Reads the output from the top as it's laid out. A chain is only added once all of the mentions
 // above it have brought in their parts.
-pub fn outlines(chain: Chain) -> List<Outline> {
-  claim is_history(chain.derivations, result)
+pub fn outlines(chains: Chains) -> List<Outline> {
+  claim is_history(chains.derivations, result)
 
-  found = chain.derivations
+  found = chains.derivations
   var headings = Headings(found.start), laid_out = List<Outline>()
   var mentions: List<Mention> = [Mention { period: found.start }], read = 0
   loop {
@@ -44,7 +44,7 @@ pub fn outlines(chain: Chain) -> List<Outline> {
       read += 1
     } else {
       heading = headings.in_order.get(laid_out.size) else return laid_out
-      outline = Outline.of(chain, heading)
+      outline = Outline.of(chains, heading)
       mentions = outline.mentions()
       read = 0
       laid_out.push(outline)
@@ -147,26 +147,31 @@ pub spec fn has_line(outlines: [Outline], period: Period, step: Step) -> Bool {
 }
 
 // A reader is never left without a step that the table has behind their citation.
-pub proof fn no_step_is_left_out(whole: WholeTable, chain: Chain, period: Period, step: Step) {
-  require whole.is_source_of(chain.derivations) and whole.reaches(chain.derivations.start, period)
+pub proof fn no_step_is_left_out(whole: WholeTable, chains: Chains, period: Period, step: Step) {
+  require whole.is_source_of(chains.derivations) and whole.reaches(chains.derivations.start, period)
   require whole.steps(period).has(step)
-  claim has_line(outlines(chain), period, step)
+  claim has_line(outlines(chains), period, step)
 
-  every_branch_is_gathered(whole, chain.derivations, period)
-  reached_is_in_a_chain(whole, chain.derivations, outlines(chain), period)
-  chained_has_line(chain.derivations, outlines(chain), period, step)
+  every_branch_is_gathered(whole, chains.derivations, period)
+  reached_is_in_a_chain(whole, chains.derivations, outlines(chains), period)
+  chained_has_line(chains.derivations, outlines(chains), period, step)
 }
 
 // Nor without any row in the last period of a provision inside their citation.
-pub proof fn no_row_inside_is_left_out(whole: WholeTable, chain: Chain, inner: Period, step: Step) {
-  require whole.is_source_of(chain.derivations)
-    and inner.citation.is_inside(chain.derivations.start.citation)
+pub proof fn no_row_inside_is_left_out(
+  whole: WholeTable,
+  chains: Chains,
+  inner: Period,
+  step: Step,
+) {
+  require whole.is_source_of(chains.derivations)
+    and inner.citation.is_inside(chains.derivations.start.citation)
   require whole.rows.is_last_period(inner) and whole.rows.own_steps(inner).has(step)
-  claim has_line(outlines(chain), inner, step)
+  claim has_line(outlines(chains), inner, step)
 
-  spec start = chain.derivations.start
+  spec start = chains.derivations.start
   the_right_parts_are_brought_in(whole, Mention { period: start }, inner)
-  no_step_is_left_out(whole, chain, inner, step)
+  no_step_is_left_out(whole, chains, inner, step)
 }
 
 // Nor is a reader shown another use of a number. If a provision was vacated before the step that
@@ -174,28 +179,28 @@ pub proof fn no_row_inside_is_left_out(whole: WholeTable, chain: Chain, inner: P
 // The citation asked for comes after every vacating.
 pub proof fn no_step_crosses_a_vacating(
   whole: WholeTable,
-  chain: Chain,
+  chains: Chains,
   mention: Mention,
   period: Period,
   step: Step,
   row: VacatingRow,
 ) {
-  require whole.is_source_of(chain.derivations) and chain.derivations.has_mention(mention)
+  require whole.is_source_of(chains.derivations) and chains.derivations.has_mention(mention)
   require period == mention.period or whole.brings_in(mention, period)
-  require has_line(outlines(chain), period, step)
+  require has_line(outlines(chains), period, step)
   require whole.rows.vacatings.has(row)
   require period.citation == row.citation or period.citation.is_inside(row.citation)
   claim (row.date <= step.date) == (mention.date is not some(date) or row.date < date)
 
-  line_is_in_table(whole, chain.derivations, outlines(chain), period, step)
+  line_is_in_table(whole, chains.derivations, outlines(chains), period, step)
   whole.steps_are_within(period)
-  whole.mention_is_dated(chain.derivations, mention)
+  whole.mention_is_dated(chains.derivations, mention)
   the_right_parts_are_brought_in(whole, mention, period)
   prove whole.rows.is_vacated(period.citation, row.date)
 }
 
 // Two lookups of a citation in one table have the same outlines, whatever happened during them.
-pub proof fn outlines_depend_on_table_alone(whole: WholeTable, a: Chain, b: Chain) {
+pub proof fn outlines_depend_on_table_alone(whole: WholeTable, a: Chains, b: Chains) {
   require whole.is_source_of(a.derivations) and whole.is_source_of(b.derivations)
   require a.derivations.start.citation == b.derivations.start.citation
   claim outlines(a) == outlines(b)

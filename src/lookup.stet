@@ -6,7 +6,7 @@ import reopen
 import runtime
 import system
 import tasks
-import ./chain { Chain, Cycle, OutOfOrder }
+import ./chains { Chains, Cycle, OutOfOrder }
 import ./citation { Citation }
 import ./derivations { Answer, Entry, Question, Search, Step }
 import ./parts { Part, Parts }
@@ -28,18 +28,18 @@ pub table ModuleError | message: Str {
 data Reply { digest: Text, answer: Answer }
 
 // `newest` is none if the table has no rows.
-pub data Findings { chain: Chain, newest: NewestRow? }
+pub data Findings { chains: Chains, newest: NewestRow? }
 
 pub spec fn Findings.come_from(self, whole: WholeTable) -> Bool {
-  whole.is_source_of(@chain.derivations) and @newest == whole.newest
+  whole.is_source_of(@chains.derivations) and @newest == whole.newest
 }
 
 // Only main's own task may call this, since it opens the handle.
 pub fn trace_back(table_path: Path, citation: Citation, as_of: TableDate? = none) -> Findings {
-  claim if succeeds { result.chain.derivations.start.citation == citation }
+  claim if succeeds { result.chains.derivations.start.citation == citation }
 
-  // However often the module is rebuilt, the chain and the newest row are those of one file that it
-  // loaded, and never a mixture of two. If the chain is rejected, the fault is in such a file.
+  // However often the module is rebuilt, the chains and the newest row are those of one file that
+  // it loaded, and never a mixture of two. If a chain is rejected, the fault is in such a file.
   claim every files: Files {
     if succeeds and module_answers_from(files) {
       any _, whole in files { result.come_from(whole) }
@@ -102,7 +102,7 @@ pub fn trace_back(table_path: Path, citation: Citation, as_of: TableDate? = none
 
   found = search.finish()
   proof faults_are_in_table(found)
-  Findings { chain: Chain.of(found), newest: first.newest }
+  Findings { chains: Chains.of(found), newest: first.newest }
 }
 
 spec fn is_start(whole: WholeTable, citation: Citation, start: Period) -> Bool {

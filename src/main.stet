@@ -6,7 +6,7 @@ import io
 import system
 import tasks
 import time { Date }
-import ./chain { Chain }
+import ./chains { Chains }
 import ./citation { Citation }
 import ./history
 import ./lookup
@@ -53,12 +53,12 @@ fn answer(options: Options) -> u8 {
   claim every files: lookup.Files {
     if result == 0 and lookup.module_answers_from(files) {
       any lookup.trace_back(_, _, as_of) returned found {
-        Citation.read(options.citation) == found.chain.derivations.start.citation
+        Citation.read(options.citation) == found.chains.derivations.start.citation
           and as_of == options.as_of
           and any _, whole in files { found.come_from(whole) }
-          and found.chain.missing.is_empty()
+          and found.chains.missing.is_empty()
           and report.was_printed(
-            history.outlines(found.chain),
+            history.outlines(found.chains),
             options.as_of,
             if options.currency { found.newest } else { none },
           )
@@ -69,7 +69,7 @@ fn answer(options: Options) -> u8 {
   // With `--currency` or without, the chains that were found go on to decide the exit code.
   claim after lookup.trace_back(_, _, _) returned found {
     any print_chains(printed, as_of, _) returned exit_code {
-      identical(printed, found.chain) and as_of == options.as_of and result == exit_code
+      identical(printed, found.chains) and as_of == options.as_of and result == exit_code
     }
   }
 
@@ -90,17 +90,17 @@ fn answer(options: Options) -> u8 {
 
   found = lookup.trace_back(options.table_file.path(), start, options.as_of) catch e {
     return match e {
-      chain.Cycle(cycle) => complain(:no_full_chain, cycle.text())
-      chain.OutOfOrder(fault) => complain(:no_full_chain, fault.text())
+      chains.Cycle(cycle) => complain(:no_full_chain, cycle.text())
+      chains.OutOfOrder(fault) => complain(:no_full_chain, fault.text())
       LoadError(error) => complain(:bad_input, "{options.table_file}: {error}")
       lookup.ModuleError(error) => complain(:breakdown, error.message)
     }
   }
 
-  print_chains(found.chain, options.as_of, if options.currency { found.newest } else { none })
+  print_chains(found.chains, options.as_of, if options.currency { found.newest } else { none })
 }
 
-fn print_chains(found: Chain, as_of: Date?, currency: NewestRow?) -> u8 {
+fn print_chains(found: Chains, as_of: Date?, currency: NewestRow?) -> u8 {
   // Unless output is lost, the chains are printed, and the exit code says whether one has a gap.
   claim if report.print never failed {
     result == if found.missing.is_empty() { 0 } else { 1 }
@@ -137,7 +137,7 @@ fn print_chains(found: Chain, as_of: Date?, currency: NewestRow?) -> u8 {
 }
 
 // A missing period that a vacating began was probably repealed or renumbered, so say by what.
-fn vacating_note(found: Chain, missing: Period) -> Text {
+fn vacating_note(found: Chains, missing: Period) -> Text {
   vacating = found.derivations.vacatings.get(missing) else return ""
   " (earlier use ended {vacating.date} by {vacating.act})"
 }

@@ -1,7 +1,7 @@
 // Lays a chain out as a tree, with a line for each step.
 part proofs/outline
 
-import ./chain { Chain }
+import ./chains { Chains }
 import ./derivations { Derivations, Name, Route, Step }
 import ./parts { Mention }
 import ./period { Period }
@@ -26,16 +26,16 @@ pub data Line {
 // All that's printed of one chain. Only the citation asked for brings in parts by its heading.
 pub data Outline { heading: Name, is_part: Bool, brings_in_parts: Bool, lines: List<Line> }
 
-pub fn Outline.of(chain: Chain, heading: Period) -> Outline {
-  claim result.heading.period == heading and result.shows(chain.derivations)
+pub fn Outline.of(chains: Chains, heading: Period) -> Outline {
+  claim result.heading.period == heading and result.shows(chains.derivations)
 
-  found = chain.derivations
+  found = chains.derivations
   is_part = heading != found.start
   Outline {
     heading: found.name(heading),
     is_part,
     brings_in_parts: not is_part and found.brings_in_parts(Mention { period: heading }),
-    lines: lay_out(chain, heading),
+    lines: lay_out(chains, heading),
   }
 }
 
@@ -54,12 +54,12 @@ pub fn Outline.mentions(self) -> List<Mention> {
   @lines.filter_map(line => line.step.mention())
 }
 
-fn lay_out(chain: Chain, heading: Period) -> List<Line> {
-  claim has_each_step_once(chain.derivations, heading, result)
-  claim every at in 0..result.size { is_followed(chain.derivations, result, at) }
+fn lay_out(chains: Chains, heading: Period) -> List<Line> {
+  claim has_each_step_once(chains.derivations, heading, result)
+  claim every at in 0..result.size { is_followed(chains.derivations, result, at) }
 
-  found = chain.derivations
-  proof chain.sources_rank_lower()
+  found = chains.derivations
+  proof chains.sources_rank_lower()
   proof found.leads_back_by(heading, Route { periods: [heading] })
 
   // A period that several branches share is traced once. Repeating it would double the output
@@ -84,7 +84,7 @@ fn lay_out(chain: Chain, heading: Period) -> List<Line> {
     invariant every one in pending { not one.is_traced_above }
     invariant every upper in 0..pending.size {
       every lower in 0..upper {
-        chain.rank(pending[upper].period) <= chain.rank(pending[lower].period)
+        chains.rank(pending[upper].period) <= chains.rank(pending[lower].period)
       }
     }
 

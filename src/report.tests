@@ -1,5 +1,5 @@
 import system { FakeStdout }
-import ./chain { Chain }
+import ./chains { Chains }
 import ./derivations { Derivations, Entry, Step }
 import ./history
 import ./samples { Row, cite, gather, new_year, row }
@@ -7,7 +7,7 @@ import ./samples { Row, cite, gather, new_year, row }
 with Stdout, Console = FakeStdout.new()
 
 fn drawn(derivations: Derivations) -> Text {
-  print(history.outlines(Chain.of(derivations)), none, none)
+  print(history.outlines(Chains.of(derivations)), none, none)
   Stdout.out.utf8() else panic("the report is text")
 }
 

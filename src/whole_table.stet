@@ -3,7 +3,7 @@
 part proofs/whole_table
 
 import time { Date }
-import ./chain { Chain, Cycle, OutOfOrder, is_cycle, is_out_of_order }
+import ./chains { Chains, Cycle, OutOfOrder, is_cycle, is_out_of_order }
 import ./citation { Citation }
 import ./derivations { Answer, Derivations, Entry, Name, Question, Route, Step }
 import ./parts { Mention, Part, Parts }
@@ -263,16 +263,16 @@ pub proof fn every_branch_is_gathered(whole: WholeTable, found: Derivations, per
 
 // The periods that are reported as not in the table are exactly those that have no rows to follow,
 // and that are mentioned somewhere without bringing in a part.
-pub proof fn missing_is_exact(whole: WholeTable, chain: Chain, period: Period) {
-  require whole.is_source_of(chain.derivations)
-  claim chain.missing.has(period)
+pub proof fn missing_is_exact(whole: WholeTable, chains: Chains, period: Period) {
+  require whole.is_source_of(chains.derivations)
+  claim chains.missing.has(period)
     == (whole.lacks(period) and any mention: Mention {
       mention.period == period
-        and whole.is_mentioned(chain.derivations.start, mention)
+        and whole.is_mentioned(chains.derivations.start, mention)
         and whole.brought_in(mention).is_empty()
     })
 
-  spec found = chain.derivations
+  spec found = chains.derivations
   prove every mention: Mention {
     found.has_mention(mention) == whole.is_mentioned(found.start, mention)
   } by {
@@ -283,19 +283,19 @@ pub proof fn missing_is_exact(whole: WholeTable, chain: Chain, period: Period) {
 // Going back from a source into a part that it brings in, no step is later than the one before it.
 pub proof fn dates_never_advance_into_parts(
   whole: WholeTable,
-  chain: Chain,
+  chains: Chains,
   period: Period,
   step: Step,
   inner: Period,
   next: Step,
 ) {
-  require whole.is_source_of(chain.derivations) and whole.reaches(chain.derivations.start, period)
+  require whole.is_source_of(chains.derivations) and whole.reaches(chains.derivations.start, period)
   require whole.steps(period).has(step) and whole.steps(inner).has(next)
   require step.mention() is some(mention) and whole.brings_in(mention, inner)
   claim next.date <= step.date
 
-  every_branch_is_gathered(whole, chain.derivations, period)
-  chain.parts_are_no_later(period, step)
+  every_branch_is_gathered(whole, chains.derivations, period)
+  chains.parts_are_no_later(period, step)
   prove every mention: Mention {
     every one in whole.brought_in(mention) {
       if one.period == inner { next.date <= one.newest }

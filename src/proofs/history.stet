@@ -120,7 +120,7 @@ proof fn one_table_reads_alike(whole: WholeTable, a: Derivations, b: Derivations
   }
 }
 
-proof fn passes_alike(a: Chain, b: Chain, passes: Int) {
+proof fn passes_alike(a: Chains, b: Chains, passes: Int) {
   require read_alike(a.derivations, b.derivations)
   require passes >= 0 and outlines.given(a).reaches(passes) and outlines.given(b).reaches(passes)
   claim identical(

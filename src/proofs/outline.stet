@@ -47,14 +47,14 @@ pub spec fn read_alike(a: Derivations, b: Derivations) -> Bool {
     }
 }
 
-pub proof fn lays_out_alike(a: Chain, b: Chain, heading: Period) {
+pub proof fn lays_out_alike(a: Chains, b: Chains, heading: Period) {
   require read_alike(a.derivations, b.derivations)
   claim Outline.of(a, heading) == Outline.of(b, heading)
 
   lines_alike(a, b, heading)
 }
 
-proof fn lines_alike(a: Chain, b: Chain, heading: Period) {
+proof fn lines_alike(a: Chains, b: Chains, heading: Period) {
   require read_alike(a.derivations, b.derivations)
   claim lay_out(a, heading) == lay_out(b, heading)
 
@@ -66,7 +66,7 @@ proof fn lines_alike(a: Chain, b: Chain, heading: Period) {
   )
 }
 
-proof fn passes_alike(a: Chain, b: Chain, heading: Period, passes: Int) {
+proof fn passes_alike(a: Chains, b: Chains, heading: Period, passes: Int) {
   require read_alike(a.derivations, b.derivations)
   require passes >= 0
     and lay_out.given(a, heading).reaches(passes)

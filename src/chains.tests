@@ -1,6 +1,6 @@
 import ./samples { Row, cite, gather, new_year, row }
 
-fn chain_of(rows: [Row]) -> Chain { Chain.of(gather(rows)) }
+fn chains_of(rows: [Row]) -> Chains { Chains.of(gather(rows)) }
 
 fn named(section: Int) -> Name {
   Name { period: cite(section), listed_as: cite(section).citation }
@@ -12,7 +12,7 @@ fn cycle(sections: [Int]) -> Cycle { Cycle { names: sections.map(section => name
 type Verdict = accepted | cycle(Cycle) | out_of_order(OutOfOrder)
 
 fn verdict(rows: [Row]) -> Verdict {
-  _ = chain_of(rows) catch e {
+  _ = chains_of(rows) catch e {
     return match e {
       Cycle(found) => :cycle(found)
       OutOfOrder(found) => :out_of_order(found)

@@ -1,4 +1,4 @@
-// Decides whether a lookup's derivations make a chain that can be printed.
+// Decides whether a lookup's derivations make chains that can be printed.
 import time { Date }
 import ./derivations { Derivations, Name, Step }
 import ./parts { Mention }
@@ -31,7 +31,7 @@ type Ranks = Map<Period, Int>
 
 // The start's chain, and that of each part that's brought in. `missing` has the periods that
 // are reported as not in the table.
-pub type Chain {
+pub type Chains {
   pub readonly derivations: Derivations,
   pub readonly missing: List<Period>,
   ranks: Ranks,
@@ -43,7 +43,7 @@ pub type Chain {
   claim every period, _ in @ranks { goes_back_in_time(@derivations, period) }
 
 // A cycle nearly always has a date out of order too, so it's looked for first.
-pub fn Chain.of(take derivations: Derivations) -> Chain {
+pub fn Chains.of(take derivations: Derivations) -> Chains {
   claim if succeeds { identical(result.derivations, old derivations) }
 
   // A chain is only rejected for a fault that it really has.
@@ -58,7 +58,7 @@ pub fn Chain.of(take derivations: Derivations) -> Chain {
   for period, _ in ranks { check_dates(derivations, period) }
 
   missing = derivations.find_missing()
-  Chain { derivations, missing, ranks }
+  Chains { derivations, missing, ranks }
 }
 
 // A period on the way back, and how many of its steps have been followed to their ends.
@@ -199,31 +199,31 @@ spec fn is_listed(derivations: Derivations, name: Name) -> Bool {
 }
 
 // Whichever branches a reader follows, they never come to the same period twice.
-pub proof fn no_period_is_revisited(chain: Chain, route: [Period], first: Int, second: Int) {
-  require chain.derivations.is_route(route)
+pub proof fn no_period_is_revisited(chains: Chains, route: [Period], first: Int, second: Int) {
+  require chains.derivations.is_route(route)
   require 0 <= first < second < route.size
   claim route[first] != route[second]
 
-  ranks_fall(chain, route, first, second)
+  ranks_fall(chains, route, first, second)
 }
 
 // Whichever branches a reader follows, the next step back is never later than the one they're on.
-pub proof fn dates_never_advance(chain: Chain, period: Period, step: Step, next: Step) {
-  require chain.derivations.steps(period).has(step)
-  require step.source is some(source) and chain.derivations.steps(source).has(next)
+pub proof fn dates_never_advance(chains: Chains, period: Period, step: Step, next: Step) {
+  require chains.derivations.steps(period).has(step)
+  require step.source is some(source) and chains.derivations.steps(source).has(next)
   claim next.date <= step.date
 }
 
-pub proof fn Chain.parts_are_no_later(self, period: Period, step: Step) {
+pub proof fn Chains.parts_are_no_later(self, period: Period, step: Step) {
   require @derivations.steps(period).has(step)
   claim if step.mention() is some(mention) {
     every one in @derivations.brought_in(mention) { one.newest <= step.date }
   }
 }
 
-pub spec fn Chain.rank(self, period: Period) -> Int { @ranks.get(period) else 0 }
+pub spec fn Chains.rank(self, period: Period) -> Int { @ranks.get(period) else 0 }
 
-pub proof fn Chain.sources_rank_lower(self) {
+pub proof fn Chains.sources_rank_lower(self) {
   claim every period, entry in @derivations.entries {
     every step in entry.steps {
       if step.source is some(source) { @rank(source) < @rank(period) }
@@ -231,10 +231,10 @@ pub proof fn Chain.sources_rank_lower(self) {
   }
 }
 
-proof fn ranks_fall(chain: Chain, route: [Period], first: Int, second: Int) {
-  require chain.derivations.is_route(route)
+proof fn ranks_fall(chains: Chains, route: [Period], first: Int, second: Int) {
+  require chains.derivations.is_route(route)
   require 0 <= first < second < route.size
-  claim chain.rank(route[second]) < chain.rank(route[first])
+  claim chains.rank(route[second]) < chains.rank(route[first])
 
-  if first < second - 1 { ranks_fall(chain, route, first, second - 1) }
+  if first < second - 1 { ranks_fall(chains, route, first, second - 1) }
 }
