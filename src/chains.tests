@@ -14,8 +14,8 @@ type Verdict = accepted | cycle(Cycle) | out_of_order(OutOfOrder)
 fn verdict(rows: [Row]) -> Verdict {
   _ = chains_of(rows) catch e {
     return match e {
-      Cycle(found) => :cycle(found)
-      OutOfOrder(found) => :out_of_order(found)
+      Cycle(fault) => :cycle(fault)
+      OutOfOrder(fault) => :out_of_order(fault)
     }
   }
 
@@ -58,8 +58,8 @@ test "a shared source is checked against each branch that reaches it" {
 fn ways_back(rows: [Row]) -> List<List<Row>> {
   var ways: List<List<Row>> = Set.of(rows).filter(row => row.section == 1).map(row => [row])
   var at = 0
-  while ways.get(at) is some(found) {
-    way = copy found
+  while ways.get(at) is some(listed) {
+    way = copy listed
     at += 1
     if revisits(way) { continue }
     for next in Set.of(rows) {
@@ -81,7 +81,7 @@ test "the verdict matches a model that tries every way back" (rows: FewRows) {
   match verdict(rows) {
     :accepted => expect not has_cycle and is_in_order
     :out_of_order(_) => expect not has_cycle and not is_in_order
-    :cycle(found) => expect ways.any(way => revisits(way) and found == cycle_at_end(way))
+    :cycle(fault) => expect ways.any(way => revisits(way) and fault == cycle_at_end(way))
   }
 }
 

@@ -15,32 +15,32 @@ import ./whole_table { WholeTable, every_branch_is_gathered, the_right_parts_are
 pub fn outlines(chains: Chains) -> List<Outline> {
   claim is_history(chains.derivations, result)
 
-  found = chains.derivations
-  var headings = Headings(found.start), laid_out = List<Outline>()
-  var mentions: List<Mention> = [Mention { period: found.start }], read = 0
+  derivations = chains.derivations
+  var headings = Headings(derivations.start), laid_out = List<Outline>()
+  var mentions: List<Mention> = [Mention { period: derivations.start }], read = 0
   loop {
-    invariant headings.in_order.first() == found.start and headings.has_counted(found)
+    invariant headings.in_order.first() == derivations.start and headings.has_counted(derivations)
     invariant laid_out.size <= headings.in_order.size and 0 <= read <= mentions.size
     invariant every at, outline in laid_out {
-      outline.heading.period == headings.in_order[at] and outline.shows(found)
+      outline.heading.period == headings.in_order[at] and outline.shows(derivations)
     }
 
     invariant every mention in mentions {
-      is_printed(found, laid_out, mention) and found.has_mention(mention)
+      is_printed(derivations, laid_out, mention) and derivations.has_mention(mention)
     }
 
     invariant every mention: Mention {
-      if is_printed(found, laid_out, mention) and not mentions[read..].has(mention) {
-        every one in found.brought_in(mention) { headings.in_order.has(one.period) }
+      if is_printed(derivations, laid_out, mention) and not mentions[read..].has(mention) {
+        every one in derivations.brought_in(mention) { headings.in_order.has(one.period) }
       }
     }
 
     invariant every at in 1..headings.in_order.size {
-      is_brought_in(found, laid_out[..min(at, laid_out.size)], headings.in_order[at])
+      is_brought_in(derivations, laid_out[..min(at, laid_out.size)], headings.in_order[at])
     }
 
     if mentions.get(read) is some(mention) {
-      headings.bring_in(mention, found.older_parts(mention))
+      headings.bring_in(mention, derivations.older_parts(mention))
       read += 1
     } else {
       heading = headings.in_order.get(laid_out.size) else return laid_out
@@ -68,9 +68,10 @@ fn Headings.bring_in(edit self, mention: Mention, older: [Part]) {
     any one in older { mention.brings_in(one) and one.period == @in_order[at] }
   }
 
-  claim every found: Derivations {
-    if (old self).has_counted(found) and older == found.older_parts(mention) {
-      @has_counted(found) and every one in found.brought_in(mention) { @in_order.has(one.period) }
+  claim every derivations: Derivations {
+    if (old self).has_counted(derivations) and older == derivations.older_parts(mention) {
+      @has_counted(derivations)
+        and every one in derivations.brought_in(mention) { @in_order.has(one.period) }
     }
   }
 
@@ -83,22 +84,22 @@ fn Headings.bring_in(edit self, mention: Mention, older: [Part]) {
   }
 
   prove every one in returned { @in_order.has(one.period) }
-  prove every found: Derivations {
+  prove every derivations: Derivations {
     every at, one in older {
-      if (old self).has_counted(found)
-          and older == found.older_parts(mention)
+      if (old self).has_counted(derivations)
+          and older == derivations.older_parts(mention)
           and mention.brings_in(one) {
         @in_order.has(one.period)
       }
     }
   } by {
-    prove found.parts.get(mention.period) is some(parts) and parts.all.get(at) == one
+    prove derivations.parts.get(mention.period) is some(parts) and parts.all.get(at) == one
     prove (old @tally).skips(mention.period, at, one) or returned.has(one)
   }
 }
 
-spec fn Headings.has_counted(self, found: Derivations) -> Bool {
-  every period, parts in found.parts {
+spec fn Headings.has_counted(self, derivations: Derivations) -> Bool {
+  every period, parts in derivations.parts {
     every at, one in parts.all {
       if @tally.skips(period, at, one) { @in_order.has(one.period) }
     }
@@ -107,18 +108,18 @@ spec fn Headings.has_counted(self, found: Derivations) -> Bool {
 
 // The start's chain comes first. Each part that's brought in has one chain, below the mention that
 // brings it in, and there are no others.
-pub spec fn is_history(found: Derivations, outlines: [Outline]) -> Bool {
+pub spec fn is_history(derivations: Derivations, outlines: [Outline]) -> Bool {
   opaque
 
-  outlines.first()?.heading.period == found.start
-    and every outline in outlines { outline.shows(found) }
+  outlines.first()?.heading.period == derivations.start
+    and every outline in outlines { outline.shows(derivations) }
     and every at, outline in outlines { not has_chain(outlines[..at], outline.heading.period) }
     and every at in 1..outlines.size {
-      is_brought_in(found, outlines[..at], outlines[at].heading.period)
+      is_brought_in(derivations, outlines[..at], outlines[at].heading.period)
     }
     and every mention: Mention {
-      if is_printed(found, outlines, mention) {
-        every one in found.brought_in(mention) { has_chain(outlines, one.period) }
+      if is_printed(derivations, outlines, mention) {
+        every one in derivations.brought_in(mention) { has_chain(outlines, one.period) }
       }
     }
 }
@@ -127,15 +128,15 @@ spec fn has_chain(outlines: [Outline], period: Period) -> Bool {
   any outline in outlines { outline.heading.period == period }
 }
 
-spec fn is_brought_in(found: Derivations, above: [Outline], period: Period) -> Bool {
+spec fn is_brought_in(derivations: Derivations, above: [Outline], period: Period) -> Bool {
   any mention: Mention {
-    is_printed(found, above, mention)
-      and any one in found.brought_in(mention) { one.period == period }
+    is_printed(derivations, above, mention)
+      and any one in derivations.brought_in(mention) { one.period == period }
   }
 }
 
-spec fn is_printed(found: Derivations, outlines: [Outline], mention: Mention) -> Bool {
-  mention == Mention { period: found.start } or any outline in outlines {
+spec fn is_printed(derivations: Derivations, outlines: [Outline], mention: Mention) -> Bool {
+  mention == Mention { period: derivations.start } or any outline in outlines {
     any line in outline.lines { line.step.mention() == mention }
   }
 }

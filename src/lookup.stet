@@ -100,9 +100,9 @@ pub fn trace_back(table_path: Path, citation: Citation, as_of: TableDate? = none
     search.take_answer(reply.answer)
   }
 
-  found = search.finish()
-  proof faults_are_in_table(found)
-  Findings { chains: Chains.of(found), newest: first.newest }
+  derivations = search.finish()
+  proof faults_are_in_table(derivations)
+  Findings { chains: Chains.of(derivations), newest: first.newest }
 }
 
 spec fn is_start(whole: WholeTable, citation: Citation, start: Period) -> Bool {

@@ -52,33 +52,33 @@ fn answer(options: Options) -> u8 {
   // module loaded has it, and that `--currency` only added that file's newest row.
   claim every files: lookup.Files {
     if result == 0 and lookup.module_answers_from(files) {
-      any lookup.trace_back(_, _, as_of) returned found {
-        Citation.read(options.citation) == found.chains.derivations.start.citation
+      any lookup.trace_back(_, _, as_of) returned findings {
+        Citation.read(options.citation) == findings.chains.derivations.start.citation
           and as_of == options.as_of
-          and any _, whole in files { found.come_from(whole) }
-          and found.chains.missing.is_empty()
+          and any _, whole in files { findings.come_from(whole) }
+          and findings.chains.missing.is_empty()
           and report.was_printed(
-            history.outlines(found.chains),
+            history.outlines(findings.chains),
             options.as_of,
-            if options.currency { found.newest } else { none },
+            if options.currency { findings.newest } else { none },
           )
       }
     }
   }
 
   // With `--currency` or without, the chains that were found go on to decide the exit code.
-  claim after lookup.trace_back(_, _, _) returned found {
+  claim after lookup.trace_back(_, _, _) returned findings {
     any print_chains(printed, as_of, _) returned exit_code {
-      identical(printed, found.chains) and as_of == options.as_of and result == exit_code
+      identical(printed, findings.chains) and as_of == options.as_of and result == exit_code
     }
   }
 
   // Whatever the exit code, the currency line is about the same file as the chains.
-  claim before print_chains(found, _, currency) {
+  claim before print_chains(findings, _, currency) {
     every files: lookup.Files {
       if lookup.module_answers_from(files) {
         any _, whole in files {
-          whole.is_source_of(found.derivations)
+          whole.is_source_of(findings.derivations)
             and currency == if options.currency { whole.newest } else { none }
         }
       }
@@ -88,7 +88,7 @@ fn answer(options: Options) -> u8 {
   start = Citation.read(options.citation)
     else return complain(:bad_input, "\"{options.citation}\" isn't a citation such as 42 § 1983(a)")
 
-  found = lookup.trace_back(options.table_file.path(), start, options.as_of) catch e {
+  findings = lookup.trace_back(options.table_file.path(), start, options.as_of) catch e {
     return match e {
       chains.Cycle(cycle) => complain(:no_full_chain, cycle.text())
       chains.OutOfOrder(fault) => complain(:no_full_chain, fault.text())
@@ -97,28 +97,32 @@ fn answer(options: Options) -> u8 {
     }
   }
 
-  print_chains(found.chains, options.as_of, if options.currency { found.newest } else { none })
+  print_chains(
+    findings.chains,
+    options.as_of,
+    if options.currency { findings.newest } else { none },
+  )
 }
 
-fn print_chains(found: Chains, as_of: Date?, currency: NewestRow?) -> u8 {
+fn print_chains(chains: Chains, as_of: Date?, currency: NewestRow?) -> u8 {
   // Unless output is lost, the chains are printed, and the exit code says whether one has a gap.
   claim if report.print never failed {
-    result == if found.missing.is_empty() { 0 } else { 1 }
+    result == if chains.missing.is_empty() { 0 } else { 1 }
   } else {
     result == 3
   }
 
-  claim if result != 3 and not found.derivations.lacks_start() {
-    report.was_printed(history.outlines(found), as_of, currency)
+  claim if result != 3 and not chains.derivations.lacks_start() {
+    report.was_printed(history.outlines(chains), as_of, currency)
   }
 
   claim if result == 0 {
-    found.missing.is_empty() and report.was_printed(history.outlines(found), as_of, currency)
+    chains.missing.is_empty() and report.was_printed(history.outlines(chains), as_of, currency)
   }
 
-  if found.derivations.lacks_start() {
-    start = found.derivations.start
-    notes = "{vacating_note(found, start)}{report.as_of_mark(as_of)}"
+  if chains.derivations.lacks_start() {
+    start = chains.derivations.start
+    notes = "{vacating_note(chains, start)}{report.as_of_mark(as_of)}"
     exit_code = complain(:no_full_chain, "{start} isn't in the table{notes}")
     if currency is some(newest) {
       Log.line(system.unquoted_line(report.currency_line(newest, as_of)))
@@ -127,17 +131,17 @@ fn print_chains(found: Chains, as_of: Date?, currency: NewestRow?) -> u8 {
     return exit_code
   }
 
-  report.print(history.outlines(found), as_of, currency) catch e {
+  report.print(history.outlines(chains), as_of, currency) catch e {
     return complain(:breakdown, "the output is incomplete: {e}")
   }
 
-  if found.missing.is_empty() { return 0 }
-  names = found.missing.map(period => "{period}{vacating_note(found, period)}").join(", ")
+  if chains.missing.is_empty() { return 0 }
+  names = chains.missing.map(period => "{period}{vacating_note(chains, period)}").join(", ")
   complain(:no_full_chain, "the chain stops short of an enactment, as the table lacks {names}")
 }
 
 // A missing period that a vacating began was probably repealed or renumbered, so say by what.
-fn vacating_note(found: Chains, missing: Period) -> Text {
-  vacating = found.derivations.vacatings.get(missing) else return ""
+fn vacating_note(chains: Chains, missing: Period) -> Text {
+  vacating = chains.derivations.vacatings.get(missing) else return ""
   " (earlier use ended {vacating.date} by {vacating.act})"
 }

@@ -15,7 +15,7 @@ pub type Answer =
 pub type Search {
   pub readonly start: Period,
   pub readonly asked: Period?,
-  found: Set<Period>,
+  reached: Set<Period>,
   waiting: List<Period>,
   pending: List<Mention>,
   tally: Tally = Tally(),
@@ -26,8 +26,8 @@ pub type Search {
   parts: Map<Period, Parts> = Map(),
 }
   claim (@asked is none) == @waiting.is_empty()
-  claim @found.has(@start) and is_split_among(@found, @waiting, @entries, @rowless)
-  claim every _, entry in @entries { has_sources(@found, entry.steps) }
+  claim @reached.has(@start) and is_split_among(@reached, @waiting, @entries, @rowless)
+  claim every _, entry in @entries { has_sources(@reached, entry.steps) }
 
 pub fn Search.new(start: Period) -> Search {
   claim result.start == start and result.asked == start
@@ -41,7 +41,7 @@ pub fn Search.new(start: Period) -> Search {
   }
 
   pending = [Mention { period: start }]
-  Search { start, asked: start, found: Set.of([start]), waiting: [start], pending }
+  Search { start, asked: start, reached: Set.of([start]), waiting: [start], pending }
 }
 
 // Returns none once everything has been gathered.
@@ -108,19 +108,19 @@ fn Search.bring_in_next(edit self) {
   }
 
   for at, one in new {
-    invariant is_split_among(@found, @waiting, @entries, @rowless)
+    invariant is_split_among(@reached, @waiting, @entries, @rowless)
     invariant every period: Period {
-      @found.has(period)
-        == ((old @found).has(period) or any done in new[..at] { done.period == period })
+      @reached.has(period)
+        == ((old @reached).has(period) or any done in new[..at] { done.period == period })
     }
 
-    if @found.add(one.period) { @waiting.push(one.period) }
+    if @reached.add(one.period) { @waiting.push(one.period) }
   }
 
-  prove every one in new { @found.has(one.period) }
+  prove every one in new { @reached.has(one.period) }
   prove every whole: WholeTable {
     every at, one in whole.older_parts(mention) {
-      if (old self).agrees_with(whole) and mention.brings_in(one) { @found.has(one.period) }
+      if (old self).agrees_with(whole) and mention.brings_in(one) { @reached.has(one.period) }
     }
   } by {
     prove whole.parts_of(mention.period).get(at) == one
@@ -132,7 +132,7 @@ fn Search.bring_in_next(edit self) {
     every period: Period {
       every at, one in whole.parts_of(period) {
         if (old self).agrees_with(whole) and @tally.skips(period, at, one) {
-          @found.has(one.period)
+          @reached.has(one.period)
         }
       }
     }
@@ -144,7 +144,7 @@ fn Search.bring_in_next(edit self) {
   }
 
   prove every whole: WholeTable {
-    every period in @found {
+    every period in @reached {
       if (old self).agrees_with(whole) { whole.reaches(@start, period) }
     }
   }
@@ -193,10 +193,10 @@ fn Search.take_entry(edit self, take answer: Entry?, vacating: Vacating?) {
   if take answer is some(entry) {
     @entries[period] = entry
     for at, step in @entries[period].steps {
-      invariant is_split_among(@found, @waiting, @entries, @rowless)
+      invariant is_split_among(@reached, @waiting, @entries, @rowless)
       invariant every one: Period {
-        @found.has(one)
-          == ((old @found).has(one)
+        @reached.has(one)
+          == ((old @reached).has(one)
             or any done in @entries[period].steps[..at] { done.source == one })
       }
 
@@ -207,7 +207,7 @@ fn Search.take_entry(edit self, take answer: Entry?, vacating: Vacating?) {
       }
 
       mention = step.mention() else continue
-      if @found.add(mention.period) { @waiting.push(mention.period) }
+      if @reached.add(mention.period) { @waiting.push(mention.period) }
       @pending.push(mention)
     }
 
@@ -229,8 +229,8 @@ fn Search.take_entry(edit self, take answer: Entry?, vacating: Vacating?) {
       }
     }
 
-    prove every one in @found {
-      (old @found).has(one) or any mention in @pending { mention.period == one }
+    prove every one in @reached {
+      (old @reached).has(one) or any mention in @pending { mention.period == one }
     }
   } else {
     @rowless.push(period)
@@ -268,17 +268,17 @@ pub spec fn Search.agrees_with(self, whole: WholeTable) -> Bool {
       true
     }
     and every period, oldest in @oldest_in_parts { whole.has_no_older_part(period, oldest) }
-    and every period in @found { whole.reaches(@start, period) }
+    and every period in @reached { whole.reaches(@start, period) }
     and every mention in @pending { reaches_all_of(whole, @start, mention) }
     and every period: Period {
       every at, one in whole.parts_of(period) {
-        if @tally.skips(period, at, one) { @found.has(one.period) }
+        if @tally.skips(period, at, one) { @reached.has(one.period) }
       }
     }
     and every mention: Mention {
       if is_mention_in(@start, @entries, mention) and not @pending.has(mention) {
         (whole.older_parts(mention).is_empty() or @parts.has(mention.period))
-          and every one in whole.brought_in(mention) { @found.has(one.period) }
+          and every one in whole.brought_in(mention) { @reached.has(one.period) }
       }
     }
 }
@@ -295,21 +295,21 @@ spec fn reaches_all_of(whole: WholeTable, start: Period, mention: Mention) -> Bo
     and every one in whole.brought_in(mention) { whole.reaches(start, one.period) }
 }
 
-// Each period that's been found is in just one of the other three, and they have no others.
+// Each period that's been reached is in just one of the other three, and they have no others.
 spec fn is_split_among(
-  found: Set<Period>,
+  reached: Set<Period>,
   waiting: [Period],
   entries: Map<Period, Entry>,
   rowless: [Period],
 ) -> Bool {
   every one: Period {
     waiting.count_of(one) + rowless.count_of(one) + (if entries.has(one) { 1 } else { 0 })
-      == if found.has(one) { 1 } else { 0 }
+      == if reached.has(one) { 1 } else { 0 }
   }
 }
 
-spec fn has_sources(found: Set<Period>, steps: [Step]) -> Bool {
+spec fn has_sources(reached: Set<Period>, steps: [Step]) -> Bool {
   every step in steps {
-    if step.source is some(source) { found.has(source) }
+    if step.source is some(source) { reached.has(source) }
   }
 }

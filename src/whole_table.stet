@@ -199,19 +199,19 @@ pub spec fn WholeTable.agrees_with(
 
 // The lookup has the table's rows for just the periods that it reaches, and the parts that they
 // bring in.
-pub spec fn WholeTable.is_source_of(self, found: Derivations) -> Bool {
+pub spec fn WholeTable.is_source_of(self, derivations: Derivations) -> Bool {
   opaque
 
-  @rows.is_last_period(found.start)
-    and @agrees_with(found.entries, found.rowless, found.parts)
+  @rows.is_last_period(derivations.start)
+    and @agrees_with(derivations.entries, derivations.rowless, derivations.parts)
     and every period: Period {
-      if found.has(period) { @reaches(found.start, period) }
+      if derivations.has(period) { @reaches(derivations.start, period) }
     }
     and every mention: Mention {
-      if found.has_mention(mention) {
-        found.older_parts(mention) == @older_parts(mention)
-          and found.brought_in(mention) == @brought_in(mention)
-          and every one in @brought_in(mention) { found.has(one.period) }
+      if derivations.has_mention(mention) {
+        derivations.older_parts(mention) == @older_parts(mention)
+          and derivations.brought_in(mention) == @brought_in(mention)
+          and every one in @brought_in(mention) { derivations.has(one.period) }
       }
     }
 }
@@ -247,17 +247,17 @@ pub proof fn the_right_parts_are_brought_in(whole: WholeTable, mention: Mention,
 }
 
 // Every period that the lookup reaches has been gathered, with all of the table's steps.
-pub proof fn every_branch_is_gathered(whole: WholeTable, found: Derivations, period: Period) {
-  require whole.is_source_of(found)
-  claim found.has(period) == whole.reaches(found.start, period)
-  claim if found.has(period) { found.steps(period) == whole.steps(period) }
+pub proof fn every_branch_is_gathered(whole: WholeTable, derivations: Derivations, period: Period) {
+  require whole.is_source_of(derivations)
+  claim derivations.has(period) == whole.reaches(derivations.start, period)
+  claim if derivations.has(period) { derivations.steps(period) == whole.steps(period) }
 
   prove every route: Route {
-    if route.joins(found.start, period) and whole.is_way(found.start, route.periods) {
-      found.has(period)
+    if route.joins(derivations.start, period) and whole.is_way(derivations.start, route.periods) {
+      derivations.has(period)
     }
   } by {
-    way_is_gathered(whole, found, route.periods, route.periods.size - 1)
+    way_is_gathered(whole, derivations, route.periods, route.periods.size - 1)
   }
 }
 
@@ -272,11 +272,11 @@ pub proof fn missing_is_exact(whole: WholeTable, chains: Chains, period: Period)
         and whole.brought_in(mention).is_empty()
     })
 
-  spec found = chains.derivations
+  spec derivations = chains.derivations
   prove every mention: Mention {
-    found.has_mention(mention) == whole.is_mentioned(found.start, mention)
+    derivations.has_mention(mention) == whole.is_mentioned(derivations.start, mention)
   } by {
-    mentions_are_gathered(whole, found, mention)
+    mentions_are_gathered(whole, derivations, mention)
   }
 }
 

@@ -1,103 +1,115 @@
 // The lemmas behind the claims in history.stet.
 part of history
 
-spec fn is_in_a_chain(found: Derivations, history: [Outline], period: Period) -> Bool {
-  any outline in history { found.leads_back(outline.heading.period, period) }
+spec fn is_in_a_chain(derivations: Derivations, history: [Outline], period: Period) -> Bool {
+  any outline in history { derivations.leads_back(outline.heading.period, period) }
 }
 
-proof fn chained_has_line(found: Derivations, history: [Outline], period: Period, step: Step) {
-  require every outline in history { outline.shows(found) }
-  require is_in_a_chain(found, history, period) and found.steps(period).has(step)
+proof fn chained_has_line(
+  derivations: Derivations,
+  history: [Outline],
+  period: Period,
+  step: Step,
+) {
+  require every outline in history { outline.shows(derivations) }
+  require is_in_a_chain(derivations, history, period) and derivations.steps(period).has(step)
   claim has_line(history, period, step)
 
   prove every outline in history {
-    every at, own in found.steps(period) {
-      if found.leads_back(outline.heading.period, period) {
+    every at, own in derivations.steps(period) {
+      if derivations.leads_back(outline.heading.period, period) {
         any line in outline.lines { line.period == period and line.step == own }
       }
     }
   } by {
-    if found.leads_back(outline.heading.period, period) { outline.has_line_for(found, period, at) }
+    if derivations.leads_back(outline.heading.period, period) {
+      outline.has_line_for(derivations, period, at)
+    }
   }
 }
 
 proof fn reached_is_in_a_chain(
   whole: WholeTable,
-  found: Derivations,
+  derivations: Derivations,
   history: [Outline],
   period: Period,
 ) {
-  require whole.is_source_of(found)
-    and is_history(found, history)
-    and whole.reaches(found.start, period)
-  claim is_in_a_chain(found, history, period)
+  require whole.is_source_of(derivations)
+    and is_history(derivations, history)
+    and whole.reaches(derivations.start, period)
+  claim is_in_a_chain(derivations, history, period)
 
   prove every route: Route {
-    if route.joins(found.start, period) and whole.is_way(found.start, route.periods) {
-      is_in_a_chain(found, history, period)
+    if route.joins(derivations.start, period) and whole.is_way(derivations.start, route.periods) {
+      is_in_a_chain(derivations, history, period)
     }
   } by {
-    way_is_in_chains(whole, found, history, route.periods, route.periods.size - 1)
+    way_is_in_chains(whole, derivations, history, route.periods, route.periods.size - 1)
   }
 }
 
 proof fn way_is_in_chains(
   whole: WholeTable,
-  found: Derivations,
+  derivations: Derivations,
   history: [Outline],
   way: [Period],
   at: Int,
 ) {
-  require whole.is_source_of(found) and is_history(found, history)
-  require whole.is_way(found.start, way) and way.first() == found.start and 0 <= at < way.size
-  claim found.has(way[at]) and is_in_a_chain(found, history, way[at])
+  require whole.is_source_of(derivations) and is_history(derivations, history)
+  require whole.is_way(derivations.start, way)
+    and way.first() == derivations.start
+    and 0 <= at < way.size
+  claim derivations.has(way[at]) and is_in_a_chain(derivations, history, way[at])
 
   if at == 0 {
-    heading_is_in_a_chain(found, history, found.start)
+    heading_is_in_a_chain(derivations, history, derivations.start)
   } else {
-    way_is_in_chains(whole, found, history, way, at - 1)
-    every_branch_is_gathered(whole, found, way[at - 1])
+    way_is_in_chains(whole, derivations, history, way, at - 1)
+    every_branch_is_gathered(whole, derivations, way[at - 1])
     prove every mention: Mention {
-      if whole.has_mention(found.start, way[at - 1], mention)
+      if whole.has_mention(derivations.start, way[at - 1], mention)
           and (way[at] == mention.period or whole.brings_in(mention, way[at])) {
-        found.has(way[at]) and is_in_a_chain(found, history, way[at])
+        derivations.has(way[at]) and is_in_a_chain(derivations, history, way[at])
       }
     } by {
-      mention_is_followed(found, history, way[at - 1], mention)
+      mention_is_followed(derivations, history, way[at - 1], mention)
     }
   }
 }
 
-proof fn heading_is_in_a_chain(found: Derivations, history: [Outline], period: Period) {
+proof fn heading_is_in_a_chain(derivations: Derivations, history: [Outline], period: Period) {
   require has_chain(history, period)
-  claim is_in_a_chain(found, history, period)
+  claim is_in_a_chain(derivations, history, period)
 
-  found.leads_back_by(period, Route { periods: [period] })
+  derivations.leads_back_by(period, Route { periods: [period] })
 }
 
 proof fn mention_is_followed(
-  found: Derivations,
+  derivations: Derivations,
   history: [Outline],
   period: Period,
   mention: Mention,
 ) {
-  require is_history(found, history) and is_in_a_chain(found, history, period)
-  require mention == Mention { period: found.start }
-    or any step in found.steps(period) { step.mention() == mention }
-  claim is_in_a_chain(found, history, mention.period)
-  claim every one in found.brought_in(mention) { is_in_a_chain(found, history, one.period) }
+  require is_history(derivations, history) and is_in_a_chain(derivations, history, period)
+  require mention == Mention { period: derivations.start }
+    or any step in derivations.steps(period) { step.mention() == mention }
+  claim is_in_a_chain(derivations, history, mention.period)
+  claim every one in derivations.brought_in(mention) {
+    is_in_a_chain(derivations, history, one.period)
+  }
 
-  heading_is_in_a_chain(found, history, found.start)
-  prove every step in found.steps(period) { has_line(history, period, step) } by {
-    chained_has_line(found, history, period, step)
+  heading_is_in_a_chain(derivations, history, derivations.start)
+  prove every step in derivations.steps(period) { has_line(history, period, step) } by {
+    chained_has_line(derivations, history, period, step)
   }
 
   prove every outline in history {
-    if found.leads_back(outline.heading.period, period) and found.derives(period, mention.period) {
-      found.leads_back(outline.heading.period, mention.period)
+    if derivations.leads_back(outline.heading.period, period)
+        and derivations.derives(period, mention.period) {
+      derivations.leads_back(outline.heading.period, mention.period)
     }
   } by {
-    found.leads_back_further(outline.heading.period, period, mention.period)
+    derivations.leads_back_further(outline.heading.period, period, mention.period)
   }
 }
 
@@ -147,19 +159,19 @@ proof fn passes_alike(a: Chains, b: Chains, passes: Int) {
 
 proof fn line_is_in_table(
   whole: WholeTable,
-  found: Derivations,
+  derivations: Derivations,
   history: [Outline],
   period: Period,
   step: Step,
 ) {
-  require whole.is_source_of(found)
-    and is_history(found, history)
+  require whole.is_source_of(derivations)
+    and is_history(derivations, history)
     and has_line(history, period, step)
   claim whole.steps(period).has(step)
 
   prove every outline in history {
-    every line in outline.lines { found.steps(line.period).has(line.step) }
+    every line in outline.lines { derivations.steps(line.period).has(line.step) }
   }
 
-  every_branch_is_gathered(whole, found, period)
+  every_branch_is_gathered(whole, derivations, period)
 }

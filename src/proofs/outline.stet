@@ -2,37 +2,37 @@
 part of outline
 
 proof fn every_entry_is_traced(
-  found: Derivations,
+  derivations: Derivations,
   heading: Period,
   traced: Set<Period>,
   lines: [Line],
 ) {
   require traced.has(heading)
-  require every line in lines { is_drawn_from(found, line) }
+  require every line in lines { is_drawn_from(derivations, line) }
   require every line in lines {
-    if listed_source(found, line) is some(source) { traced.has(source) }
+    if listed_source(derivations, line) is some(source) { traced.has(source) }
   }
 
   require every period in traced {
-    every at in 0..found.steps(period).size { count_lines(lines, period, at) == 1 }
+    every at in 0..derivations.steps(period).size { count_lines(lines, period, at) == 1 }
   }
 
-  claim every period, _ in found.entries {
-    if found.leads_back(heading, period) { traced.has(period) }
+  claim every period, _ in derivations.entries {
+    if derivations.leads_back(heading, period) { traced.has(period) }
   }
 
   prove every period in traced {
-    every at, step in found.steps(period) {
-      if step.source is some(source) and found.entries.has(source) { traced.has(source) }
+    every at, step in derivations.steps(period) {
+      if step.source is some(source) and derivations.entries.has(source) { traced.has(source) }
     }
   } by {
     prove any line in lines { line.period == period and line.at == at }
   }
 
-  prove every period, _ in found.entries {
-    if found.leads_back(heading, period) { traced.has(period) }
+  prove every period, _ in derivations.entries {
+    if derivations.leads_back(heading, period) { traced.has(period) }
   } by {
-    found.closed_set_has(heading, traced, period)
+    derivations.closed_set_has(heading, traced, period)
   }
 }
 
@@ -100,11 +100,11 @@ proof fn pops_alike(a: Derivations, b: Derivations, period: Period, fork: Size?)
   }
 }
 
-pub proof fn Outline.has_line_for(self, found: Derivations, period: Period, at: Int) {
-  require @shows(found) and found.leads_back(@heading.period, period)
-  require 0 <= at < found.steps(period).size
+pub proof fn Outline.has_line_for(self, derivations: Derivations, period: Period, at: Int) {
+  require @shows(derivations) and derivations.leads_back(@heading.period, period)
+  require 0 <= at < derivations.steps(period).size
   claim any line in @lines {
-    line.period == period and line.step == found.steps(period)[at]
+    line.period == period and line.step == derivations.steps(period)[at]
   }
 
   prove count_lines(@lines, period, at) == 1

@@ -33,35 +33,39 @@ proof fn reaches_by(whole: WholeTable, start: Period, route: Route) {
   claim whole.reaches(start, route.periods[route.periods.size - 1])
 }
 
-proof fn way_is_gathered(whole: WholeTable, found: Derivations, way: [Period], at: Int) {
-  require whole.is_source_of(found)
-    and whole.is_way(found.start, way)
-    and way.first() == found.start
+proof fn way_is_gathered(whole: WholeTable, derivations: Derivations, way: [Period], at: Int) {
+  require whole.is_source_of(derivations)
+    and whole.is_way(derivations.start, way)
+    and way.first() == derivations.start
   require 0 <= at < way.size
-  claim found.has(way[at])
+  claim derivations.has(way[at])
 
   if at > 0 {
-    way_is_gathered(whole, found, way, at - 1)
+    way_is_gathered(whole, derivations, way, at - 1)
     prove every mention: Mention {
-      if whole.has_mention(found.start, way[at - 1], mention) {
-        found.has_mention(mention) and found.has(mention.period)
+      if whole.has_mention(derivations.start, way[at - 1], mention) {
+        derivations.has_mention(mention) and derivations.has(mention.period)
       }
     }
   }
 }
 
-proof fn mentions_are_gathered(whole: WholeTable, found: Derivations, mention: Mention) {
-  require whole.is_source_of(found)
-  claim found.has_mention(mention) == whole.is_mentioned(found.start, mention)
+proof fn mentions_are_gathered(whole: WholeTable, derivations: Derivations, mention: Mention) {
+  require whole.is_source_of(derivations)
+  claim derivations.has_mention(mention) == whole.is_mentioned(derivations.start, mention)
 
   prove every period: Period {
-    found.has(period) == whole.reaches(found.start, period)
-      and if found.has(period) { found.steps(period) == whole.steps(period) } else { true }
+    derivations.has(period) == whole.reaches(derivations.start, period)
+      and if derivations.has(period) {
+        derivations.steps(period) == whole.steps(period)
+      } else {
+        true
+      }
   } by {
-    every_branch_is_gathered(whole, found, period)
+    every_branch_is_gathered(whole, derivations, period)
   }
 
-  prove whole.reaches(found.start, found.start)
+  prove whole.reaches(derivations.start, derivations.start)
 }
 
 proof fn part_is_listed(whole: WholeTable, mention: Mention, one: Part) {
@@ -73,35 +77,35 @@ proof fn part_is_listed(whole: WholeTable, mention: Mention, one: Part) {
   prove whole.parts.get(mention.period.citation) is some(listed) and listed.has(one)
 }
 
-pub proof fn faults_are_in_table(found: Derivations) {
+pub proof fn faults_are_in_table(derivations: Derivations) {
   claim every whole: WholeTable {
     every cycle: Cycle {
-      if whole.is_source_of(found) and is_cycle(found, cycle) {
-        whole.has_cycle(found.start, cycle)
+      if whole.is_source_of(derivations) and is_cycle(derivations, cycle) {
+        whole.has_cycle(derivations.start, cycle)
       }
     }
   }
 
   claim every whole: WholeTable {
     every fault: OutOfOrder {
-      if whole.is_source_of(found) and is_out_of_order(found, fault) {
-        whole.is_out_of_order(found.start, fault)
+      if whole.is_source_of(derivations) and is_out_of_order(derivations, fault) {
+        whole.is_out_of_order(derivations.start, fault)
       }
     }
   } by {
-    if whole.is_source_of(found) and is_out_of_order(found, fault) {
-      dates_are_in_table(whole, found, fault)
+    if whole.is_source_of(derivations) and is_out_of_order(derivations, fault) {
+      dates_are_in_table(whole, derivations, fault)
     }
   }
 }
 
-proof fn dates_are_in_table(whole: WholeTable, found: Derivations, fault: OutOfOrder) {
-  require whole.is_source_of(found) and is_out_of_order(found, fault)
-  claim whole.is_out_of_order(found.start, fault)
+proof fn dates_are_in_table(whole: WholeTable, derivations: Derivations, fault: OutOfOrder) {
+  require whole.is_source_of(derivations) and is_out_of_order(derivations, fault)
+  claim whole.is_out_of_order(derivations.start, fault)
 
   spec mention = Mention { period: fault.source, date: fault.date }
-  every_branch_is_gathered(whole, found, fault.derived.period)
-  prove found.has_mention(mention)
+  every_branch_is_gathered(whole, derivations, fault.derived.period)
+  prove derivations.has_mention(mention)
   prove every one in whole.brought_in(mention) {
     whole.nearest(one.period) == one.period
       and any later in whole.steps(one.period) { later.date == one.newest }
@@ -114,8 +118,8 @@ pub proof fn WholeTable.steps_are_within(self, period: Period) {
   claim every step in @steps(period) { period.span.has(step.date) }
 }
 
-pub proof fn WholeTable.mention_is_dated(self, found: Derivations, mention: Mention) {
-  require @is_source_of(found) and found.has_mention(mention)
+pub proof fn WholeTable.mention_is_dated(self, derivations: Derivations, mention: Mention) {
+  require @is_source_of(derivations) and derivations.has_mention(mention)
   claim @is_dated(mention)
 }
 
