@@ -12,7 +12,7 @@ import ./derivations { Answer, Entry, Question, Search, Step }
 import ./parts { Part, Parts }
 import ./period { Period }
 import ./table_file {
-  Listing, LoadError, NewestRow, PartListing, Row, SpanAnswer, TableDate, TableFile,
+  Listing, LoadError, NewestRow, PartListing, Row, SpanReply, TableDate, TableFile,
 }
 import ./whole_table { WholeTable, faults_are_in_table }
 
@@ -25,7 +25,7 @@ pub table ModuleError | message: Str {
   table_changed       | "the table's file changed during the lookup, so please try again"
 }
 
-data Reply { digest: Text, answer: Answer }
+data AnswerWithDigest { digest: Text, answer: Answer }
 
 // `newest` is none if the table has no rows.
 pub data Findings { chains: Chains, newest: NewestRow? }
@@ -91,13 +91,11 @@ pub fn trace_back(table_path: Path, citation: Citation, as_of: TableDate? = none
     }
 
     // A file that has loaded once would load again if it hadn't changed.
-    reply = ask_despite_crashes(file, question) catch LoadError(_) {
-      fail ModuleError.table_changed
-    }
+    next = ask_despite_crashes(file, question) catch LoadError(_) { fail ModuleError.table_changed }
 
     // A rebuild reads the file again. If it's been edited, the chain would mix two tables.
-    if reply.digest != first.digest { fail ModuleError.table_changed }
-    search.take_answer(reply.answer)
+    if next.digest != first.digest { fail ModuleError.table_changed }
+    search.take_answer(next.answer)
   }
 
   derivations = search.finish()
@@ -122,7 +120,7 @@ fn is_stream(path: Path) -> Bool {
   stat?.kind is some(:pipe | :socket | :char_device)
 }
 
-fn ask_for_start(file: TableFile, citation: Citation) -> SpanAnswer {
+fn ask_for_start(file: TableFile, citation: Citation) -> SpanReply {
   claim every files: Files {
     if succeeds and module_answers_from(files) {
       files.get(result.digest) is some(whole)
@@ -134,7 +132,7 @@ fn ask_for_start(file: TableFile, citation: Citation) -> SpanAnswer {
   despite_crashes(() => file.last_span(citation.text()))
 }
 
-fn ask_despite_crashes(file: TableFile, question: Question) -> Reply {
+fn ask_despite_crashes(file: TableFile, question: Question) -> AnswerWithDigest {
   claim every files: Files {
     if succeeds and module_answers_from(files) {
       files.get(result.digest) is some(whole) and whole.answers(question, result.answer)
@@ -157,7 +155,7 @@ fn despite_crashes<R: Copy + Owned, E: Copy>(call: fn() -> R fails E) -> R {
   fail ModuleError.keeps_crashing
 }
 
-fn ask(file: TableFile, question: Question) -> Reply {
+fn ask(file: TableFile, question: Question) -> AnswerWithDigest {
   claim every files: Files {
     if succeeds and module_answers_from(files) {
       files.get(result.digest) is some(whole) and whole.answers(question, result.answer)
@@ -170,16 +168,17 @@ fn ask(file: TableFile, question: Question) -> Reply {
   }
 }
 
-fn ask_for_steps(file: TableFile, period: Period) -> Reply {
+fn ask_for_steps(file: TableFile, period: Period) -> AnswerWithDigest {
   claim every files: Files {
     if succeeds and module_answers_from(files) {
       files.get(result.digest) is some(whole) and whole.answers(:steps(period), result.answer)
     }
   }
 
-  answer = file.step_back(period.citation.text(), period.span)
-  (digest, oldest, vacating) = (answer.digest, answer.oldest_in_parts, answer.vacating)
-  listing = answer.listing else return Reply { digest, answer: :steps(none, oldest, vacating) }
+  reply = file.step_back(period.citation.text(), period.span)
+  (digest, oldest, vacating) = (reply.digest, reply.oldest_in_parts, reply.vacating)
+  listing = reply.listing
+    else return AnswerWithDigest { digest, answer: :steps(none, oldest, vacating) }
   var steps = List<Step>()
   for at, row in listing.rows {
     invariant steps.size == at and every i in 0..at { is_row_of(listing.rows[i], steps[i]) }
@@ -189,20 +188,20 @@ fn ask_for_steps(file: TableFile, period: Period) -> Reply {
   }
 
   entry = Entry(period.citation, listing.dated, steps)
-  Reply { digest, answer: :steps(entry, oldest, vacating) }
+  AnswerWithDigest { digest, answer: :steps(entry, oldest, vacating) }
 }
 
-fn ask_for_parts(file: TableFile, period: Period) -> Reply {
+fn ask_for_parts(file: TableFile, period: Period) -> AnswerWithDigest {
   claim every files: Files {
     if succeeds and module_answers_from(files) {
       files.get(result.digest) is some(whole) and whole.answers(:parts(period), result.answer)
     }
   }
 
-  answer = file.parts(period.citation.text(), period.span)
+  reply = file.parts(period.citation.text(), period.span)
   var all = List<Part>()
-  for at, listing in answer.parts {
-    invariant lists_parts(answer.parts[..at], all)
+  for at, listing in reply.parts {
+    invariant lists_parts(reply.parts[..at], all)
 
     all.push(Part {
       period: Period { citation: read_citation(listing.citation), span: listing.span },
@@ -212,7 +211,7 @@ fn ask_for_parts(file: TableFile, period: Period) -> Reply {
     })
   }
 
-  Reply { digest: answer.digest, answer: :parts(period, Parts(all)) }
+  AnswerWithDigest { digest: reply.digest, answer: :parts(period, Parts(all)) }
 }
 
 fn read_citation(text: Str) -> Citation {
@@ -226,25 +225,25 @@ pub type Files = Map<Text, WholeTable>
 // parts that the file with its digest has for the citation, up to the as-of date, and the first has
 // that file's newest row. They assume nothing about when it crashes.
 pub spec fn module_answers_from(files: Files) -> Bool {
-  every TableFile.last_span(_, text) returned answer {
+  every TableFile.last_span(_, text) returned reply {
     if Citation.read_canonical(text) is some(asked) {
-      files.get(answer.digest) is some(whole)
-        and whole.rows.is_last_period(Period { citation: asked, span: answer.span })
-        and answer.newest == whole.newest
+      files.get(reply.digest) is some(whole)
+        and whole.rows.is_last_period(Period { citation: asked, span: reply.span })
+        and reply.newest == whole.newest
     }
   }
-    and every TableFile.step_back(_, text, span) returned answer {
+    and every TableFile.step_back(_, text, span) returned reply {
       if Citation.read_canonical(text) is some(asked) {
-        files.get(answer.digest) is some(whole)
-          and lists(answer.listing, whole.rows.own_steps(Period { citation: asked, span }))
-          and whole.begins(Period { citation: asked, span }, answer.vacating)
-          and whole.has_no_older_part(Period { citation: asked, span }, answer.oldest_in_parts)
+        files.get(reply.digest) is some(whole)
+          and lists(reply.listing, whole.rows.own_steps(Period { citation: asked, span }))
+          and whole.begins(Period { citation: asked, span }, reply.vacating)
+          and whole.has_no_older_part(Period { citation: asked, span }, reply.oldest_in_parts)
       }
     }
-    and every TableFile.parts(_, text, span) returned answer {
+    and every TableFile.parts(_, text, span) returned reply {
       if Citation.read_canonical(text) is some(asked) {
-        files.get(answer.digest) is some(whole)
-          and lists_parts(answer.parts, whole.parts_of(Period { citation: asked, span }))
+        files.get(reply.digest) is some(whole)
+          and lists_parts(reply.parts, whole.parts_of(Period { citation: asked, span }))
       }
     }
 }

@@ -4,7 +4,7 @@ import sim
 import system { FakeDisk }
 import ./period { Span }
 import ./samples { new_year }
-import ./table_file { Listing, LoadError, PartListing, PartsAnswer, Row, TableFiles }
+import ./table_file { Listing, LoadError, PartListing, PartsReply, Row, StepsReply, TableFiles }
 
 // The module reads the real testdata/. A fake disk has no pipes, so test/pipes.py tries those.
 with Fs, Disk, FileInfo, FileControl = FakeDisk.new()
@@ -30,23 +30,22 @@ type Flaky { crashes: List<Int>, edited_from: Int? = none }
 Flaky is TableFiles {
   forward open
 
-  fn last_span(self, file: TableFile, citation: Str) -> SpanAnswer fails LoadError {
+  fn last_span(self, file: TableFile, citation: Str) -> SpanReply fails LoadError {
     edited = @begin_call()
-    answer = file.last_span(citation)
-    SpanAnswer { ..answer, digest: edited else answer.digest }
+    reply = file.last_span(citation)
+    SpanReply { ..reply, digest: edited else reply.digest }
   }
 
-  fn step_back(self, file: TableFile, citation: Str, span: Span) -> table_file.Answer
-      fails LoadError {
+  fn step_back(self, file: TableFile, citation: Str, span: Span) -> StepsReply fails LoadError {
     edited = @begin_call()
-    answer = file.step_back(citation, span)
-    table_file.Answer { ..answer, digest: edited else answer.digest }
+    reply = file.step_back(citation, span)
+    StepsReply { ..reply, digest: edited else reply.digest }
   }
 
-  fn parts(self, file: TableFile, citation: Str, span: Span) -> PartsAnswer fails LoadError {
+  fn parts(self, file: TableFile, citation: Str, span: Span) -> PartsReply fails LoadError {
     edited = @begin_call()
-    answer = file.parts(citation, span)
-    PartsAnswer { ..answer, digest: edited else answer.digest }
+    reply = file.parts(citation, span)
+    PartsReply { ..reply, digest: edited else reply.digest }
   }
 }
 
@@ -100,10 +99,9 @@ type Wrong { row: Row }
 Wrong is TableFiles {
   forward open, last_span, parts
 
-  fn step_back(self, file: TableFile, citation: Str, span: Span) -> table_file.Answer
-      fails LoadError {
+  fn step_back(self, file: TableFile, citation: Str, span: Span) -> StepsReply fails LoadError {
     listing = Listing { dated: new_year(1950), rows: [@row] }
-    table_file.Answer { ..file.step_back(citation, span), listing }
+    StepsReply { ..file.step_back(citation, span), listing }
   }
 }
 
@@ -169,8 +167,8 @@ type WrongParts { listings: List<PartListing> }
 WrongParts is TableFiles {
   forward open, last_span, step_back
 
-  fn parts(self, file: TableFile, citation: Str, span: Span) -> PartsAnswer fails LoadError {
-    PartsAnswer { ..file.parts(citation, span), parts: @listings }
+  fn parts(self, file: TableFile, citation: Str, span: Span) -> PartsReply fails LoadError {
+    PartsReply { ..file.parts(citation, span), parts: @listings }
   }
 }
 

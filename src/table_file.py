@@ -6,7 +6,7 @@ import gc
 import os
 import threading
 
-from stet import Answer, Listing, LoadError, NewestRow, PartListing, PartsAnswer, Row, Span, SpanAnswer, Vacating
+from stet import Listing, LoadError, NewestRow, PartListing, PartsReply, Row, Span, SpanReply, StepsReply, Vacating
 
 
 class TableFile:
@@ -20,22 +20,23 @@ class TableFile:
     def open(file: str, as_of: datetime.date | None) -> TableFile:
         return TableFile(file, as_of)
 
-    def last_span(self, citation: str) -> SpanAnswer:
+    def last_span(self, citation: str) -> SpanReply:
         table = self._loaded()
         newest = table.newest and NewestRow(table.newest.date, table.newest.act)
-        return SpanAnswer(table.digest, Span(*table.span_on(citation, datetime.date.max)), newest)
+        return SpanReply(table.digest, Span(*table.span_on(citation, datetime.date.max)), newest)
 
-    def step_back(self, citation: str, span: Span) -> Answer:
+    def step_back(self, citation: str, span: Span) -> StepsReply:
         table = self._loaded()
         rows = [_row(table, step) for step in table.steps_back(citation, span)]
         listing = Listing(rows[0].date, rows) if rows else None
-        return Answer(table.digest, listing, table.oldest_in_parts(citation, span), _vacating(table, citation, span))
+        oldest = table.oldest_in_parts(citation, span)
+        return StepsReply(table.digest, listing, oldest, _vacating(table, citation, span))
 
-    def parts(self, citation: str, span: Span) -> PartsAnswer:
+    def parts(self, citation: str, span: Span) -> PartsReply:
         table = self._loaded()
-        parts = [PartListing(citation, Span(*own_span), position, oldest, newest)
-                 for citation, own_span, position, oldest, newest in table.parts(citation, span)]
-        return PartsAnswer(table.digest, parts)
+        parts = [PartListing(inner, Span(*own_span), position, oldest, newest)
+                 for inner, own_span, position, oldest, newest in table.parts(citation, span)]
+        return PartsReply(table.digest, parts)
 
     def _loaded(self):
         with self._lock:

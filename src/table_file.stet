@@ -13,10 +13,10 @@ pub data Row { source: Text?, date: Date, act: Text, source_span: Span = Span {}
 // A section is dated by its newest step, which gave it its present form.
 pub data Listing { dated: Date, rows: List<Row> } where rows.size > 0
 
-// The digest identifies the contents of the file that the answer came from. `oldest_in_parts` is
+// The digest identifies the contents of the file that the reply came from. `oldest_in_parts` is
 // the date of the oldest step within the span in any of the section's parts, if there is one.
 // `vacating` is one of the section's on the span's first day.
-pub data Answer {
+pub data StepsReply {
   digest: Text,
   listing: Listing?,
   oldest_in_parts: Date?,
@@ -26,15 +26,15 @@ pub data Answer {
 // The first row with the table's latest date, whether it's a step or a vacating.
 pub data NewestRow { date: Date, act: Text }
 
-// Every lookup begins with this answer, so `newest` comes with it. A question of its own would be
+// Every lookup begins with this reply, so `newest` comes with it. A question of its own would be
 // one more that could crash. It's none if the table has no rows.
-pub data SpanAnswer { digest: Text, span: Span, newest: NewestRow? }
+pub data SpanReply { digest: Text, span: Span, newest: NewestRow? }
 
 // A period of a provision inside another, that has steps of its own. Positions are in the order of
 // their first rows, and the dates are those of the oldest and newest.
 pub data PartListing { citation: Text, span: Span, position: Int, oldest: Date, newest: Date }
 
-pub data PartsAnswer { digest: Text, parts: List<PartListing> }
+pub data PartsReply { digest: Text, parts: List<PartListing> }
 
 pub type LoadError =
   | unusable_name
@@ -61,15 +61,15 @@ pub type TableDate = Date where it.year > 0, "must be in the year 0001 or later"
 
 pub port TableFiles {
   // This doesn't read the file. The first question does, because a handle has to be made in
-  // main's own task, where a crash during the long load would end the program. Every answer leaves
+  // main's own task, where a crash during the long load would end the program. Every reply leaves
   // out the rows that are dated after `as_of`.
   TableFile.open(file: grants.Readable, as_of: TableDate?) -> TableFile
 
-  TableFile.last_span(self, citation: Str) readonly -> SpanAnswer fails LoadError
+  TableFile.last_span(self, citation: Str) readonly -> SpanReply fails LoadError
     guarded claim if succeeds { result.span.until is none }
 
   // Lists the section's own steps within the span.
-  TableFile.step_back(self, citation: Str, span: Span) readonly -> Answer fails LoadError
+  TableFile.step_back(self, citation: Str, span: Span) readonly -> StepsReply fails LoadError
     // No step is from outside the span, and each source's period has the day before its step.
     guarded claim if succeeds and result.listing is some(listing) {
       every row in listing.rows {
@@ -88,7 +88,7 @@ pub port TableFiles {
     }
 
   // Lists the parts in one of the provision's periods. Some may have been vacated before it ended.
-  TableFile.parts(self, citation: Str, span: Span) readonly -> PartsAnswer fails LoadError
+  TableFile.parts(self, citation: Str, span: Span) readonly -> PartsReply fails LoadError
     // No part has a step from outside its span.
     guarded claim if succeeds {
       every one in result.parts { one.span.has(one.oldest) and one.span.has(one.newest) }

@@ -59,7 +59,7 @@ fn years(began: Int?, until: Int?) -> Span {
   Span { began: began.map(year => new_year(year)), until: until.map(year => new_year(year)) }
 }
 
-fn vacated(citation: Str, span: Span) -> Answer {
+fn vacated(citation: Str, span: Span) -> StepsReply {
   open("testdata/vacatings.csv").step_back(citation, span)
 }
 

@@ -156,15 +156,15 @@ pub spec fn WholeTable.is_out_of_order(self, start: Period, fault: OutOfOrder) -
     }
 }
 
-// The answer has the citation's own steps in the span, or is none if there aren't any.
-pub spec fn WholeTable.gives(self, period: Period, answer: Entry?) -> Bool {
-  entry = answer else return not @rows.has_steps(period)
+// The entry has the citation's own steps in the span, or is none if there aren't any.
+pub spec fn WholeTable.gives(self, period: Period, given: Entry?) -> Bool {
+  entry = given else return not @rows.has_steps(period)
   entry.listed_as == period.citation and @rows.own_steps(period) == entry.steps
 }
 
-// The answer says rightly whether the enclosing provision was vacated on the span's first day.
-pub spec fn WholeTable.begins(self, period: Period, answer: Vacating?) -> Bool {
-  vacating = answer else return period.span.began is none
+// The vacating says rightly whether the enclosing provision was vacated on the span's first day.
+pub spec fn WholeTable.begins(self, period: Period, given: Vacating?) -> Bool {
+  vacating = given else return period.span.began is none
   outer = period.citation.enclosing() else return true
   period.span.began == vacating.date
     and vacating.is_shared == @rows.is_vacated(outer, vacating.date)
