@@ -12,7 +12,7 @@ import ./derivations { Answer, Entry, Question, Search, Step }
 import ./parts { Part, Parts }
 import ./period { Period }
 import ./table_file {
-  Listing, LoadError, NewestRow, PartListing, Row, SpanReply, TableDate, TableFile,
+  FileChanged, Listing, LoadError, NewestRow, PartListing, Row, SpanReply, TableDate, TableFile,
 }
 import ./whole_table { WholeTable, faults_are_in_table }
 
@@ -22,7 +22,6 @@ const max_tries = 5
 pub table ModuleError | message: Str {
   wrong_answer        | "the table's module gave an answer that can't be right"
   keeps_crashing      | "the table's module crashes again each time that it's rebuilt"
-  table_changed       | "the table's file changed during the lookup, so please try again"
 }
 
 data AnswerWithDigest { digest: Text, answer: Answer }
@@ -76,11 +75,7 @@ pub fn trace_back(table_path: Path, citation: Citation, as_of: TableDate? = none
   if not is_usable_name(table_path.display()) { fail LoadError.unusable_name }
   if is_stream(table_path) { fail LoadError.not_a_file }
   file = reopen.after_crash(() => TableFile.open(grants.readable(table_path), as_of))
-  first = ask_for_start(file, citation) catch LoadError(error) {
-    if error is :changed { fail ModuleError.table_changed }
-    fail error
-  }
-
+  first = ask_for_start(file, citation)
   start = Period { citation, span: first.span }
   var search = Search(start)
   while search.next_question() is some(question) {
@@ -91,10 +86,10 @@ pub fn trace_back(table_path: Path, citation: Citation, as_of: TableDate? = none
     }
 
     // A file that has loaded once would load again if it hadn't changed.
-    next = ask_despite_crashes(file, question) catch LoadError(_) { fail ModuleError.table_changed }
+    next = ask_despite_crashes(file, question) catch LoadError(_) { fail FileChanged {} }
 
     // A rebuild reads the file again. If it's been edited, the chain would mix two tables.
-    if next.digest != first.digest { fail ModuleError.table_changed }
+    if next.digest != first.digest { fail FileChanged {} }
     search.take_answer(next.answer)
   }
 

@@ -30,19 +30,21 @@ type Flaky { crashes: List<Int>, edited_from: Int? = none }
 Flaky is TableFiles {
   forward open
 
-  fn last_span(self, file: TableFile, citation: Str) -> SpanReply fails LoadError {
+  fn last_span(self, file: TableFile, citation: Str) -> SpanReply fails LoadError | FileChanged {
     edited = @begin_call()
     reply = file.last_span(citation)
     SpanReply { ..reply, digest: edited else reply.digest }
   }
 
-  fn step_back(self, file: TableFile, citation: Str, span: Span) -> StepsReply fails LoadError {
+  fn step_back(self, file: TableFile, citation: Str, span: Span) -> StepsReply
+      fails LoadError | FileChanged {
     edited = @begin_call()
     reply = file.step_back(citation, span)
     StepsReply { ..reply, digest: edited else reply.digest }
   }
 
-  fn parts(self, file: TableFile, citation: Str, span: Span) -> PartsReply fails LoadError {
+  fn parts(self, file: TableFile, citation: Str, span: Span) -> PartsReply
+      fails LoadError | FileChanged {
     edited = @begin_call()
     reply = file.parts(citation, span)
     PartsReply { ..reply, digest: edited else reply.digest }
@@ -86,7 +88,7 @@ test "a lookup survives four crashes at every step" {
 
 test "a rebuild from an edited file is refused" {
   call = each(2..=6)
-  expect look_up_with(Flaky { crashes: [call], edited_from: call }) fails ModuleError.table_changed
+  expect look_up_with(Flaky { crashes: [call], edited_from: call }) fails FileChanged {}
 }
 
 test "an edit doesn't matter if it comes before the first answer" {
@@ -99,7 +101,8 @@ type Wrong { row: Row }
 Wrong is TableFiles {
   forward open, last_span, parts
 
-  fn step_back(self, file: TableFile, citation: Str, span: Span) -> StepsReply fails LoadError {
+  fn step_back(self, file: TableFile, citation: Str, span: Span) -> StepsReply
+      fails LoadError | FileChanged {
     listing = Listing { dated: new_year(1950), rows: [@row] }
     StepsReply { ..file.step_back(citation, span), listing }
   }
@@ -155,10 +158,7 @@ test "whichever call crashes, the same parts are brought in" {
 
 test "parts never come from an edited file" {
   call = each(2..=11)
-  expect look_up_parts_with(Flaky {
-    crashes: [call],
-    edited_from: call,
-  }) fails ModuleError.table_changed
+  expect look_up_parts_with(Flaky { crashes: [call], edited_from: call }) fails FileChanged {}
 }
 
 // Gives the same parts for every provision.
@@ -167,7 +167,8 @@ type WrongParts { listings: List<PartListing> }
 WrongParts is TableFiles {
   forward open, last_span, step_back
 
-  fn parts(self, file: TableFile, citation: Str, span: Span) -> PartsReply fails LoadError {
+  fn parts(self, file: TableFile, citation: Str, span: Span) -> PartsReply
+      fails LoadError | FileChanged {
     PartsReply { ..file.parts(citation, span), parts: @listings }
   }
 }

@@ -12,7 +12,7 @@ import ./history
 import ./lookup
 import ./period { Period }
 import ./report
-import ./table_file { LoadError, NewestRow, TableDate }
+import ./table_file { FileChanged, LoadError, NewestRow, TableDate }
 
 // Prints where a section came from, with the date and the act behind each step.
 data Options {
@@ -93,6 +93,7 @@ fn answer(options: Options) -> u8 {
       chains.Cycle(cycle) => complain(:no_full_chain, cycle.text())
       chains.OutOfOrder(fault) => complain(:no_full_chain, fault.text())
       LoadError(error) => complain(:bad_input, "{options.table_file}: {error}")
+      FileChanged(error) => complain(:breakdown, error.text())
       lookup.ModuleError(error) => complain(:breakdown, error.message)
     }
   }

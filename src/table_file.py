@@ -6,7 +6,8 @@ import gc
 import os
 import threading
 
-from stet import Listing, LoadError, NewestRow, PartListing, PartsReply, Row, Span, SpanReply, StepsReply, Vacating
+from stet import (
+    FileChanged, Listing, LoadError, NewestRow, PartListing, PartsReply, Row, Span, SpanReply, StepsReply, Vacating)
 
 
 class TableFile:
@@ -43,21 +44,21 @@ class TableFile:
             if self._table is None:
                 # This file is imported before main starts, when nothing can recover from a crash.
                 # So none of the older module's code runs until it's asked a question.
-                from derivation_table import DerivationTable, FileChanged, TableError
+                import derivation_table
 
                 # Neither the table nor its answers have reference cycles, and looking for them among
                 # a million rows takes a fifth of the time.
                 gc.disable()
                 try:
-                    self._table = DerivationTable(self._path, self._as_of)
+                    self._table = derivation_table.DerivationTable(self._path, self._as_of)
                 except OSError as error:
                     # The sandbox only allows the file that was at the path when this process began.
                     if isinstance(error, PermissionError) and os.access(self._path, os.R_OK):
-                        raise LoadError.changed() from None
+                        raise FileChanged() from None
                     raise LoadError.unreadable(error.strerror) from None
-                except FileChanged:
-                    raise LoadError.changed() from None
-                except TableError as error:
+                except derivation_table.FileChanged:
+                    raise FileChanged() from None
+                except derivation_table.TableError as error:
                     raise LoadError.damaged(error.line, error.reason) from None
             return self._table
 

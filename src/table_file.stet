@@ -39,7 +39,6 @@ pub data PartsReply { digest: Text, parts: List<PartListing> }
 pub type LoadError =
   | unusable_name
   | not_a_file
-  | changed
   | unreadable(reason: Text)
   | damaged(line: Int, reason: Text)
 
@@ -49,10 +48,18 @@ LoadError is Shown {
       :unusable_name => "the file's name can't be used, as it has a line break or isn't UTF-8"
       :not_a_file =>
         "the table has to be an ordinary file, so that it can be read again after a crash"
-      :changed => "the file changed while the module was starting or loading it"
       :unreadable(reason) => reason
       :damaged(line, reason) => "line {line}: {reason}"
     }
+  }
+}
+
+// The file was replaced while the module was starting, or written to during a load or between two.
+pub data FileChanged {}
+
+FileChanged is Shown {
+  fn text(self) -> Text {
+    "the table's file changed during the lookup, so please try again"
   }
 }
 
@@ -65,11 +72,12 @@ pub port TableFiles {
   // out the rows that are dated after `as_of`.
   TableFile.open(file: grants.Readable, as_of: TableDate?) -> TableFile
 
-  TableFile.last_span(self, citation: Str) readonly -> SpanReply fails LoadError
+  TableFile.last_span(self, citation: Str) readonly -> SpanReply fails LoadError | FileChanged
     guarded claim if succeeds { result.span.until is none }
 
   // Lists the section's own steps within the span.
-  TableFile.step_back(self, citation: Str, span: Span) readonly -> StepsReply fails LoadError
+  TableFile.step_back(self, citation: Str, span: Span) readonly -> StepsReply
+    fails LoadError | FileChanged
     // No step is from outside the span, and each source's period has the day before its step.
     guarded claim if succeeds and result.listing is some(listing) {
       every row in listing.rows {
@@ -88,7 +96,8 @@ pub port TableFiles {
     }
 
   // Lists the parts in one of the provision's periods. Some may have been vacated before it ended.
-  TableFile.parts(self, citation: Str, span: Span) readonly -> PartsReply fails LoadError
+  TableFile.parts(self, citation: Str, span: Span) readonly -> PartsReply
+    fails LoadError | FileChanged
     // No part has a step from outside its span.
     guarded claim if succeeds {
       every one in result.parts { one.span.has(one.oldest) and one.span.has(one.newest) }

@@ -172,7 +172,7 @@ test "a damaged table is refused, even if the damage is in another section's row
     ("stray_quote", 3, "a quoted field isn't closed on its line"),
     ("cut_off", 3, "the row isn't valid CSV: unexpected end of data"),
   )
-  _ = listing("testdata/damaged/{name}.csv", "1 § 1") catch e {
+  _ = listing("testdata/damaged/{name}.csv", "1 § 1") catch LoadError(e) {
     expect e == :damaged(line, reason)
     return
   }
