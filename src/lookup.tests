@@ -4,7 +4,9 @@ import sim
 import system { FakeDisk }
 import ./period { Span }
 import ./samples { new_year }
-import ./table_file { Listing, LoadError, PartListing, PartsReply, Row, StepsReply, TableFiles }
+import ./table_file {
+  Listing, LoadError, ModuleError, PartListing, PartsReply, Row, StepsReply, TableFiles,
+}
 
 // The module reads the real testdata/. A fake disk has no pipes, so test/pipes.py tries those.
 with Fs, Disk, FileInfo, FileControl = FakeDisk.new()

@@ -6,13 +6,14 @@ import io
 import system
 import tasks
 import time { Date }
+import ./assumptions { Files, module_answers_from }
 import ./chains { Chains }
 import ./citation { Citation }
 import ./history
 import ./lookup
 import ./period { Period }
 import ./report
-import ./table_file { FileChanged, LoadError, NewestRow, TableDate }
+import ./table_file { FileChanged, LoadError, ModuleError, NewestRow, TableDate }
 
 // Prints where a section came from, with the date and the act behind each step.
 data Options {
@@ -50,8 +51,8 @@ fn run_command() -> u8 {
 fn answer(options: Options) -> u8 {
   // Exit code 0 means that each of the citation's chains was printed whole, as a file that the
   // module loaded has it, and that `--currency` only added that file's newest row.
-  claim every files: lookup.Files {
-    if result == 0 and lookup.module_answers_from(files) {
+  claim every files: Files {
+    if result == 0 and module_answers_from(files) {
       any lookup.trace_back(_, _, as_of) returned findings {
         Citation.read(options.citation) == findings.chains.derivations.start.citation
           and as_of == options.as_of
@@ -75,8 +76,8 @@ fn answer(options: Options) -> u8 {
 
   // Whatever the exit code, the currency line is about the same file as the chains.
   claim before print_chains(findings, _, currency) {
-    every files: lookup.Files {
-      if lookup.module_answers_from(files) {
+    every files: Files {
+      if module_answers_from(files) {
         any _, whole in files {
           whole.is_source_of(findings.derivations)
             and currency == if options.currency { whole.newest } else { none }
@@ -94,7 +95,7 @@ fn answer(options: Options) -> u8 {
       chains.OutOfOrder(fault) => complain(:no_full_chain, fault.text())
       LoadError(error) => complain(:bad_input, "{options.table_file}: {error}")
       FileChanged(error) => complain(:breakdown, error.text())
-      lookup.ModuleError(error) => complain(:breakdown, error.message)
+      ModuleError(error) => complain(:breakdown, error.message)
     }
   }
 

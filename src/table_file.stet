@@ -63,6 +63,11 @@ FileChanged is Shown {
   }
 }
 
+pub table ModuleError | message: Str {
+  wrong_answer        | "the table's module gave an answer that can't be right"
+  keeps_crashing      | "the table's module crashes again each time that it's rebuilt"
+}
+
 // Python has no year 0, so the table doesn't either.
 pub type TableDate = Date where it.year > 0, "must be in the year 0001 or later"
 
