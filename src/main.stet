@@ -2,16 +2,13 @@
 //
 // Prints where a section of a code came from, back to its original enactment.
 import cli
-import io
-import system
 import tasks
 import time { Date }
 import ./assumptions { Files, module_answers_from }
-import ./chains { Chains }
+import ./chains { Chains, Cycle, OutOfOrder }
 import ./citation { Citation }
 import ./history
 import ./lookup
-import ./period { Period }
 import ./report
 import ./table_file { FileChanged, LoadError, ModuleError, NewestRow, TableDate }
 
@@ -33,10 +30,11 @@ table Failure   | exit_code: u8 {
   breakdown     | 3
 }
 
-fn complain(failure: Failure, message: Str) -> u8 {
+fn give_up(failure: Failure, message: Str) -> u8 {
   claim result == failure.exit_code
 
-  io.report(failure.exit_code, "derivation: {system.unquoted_line(message)}")
+  report.complain(message)
+  failure.exit_code
 }
 
 // Returning would wait for Python to shut down, and a crash then would replace the exit code with
@@ -75,38 +73,35 @@ fn answer(options: Options) -> u8 {
   }
 
   // Whatever the exit code, the currency line is about the same file as the chains.
-  claim before print_chains(findings, _, currency) {
+  claim before print_chains(printed, _, newest) {
     every files: Files {
       if module_answers_from(files) {
         any _, whole in files {
-          whole.is_source_of(findings.derivations)
-            and currency == if options.currency { whole.newest } else { none }
+          whole.is_source_of(printed.derivations)
+            and newest == if options.currency { whole.newest } else { none }
         }
       }
     }
   }
 
   start = Citation.read(options.citation)
-    else return complain(:bad_input, "\"{options.citation}\" isn't a citation such as 42 § 1983(a)")
+    else return give_up(:bad_input, report.bad_citation_message(options.citation))
 
   findings = lookup.trace_back(options.table_file.path(), start, options.as_of) catch e {
     return match e {
-      chains.Cycle(cycle) => complain(:no_full_chain, cycle.text())
-      chains.OutOfOrder(fault) => complain(:no_full_chain, fault.text())
-      LoadError(error) => complain(:bad_input, "{options.table_file}: {error}")
-      FileChanged(error) => complain(:breakdown, error.text())
-      ModuleError(error) => complain(:breakdown, error.message)
+      Cycle(cycle) => give_up(:no_full_chain, cycle.text())
+      OutOfOrder(fault) => give_up(:no_full_chain, fault.text())
+      LoadError(error) => give_up(:bad_input, "{options.table_file}: {error}")
+      FileChanged(error) => give_up(:breakdown, error.text())
+      ModuleError(error) => give_up(:breakdown, error.message)
     }
   }
 
-  print_chains(
-    findings.chains,
-    options.as_of,
-    if options.currency { findings.newest } else { none },
-  )
+  newest = if options.currency { findings.newest } else { none }
+  print_chains(findings.chains, options.as_of, newest)
 }
 
-fn print_chains(chains: Chains, as_of: Date?, currency: NewestRow?) -> u8 {
+fn print_chains(chains: Chains, as_of: Date?, newest: NewestRow?) -> u8 {
   // Unless output is lost, the chains are printed, and the exit code says whether one has a gap.
   claim if report.print never failed {
     result == if chains.missing.is_empty() { 0 } else { 1 }
@@ -115,35 +110,21 @@ fn print_chains(chains: Chains, as_of: Date?, currency: NewestRow?) -> u8 {
   }
 
   claim if result != 3 and not chains.derivations.lacks_start() {
-    report.was_printed(history.outlines(chains), as_of, currency)
+    report.was_printed(history.outlines(chains), as_of, newest)
   }
 
   claim if result == 0 {
-    chains.missing.is_empty() and report.was_printed(history.outlines(chains), as_of, currency)
+    chains.missing.is_empty() and report.was_printed(history.outlines(chains), as_of, newest)
   }
 
   if chains.derivations.lacks_start() {
-    start = chains.derivations.start
-    notes = "{vacating_note(chains, start)}{report.as_of_mark(as_of)}"
-    exit_code = complain(:no_full_chain, "{start} isn't in the table{notes}")
-    if currency is some(newest) {
-      Log.line(system.unquoted_line(report.currency_line(newest, as_of)))
-    }
-
-    return exit_code
+    report.complain_of_missing_start(chains, as_of, newest)
+    return Failure.no_full_chain.exit_code
   }
 
-  report.print(history.outlines(chains), as_of, currency) catch e {
-    return complain(:breakdown, "the output is incomplete: {e}")
+  report.print(history.outlines(chains), as_of, newest) catch e {
+    return give_up(:breakdown, report.lost_output_message(e))
   }
 
-  if chains.missing.is_empty() { return 0 }
-  names = chains.missing.map(period => "{period}{vacating_note(chains, period)}").join(", ")
-  complain(:no_full_chain, "the chain stops short of an enactment, as the table lacks {names}")
-}
-
-// A missing period that a vacating began was probably repealed or renumbered, so say by what.
-fn vacating_note(chains: Chains, missing: Period) -> Text {
-  vacating = chains.derivations.vacatings.get(missing) else return ""
-  " (earlier use ended {vacating.date} by {vacating.act})"
+  if chains.missing.is_empty() { 0 } else { give_up(:no_full_chain, report.gaps_message(chains)) }
 }
