@@ -15,8 +15,12 @@ pub fn print(outlines: [Outline], as_of: Date?, newest: NewestRow?) {
   claim if succeeds { was_printed(outlines, as_of, newest) }
 
   // This fails if any output was lost. The footer shares the chains' flush, since a second one
-  // would find the pipe closed after `| head`, and change the exit code.
-  io.with_stdout(_ => write(outlines, as_of, newest))
+  // would find the pipe closed after `| head`, and change the exit code. All of it goes straight to
+  // the buffer, since a proof can't follow nested loops that call with_stdout's function.
+  io.with_stdout(_ => {
+    write_chains(outlines, as_of)
+    Stdout.write(footer(newest, as_of))
+  })
 }
 
 // Standard output has had each heading and each line, once and in order, then any footer, and
@@ -33,17 +37,13 @@ spec fn text_of(outlines: [Outline], as_of: Date?) -> [u8] {
   })
 }
 
-// This goes straight to with_stdout's buffer, since a proof can't follow nested loops that call its
-// closure.
-fn write(outlines: [Outline], as_of: Date?, newest: NewestRow?) {
-  claim was_printed(outlines, as_of, newest)
+fn write_chains(outlines: [Outline], as_of: Date?) {
+  claim io.printed() == text_of(outlines, as_of)
 
   for outline in outlines {
     Stdout.write(heading(outline, as_of))
     for line in outline.lines { Stdout.write(draw(outline, line)) }
   }
-
-  Stdout.write(footer(newest, as_of))
 }
 
 fn heading(outline: Outline, as_of: Date?) -> Text {
