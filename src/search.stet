@@ -262,25 +262,54 @@ pub fn Search.finish(take self) -> Derivations {
 pub spec fn Search.agrees_with(self, whole: WholeTable) -> Bool {
   whole.rows.is_last_period(@start)
     and whole.agrees_with(@entries, @rowless, @parts)
-    and if @asked is some(asked) and @waiting.last() is some(period) {
-      whole.nearest(asked) == whole.nearest(period)
-    } else {
-      true
+    and @asks_for_the_right_rows(whole)
+    and @dates_oldest_parts_rightly(whole)
+    and @reached_periods_are_reachable(whole)
+    and @pending_mentions_are_reachable(whole)
+    and @skips_only_reached_parts(whole)
+    and @past_mentions_are_settled(whole)
+}
+
+// What's asked about leads to the same rows as the waiting period that it stands for.
+spec fn Search.asks_for_the_right_rows(self, whole: WholeTable) -> Bool {
+  if @asked is some(asked) and @waiting.last() is some(period) {
+    whole.nearest(asked) == whole.nearest(period)
+  } else {
+    true
+  }
+}
+
+spec fn Search.dates_oldest_parts_rightly(self, whole: WholeTable) -> Bool {
+  every period, oldest in @oldest_in_parts { whole.has_no_older_part(period, oldest) }
+}
+
+spec fn Search.reached_periods_are_reachable(self, whole: WholeTable) -> Bool {
+  every period in @reached { whole.reaches(@start, period) }
+}
+
+spec fn Search.pending_mentions_are_reachable(self, whole: WholeTable) -> Bool {
+  every mention in @pending { reaches_all_of(whole, @start, mention) }
+}
+
+spec fn Search.skips_only_reached_parts(self, whole: WholeTable) -> Bool {
+  every period: Period {
+    every at, one in whole.parts_of(period) {
+      if @tally.skips(period, at, one) { @reached.has(one.period) }
     }
-    and every period, oldest in @oldest_in_parts { whole.has_no_older_part(period, oldest) }
-    and every period in @reached { whole.reaches(@start, period) }
-    and every mention in @pending { reaches_all_of(whole, @start, mention) }
-    and every period: Period {
-      every at, one in whole.parts_of(period) {
-        if @tally.skips(period, at, one) { @reached.has(one.period) }
-      }
+  }
+}
+
+spec fn Search.past_mentions_are_settled(self, whole: WholeTable) -> Bool {
+  every mention: Mention {
+    if is_mention_in(@start, @entries, mention) and not @pending.has(mention) {
+      @has_brought_in(whole, mention)
     }
-    and every mention: Mention {
-      if is_mention_in(@start, @entries, mention) and not @pending.has(mention) {
-        (whole.older_parts(mention).is_empty() or @parts.has(mention.period))
-          and every one in whole.brought_in(mention) { @reached.has(one.period) }
-      }
-    }
+  }
+}
+
+spec fn Search.has_brought_in(self, whole: WholeTable, mention: Mention) -> Bool {
+  (whole.older_parts(mention).is_empty() or @parts.has(mention.period))
+    and every one in whole.brought_in(mention) { @reached.has(one.period) }
 }
 
 pub spec fn Search.is_answered(self, whole: WholeTable, answer: Answer) -> Bool {
