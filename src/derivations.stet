@@ -1,5 +1,5 @@
 // The part of the derivation table that one lookup has read.
-part search
+part search, proofs/search
 
 import time { Date }
 import ./citation { Citation }

@@ -1,4 +1,5 @@
-// Gathers a lookup's derivations, by asking the table about one citation at a time.
+// Gathers a lookup's derivations, by asking the table about one citation at a time. The spec
+// functions that its claims use are at the end, and its lemmas are in proofs/search.stet.
 part of derivations
 
 pub type Question = steps(Period) | parts(Period)
@@ -35,11 +36,7 @@ pub fn Search.new(start: Period) -> Search {
     if whole.rows.is_last_period(start) { result.agrees_with(whole) }
   }
 
-  prove every whole: WholeTable { reaches_all_of(whole, start, Mention { period: start }) } by {
-    whole.reaches_start(start)
-    whole.reaches_further(start, start, Mention { period: start })
-  }
-
+  proof start_is_reachable(start)
   pending = [Mention { period: start }]
   Search { start, asked: start, reached: Set.of([start]), waiting: [start], pending }
 }
@@ -61,7 +58,6 @@ pub fn Search.next_question(edit self) -> Question? {
   // Mentions come last, since each period's own answer says whether to ask for its parts.
   while @asked is none and @pending.last() is some(mention) {
     if @may_bring_in(mention) and not @parts.has(mention.period) { return :parts(mention.period) }
-
     @bring_in_next()
   }
 
@@ -86,70 +82,12 @@ fn Search.bring_in_next(edit self) {
   }
 
   mention = @pending.remove(@pending.size - 1)
-  prove every whole: WholeTable {
-    if (old self).agrees_with(whole) {
-      if @parts.get(mention.period) is some(held) {
-        held.older_than(mention) == whole.older_parts(mention)
-          and whole.older_parts(mention).is_prefix_of(whole.parts_of(mention.period))
-      } else {
-        (old self).may_bring_in(mention) or whole.older_parts(mention).is_empty()
-      }
-    }
-  }
-
+  proof older_parts_are_known(old self, mention)
   parts = @parts.get(mention.period) else return
   new = @tally.add(mention, parts.older_than(mention))
-  prove every whole: WholeTable {
-    every one in new {
-      if (old self).agrees_with(whole) {
-        whole.brought_in(mention).has(one) and whole.reaches(@start, one.period)
-      }
-    }
-  }
-
-  for at, one in new {
-    invariant is_split_among(@reached, @waiting, @entries, @rowless)
-    invariant every period: Period {
-      @reached.has(period)
-        == ((old @reached).has(period) or any done in new[..at] { done.period == period })
-    }
-
-    if @reached.add(one.period) { @waiting.push(one.period) }
-  }
-
-  prove every one in new { @reached.has(one.period) }
-  prove every whole: WholeTable {
-    every at, one in whole.older_parts(mention) {
-      if (old self).agrees_with(whole) and mention.brings_in(one) { @reached.has(one.period) }
-    }
-  } by {
-    prove whole.parts_of(mention.period).get(at) == one
-    prove parts.older_than(mention).get(at) == one
-    prove (old @tally).skips(mention.period, at, one) or new.has(one)
-  }
-
-  prove every whole: WholeTable {
-    every period: Period {
-      every at, one in whole.parts_of(period) {
-        if (old self).agrees_with(whole) and @tally.skips(period, at, one) {
-          @reached.has(one.period)
-        }
-      }
-    }
-  } by {
-    if not (old @tally).skips(period, at, one) {
-      prove period == mention.period and parts.older_than(mention).get(at) == one
-      prove new.has(one)
-    }
-  }
-
-  prove every whole: WholeTable {
-    every period in @reached {
-      if (old self).agrees_with(whole) { whole.reaches(@start, period) }
-    }
-  }
-
+  reach(new.map(one => one.period), edit @reached, edit @waiting)
   @asked = @waiting.last()
+  proof the_right_parts_are_reached(old self, self, mention, parts.older_than(mention), new)
 }
 
 pub fn Search.take_answer(edit self, take answer: Answer) {
@@ -162,82 +100,76 @@ pub fn Search.take_answer(edit self, take answer: Answer) {
 
   match take answer {
     :steps(entry, oldest, vacating) => {
-      @oldest_in_parts[@asked else panic("an answer follows its question")] = oldest
-      @take_entry(entry, vacating)
+      asked = @asked else panic("an answer follows its question")
+      @oldest_in_parts[asked] = oldest
+      if take entry is some(listed) {
+        @record_entry(listed)
+      } else if period_to_follow(asked, vacating) is some(outer) {
+        @asked = outer
+      } else {
+        @record_rowless(vacating)
+      }
     }
     :parts(period, parts) => @parts[period] = parts
   }
 }
 
-fn Search.take_entry(edit self, take answer: Entry?, vacating: Vacating?) {
+// A split often takes a subsection from a section that the table only lists whole. But one that was
+// vacated by itself doesn't inherit that section's history.
+fn period_to_follow(asked: Period, vacating: Vacating?) -> Period? {
+  if vacating is some(beginning) and not beginning.is_shared { none } else { asked.widened() }
+}
+
+// Gives the last waiting period its steps, and goes on to their sources.
+fn Search.record_entry(edit self, take entry: Entry) {
   require @asked is not none
   claim @start == old @start
   claim every whole: WholeTable {
     if (old self).agrees_with(whole)
         and old @asked is some(asked)
-        and whole.gives(asked, old answer)
-        and whole.begins(asked, vacating) {
+        and whole.gives(asked, old entry) {
       @agrees_with(whole)
     }
   }
 
-  // A split often takes a subsection from a section that the table only lists whole. But one that
-  // was vacated by itself doesn't inherit that section's history.
-  may_follow = vacating is not some(beginning) or beginning.is_shared
-  if answer is none and may_follow and @asked?.widened() is some(outer) {
-    @asked = outer
-    return
+  proof sources_are_reachable(self, entry)
+  period = @waiting.remove(@waiting.size - 1)
+  reach(entry.steps.filter_map(step => step.source), edit @reached, edit @waiting)
+  @pending.append(entry.steps.filter_map(step => step.mention()))
+  @entries[period] = entry
+  @asked = @waiting.last()
+}
+
+// The last waiting period has no steps of its own, and none to follow.
+fn Search.record_rowless(edit self, vacating: Vacating?) {
+  require @asked is not none
+  claim @start == old @start
+  claim every whole: WholeTable {
+    if (old self).agrees_with(whole) and old @asked is some(asked) and whole.lacks(asked) {
+      @agrees_with(whole)
+    }
   }
 
   period = @waiting.remove(@waiting.size - 1)
-  if take answer is some(entry) {
-    @entries[period] = entry
-    for at, step in @entries[period].steps {
-      invariant is_split_among(@reached, @waiting, @entries, @rowless)
-      invariant every one: Period {
-        @reached.has(one)
-          == ((old @reached).has(one)
-            or any done in @entries[period].steps[..at] { done.source == one })
-      }
+  @rowless.push(period)
+  if vacating is some(beginning) { @vacatings[period] = beginning }
+  @asked = @waiting.last()
+}
 
-      invariant every one: Mention {
-        @pending.has(one)
-          == ((old @pending).has(one)
-            or any done in @entries[period].steps[..at] { done.mention() == one })
-      }
-
-      mention = step.mention() else continue
-      if @reached.add(mention.period) { @waiting.push(mention.period) }
-      @pending.push(mention)
-    }
-
-    prove every whole: WholeTable {
-      every mention in @pending {
-        if (old self).agrees_with(whole)
-            and old @asked is some(asked)
-            and whole.gives(asked, old answer) {
-          reaches_all_of(whole, @start, mention)
-        }
-      }
-    } by {
-      if (old self).agrees_with(whole)
-          and old @asked is some(asked)
-          and whole.gives(asked, old answer)
-          and not (old @pending).has(mention) {
-        prove whole.reaches(@start, period) and whole.steps(period) == @entries[period].steps
-        whole.reaches_further(@start, period, mention)
-      }
-    }
-
-    prove every one in @reached {
-      (old @reached).has(one) or any mention in @pending { mention.period == one }
-    }
-  } else {
-    @rowless.push(period)
-    if vacating is some(beginning) { @vacatings[period] = beginning }
+// A period only waits to be asked about the first time that it's reached.
+fn reach(take periods: List<Period>, edit reached: Set<Period>, edit waiting: List<Period>) {
+  claim every one: Period {
+    reached.has(one) == ((old reached).has(one) or (old periods).has(one))
   }
 
-  @asked = @waiting.last()
+  claim every one: Period {
+    is_new = reached.has(one) and not (old reached).has(one)
+    waiting.count_of(one) == (old waiting).count_of(one) + (if is_new { 1 } else { 0 })
+  }
+
+  for period in take periods {
+    if reached.add(period) { waiting.push(period) }
+  }
 }
 
 pub fn Search.is_done(self) -> Bool { @asked is none and @pending.is_empty() }
