@@ -9,6 +9,7 @@ inside it, and begins the next.
 
 import bisect
 import collections
+import contextlib
 import csv
 import datetime
 import functools
@@ -24,9 +25,6 @@ import time
 HEADER = ["section", "source", "date", "act"]
 VACATED = "vacated"
 
-# How long a save gets to go on, before a file that ends partway through a row is called malformed.
-_SAVE_PAUSE_SECONDS = 0.25
-
 # Sections are looked up by their text, so a row with any other spelling would never be found. This
 # is the form that src/citation.stet prints, and test/canonical.stet checks that the two agree.
 _NUMBER = r"[0-9](?:[0-9A-Za-z.-]*[0-9A-Za-z])?"
@@ -41,7 +39,6 @@ Step = collections.namedtuple("Step", ["source", "date", "act"])
 _Row = collections.namedtuple("_Row", ["section", *Step._fields, "line"])
 _date_of = operator.attrgetter("date")
 _line_of = operator.attrgetter("line")
-_links_and_access = operator.attrgetter("st_nlink", "st_mode", "st_uid", "st_gid")
 
 # The days from one vacating up to the next, whose own day is left out. An end is None if there's no
 # vacating on that side.
@@ -76,43 +73,12 @@ class DerivationTable:
     """
 
     def __init__(self, path, as_of=None):
-        with open(path, "rb") as file:
-            before = os.fstat(file.fileno())
-            contents = file.read()
-            self.digest = hashlib.sha256(contents).hexdigest()
-            try:
-                self._load(contents, as_of)
-            except TableError:
-                # A copy begins by emptying the file, which is refused too quickly to see the rest come.
-                if not contents.endswith((b"\n", b"\r")):
-                    time.sleep(_SAVE_PAUSE_SECONDS)
-                _check_unchanged(file, before, self.digest)
-                raise
-            _check_unchanged(file, before, self.digest)
-
-    def _load(self, contents, as_of):
-        self.newest = None
-        self._steps = {}
-        self._vacatings = {}
-        for line, fields in _read_rows(contents):
-            try:
-                row = _parse_row(line, fields)
-            except ValueError as error:
-                raise TableError(line, str(error)) from None
-            if as_of is None or row.date <= as_of:
-                rows = self._vacatings if row.source == VACATED else self._steps
-                rows.setdefault(row.section, []).append(row)
-                if self.newest is None or row.date > self.newest.date:
-                    self.newest = row
-
-        # In the order of their dates, the rows of any one period are side by side.
-        for rows in itertools.chain(self._steps.values(), self._vacatings.values()):
-            if len(rows) > 1:
-                rows.sort(key=_date_of)
-
-        # In the order of their text, the subsections inside any one provision are side by side.
-        self._subsections = sorted(section for section in self._steps if section.endswith(")"))
-        self._rows_in_parts = {}
+        with _one_version(path) as (contents, digest):
+            self.digest = digest
+            self._steps, self._vacatings, self.newest = _group_rows(contents, as_of)
+            # In the order of their text, the subsections inside any one provision are side by side.
+            self._subsections = sorted(section for section in self._steps if section.endswith(")"))
+            self._rows_in_parts = {}
 
     def steps_back(self, section, span=ALL_TIME):
         """Returns a section's steps within a span, newest first, and otherwise in the file's order.
@@ -201,6 +167,31 @@ def _bounds(span, rows):
     return first, end
 
 
+# How long a save gets to go on, before a file that ends partway through a row is called malformed.
+_SAVE_PAUSE_SECONDS = 0.25
+
+
+@contextlib.contextmanager
+def _one_version(path):
+    """Gives a block the file's bytes and their digest. Raises FileChanged if it's saved before the block ends.
+
+    That takes the place of any TableError from the block, since a half-saved file may look malformed.
+    """
+    with open(path, "rb") as file:
+        before = os.fstat(file.fileno())
+        contents = file.read()
+        digest = hashlib.sha256(contents).hexdigest()
+        try:
+            yield contents, digest
+        except TableError:
+            # A copy begins by emptying the file, which is refused too quickly to see the rest come.
+            if not contents.endswith((b"\n", b"\r")):
+                time.sleep(_SAVE_PAUSE_SECONDS)
+            _check_unchanged(file, before, digest)
+            raise
+        _check_unchanged(file, before, digest)
+
+
 def _check_unchanged(file, before, digest):
     """Raises FileChanged if an open file has been written to since it had this status and digest."""
     # Times can miss a write that was under way, or went through a memory map. The bytes can miss one
@@ -215,6 +206,31 @@ def _check_unchanged(file, before, digest):
         after.st_ctime_ns == before.st_ctime_ns or _links_and_access(after) != _links_and_access(before))
     if not (has_same_bytes and has_same_times):
         raise FileChanged
+
+
+def _links_and_access(status):
+    return status.st_nlink, status.st_mode, status.st_uid, status.st_gid
+
+
+def _group_rows(contents, as_of):
+    """Returns each section's steps, each section's vacatings, and the newest row, all up to the as-of date."""
+    steps, vacatings, newest = {}, {}, None
+    for line, fields in _read_rows(contents):
+        try:
+            row = _parse_row(line, fields)
+        except ValueError as error:
+            raise TableError(line, str(error)) from None
+        if as_of is None or row.date <= as_of:
+            rows = vacatings if row.source == VACATED else steps
+            rows.setdefault(row.section, []).append(row)
+            if newest is None or row.date > newest.date:
+                newest = row
+
+    # In the order of their dates, the rows of any one period are side by side.
+    for rows in itertools.chain(steps.values(), vacatings.values()):
+        if len(rows) > 1:
+            rows.sort(key=_date_of)
+    return steps, vacatings, newest
 
 
 def _read_rows(contents):
