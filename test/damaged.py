@@ -2,9 +2,9 @@
 """Checks that a refusal gives the damaged row's line, wherever it is and however lines end."""
 import codecs
 import itertools
-import os
 import pathlib
-import subprocess
+
+from helpers.command import run
 
 # Python's text takes the characters in the second row's act for line breaks, but CSV doesn't.
 GOOD_ROWS = [row.encode() for row in ["1 § 1,,2000-01-01,An Act", "1 § 2,,2000-01-01,An\f\u2028Act", ""]]
@@ -23,7 +23,5 @@ for mark, ending, damaged, at in itertools.product(
     contents = mark + b"".join(line + ending for line in lines)
     pathlib.Path("table.csv").write_bytes(contents)
 
-    command = [os.environ["PROGRAM"], "table.csv", "1 1"]
-    result = subprocess.run(command, capture_output=True, encoding="utf-8", timeout=60)
-    assert result.returncode == 2 and result.stdout == "", (contents, result)
-    assert result.stderr.startswith(f"derivation: table.csv: line {at + 2}: "), (contents, result.stderr)
+    refusal = run("table.csv", "1 1").refusal()
+    assert refusal.startswith(f"derivation: table.csv: line {at + 2}: "), (contents, refusal)

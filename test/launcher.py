@@ -5,8 +5,8 @@ test/crash.py runs it with the real program, but a kill there seldom hits the op
 """
 import itertools
 import pathlib
-import shutil
-import subprocess
+
+from helpers.command import LAUNCHER, install_launcher, run
 
 # What the real program ends with when its module is killed at these two moments.
 NO_START = (2, "stopped: the foreign module src/table_file can't start: its process was lost")
@@ -28,17 +28,17 @@ exit "$exit_code"
 """
 
 
-def launch(endings, script="./derivation"):
+def launch(endings, script=LAUNCHER):
     """Returns the exit code, the output and the errors, once all of the endings have been used."""
     pathlib.Path("endings").write_text("".join(f"{code} {message}\n" for code, message in endings))
-    result = subprocess.run([script, "a table", "1 *"], capture_output=True, text=True, timeout=60)
+    exit_code, output, errors = run("a table", "1 *", executable=script)
     assert pathlib.Path("endings").read_text() == "", "the script gave up too soon"
-    return result.returncode, result.stdout, result.stderr.splitlines()
+    return exit_code, output, errors.splitlines()
 
 
-shutil.copy(pathlib.Path(__file__).resolve().parent.parent / "derivation", "derivation")
-pathlib.Path("main").write_text(STAND_IN)
-pathlib.Path("main").chmod(0o755)
+pathlib.Path("stand_in").write_text(STAND_IN)
+pathlib.Path("stand_in").chmod(0o755)
+install_launcher("stand_in")
 
 assert launch([(0, "")]) == (0, "a table\n1 *\n", [])
 

@@ -1,11 +1,10 @@
 #!/usr/bin/env python3
 """Saves the table while the built program's module is loading it, and checks what the program prints."""
-import contextlib
 import os
-import pathlib
-import signal
 
-from crash import CHANGED, kill_module, next_module, resident_bytes, start, started_and_held_at_load, wait_until
+from helpers.command import CHANGED, finish, start
+from helpers.processes import kill_module, paused_mid_load, started_and_held_at_load
+from helpers.tables import save
 
 TABLE = "section,source,date,act\n1 § 0,,1950-01-01,Act of 1950\n"
 TABLE += "".join(f"9 § {n},,1900-01-01,An Act\n" for n in range(300_000))
@@ -22,51 +21,37 @@ CHAIN = """\
 # row is from another version.
 HALF_SAVED = [TABLE[:TABLE.index("1 § 0,2 § 2")], TABLE[:TABLE.index(",1940")], TABLE.replace("1950", "1951")]
 
-table = pathlib.Path("table.csv")
-
-
-@contextlib.contextmanager
-def paused_mid_load(program):
-    """The module only grows this large once it has read the file, and has most of its rows to go."""
-    module = next_module(program)
-    wait_until(program, lambda: resident_bytes(module) > 50 << 20)
-    os.kill(module, signal.SIGSTOP)
-    try:
-        yield
-    finally:
-        os.kill(module, signal.SIGCONT)
-
 
 def finish_saving(program):
     with paused_mid_load(program):
-        table.write_text(TABLE, encoding="utf-8")
-    output, errors = program.communicate(timeout=60)
-    assert (program.returncode, output) == (3, "") and errors.endswith(CHANGED), (output, errors)
+        save(TABLE)
+    exit_code, output, errors = finish(program)
+    assert (exit_code, output) == (3, "") and errors.endswith(CHANGED), (output, errors)
     return errors
 
 
 def test_saved_during_first_load():
     for contents in HALF_SAVED:
-        table.write_text(contents, encoding="utf-8")
-        assert finish_saving(start(table)) == CHANGED
+        save(contents)
+        assert finish_saving(start("table.csv", "1 0")) == CHANGED
 
 
 def test_saved_during_rebuild():
     for contents in HALF_SAVED:
-        table.write_text(contents, encoding="utf-8")
-        with started_and_held_at_load(table) as program:
+        save(contents)
+        with started_and_held_at_load("table.csv", "1 0") as program:
             kill_module(program)
         assert "killed by signal 9" in finish_saving(program)
 
 
 def test_renaming_into_place_leaves_the_load_alone():
-    table.write_text(TABLE, encoding="utf-8")
-    pathlib.Path("new.csv").write_text(TABLE.replace("1950", "1951"), encoding="utf-8")
-    program = start(table)
+    save(TABLE)
+    save(TABLE.replace("1950", "1951"), "new.csv")
+    program = start("table.csv", "1 0")
     with paused_mid_load(program):
-        os.rename("new.csv", table)
-    output, errors = program.communicate(timeout=60)
-    assert (program.returncode, output, errors) == (0, CHAIN, ""), (output, errors)
+        os.rename("new.csv", "table.csv")
+    exit_code, output, errors = finish(program)
+    assert (exit_code, output, errors) == (0, CHAIN, ""), (output, errors)
 
 
 test_renaming_into_place_leaves_the_load_alone()
