@@ -1,12 +1,11 @@
 #!/usr/bin/env python3
 """Runs the built program on a table of a million rows, with the shapes that could overwhelm it."""
-import os
-import subprocess
+from helpers.large_tables import TABLE_ROWS, filled_up, look_up
+from helpers.tables import write_table
 
 DEPTH = 100_000
 WIDTH = 50_000
 DIAMONDS = 300
-TABLE_ROWS = 1_000_000
 
 
 def rows():
@@ -29,37 +28,23 @@ def rows():
     yield f"4 § {DIAMONDS}", ""
 
 
-def write_table():
-    table = list(rows())
-    table += [(f"5 § {n}", "") for n in range(TABLE_ROWS - len(table) - 1)]
-    with open("table.csv", "w", encoding="utf-8") as file:
-        file.write("section,source,date,act\n")
-        file.writelines(f"{section},{source},1950-01-01,An Act\n" for section, source in table)
-        file.write("6 § 1,,1950-01-02,Last Act\n")
-
-
-def look_up(citation, *options, exit_code=0):
-    command = [os.environ["PROGRAM"], "table.csv", citation, *options]
-    result = subprocess.run(command, capture_output=True, encoding="utf-8", timeout=120)
-    assert result.returncode == exit_code, result.stderr[:1000]
-    return result
-
-
-write_table()
+dated = [(*row, "1950-01-01") for row in rows()]
+older = filled_up(dated, lambda n: (f"5 § {n}", "", "1950-01-01"), TABLE_ROWS - 1)
+write_table([*older, ("6 § 1", "", "1950-01-02", "Last Act")])
 
 chain = [f"1950-01-01  from 1 § {n + 1} by An Act" for n in range(DEPTH)]
-assert look_up("1 0").stdout.splitlines() == ["1 § 0", *chain, "1950-01-01  enacted by An Act"]
+assert look_up("1 0").output.splitlines() == ["1 § 0", *chain, "1950-01-01  enacted by An Act"]
 
 cycle = ", from ".join(f"2 § {n}" for n in [*range(DEPTH), 0])
-assert look_up("2 0", exit_code=1).stderr == f"derivation: the chain has a cycle: {cycle}\n"
+assert look_up("2 0", exit_code=1).errors == f"derivation: the chain has a cycle: {cycle}\n"
 
-merger = look_up("3 0").stdout
+merger = look_up("3 0").output
 assert merger.count("\n") == 1 + 2 * WIDTH and merger.count("enacted") == WIDTH
 
-diamonds = look_up("4 0").stdout
+diamonds = look_up("4 0").output
 assert diamonds.count("\n") == 2 + 4 * DIAMONDS and diamonds.count("[traced above]") == DIAMONDS
 
 # The date notes nearly fill the 128 KiB that Linux allows for one argument.
-assert look_up("4 0" + " (2018)" * 18_000).stdout == diamonds
+assert look_up("4 0" + " (2018)" * 18_000).output == diamonds
 
-assert look_up("4 0", "--currency").stdout == f"{diamonds}\nTable current through Last Act (1950-01-02)\n"
+assert look_up("4 0", "--currency").output == f"{diamonds}\nTable current through Last Act (1950-01-02)\n"

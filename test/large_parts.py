@@ -3,17 +3,11 @@
 
 Each lookup would take billions of steps if a mention went through all of a provision's parts.
 """
-import datetime
-import os
-import subprocess
+from helpers.large_tables import day, filled_up, look_up
+from helpers.tables import write_table
 
 WIDTH = 50_000
 NESTING = 1_000
-TABLE_ROWS = 1_000_000
-
-
-def day(n):
-    return datetime.date(1800, 1, 1) + datetime.timedelta(n)
 
 
 def nested(depth):
@@ -37,30 +31,15 @@ def rows():
         yield f"5 § {n}", "4 § 1", day(n)
 
 
-def write_table():
-    table = list(rows())
-    table += [(f"4 § 1({n})", "", day(WIDTH)) for n in range(TABLE_ROWS - len(table))]
-    with open("table.csv", "w", encoding="utf-8") as file:
-        file.write("section,source,date,act\n")
-        file.writelines(f"{section},{source},{date},An Act\n" for section, source, date in table)
+write_table(filled_up(rows(), lambda n: (f"4 § 1({n})", "", day(WIDTH))))
 
-
-def chains(citation):
-    command = [os.environ["PROGRAM"], "table.csv", citation]
-    result = subprocess.run(command, capture_output=True, encoding="utf-8", timeout=120)
-    assert result.returncode == 0, result.stderr[:1000]
-    return result.stdout.removesuffix("\n").split("\n\n")
-
-
-write_table()
-
-assert chains("1 1") == [
+assert look_up("1 1").chains() == [
     "1 § 1 [see its subsections]",
     *(f"1 § 1({n})\n{day(n + 1)}  from 2 § 1 [see its subsections] by An Act" for n in range(WIDTH)),
     *(f"2 § 1({n})\n{day(n)}  enacted by An Act" for n in range(WIDTH)),
 ]
 
-merger, *parts = chains("3 1")
+merger, *parts = look_up("3 1").chains()
 assert merger.count("\n") == 2 * WIDTH + 1 and merger.count("[see its subsections]") == 1
 assert parts == [
     f"{nested(depth)}\n{day(0)}  from 4 § 1(x{depth}) [part of 4 § 1] by An Act\n{day(0)}  enacted by An Act"

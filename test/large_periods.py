@@ -4,16 +4,10 @@
 Each lookup would take billions of steps if a question went through all of a provision's periods, or a
 mention through all of the parts that were vacated before it.
 """
-import datetime
-import os
-import subprocess
+from helpers.large_tables import day, filled_up, look_up
+from helpers.tables import write_table
 
 USES = 50_000
-TABLE_ROWS = 1_000_000
-
-
-def day(n):
-    return datetime.date(1800, 1, 1) + datetime.timedelta(n)
 
 
 def rows():
@@ -32,34 +26,19 @@ def rows():
     yield "4 § 1(new)", "", day(USES)
 
 
-def write_table():
-    table = list(rows())
-    table += [(f"4 § 1({n // 2})", "vacated" if n % 2 else "", day(n % USES))
-              for n in range(TABLE_ROWS - len(table))]
-    with open("table.csv", "w", encoding="utf-8") as file:
-        file.write("section,source,date,act\n")
-        file.writelines(f"{section},{source},{date},An Act\n" for section, source, date in reversed(table))
-
-
-def look_up(*arguments):
-    command = [os.environ["PROGRAM"], "table.csv", *arguments]
-    result = subprocess.run(command, capture_output=True, encoding="utf-8", timeout=120)
-    assert result.returncode == 0, result.stderr[:1000]
-    return result.stdout.removesuffix("\n")
-
-
-write_table()
+write_table(reversed(filled_up(rows(), lambda n: (f"4 § 1({n // 2})", "vacated" if n % 2 else "", day(n % USES)))))
 
 last = USES - 10
-assert look_up("1 1", "--as-of", str(day(last))).split("\n") == [
+[chain] = look_up("1 1", "--as-of", str(day(last))).chains()
+assert chain.split("\n") == [
     f"1 § 1 [as of {day(last)}] [earlier use ended {day(last)}]",
     *(f"{day(n)}  from 1 § 1(a) [until {day(n)}] [part of 1 § 1] by An Act" for n in range(last, 0, -1)),
     f"{day(0)}  enacted by An Act",
 ]
 
-merger, *parts = look_up("2 1").split("\n\n")
+merger, *parts = look_up("2 1").chains()
 assert merger.count("\n") == USES and merger.count("from 3 § 1 [see its subsections]") == USES
 assert parts == [f"3 § 1(a) [until {day(n + 1)}]\n{day(n)}  enacted by An Act" for n in reversed(range(USES))]
 
-assert look_up("4 1") == (
-    f"4 § 1 [earlier use ended {day(USES)}] [see its subsections]\n\n4 § 1(new)\n{day(USES)}  enacted by An Act")
+assert look_up("4 1").chains() == [
+    f"4 § 1 [earlier use ended {day(USES)}] [see its subsections]", f"4 § 1(new)\n{day(USES)}  enacted by An Act"]

@@ -3,14 +3,13 @@
 import itertools
 
 from helpers.command import install_launcher, run, run_in_bash
+from helpers.tables import write_table
 
 STEPS = 5_000
 FULL = 'derivation: the output is incomplete: "standard output": the disk is full\n'
 
-with open("table.csv", "w", encoding="utf-8") as file:
-    file.write("section,source,date,act\n")
-    file.writelines(f"1 § {n},1 § {n + 1},1950-01-01,An Act\n" for n in range(STEPS))
-    file.write(f"1 § {STEPS},,1900-01-01,First Act\n")
+steps = [(f"1 § {n}", f"1 § {n + 1}", "1950-01-01", "An Act") for n in range(STEPS)]
+write_table([*steps, (f"1 § {STEPS}", "", "1900-01-01", "First Act")])
 
 # The long chain overflows the output's buffer, and the short one doesn't.
 for citation in ["1 0", f"1 {STEPS}"]:

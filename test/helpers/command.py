@@ -13,6 +13,9 @@ CHANGED = "derivation: the table's file changed during the lookup, so please try
 
 
 class Outcome(collections.namedtuple("Outcome", ["exit_code", "output", "errors"])):
+    def chains(self):
+        return self.output.removesuffix("\n").split("\n\n")
+
     def refusal(self):
         """Checks that the command refused its input in one line, and returns that line."""
         assert (self.exit_code, self.output, self.errors.count("\n")) == (2, "", 1), self
