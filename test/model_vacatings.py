@@ -1,6 +1,6 @@
 #!/usr/bin/env python3
-"""Compares the built program with the model in model.py, on tables with vacatings, and as of dates."""
-from model import SUBSECTIONS, Row, check, check_many, draw_table
+"""Compares the built program with the model in helpers/model.py, on tables with vacatings, and as of dates."""
+from helpers.model import SUBSECTIONS, Row, check, check_many, draw_table
 
 
 def draw_day(rng):

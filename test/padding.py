@@ -5,13 +5,11 @@ Either way, a good table has to give the rows that were drawn, and a damaged one
 """
 import collections
 import csv
-import pathlib
 import random
-import sys
 import time
 
-sys.path.insert(0, str(pathlib.Path(__file__).resolve().parent.parent / "legacy"))
-from derivation_table import HEADER, DerivationTable, TableError
+from helpers.older_module import derivation_table
+from helpers.tables import save
 
 LONGEST = csv.field_size_limit()
 DAMAGED_ACTS = ['"An" Act', '"An" "Act"', '"An"Act', '"An Act', '"An Act""', '"', '""', "", "An,Act", '"An","Act"']
@@ -34,10 +32,10 @@ def padding(rng):
 
 def load(text, sections):
     """Returns the sections' rows, or else the line and the reason of the refusal."""
-    pathlib.Path("table.csv").write_bytes(text.encode())
+    save(text)
     try:
-        table = DerivationTable("table.csv")
-    except TableError as error:
+        table = derivation_table.DerivationTable("table.csv")
+    except derivation_table.TableError as error:
         return error.line, error.reason
     return [[section, step.source or "", str(step.date), step.act]
             for section in sections for step in table.steps_back(section)]
@@ -48,7 +46,7 @@ def check(seed):
     rng = random.Random(seed)
     sections = [f"1 § {n}" for n in range(rng.randint(1, 4))]
     rows = [[section, rng.choice(["", "2 § 2(a)"]), "1950-01-01", draw_act(rng)] for section in sections]
-    lines = [[written(rng, field) for field in row] for row in [HEADER, *rows]]
+    lines = [[written(rng, field) for field in row] for row in [derivation_table.HEADER, *rows]]
     damaged_line = rng.choice([None, rng.randint(2, len(lines))])
     if damaged_line:
         lines[damaged_line - 1][-1] = rng.choice(DAMAGED_ACTS)

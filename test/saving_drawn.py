@@ -14,8 +14,7 @@ import random
 import sys
 import time
 
-sys.path.insert(0, str(pathlib.Path(__file__).resolve().parent.parent / "legacy"))
-import derivation_table
+from helpers.older_module import derivation_table
 
 PATH = pathlib.Path("table.csv")
 SECTIONS = [f"1 § {n}" for n in range(6)]
