@@ -9,19 +9,20 @@ steps. With `--as-of`, the table is just its rows up to that day.
    names only a cycle or steps that the table has.
 3. Going back, each step's date is no later than the one before it, also from a source into its parts.
 4. Every branch is followed to its original enactment, with the table's date and act for each step. So a
-   lookup that exits 0 shows every step of each period that it reaches or brings in, and those include the
+   lookup that exits 0 shows every step of each period that it reaches or brings in, and every row in the
    last period of every provision inside the citation.
-5. The sections reported as not in the table are exactly those that are reached with no rows to
+5. No provision is ever shown with a step from the other side of one of its vacatings.
+6. The sections reported as not in the table are exactly those that are reached with no rows to
    follow and no part to bring in. A lookup's exit code is 0 only if there are none, and every chain
    was printed whole.
-6. The command goes on answering after a crash of the module, whenever that comes, unless there
+7. The command goes on answering after a crash of the module, whenever that comes, unless there
    are five in a row.
-7. The chains come from one version of the file, unless it sits half-written and untouched for a whole
+8. The chains come from one version of the file, unless it sits half-written and untouched for a whole
    load, and a rebuild never changes which chains are printed, or any line of them.
-8. The answer is never changed by date notes at the end of a citation, by a field's padding, or by
+9. The answer is never changed by date notes at the end of a citation, by a field's padding, or by
    well-formed rows dated after the as-of date.
-9. `--currency` never changes a chain, another message or the exit code. The act and the date in its
-   line come from one row, in the same table as the chains above it.
+10. `--currency` never changes a chain, another message or the exit code. The act and the date in its
+    line come from one row, in the same table as the chains above it.
 
 ## Other rules
 
