@@ -63,7 +63,7 @@ The rest hold whichever calls crash, but they trust the module as src/assumption
 the rows, periods and parts that one version of the file has up to the as-of date, and always the same newest
 row for that version and date. Files with the same SHA-256 digest are taken to be the same.
 - Every branch is followed. In each chain, each provision that it reaches gets one line for each of its
-  steps, with the table's source, date and act, and there are no other lines.
+  steps, with the table's source, date and act, and there are no other steps.
 - A source's steps begin on the next line, or else they're all above in that chain and it's marked
   `[traced above]`.
 - No step is shown from the other side of a vacating. The citation asked for and its parts show their last
@@ -102,8 +102,9 @@ these rules, which are checked on every call of the module.
   built program with a plain model on 400 random tables.
 - The command is tested to go on answering after a crash, by simulating crashes and by killing the module as
   it starts, loads, answers, restarts and shuts down.
-- A save during a load is tested to give one whole version or exit code 3, on 2,000 random saves. Another
-  test replaces the file while Python starts.
+- A save during a load is tested to give one whole version or exit code 3, unless it pauses for the whole load.
+  The module is tried on 2,000 random saves, and the built program on a few, and on a file that's replaced
+  while Python starts.
 - Padding is tested to change nothing, on 10,000 random tables. Other tests check that a damaged row is refused
   at the right line, and that a folder, a pipe or an unusable name is refused.
 - Tests cover the other spellings of a citation and its date notes. Stet and Python are tested to accept the
