@@ -24,6 +24,7 @@ proof fn sources_are_reachable(search: Search, entry: Entry) {
         and whole.gives(asked, entry)
         and step.mention() is some(mention)
         and search.waiting.last() is some(period) {
+      // The entry is the last waiting period's, even if an enclosing provision was asked about.
       prove whole.reaches(search.start, period) and whole.steps(period) == entry.steps
       whole.reaches_further(search.start, period, mention)
     }
